@@ -1,0 +1,16 @@
+# Notes
+
+## Open questions
+SPEC.md is a short brief. These are the guesses that the owner may want to change.
+- **What does the log look like?** We take a text file of `time,temperature` lines, with the time counted from when the beans go in.
+- **Is the target final phase a length or a share of the roast?** Roasters use both, so we take either.
+- **What is a stall?** We say it's a rise of one degree a minute or less, and we look a minute ahead.
+- **Celsius or Fahrenheit?** Temperatures are shown as the log has them. The thresholds were chosen for Celsius.
+
+## Rules that must always hold
+1. The phase lengths add up to the whole roast, to the second.
+2. One wild reading never triggers a milestone or a warning.
+3. If the target temperature and the target final phase call for different finishing times, I see both.
+4. My milestones are always in order, and a stray key never moves one that I've marked.
+5. My favorite's milestones line up with this batch's.
+6. A finished roast is never lost without my being told, and never replaces another.
