@@ -1,0 +1,39 @@
+import system { FakeDisk }
+
+with Fs, Disk, FileInfo, FileControl = FakeDisk.new()
+
+fn Follower.look_at(edit self, contents: Str) -> News {
+  Fs.files["log"] = copy contents.bytes
+  @look("log")
+}
+
+test "each line is reported once, when it's whole" {
+  var follower = Follower.new()
+  expect follower.look_at("0,200\n1,19") == :more(log.parse("0,200\n"))
+  expect follower.look_at("0,200\n1,19") == :nothing
+  expect follower.look_at("0,200\n1,197\n") == :more(log.parse("1,197\n"))
+}
+
+test "a log that's caught while it's being rewritten hasn't restarted" {
+  var follower = Follower.new()
+  _ = follower.look_at("0,200\n")
+  expect follower.look_at("") == :nothing
+  expect follower.look_at("0,200\n1,197\n") == :more(log.parse("1,197\n"))
+  expect follower.look_at("") == :nothing
+}
+
+test "a log that stays shorter or different has restarted" {
+  var follower = Follower.new()
+  _ = follower.look_at("0,200\n1,197\n")
+  next = each("", "0,200\n", "0,205\n1,201\n2,198\n")
+  expect follower.look_at(next) == :nothing
+  expect follower.look_at(next) == :restarted(log.parse(next))
+  expect follower.look_at(next) == :nothing
+}
+
+test "a log has to be a file" {
+  var follower = Follower.new()
+  expect follower.look("log") fails io.Error { reason: :missing, .. }
+  io.make_folders("log")
+  expect follower.look("log") fails io.Error { reason: :not_file, .. }
+}

@@ -1,0 +1,25 @@
+test "columns may be separated in the usual ways" {
+  line = each(
+    "95,187.2",
+    "1:35, 187.2, 240",
+    "95\t187.2\r",
+    " 95  187.2",
+    "95;187,2",
+    "\u{feff}95,187.2",
+  )
+  expect parse("{line}\n") == Lines { readings: [Reading { second: 95, temperature: 187.2 }] }
+}
+
+test "blank lines and comments are passed over, and other lines are counted" {
+  expect parse("# Kenya\n\ntime,beans\n5,,240\n6\n") == Lines { unreadable: 3 }
+}
+
+test "half a line waits for the rest" {
+  expect whole_lines("94,187.0\n95,18") == "94,187.0\n".bytes
+  expect whole_lines("95,18").is_empty()
+}
+
+test "any bytes can be read" (bytes: List<u8>) {
+  lines = parse(bytes)
+  expect lines.readings.size + lines.unreadable <= bytes.count(byte => byte == '\n') + 1
+}

@@ -1,0 +1,44 @@
+// One reading of the bean probe, and how its time and temperature are written.
+
+// A time in a roast, counted from when the beans went in. The limit is over 30 years, and is only
+// there so that two times can be multiplied.
+pub type Second = Int where 0 <= it <= 1_000_000_000
+
+// A temperature or a difference of two, in whichever scale the log uses.
+pub type Degrees = Decimal(2)
+
+// Nothing outside this range is a temperature in any scale that a roaster might use.
+pub type Temperature = Degrees where -500 <= it <= 5000
+
+pub data Reading { second: Second, temperature: Temperature }
+
+// A logged time has to leave the roast's clock room to run on from it.
+const max_written_second = 100_000_000
+
+// Reads seconds, as in "95" or "94.7", or minutes and seconds, as in "1:35", to the nearest second.
+pub fn parse_time(text: Str) -> Second? {
+  (before, after) = text.cut(':')
+  var seconds = try (after else before).to_float()
+  if after is not none {
+    if not (0.0 <= seconds < 60.0) { return none }
+    seconds += 60.0 * F64(try before.parse_digits(10))
+  }
+
+  if seconds < 0.0 { return none }
+  Second.of(try seconds.round().to_int(0, max_written_second))
+}
+
+pub fn parse_temperature(text: Str) -> Temperature? {
+  Temperature.of(try Degrees.from_float(try text.to_float(), :half_even))
+}
+
+// Writes a time or a length as minutes and seconds.
+pub fn time_text(seconds: Int) -> Text {
+  require seconds >= 0
+
+  "{seconds / 60}:{(seconds % 60).zero_pad(2)}"
+}
+
+pub fn as_float(degrees: Degrees) -> F64 { F64(degrees.units) / 100.0 }
+
+pub fn degrees_text(degrees: F64) -> Text { "{degrees.to_fixed(1)}°" }
