@@ -1,0 +1,105 @@
+// The readings that can be trusted, and how fast they rise. Milestones, warnings and countdowns are
+// all worked out from a Curve, so a wild reading that's kept out of it can't reach them.
+import ./reading { Degrees, Reading, Second, as_float }
+
+// How far a reading may stray outside its neighbors and still pass for the probe's usual noise.
+const noise: Degrees = 1
+
+// The rate of rise is measured over this many seconds.
+pub const rate_window = 30
+
+pub type Curve { pub readonly readings: List<Reading> = [] }
+  claim every i in 1..@readings.size { @readings[i - 1].second < @readings[i].second }
+
+pub fn Curve.empty() -> Curve { Curve {} }
+
+// Keeps each reading that's backed by an earlier one and a later one. So the newest reading has to
+// wait for the next, and the very first is never used.
+pub fn Curve.of_log(logged: [Reading]) -> Curve {
+  // **No wild readings.** Each one that's kept is a logged reading that isn't wild.
+  claim every kept in result.readings {
+    any at in 0..logged.size { logged[at] == kept and not is_wild(logged, at) }
+  }
+
+  var readings = List<Reading>()
+  for at, candidate in logged {
+    if readings.last() is some(last) and last.second >= candidate.second { continue }
+    if is_backed(logged, at) { readings.push(candidate) }
+  }
+
+  Curve { readings }
+}
+
+// A reading is wild if it's over a degree hotter than all of the two readings on each side of it,
+// or over a degree colder, or if its time is after or before all of theirs.
+spec fn is_wild(logged: [Reading], at: Int) -> Bool {
+  require 0 <= at < logged.size
+
+  first = max(at - 2, 0)
+  end = min(at + 3, logged.size)
+  it = logged[at]
+  (every i in first..end { i == at or it.temperature > logged[i].temperature + 1 })
+    or (every i in first..end { i == at or it.temperature < logged[i].temperature - 1 })
+    or (every i in first..end { i == at or it.second > logged[i].second })
+    or (every i in first..end { i == at or it.second < logged[i].second })
+}
+
+// This looks two readings each way, so that a wild reading doesn't discredit its neighbors.
+fn is_backed(logged: [Reading], at: Size) -> Bool {
+  require at < logged.size
+
+  earlier = logged[max(at - 2, 0)..at]
+  later = logged[at + 1..min(at + 3, logged.size)]
+  earlier.any(before => later.any(after => lies_between(logged[at], before, after)))
+}
+
+fn lies_between(middle: Reading, before: Reading, after: Reading) -> Bool {
+  before.second <= middle.second <= after.second
+    and middle.temperature >= min(before.temperature, after.temperature) - noise
+    and middle.temperature <= max(before.temperature, after.temperature) + noise
+}
+
+// Returns the readings from `first` to `last`, including both.
+pub fn Curve.between(self, first: Int, last: Int) -> [Reading] { during(@readings, first, last) }
+
+// The same, for any readings that are in order.
+pub fn during(readings: [Reading], first: Int, last: Int) -> [Reading] {
+  rest = readings[readings.partition_point(each => each.second < first)..]
+  rest[..rest.partition_point(each => each.second <= last)]
+}
+
+// Returns none before the first reading and after the last.
+pub fn Curve.temperature_at(self, second: Second) -> F64? {
+  next = @readings.partition_point(each => each.second < second)
+  after = try @readings.get(next)
+  if after.second == second { return as_float(after.temperature) }
+
+  before = try @readings.get(next - 1)
+  share = F64(second - before.second) / F64(after.second - before.second)
+  as_float(before.temperature) + share * as_float(after.temperature - before.temperature)
+}
+
+// Where a straight line through recent readings has got to. The rate is in degrees a minute.
+pub data Trend { temperature: F64, rate: F64 }
+
+pub fn Curve.trend_at(self, second: Int) -> Trend? { trend(@readings, second) }
+
+// Fits a line by least squares to the window that ends at this second. Returns none unless the
+// readings cover at least half of the window, since a shorter run is mostly noise.
+pub fn trend(readings: [Reading], second: Int) -> Trend? {
+  window = during(readings, second - rate_window, second)
+  if (try window.last()).second - window[0].second < rate_window / 2 { return none }
+
+  count = F64(window.size)
+  mean_time = F64(window.sum(each => each.second - second)) / count
+  mean_temperature = window.sum(each => as_float(each.temperature)) / count
+  var spread = 0.0, covariance = 0.0
+  for each in window {
+    offset = F64(each.second - second) - mean_time
+    spread += offset * offset
+    covariance += offset * (as_float(each.temperature) - mean_temperature)
+  }
+
+  slope = covariance / spread
+  Trend { temperature: mean_temperature - slope * mean_time, rate: slope * 60.0 }
+}

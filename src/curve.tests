@@ -1,0 +1,51 @@
+import ./reading { Temperature }
+import ./samples { healthy, is_near, logged, reading_at, readings_of }
+
+test "a sound log keeps all but its first and last readings" (seed: u64) {
+  log = logged(healthy, interval: each(1, 5), noise: 0.4, seed: seed)
+  expect Curve.of_log(log).readings == log[1..log.size - 1]
+}
+
+test "a wild temperature leaves no trace" (place: u16, temperature: Temperature, seed: u64) {
+  var log = logged(healthy, interval: each(1, 5), noise: 0.4, seed: seed)
+  at = 1 + Int(place) % (log.size - 2)
+  log[at].temperature = temperature
+  nearby = log[max(at - 2, 0)..at] + log[at + 1..min(at + 3, log.size)]
+  is_hot = nearby.all(other => temperature > other.temperature + 1)
+  if is_hot or nearby.all(other => temperature < other.temperature - 1) {
+    expect Curve.of_log(log) == Curve.of_log(log[..at] + log[at + 1..])
+  }
+}
+
+test "a wild time leaves no trace" {
+  var log = logged(healthy)
+  log[300].second = each(0, 250, 310, 99_999)
+  expect Curve.of_log(log) == Curve.of_log(log[..300] + log[301..])
+}
+
+test "a wild first or last reading isn't kept, and doesn't spoil the rest" {
+  var log = logged(healthy)
+  log[each(0, log.size - 1)] = reading_at(each(0, 99_999), each(0.0, 999.0))
+  expect Curve.of_log(log).readings.size >= log.size - 3
+  expect Curve.of_log(log).readings.all(kept => logged(healthy)[kept.second] == kept)
+}
+
+test "a real jump is believed" {
+  curve = Curve.of_log(readings_of([100, 100, 100, 140, 140, 140]))
+  expect curve.readings.map(kept => kept.temperature) == [100, 100, 140, 140]
+}
+
+test "temperatures between readings are interpolated" {
+  curve = Curve { readings: [reading_at(10, 100.0), reading_at(14, 102.0)] }
+  expect is_near(curve.temperature_at(10), 100.0) and is_near(curve.temperature_at(13), 101.5)
+  expect curve.temperature_at(each(9, 15)) is none
+}
+
+test "the rate is in degrees a minute, and needs fifteen seconds of readings" {
+  interval = each(1, 5)
+  readings = List.filled_by(100, i => reading_at(i * interval, 100.0 + 0.2 * F64(i * interval)))
+  expect is_near(trend(readings, 60)?.rate, 12.0)
+  expect is_near(trend(readings, 60)?.temperature, 112.0)
+  expect trend(readings, 14) is none and trend(readings, 15) is not none
+  expect trend(readings, 9999) is none
+}

@@ -1,0 +1,52 @@
+// Made-up roasts for the tests.
+import random
+import ./reading { Degrees, Reading, Temperature }
+
+// Pairs of a second and the rate of rise at that second, in degrees a minute.
+pub type Shape = List<(Int, F64)>
+
+// This falls from 200° to its low point at 1:20, and then rises more and more slowly.
+pub const healthy: Shape = [
+  (0, -260.0),
+  (25, -110.0),
+  (55, -30.0),
+  (80, 0.0),
+  (120, 20.0),
+  (270, 15.0),
+  (480, 9.0),
+  (600, 5.5),
+  (720, 4.0),
+]
+
+pub fn reading_at(second: Int, temperature: F64) -> Reading {
+  degrees = Degrees.from_float(temperature, :half_even) else panic("it isn't a number")
+  Reading { second, temperature: Temperature.of(degrees) else panic("it's out of range") }
+}
+
+// One reading a second, from 0.
+pub fn readings_of(temperatures: [Int]) -> List<Reading> {
+  List.filled_by(temperatures.size, second => reading_at(second, F64(temperatures[second])))
+}
+
+// Logs a roast of this shape, with readings that are off by up to `noise` degrees.
+pub fn logged(shape: Shape, interval: Int = 1, noise: F64 = 0.0, seed: u64 = 0) -> List<Reading> {
+  var readings = List<Reading>(), temperature = 200.0, rng = random.new(seed)
+  for part in 1..shape.size {
+    (start, first_rate) = shape[part - 1]
+    (end, last_rate) = shape[part]
+    for second in start..end {
+      if second % interval == 0 {
+        readings.push(reading_at(second, temperature + noise * (2.0 * rng.float() - 1.0)))
+      }
+
+      share = (F64(second - start) + 0.5) / F64(end - start)
+      temperature += (first_rate + share * (last_rate - first_rate)) / 60.0
+    }
+  }
+
+  readings
+}
+
+pub fn is_near(value: F64?, expected: F64, margin: F64 = 0.001) -> Bool {
+  value is some(found) and (found - expected).abs() <= margin
+}
