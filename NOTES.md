@@ -11,6 +11,11 @@ SPEC.md is a short brief. These are the guesses that the owner may want to chang
 1. The phase lengths add up to the whole roast, to the second.
 2. One wild reading never triggers a milestone or a warning.
 3. If the target temperature and the target final phase call for different finishing times, I see both.
-4. My milestones are always in order, and a stray key never moves one that I've marked.
+4. My milestones are always in order, and tapping one again never moves it.
 5. My favorite's milestones line up with this batch's.
 6. A finished roast is never lost without my being told, and never replaces another.
+
+## Other rules
+- A reading is wild if it's over a degree hotter or colder than all of the two readings on each side, or if its time is out of step with theirs.
+- The low point takes a fall of ten degrees and then a rise of two. A flat bottom is timed at its middle.
+- If a milestone is missed, the phase before it runs on to the next milestone. So with no yellowing, all the time before first crack counts as drying.

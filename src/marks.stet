@@ -1,0 +1,117 @@
+// The milestones that the roaster marks with a key, and the phases between them.
+import ./reading { Second }
+
+// These are in the order that they happen.
+pub table Tap | title: Str {
+  yellowing   | "Yellowing"
+  first_crack | "First crack"
+  tipped      | "Tipped out"
+}
+
+pub type Marks {
+  pub readonly yellowing: Second? = none,
+  pub readonly first_crack: Second? = none,
+  pub readonly tipped: Second? = none,
+}
+  // **In order.** Any of them may have been missed.
+  claim in_order(@yellowing, @first_crack)
+    and in_order(@first_crack, @tipped)
+    and in_order(@yellowing, @tipped)
+
+fn in_order(earlier: Second?, later: Second?) -> Bool {
+  if earlier is some(first) and later is some(second) { first <= second } else { true }
+}
+
+pub fn Marks.new() -> Marks { Marks {} }
+
+pub fn Marks.get(self, tap: Tap) -> Second? {
+  match tap {
+    :yellowing => @yellowing
+    :first_crack => @first_crack
+    :tipped => @tipped
+  }
+}
+
+pub fn Marks.last_tap(self) -> Tap? {
+  if @tipped is not none { return :tipped }
+  if @first_crack is not none { return :first_crack }
+  if @yellowing is not none { :yellowing } else { none }
+}
+
+// Returns the time of the last mark, or 0 if there's none.
+pub fn Marks.latest(self) -> Second { @tipped else @first_crack else @yellowing else 0 }
+
+// Returns false, and changes nothing, if this milestone or a later one is already marked.
+pub fn Marks.mark(edit self, tap: Tap, second: Second) -> Bool {
+  require second >= @latest()
+
+  claim result == every other in Tap.all { Int(other) < Int(tap) or (old self).get(other) is none }
+  claim every other: Tap {
+    @get(other) == if result and other == tap { some(second) } else { (old self).get(other) }
+  }
+
+  if @last_tap() is some(last) and Int(last) >= Int(tap) { return false }
+  match tap {
+    :yellowing => @yellowing = second
+    :first_crack => @first_crack = second
+    :tipped => @tipped = second
+  }
+
+  true
+}
+
+// Takes back the last mark, and says which it was.
+pub fn Marks.undo(edit self) -> Tap? {
+  claim every other: Tap {
+    @get(other) == if result == some(other) { none } else { (old self).get(other) }
+  }
+
+  last = try @last_tap()
+  match last {
+    :yellowing => @yellowing = none
+    :first_crack => @first_crack = none
+    :tipped => @tipped = none
+  }
+
+  last
+}
+
+// Moves the last mark, for a key that was tapped early or late. It can't pass the mark before it.
+pub fn Marks.move_last(edit self, second: Second) {
+  var moved = self
+  tap = moved.undo() else return
+  if second >= moved.latest() and moved.mark(tap, second) { self = moved }
+}
+
+// The length of each phase in seconds, or its share in percent. The final phase, which roasters
+// also call development, runs from first crack to tipping out.
+pub data Phases { drying: Size, browning: Size, final: Size }
+
+// Splits a roast that has lasted `total` seconds. If a milestone was missed, the phase before it
+// runs on to the next one.
+pub fn Marks.phases(self, total: Second) -> Phases {
+  require total >= @latest()
+
+  // **The phases add up.**
+  claim result.drying + result.browning + result.final == total
+  claim if @yellowing is some(second) { result.drying == second } else { result.browning == 0 }
+  claim result.final == if @first_crack is some(second) { total - second } else { 0 }
+
+  browning_end = @first_crack else total
+  drying_end = @yellowing else browning_end
+  Phases { drying: drying_end, browning: browning_end - drying_end, final: total - browning_end }
+}
+
+// Shares out `whole`, such as 100 percent or the width of a bar. The boundaries are rounded, and
+// not the lengths, so that nothing is gained or lost.
+pub fn Phases.shares_of(self, whole: u16) -> Phases {
+  claim result.drying + result.browning + result.final
+    == if @drying + @browning + @final == 0 { 0 } else { Int(whole) }
+
+  total = @drying + @browning + @final
+  if total == 0 { return self }
+
+  drying_end = (@drying * whole + total / 2) / total
+  browning_end = ((@drying + @browning) * whole + total / 2) / total
+  Phases { drying: drying_end, browning: browning_end - drying_end, final: whole - browning_end }
+}
