@@ -19,3 +19,5 @@ SPEC.md is a short brief. These are the guesses that the owner may want to chang
 - A reading is wild if it's over a degree hotter or colder than all of the two readings on each side, or if its time is out of step with theirs.
 - The low point takes a fall of ten degrees and then a rise of two. A flat bottom is timed at its middle.
 - If a milestone is missed, the phase before it runs on to the next milestone. So with no yellowing, all the time before first crack counts as drying.
+- The roast's clock follows the times in the log, and runs on between readings. After 30 seconds with no reading, the screen says so.
+- When the log is emptied, replaced or goes back to the start of a roast, the next batch begins. The marks of a batch that wasn't tipped out go with it.

@@ -59,6 +59,11 @@ fn lies_between(middle: Reading, before: Reading, after: Reading) -> Bool {
     and middle.temperature <= max(before.temperature, after.temperature) + noise
 }
 
+// Drops the readings after this second.
+pub fn Curve.end_at(edit self, second: Second) {
+  @readings.truncate(@readings.partition_point(each => each.second <= second))
+}
+
 // Returns the readings from `first` to `last`, including both.
 pub fn Curve.between(self, first: Int, last: Int) -> [Reading] { during(@readings, first, last) }
 

@@ -1,0 +1,111 @@
+import ./samples { healthy, logged, reading_at }
+
+// Gives the batch each reading at the time that it was taken.
+fn Batch.play(edit self, readings: [Reading]) {
+  for each in readings {
+    @tick(1s * each.second)
+    @add_lines(log.Lines { readings: [each] })
+  }
+}
+
+fn batch_at(second: Size) -> Batch {
+  var batch = Batch.new()
+  batch.tick(1s * second)
+  batch.add_lines(log.Lines { readings: logged(healthy)[..second + 1] })
+  batch.play(logged(healthy)[second + 1..second + 3])
+  batch
+}
+
+test "a roast is followed from its first reading to tipping out" {
+  readings = logged(healthy)
+  var batch = Batch.new()
+  expect batch.tap(:yellowing) fails Refusal.not_started
+
+  batch.play(readings[..271])
+  expect batch.roast.low_point is some(second) and 79 <= second <= 81
+  batch.tap(:yellowing)
+  expect batch.tap(:yellowing) fails Refusal.already_past
+
+  batch.play(readings[271..481])
+  batch.tap(:first_crack)
+  batch.play(readings[481..601])
+  batch.tap(:tipped)
+  batch.play(readings[601..])
+  expect batch.length() == 600 and batch.roast.curve.readings.last()?.second == 600
+  expect batch.phases() == Phases { drying: 270, browning: 210, final: 120 }
+
+  expect batch.undo() == :tipped
+  expect batch.length() == 719 and batch.roast.curve.readings.last()?.second == 718
+}
+
+test "a tap just after a wild time is timed by the honest readings" {
+  var batch = batch_at(268)
+  batch.add_lines(log.Lines { readings: [reading_at(each(0, 99_999), 150.0)] })
+  batch.tap(:yellowing)
+  expect batch.roast.marks.yellowing == 270 and batch.number == 1
+}
+
+test "taps are still timed when the logger has stopped, and the silence is reported" {
+  var batch = batch_at(268)
+  batch.tick(299s)
+  expect batch.silence() is none
+  batch.tick(300s)
+  batch.tap(:yellowing)
+  expect batch.silence() == 30 and batch.roast.marks.yellowing == 300
+}
+
+test "a mark can be nudged, but not into the future" {
+  var batch = batch_at(268)
+  batch.tap(:yellowing)
+  batch.nudge(1)
+  expect batch.roast.marks.yellowing == 270
+  batch.nudge(-1)
+  expect batch.roast.marks.yellowing == 269
+}
+
+test "a dip after a tap isn't the low point, unless the tap is taken back" {
+  var batch = batch_at(40)
+  batch.tap(:yellowing)
+  batch.play(logged(healthy)[43..200])
+  expect batch.roast.low_point is none
+  _ = batch.undo()
+  expect batch.roast.low_point is not none
+}
+
+test "a log that goes back to the start is the next batch" {
+  var batch = batch_at(268)
+  batch.tap(:yellowing)
+  batch.add_lines(log.Lines { readings: logged(healthy)[..10] })
+  expect batch.number == 2 and batch.roast.marks.yellowing is none
+  expect batch.roast.curve.readings == logged(healthy)[1..9]
+}
+
+test "a wild time at the start of the next batch doesn't hide it" {
+  var batch = batch_at(268), next = copy logged(healthy)[..10]
+  next[each(0..3)].second = 9999
+  batch.add_lines(log.Lines { readings: next })
+  expect batch.number == 2 and batch.length() < 10
+}
+
+type Step = read(Reading) | wait(u8) | tap(Tap) | undo | nudge(i8)
+
+test "whatever is logged or tapped, the phases add up" (steps: List<Step>) {
+  var batch = Batch.new(), now = 0s
+  for step in steps {
+    match step {
+      :read(each) => if each.second <= 100_000_000 {
+        batch.add_lines(log.Lines { readings: [each] })
+      }
+      :wait(seconds) => {
+        now += 1s * Int(seconds)
+        batch.tick(now)
+      }
+      :tap(tap) => batch.tap(tap) catch _ {}
+      :undo => _ = batch.undo()
+      :nudge(seconds) => batch.nudge(Int(seconds))
+    }
+
+    phases = batch.phases()
+    expect phases.drying + phases.browning + phases.final == batch.length()
+  }
+}
