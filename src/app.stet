@@ -1,15 +1,45 @@
-// The state of the interface. There are no ports here, so the caller brings the readings.
-import ./log
-import ./reading { Reading }
+// The state of the interface, and what the roaster can do to it. There are no ports here.
+import ./batch { Batch }
+import ./marks { Tap }
+import ./reading { time_text }
 
 pub data App {
-  readings: List<Reading> = [],
-  unreadable_lines: Size = 0,
+  batch: Batch,
+  // The answer to the last key, which is shown for a few seconds.
+  notice: Text? = none,
   // Why the log can't be read at the moment.
   log_problem: Text? = none,
 }
 
-pub fn App.add_lines(edit self, lines: log.Lines) {
-  @readings.extend(lines.readings)
-  @unreadable_lines += lines.unreadable
+pub fn App.new() -> App { App { batch: Batch.new() } }
+
+pub fn App.tap(edit self, tap: Tap) {
+  @batch.tap(tap) catch refusal {
+    @notice = refusal.message
+    return
+  }
+
+  @notice = "{tap.title} at {time_text(@batch.length())}."
+}
+
+pub fn App.undo(edit self) {
+  @notice = if @batch.undo() is some(tap) { "{tap.title} is taken back." } else { none }
+}
+
+pub fn App.nudge(edit self, seconds: Int) {
+  @batch.nudge(seconds)
+  marks = @batch.roast.marks
+  @notice = marks.last_tap().map(tap => "{tap.title} at {time_text(marks.latest())}.")
+}
+
+const quit_question = "This roast isn't finished. Press q again to quit."
+
+// Returns true if the program should end. Quitting would lose the marks of a roast that's under
+// way, so that takes a second press while the question is showing.
+pub fn App.ask_to_quit(edit self) -> Bool {
+  has_marks_to_lose = @batch.roast.marks.last_tap() is not none and not @batch.is_finished()
+  if not has_marks_to_lose or (@notice is some(notice) and notice == quit_question) { return true }
+
+  @notice = quit_question
+  false
 }

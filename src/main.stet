@@ -23,7 +23,8 @@ const time_to_stop = 5s
 type State { app: App, follower: Follower }
 
 // The beans won't wait, so a log that can't be read is reported and tried again.
-fn poll_log(path: Path, edit state: State) {
+fn poll_log(path: Path, edit state: State, now: Duration) {
+  state.app.batch.tick(now)
   news = state.follower.look(path) catch e {
     state.app.log_problem = "Can't read the log: {e}"
     return
@@ -32,10 +33,10 @@ fn poll_log(path: Path, edit state: State) {
   state.app.log_problem = none
   match news {
     :nothing => {}
-    :more(lines) => state.app.add_lines(lines)
+    :more(lines) => state.app.batch.add_lines(lines)
     :restarted(lines) => {
-      state.app = App {}
-      state.app.add_lines(lines)
+      state.app.batch.start_next()
+      state.app.batch.add_lines(lines)
     }
   }
 }
@@ -45,7 +46,7 @@ fn run_on_screen(log: Path, edit state: State) -> ui.Ending {
   (ending, received) = terminal.full_screen(time_to_stop, screen => with ScreenIo = screen.io() {
     options = ui.Options { uses_mouse: false }
     ui.run(edit state, options, (edit draft, edit provider) => with ui.View = edit provider {
-      if ui.every("poll", poll_interval) { poll_log(log, edit draft) }
+      if ui.every("poll", poll_interval) { poll_log(log, edit draft, ui.elapsed()) }
       view.show(edit draft.app)
     })
   })
@@ -57,7 +58,7 @@ fn run_on_screen(log: Path, edit state: State) -> ui.Ending {
 
 fn main() -> u8 {
   options = cli.read<Options>("roast") catch e { return cli.report(e) }
-  var state = State { app: App {}, follower: Follower.new() }
+  var state = State { app: App.new(), follower: Follower.new() }
   ending = run_on_screen(options.log.path(), edit state) catch e {
     return io.report(1, "roast: can't use the terminal: {e}")
   }

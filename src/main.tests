@@ -20,8 +20,8 @@ test "it waits for the log, and then follows it" with scenarios {
     program = start_command("beans.csv", has_terminal: true)
     expect settled_screen(program).contains("no such file")
 
-    write_file("beans.csv", "0,200\n1,197\n")
-    expect settled_screen(program).contains("0:01  197.0°")
+    write_file("beans.csv", "0,200\n1,197\n2,194\n")
+    expect settled_screen(program).contains("197.0°")
     expect not screen(program).contains("no such file")
 
     program.type_text("q")

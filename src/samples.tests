@@ -5,7 +5,7 @@ import ./reading { Degrees, Reading, Temperature }
 // Pairs of a second and the rate of rise at that second, in degrees a minute.
 pub type Shape = List<(Int, F64)>
 
-// This falls from 200° to its low point at 1:20, and then rises more and more slowly.
+// This falls from 220° to its low point at 1:20, and then rises more and more slowly.
 pub const healthy: Shape = [
   (0, -260.0),
   (25, -110.0),
@@ -30,7 +30,7 @@ pub fn readings_of(temperatures: [Int]) -> List<Reading> {
 
 // Logs a roast of this shape, with readings that are off by up to `noise` degrees.
 pub fn logged(shape: Shape, interval: Int = 1, noise: F64 = 0.0, seed: u64 = 0) -> List<Reading> {
-  var readings = List<Reading>(), temperature = 200.0, rng = random.new(seed)
+  var readings = List<Reading>(), temperature = 220.0, rng = random.new(seed)
   for part in 1..shape.size {
     (start, first_rate) = shape[part - 1]
     (end, last_rate) = shape[part]

@@ -1,17 +1,109 @@
 // What the screen shows, and what each key does.
 import extra/term_ui as ui
+import extra/tui { Run, Style }
 import ./app { App }
+import ./batch { Batch }
+import ./chart
+import ./figures
 import ./reading { as_float, degrees_text, time_text }
 
+const notice_time = 4s
+const panel_width = 33
+
+const bold = Style { bold: true }
+const problem_style = Style { color: :red, bold: true }
+
+// This runs again after every key or timer, so it changes the state only inside a handler.
 pub fn show(edit app: App) {
-  if app.readings.last() is some(latest) {
-    ui.label("{time_text(latest.second)}  {degrees_text(as_float(latest.temperature))}")
+  handle_keys(edit app)
+  headline(app.batch)
+  alert(app)
+  ui.row(height: :fill, gap: 1, () => {
+    ui.canvas((edit frame) => chart.draw(edit frame, app.batch.roast, app.batch.length()))
+    ui.column(width: :fixed(panel_width), () => figure_table(app))
+  })
+
+  status_line(edit app)
+  ui.key_help()
+}
+
+fn handle_keys(edit app: App) {
+  if is_letter_pressed('y', 'Y', "yellowing") { app.tap(:yellowing) }
+  if is_letter_pressed('c', 'C', "crack") { app.tap(:first_crack) }
+  if is_letter_pressed('t', 'T', "tip out") { app.tap(:tipped) }
+  if is_letter_pressed('u', 'U', "undo") { app.undo() }
+  if ui.is_pressed(:left, help: "earlier") { app.nudge(-1) }
+  if ui.is_pressed(:right, help: "later") { app.nudge(1) }
+  if is_letter_pressed('q', 'Q', "quit") and app.ask_to_quit() { ui.quit() }
+}
+
+// First crack shouldn't be missed because Caps Lock was on.
+fn is_letter_pressed(lower: Char, upper: Char, help: Str) -> Bool {
+  ui.is_pressed(:char(lower), help: help) or ui.is_pressed(:char(upper))
+}
+
+fn headline(batch: Batch) {
+  latest =
+    batch.roast.curve.readings.last() else return ui.label("Waiting for readings", style: bold)
+  trend = batch.roast.curve.trend_at(latest.second)
+  ui.styled_text(
+    runs: [
+      Run { text: "{time_text(batch.length())}  ", style: bold },
+      Run { text: "{degrees_text(as_float(latest.temperature))}  ", style: bold },
+      Run { text: if trend is some(line) { "{rate_text(line.rate)}  " } else { "" }, style: bold },
+      Run { text: stage(batch) },
+    ],
+    wraps: false,
+  )
+}
+
+fn rate_text(rate: F64) -> Text {
+  "{if rate > 0.0 { "+" } else { "" }}{degrees_text(rate)}/min"
+}
+
+fn stage(batch: Batch) -> Str {
+  match batch.roast.marks.last_tap() {
+    none => "Drying"
+    some(:yellowing) => "Browning"
+    some(:first_crack) => "Final phase"
+    some(:tipped) => "Finished"
+  }
+}
+
+// This row is kept even when it's empty, so that the screen doesn't jump.
+fn alert(app: App) {
+  text = if app.batch.silence() is some(seconds) {
+    "No readings for {time_text(seconds)}"
   } else {
-    ui.label("Waiting for readings")
+    ""
   }
 
-  if app.log_problem is some(problem) { ui.label(problem) }
-  ui.spacer()
-  if ui.is_pressed(:char('q'), help: "quit") { ui.quit() }
-  ui.key_help()
+  ui.label(text, style: problem_style)
+}
+
+fn figure_table(app: App) {
+  for row, text in figures.rows(app.batch.roast, app.batch.length()) {
+    if row == figures.first_phase_row { ui.label("") }
+    ui.label(text)
+  }
+}
+
+fn status_line(edit app: App) {
+  if app.notice is some(notice) {
+    ui.label(notice, style: bold)
+
+    // The timer is named after the notice, so a new notice gets its full time.
+    if ui.after(notice, notice_time) { app.notice = none }
+  } else if app.log_problem is some(problem) {
+    ui.label(problem, style: problem_style)
+  } else {
+    count = app.batch.unreadable_lines
+    text = if count > 0 {
+      "Skipped {count.with_noun("line", "lines")} of the log with no reading."
+    } else {
+      ""
+    }
+
+    ui.label(text, style: Style { dim: true })
+  }
 }

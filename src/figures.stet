@@ -1,0 +1,51 @@
+// The table of milestones and phases.
+import ./reading { Second, time_text }
+import ./roast { Roast }
+
+const titles = [
+  "Low point",
+  "Yellowing",
+  "First crack",
+  "Tipped out",
+  "Drying",
+  "Browning",
+  "Final phase",
+  "Whole roast",
+]
+
+// The rows before this one are milestones, and the rest are lengths.
+pub const first_phase_row = 4
+
+pub fn rows(roast: Roast, length: Second) -> List<Text> {
+  cells = column(roast, length)
+  List.filled_by(titles.size, row => "{titles[row].pad_end(11)}{cells[row].pad_start(11)}")
+}
+
+fn column(roast: Roast, length: Second) -> [Text; 8] {
+  phases = roast.marks.phases(length)
+  percent = phases.shares_of(100)
+  [
+    milestone(roast, roast.low_point),
+    milestone(roast, roast.marks.yellowing),
+    milestone(roast, roast.marks.first_crack),
+    milestone(roast, roast.marks.tipped),
+    phase(phases.drying, percent.drying),
+    phase(phases.browning, percent.browning),
+    phase(phases.final, percent.final),
+    cell(length, ""),
+  ]
+}
+
+fn milestone(roast: Roast, when: Second?) -> Text {
+  second = when else return "-     "
+  cell(
+    second,
+    if roast.curve.temperature_at(second) is some(heat) { "{heat.to_fixed(0)}°" } else { "" },
+  )
+}
+
+fn phase(seconds: Size, percent: Size) -> Text {
+  if seconds == 0 { "-     " } else { cell(seconds, "{percent}%") }
+}
+
+fn cell(seconds: Size, detail: Str) -> Text { "{time_text(seconds)} {detail.pad_start(4)}" }
