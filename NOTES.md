@@ -21,3 +21,4 @@ SPEC.md is a short brief. These are the guesses that the owner may want to chang
 - If a milestone is missed, the phase before it runs on to the next milestone. So with no yellowing, all the time before first crack counts as drying.
 - The roast's clock follows the times in the log, and runs on between readings. After 30 seconds with no reading, the screen says so.
 - When the log is emptied, replaced or goes back to the start of a roast, the next batch begins. The marks of a batch that wasn't tipped out go with it.
+- Correcting the marks of a finished batch updates its file. A batch that was never tipped out isn't saved.

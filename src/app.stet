@@ -9,6 +9,10 @@ pub data App {
   notice: Text? = none,
   // Why the log can't be read at the moment.
   log_problem: Text? = none,
+  // Why a finished roast hasn't been saved.
+  save_problem: Text? = none,
+  // The file that this batch is saved in.
+  saved_as: Text? = none,
 }
 
 pub fn App.new() -> App { App { batch: Batch.new() } }

@@ -2,8 +2,7 @@
 // what time it is, on any clock that doesn't go back.
 import ./curve { Curve }
 import ./log
-import ./low_point
-import ./marks { Phases, Tap }
+import ./marks { Marks, Phases, Tap }
 import ./reading { Reading, Second }
 import ./roast { Roast }
 import ./roast_clock { RoastClock }
@@ -40,7 +39,7 @@ pub fn Batch.add_lines(edit self, lines: log.Lines) {
   }
 
   @unreadable_lines += lines.unreadable
-  @refresh()
+  @refresh(@roast.marks)
 }
 
 // A logger may add the next batch to the same file. It takes two readings from the start of a
@@ -57,20 +56,7 @@ fn Batch.hear(edit self, heard: Reading) {
   @last_heard = @now
 }
 
-// Works out the curve and the low point again. What the probe says once the beans are out isn't
-// part of the roast, and a dip after a tap isn't the early low point.
-fn Batch.refresh(edit self) {
-  claim @roast.marks == old @roast.marks
-
-  marks = @roast.marks
-  @roast.curve = Curve.of_log(@logged)
-  if marks.tipped is some(end) { @roast.curve.end_at(end) }
-
-  found = low_point.find(@roast.curve.readings)
-  first_tap = marks.yellowing else marks.first_crack else marks.tipped
-  is_late = found is some(low) and first_tap is some(tapped) and low > tapped
-  @roast.low_point = if is_late { none } else { found }
-}
+fn Batch.refresh(edit self, marks: Marks) { @roast = Roast.new(Curve.of_log(@logged), marks) }
 
 pub fn Batch.has_started(self) -> Bool { @clock.second(@now) is not none }
 
@@ -105,19 +91,23 @@ pub table Refusal | message: Str {
 
 pub fn Batch.tap(edit self, tap: Tap) {
   if not @has_started() { fail Refusal.not_started }
-  if not @roast.marks.mark(tap, @clock_second()) { fail Refusal.already_past }
-  @refresh()
+
+  var marks = copy @roast.marks
+  if not marks.mark(tap, @clock_second()) { fail Refusal.already_past }
+  @refresh(marks)
 }
 
 pub fn Batch.undo(edit self) -> Tap? {
-  undone = @roast.marks.undo()
-  @refresh()
+  var marks = copy @roast.marks
+  undone = marks.undo()
+  @refresh(marks)
   undone
 }
 
 // Moves the last mark by this many seconds, but not into the future.
 pub fn Batch.nudge(edit self, seconds: Int) {
-  second = Second.of(@roast.marks.latest() + seconds) else return
-  if second <= @clock_second() { @roast.marks.move_last(second) }
-  @refresh()
+  var marks = copy @roast.marks
+  second = Second.of(marks.latest() + seconds) else return
+  if second <= @clock_second() { marks.move_last(second) }
+  @refresh(marks)
 }

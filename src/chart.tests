@@ -1,5 +1,4 @@
-import ./marks { Marks }
-import ./samples { healthy, logged }
+import ./samples { healthy, logged, marked }
 
 fn drawn(roast: Roast, length: Second, size: (Int, Int)) -> Text {
   var frame = Frame.new(size)
@@ -7,11 +6,7 @@ fn drawn(roast: Roast, length: Second, size: (Int, Int)) -> Text {
   frame.text()
 }
 
-fn yellowed_roast() -> Roast {
-  var marks = Marks.new()
-  _ = marks.mark(:yellowing, 270)
-  Roast { curve: Curve.of_log(logged(healthy)[..421]), low_point: 80, marks }
-}
+fn yellowed_roast() -> Roast { marked(logged(healthy)[..421], yellowing: 270) }
 
 test "the chart has the temperature, its rate of rise and the milestones" {
   expect drawn(yellowed_roast(), 420, (46, 20)).lines() == [

@@ -1,5 +1,6 @@
 // The readings that can be trusted, and how fast they rise. Milestones, warnings and countdowns are
 // all worked out from a Curve, so a wild reading that's kept out of it can't reach them.
+import json { Json }
 import ./reading { Degrees, Reading, Second, as_float }
 
 // How far a reading may stray outside its neighbors and still pass for the probe's usual noise.
@@ -10,6 +11,8 @@ pub const rate_window = 30
 
 pub type Curve { pub readonly readings: List<Reading> = [] }
   claim every i in 1..@readings.size { @readings[i - 1].second < @readings[i].second }
+
+pub Curve is Json
 
 pub fn Curve.empty() -> Curve { Curve {} }
 

@@ -4,23 +4,28 @@
 import cli
 import io
 import screen_io { ScreenIo }
+import system
 import terminal
 import extra/term_ui as ui
 import ./app { App }
+import ./archive { Archive }
 import ./follower { Follower }
 import ./view
 
 // Follows a coffee roast, from a log that has a time and a bean temperature on each line.
-data Options { log: cli.File }
+data Options {
+  log: cli.File,
+  save_in: cli.File?,  // the folder for finished roasts (default: roasts)
+}
 
-Options is cli.Cli { log as "LOG" }
+Options is cli.Cli { log as "LOG", save_in as "--save-in FOLDER" }
 
 const poll_interval = 200ms
 
 // How long the program has to finish after a signal such as SIGTERM.
 const time_to_stop = 5s
 
-type State { app: App, follower: Follower }
+type State { app: App, follower: Follower, archive: Archive }
 
 // The beans won't wait, so a log that can't be read is reported and tried again.
 fn poll_log(path: Path, edit state: State, now: Duration) {
@@ -41,12 +46,27 @@ fn poll_log(path: Path, edit state: State, now: Duration) {
   }
 }
 
+fn save_finished(folder: Path, edit state: State) {
+  batch = state.app.batch
+  if batch.is_finished() { state.archive.keep(batch.number, batch.roast) }
+
+  state.app.save_problem = none
+  state.archive.save(folder) catch e { state.app.save_problem = "Not saved: {e}" }
+  name = if batch.is_finished() { state.archive.saved_name(batch.number) } else { none }
+  state.app.saved_as = name.map(file => "{folder.display()}/{file}")
+}
+
 // Takes over the terminal, runs the view until it ends, and then puts the terminal back.
-fn run_on_screen(log: Path, edit state: State) -> ui.Ending {
+fn run_on_screen(log: Path, folder: Path, edit state: State) -> ui.Ending {
   (ending, received) = terminal.full_screen(time_to_stop, screen => with ScreenIo = screen.io() {
     options = ui.Options { uses_mouse: false }
     ui.run(edit state, options, (edit draft, edit provider) => with ui.View = edit provider {
-      if ui.every("poll", poll_interval) { poll_log(log, edit draft, ui.elapsed()) }
+      if ui.every("poll", poll_interval) {
+        // Saving comes first, since the log may have moved on to the next batch.
+        save_finished(folder, edit draft)
+        poll_log(log, edit draft, ui.elapsed())
+      }
+
       view.show(edit draft.app)
     })
   })
@@ -58,13 +78,19 @@ fn run_on_screen(log: Path, edit state: State) -> ui.Ending {
 
 fn main() -> u8 {
   options = cli.read<Options>("roast") catch e { return cli.report(e) }
-  var state = State { app: App.new(), follower: Follower.new() }
-  ending = run_on_screen(options.log.path(), edit state) catch e {
-    return io.report(1, "roast: can't use the terminal: {e}")
-  }
-
-  match ending {
+  folder: Path = if options.save_in is some(chosen) { chosen.path() } else { "roasts" }
+  var state = State { app: App.new(), follower: Follower.new(), archive: Archive.new() }
+  code: u8 = match run_on_screen(options.log.path(), folder, edit state) {
     :quit => 0
     :interrupted => 130  // as a shell reports Ctrl-C
+  } catch e {
+    io.report(1, "roast: can't use the terminal: {e}")
   }
+
+  // However the screen ended, a finished roast is saved, or else printed.
+  save_finished(folder, edit state)
+  if state.app.saved_as is some(file) { Console.print("Saved as {file}") }
+  problem = state.app.save_problem else return code
+  for roast in state.archive.unsaved() { Console.print(roast.to_json()) }
+  io.report(1, "roast: {system.unquoted_line(problem)}. Each unsaved roast is printed above.")
 }

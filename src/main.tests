@@ -1,7 +1,11 @@
 // These tests run the real main on a simulated machine, so a whole roast takes a moment.
 import tasks
 import extra/tui
-import server/scenarios { HostProcess, run_command, start_command, write_file }
+import server/scenarios {
+  HostProcess, main_host, read_file, run_command, start_command, write_file,
+}
+import ./roast { Roast }
+import ./samples { healthy, logged }
 
 fn screen(program: HostProcess) -> Text {
   var pane = tui.Pane.new(80, 24, 0)
@@ -26,6 +30,64 @@ test "it waits for the log, and then follows it" with scenarios {
 
     program.type_text("q")
     expect program.wait_for_exit(1s) == 0
+  })
+}
+
+fn write_log(seconds: Size) {
+  lines = logged(healthy)[..seconds + 1].map(each => "{each.second},{each.temperature}\n")
+  write_file("beans.csv", lines.join(""))
+}
+
+// Starts the program on a log that's five minutes long.
+fn start_roast(options: Str = "") -> HostProcess {
+  write_log(300)
+  program = start_command("beans.csv {options}", has_terminal: true)
+  expect settled_screen(program).contains("Drying")
+  program
+}
+
+fn saved(path: Str) -> Roast {
+  Roast.from_json(read_file(path) else panic("{path} is missing"))
+}
+
+test "each batch is saved when it's tipped out, and the next starts afresh" with scenarios {
+  scenarios.run(main, autostart: false, () => {
+    program = start_roast()
+    program.type_text("yt")
+    _ = tasks.sleep(4s)
+    expect settled_screen(program).contains("Saved as roasts/batch-1.json")
+
+    write_log(200)
+    expect settled_screen(program).contains("3:19  132.9°")
+    program.type_text("tq")
+    expect program.wait_for_exit(1s) == 0
+    expect saved("roasts/batch-1.json").marks.yellowing == 299
+    expect saved("roasts/batch-2.json").marks.yellowing is none
+  })
+}
+
+test "a roast is saved though the program is stopped right after the tap" with scenarios {
+  scenarios.run(main, autostart: false, () => {
+    program = start_roast("--save-in kenya")
+    program.type_text("t")
+    _ = tasks.sleep(10ms)
+    program.signal(:term)
+    _ = program.wait_for_exit(1s)
+    expect saved("kenya/batch-1.json").marks.tipped == 299
+  })
+}
+
+test "a roast that can't be saved is reported, and printed at the end" with scenarios {
+  scenarios.run(main, autostart: false, () => {
+    program = start_roast()
+    main_host().edit_disk(disk => disk.free_bytes = 0)
+    program.type_text("t")
+    _ = tasks.sleep(4s)
+    expect settled_screen(program).contains("Not saved")
+
+    program.type_text("q")
+    expect program.wait_for_exit(1s) == 1
+    expect program.terminal_output().contains(`"marks":{"tipped":299}`)
   })
 }
 

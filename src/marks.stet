@@ -1,4 +1,5 @@
 // The milestones that the roaster marks with a key, and the phases between them.
+import json { Json }
 import ./reading { Second }
 
 // These are in the order that they happen.
@@ -18,7 +19,9 @@ pub type Marks {
     and in_order(@first_crack, @tipped)
     and in_order(@yellowing, @tipped)
 
-fn in_order(earlier: Second?, later: Second?) -> Bool {
+pub Marks is Json
+
+pub fn in_order(earlier: Second?, later: Second?) -> Bool {
   if earlier is some(first) and later is some(second) { first <= second } else { true }
 }
 

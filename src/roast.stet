@@ -1,10 +1,40 @@
-// What's known of one roast, whether it's under way or finished.
+// What's known of one roast, whether it's under way or finished, and how it's saved.
+import json { Json }
 import ./curve { Curve }
-import ./marks { Marks }
+import ./low_point
+import ./marks { Marks, in_order }
 import ./reading { Second }
 
-pub data Roast { curve: Curve, low_point: Second?, marks: Marks }
+pub type Roast {
+  pub readonly curve: Curve,
+  pub readonly low_point: Second?,
+  pub readonly marks: Marks,
+}
+  // The low point comes before everything that's marked.
+  claim in_order(@low_point, @marks.yellowing)
+    and in_order(@low_point, @marks.first_crack)
+    and in_order(@low_point, @marks.tipped)
 
-pub fn Roast.empty() -> Roast {
-  Roast { curve: Curve.empty(), low_point: none, marks: Marks.new() }
+pub fn Roast.empty() -> Roast { Roast.new(Curve.empty(), Marks.new()) }
+
+// What the probe says once the beans are out isn't part of the roast, and a dip after a tap isn't
+// the early low point.
+pub fn Roast.new(take curve: Curve, marks: Marks) -> Roast {
+  claim result.marks == marks
+
+  if marks.tipped is some(end) { curve.end_at(end) }
+  found = low_point.find(curve.readings)
+  first_tap = marks.yellowing else marks.first_crack else marks.tipped
+  Roast { curve, low_point: if in_order(found, first_tap) { found } else { none }, marks }
+}
+
+// The low point is left out, since it follows from the curve.
+data Saved { marks: Marks, curve: Curve }
+Saved is Json { is_saved = true }
+
+pub fn Roast.to_json(self) -> Text { json.encode(Saved { marks: @marks, curve: @curve }) }
+
+pub fn Roast.from_json(bytes: [u8]) -> Roast {
+  saved = json.decode_saved<Saved>(bytes)
+  Roast.new(saved.curve, saved.marks)
 }

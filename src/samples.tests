@@ -1,6 +1,9 @@
 // Made-up roasts for the tests.
 import random
-import ./reading { Degrees, Reading, Temperature }
+import ./curve { Curve }
+import ./marks { Marks }
+import ./reading { Degrees, Reading, Second, Temperature }
+import ./roast { Roast }
 
 // Pairs of a second and the rate of rise at that second, in degrees a minute.
 pub type Shape = List<(Int, F64)>
@@ -45,6 +48,23 @@ pub fn logged(shape: Shape, interval: Int = 1, noise: F64 = 0.0, seed: u64 = 0) 
   }
 
   readings
+}
+
+pub fn marked(
+  readings: [Reading],
+  yellowing: Second? = none,
+  first_crack: Second? = none,
+  tipped: Second? = none,
+) -> Roast {
+  var marks = Marks.new()
+  if yellowing is some(second) { expect marks.mark(:yellowing, second) }
+  if first_crack is some(second) { expect marks.mark(:first_crack, second) }
+  if tipped is some(second) { expect marks.mark(:tipped, second) }
+  Roast.new(Curve.of_log(readings), marks)
+}
+
+pub fn finished(readings: [Reading], tipped: Second = 600) -> Roast {
+  marked(readings, 270, 480, tipped)
 }
 
 pub fn is_near(value: F64?, expected: F64, margin: F64 = 0.001) -> Bool {

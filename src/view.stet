@@ -94,8 +94,10 @@ fn status_line(edit app: App) {
 
     // The timer is named after the notice, so a new notice gets its full time.
     if ui.after(notice, notice_time) { app.notice = none }
-  } else if app.log_problem is some(problem) {
+  } else if (app.save_problem else app.log_problem) is some(problem) {
     ui.label(problem, style: problem_style)
+  } else if app.saved_as is some(file) {
+    ui.label("Saved as {file}", style: Style { color: :green })
   } else {
     count = app.batch.unreadable_lines
     text = if count > 0 {

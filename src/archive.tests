@@ -1,0 +1,53 @@
+import system { FakeDisk }
+import tasks
+import ./samples { finished, healthy, logged }
+
+with Fs, Disk, FileInfo, FileControl = FakeDisk.new()
+
+fn tipped_at(second: Int) -> Roast { finished(logged(healthy, interval: 10), tipped: second) }
+
+fn saved(number: Int) -> Roast { Roast.from_json(io.read("roasts/batch-{number}.json")) }
+
+test "each batch gets the next number, and a correction replaces only its own file" {
+  Fs.files["roasts/batch-9.json"] = copy "my favorite".bytes
+  var archive = Archive.new()
+  for (batch, second) in [(1, 600), (2, 610), (2, 605)] {
+    archive.keep(batch, tipped_at(second))
+    expect archive.saved_name(batch) is none
+    archive.save("roasts")
+  }
+
+  expect io.list_names("roasts") == ["batch-10.json", "batch-11.json", "batch-9.json"]
+  expect saved(10) == tipped_at(600) and saved(11) == tipped_at(605)
+  expect Fs.files["roasts/batch-9.json"] == "my favorite"
+  expect archive.saved_name(2) == "batch-11.json"
+}
+
+test "batches wait until there's room on the disk" {
+  var archive = Archive.new()
+  Fs.free_bytes = 0
+  archive.keep(1, tipped_at(600))
+  archive.keep(2, tipped_at(610))
+  expect archive.save("roasts") fails io.Error { reason: :full, .. }
+  expect archive.unsaved().size == 2
+
+  Fs.free_bytes = 1_000_000
+  archive.save("roasts")
+  expect archive.unsaved().is_empty() and saved(1) == tipped_at(600) and saved(2) == tipped_at(610)
+}
+
+test "roasters that save at once never replace each other, whatever fails" {
+  ends = [600, 610, 620]
+  said_saved = simulate(() => tasks.map(ends, end => {
+    var archive = Archive.new()
+    archive.keep(1, tipped_at(end))
+    archive.save("roasts") catch _ {}
+    archive.saved_name(1)
+  }))
+
+  for roaster, name in said_saved {
+    if name is some(file) {
+      expect Fs.files["roasts/{file}"] == tipped_at(ends[roaster]).to_json()
+    }
+  }
+}
