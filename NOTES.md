@@ -22,3 +22,4 @@ SPEC.md is a short brief. These are the guesses that the owner may want to chang
 - The roast's clock follows the times in the log, and runs on between readings. After 30 seconds with no reading, the screen says so.
 - When the log is emptied, replaced or goes back to the start of a roast, the next batch begins. The marks of a batch that wasn't tipped out go with it.
 - Correcting the marks of a finished batch updates its file. A batch that was never tipped out isn't saved.
+- If yellowing or first crack is late, the favorite waits there. It stops waiting once the beans are 15 degrees hotter than the favorite's were, since the tap was probably missed.

@@ -41,6 +41,9 @@ pub fn Marks.last_tap(self) -> Tap? {
   if @yellowing is not none { :yellowing } else { none }
 }
 
+// Returns whether this milestone or a later one is marked.
+pub fn Marks.is_past(self, tap: Tap) -> Bool { @last_tap() is some(last) and Int(last) >= Int(tap) }
+
 // Returns the time of the last mark, or 0 if there's none.
 pub fn Marks.latest(self) -> Second { @tipped else @first_crack else @yellowing else 0 }
 
@@ -53,7 +56,7 @@ pub fn Marks.mark(edit self, tap: Tap, second: Second) -> Bool {
     @get(other) == if result and other == tap { some(second) } else { (old self).get(other) }
   }
 
-  if @last_tap() is some(last) and Int(last) >= Int(tap) { return false }
+  if @is_past(tap) { return false }
   match tap {
     :yellowing => @yellowing = second
     :first_crack => @first_crack = second

@@ -1,0 +1,106 @@
+// Lines a batch up with the favorite. Each milestone that they share is pinned to its twin, and the
+// favorite is stretched or squeezed in between. After the last pin it runs at its own pace.
+import ./marks { Tap }
+import ./reading { Second, as_float }
+import ./roast { Roast }
+
+// A milestone that hasn't been marked by the time the beans are this much hotter than the
+// favorite's were has been missed.
+const missed_by_degrees = 15.0
+
+// The time of one event in each roast.
+data Pin { batch: Second, favorite: Second }
+
+pub type Alignment { pins: List<Pin> }
+  claim @pins.size >= 1 and @pins[0] == Pin { batch: 0, favorite: 0 }
+  claim every i in 0..@pins.size {
+    every j in i..@pins.size {
+      @pins[i].batch <= @pins[j].batch and @pins[i].favorite <= @pins[j].favorite
+    }
+  }
+
+// Tipping out isn't pinned, so that a final phase that was too long or too short looks it.
+fn Alignment.by_milestones(batch: Roast, favorite: Roast) -> Alignment {
+  var pins: List<Pin> = [Pin { batch: 0, favorite: 0 }]
+  pin(edit pins, batch.low_point, favorite.low_point)
+  pin(edit pins, batch.marks.yellowing, favorite.marks.yellowing)
+  pin(edit pins, batch.marks.first_crack, favorite.marks.first_crack)
+  Alignment { pins }
+}
+
+fn pin(edit pins: List<Pin>, batch: Second?, favorite: Second?) {
+  if batch is some(ours) and favorite is some(theirs) {
+    pins.push(Pin { batch: ours, favorite: theirs })
+  }
+}
+
+// If the batch is late for its next milestone, the favorite waits for it there.
+pub fn Alignment.of(batch: Roast, favorite: Roast, now: Second) -> Alignment {
+  // **Milestones line up,** unless two of the batch's fall in the same second.
+  claim if are_apart(batch) {
+    lines_up(result, batch.low_point, favorite.low_point)
+      and lines_up(result, batch.marks.yellowing, favorite.marks.yellowing)
+      and lines_up(result, batch.marks.first_crack, favorite.marks.first_crack)
+  }
+
+  var alignment = Alignment.by_milestones(batch, favorite)
+  last = alignment.pins[alignment.pins.size - 1]
+  if awaited(batch, favorite) is some(due) and 0 <= due - last.favorite < now - last.batch {
+    alignment.pins.push(Pin { batch: now, favorite: due })
+  }
+
+  alignment
+}
+
+spec fn are_apart(roast: Roast) -> Bool {
+  differ(roast.low_point, roast.marks.yellowing)
+    and differ(roast.low_point, roast.marks.first_crack)
+    and differ(roast.marks.yellowing, roast.marks.first_crack)
+}
+
+spec fn differ(one: Second?, other: Second?) -> Bool { one is none or one != other }
+
+spec fn lines_up(alignment: Alignment, batch: Second?, favorite: Second?) -> Bool {
+  if batch is some(ours) and favorite is some(theirs) {
+    alignment.place(ours) == theirs
+  } else {
+    true
+  }
+}
+
+// Returns the favorite's time for the next milestone that the batch can still be expected to reach.
+fn awaited(batch: Roast, favorite: Roast) -> Second? {
+  heat = as_float((try batch.curve.readings.last()).temperature)
+  for tap in [Tap.yellowing, Tap.first_crack] {
+    due = favorite.marks.get(tap) else continue
+    is_missed =
+      favorite.curve.temperature_at(due) is some(usual) and heat > usual + missed_by_degrees
+    if not batch.marks.is_past(tap) and not is_missed { return due }
+  }
+
+  none
+}
+
+// Returns the time in the favorite that matches this time in the batch.
+pub fn Alignment.place(self, second: Second) -> Int {
+  claim result >= 0
+
+  at = @pins.find_last_where(each => each.batch <= second) else panic("the first pin is at 0")
+  before = @pins[at]
+  after = @pins.get(at + 1) else return before.favorite + (second - before.batch)
+  before.favorite
+    + (second - before.batch) * (after.favorite - before.favorite) / (after.batch - before.batch)
+}
+
+pub proof fn never_runs_backward(alignment: Alignment, earlier: Second, later: Second) {
+  require earlier <= later
+
+  claim alignment.place(earlier) <= alignment.place(later)
+}
+
+// Returns the time in the batch that matches this time in the favorite.
+pub fn Alignment.batch_time(self, second: Second) -> Int {
+  Alignment { pins: @pins.map(each => Pin { batch: each.favorite, favorite: each.batch }) }.place(
+    second
+  )
+}
