@@ -1,10 +1,12 @@
 // The state of the interface, and what the roaster can do to it. There are no ports here.
 import ./batch { Batch }
+import ./favorite { Favorite, Guide }
 import ./marks { Tap }
 import ./reading { time_text }
 
 pub data App {
   batch: Batch,
+  favorite: Favorite?,
   // The answer to the last key, which is shown for a few seconds.
   notice: Text? = none,
   // Why the log can't be read at the moment.
@@ -15,7 +17,11 @@ pub data App {
   saved_as: Text? = none,
 }
 
-pub fn App.new() -> App { App { batch: Batch.new() } }
+pub fn App.new(take favorite: Favorite?) -> App { App { batch: Batch.new(), favorite } }
+
+pub fn App.guide(self) -> Guide? {
+  if @favorite is some(favorite) { favorite.guide(@batch.roast, @batch.length()) } else { none }
+}
 
 pub fn App.tap(edit self, tap: Tap) {
   @batch.tap(tap) catch refusal {

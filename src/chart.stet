@@ -1,13 +1,16 @@
-// The chart: bean temperature above, its rate of rise below, and a line at each milestone.
+// The chart: bean temperature above, its rate of rise below, and a line at each milestone. The
+// favorite is drawn behind the batch, lined up with it.
 import extra/tui { Frame, Style }
 import ./curve { Curve }
+import ./favorite { Guide }
 import ./plot { Area, Scale, dots_across }
 import ./reading { Second, as_float }
 import ./roast { Roast }
 
 pub const temperature_style = Style { color: :yellow, bold: true }
 pub const rate_style = Style { color: :cyan, bold: true }
-const guide_style = Style { dim: true }
+pub const favorite_style = Style { color: :magenta }
+const grid_style = Style { dim: true }
 
 // The columns to the left of the plots, for their scales.
 const margin = 5
@@ -16,7 +19,7 @@ const margin = 5
 const least_span = 600
 
 // Draws nothing if the frame is too small to be read.
-pub fn draw(edit frame: Frame, roast: Roast, length: Second) {
+pub fn draw(edit frame: Frame, roast: Roast, length: Second, guide: Guide?) {
   if frame.columns < 20 or frame.rows < 11 { return }
 
   // There's a row of labels above each plot, and one for the times.
@@ -25,22 +28,27 @@ pub fn draw(edit frame: Frame, roast: Roast, length: Second) {
   upper = Area { left: margin, top: 1, columns, rows: frame.rows - 3 - rate_rows }
   lower = Area { left: margin, top: upper.rows + 2, columns, rows: rate_rows }
 
-  span = max(least_span, (length + 60).round_up(60))
+  favorite_end = guide.map(lined_up => lined_up.alignment.batch_time(lined_up.favorite.length))
+  span = max(least_span, (max(length, favorite_end else 0) + 30).round_up(60))
   times = List.filled_by(columns * dots_across, x => x * span / (columns * dots_across - 1))
   temperatures = times.map(second => temperature(roast.curve, second))
   rates = times.map(second => rate(roast.curve, second))
+  favorite_temperatures = times.map(second => (try guide).temperature_at(try Second.of(second)))
+  favorite_rates = times.map(second => (try guide).rate_at(try Second.of(second)))
 
   draw_times(edit frame, upper, span)
   draw_milestones(edit frame, upper, span, roast)
   frame.put(0, lower.top - 1, "°/min", rate_style)
   frame.put(0, 0, "Beans", temperature_style)
 
-  heat = temperature_scale(temperatures, upper.rows)
+  heat = temperature_scale(temperatures + favorite_temperatures, upper.rows)
   draw_scale(edit frame, upper, heat)
+  plot.draw_line(edit frame, upper, heat, favorite_temperatures, favorite_style)
   plot.draw_line(edit frame, upper, heat, temperatures, temperature_style)
 
-  speed = rate_scale(rates, lower.rows)
+  speed = rate_scale(rates + favorite_rates, lower.rows)
   draw_scale(edit frame, lower, speed)
+  plot.draw_line(edit frame, lower, speed, favorite_rates, favorite_style)
   plot.draw_line(edit frame, lower, speed, rates, rate_style)
 }
 
@@ -77,7 +85,7 @@ fn draw_scale(edit frame: Frame, area: Area, scale: Scale) {
   for height in 0..area.rows {
     value = scale.bottom + scale.per_row * F64(height)
     label = if value % (2.0 * scale.per_row) == 0.0 { "{value.to_fixed(0)}┤" } else { "│" }
-    frame.put(0, area.top + area.rows - 1 - height, label.pad_start(margin), guide_style)
+    frame.put(0, area.top + area.rows - 1 - height, label.pad_start(margin), grid_style)
   }
 }
 
@@ -92,9 +100,7 @@ fn draw_times(edit frame: Frame, area: Area, span: Int) {
   while minute * 60 <= span {
     label = "{minute}:00"
     column = column_of(area, span, minute * 60)
-    if column + label.size <= frame.columns {
-      frame.put(column, frame.rows - 1, label, guide_style)
-    }
+    if column + label.size <= frame.columns { frame.put(column, frame.rows - 1, label, grid_style) }
 
     minute += minutes
   }
@@ -109,7 +115,7 @@ fn draw_milestones(edit frame: Frame, area: Area, span: Int, roast: Roast) {
     (marks.tipped, "out"),
   ] {
     column = column_of(area, span, when else continue)
-    for row in 1..frame.rows - 1 { frame.put(column, row, "┊", guide_style) }
+    for row in 1..frame.rows - 1 { frame.put(column, row, "┊", grid_style) }
     frame.put(column - label.size / 2, 0, label, Style {})
   }
 }

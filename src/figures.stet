@@ -1,4 +1,5 @@
-// The table of milestones and phases.
+// The table of milestones and phases, for the batch and the favorite.
+import ./favorite { Favorite }
 import ./reading { Second, time_text }
 import ./roast { Roast }
 
@@ -16,9 +17,24 @@ const titles = [
 // The rows before this one are milestones, and the rest are lengths.
 pub const first_phase_row = 4
 
-pub fn rows(roast: Roast, length: Second) -> List<Text> {
-  cells = column(roast, length)
-  List.filled_by(titles.size, row => "{titles[row].pad_end(11)}{cells[row].pad_start(11)}")
+// The titles, and each roast's column, are this wide.
+const width = 11
+
+pub fn heading(has_favorite: Bool) -> Text {
+  "{"Batch".pad_start(2 * width)}{if has_favorite { "Favorite".pad_start(width) } else { "" }}"
+}
+
+// Returns each row's title and figures, and the favorite's figures to go after them.
+pub fn rows(roast: Roast, length: Second, favorite: Favorite?) -> List<(Text, Text)> {
+  ours = column(roast, length)
+  theirs = favorite.map(saved => column(saved.roast, saved.length))
+  List.filled_by(
+    titles.size,
+    row => (
+      "{titles[row].pad_end(width)}{ours[row].pad_start(width)}",
+      if theirs is some(cells) { cells[row].pad_start(width) } else { "" },
+    ),
+  )
 }
 
 fn column(roast: Roast, length: Second) -> [Text; 8] {

@@ -9,16 +9,21 @@ import terminal
 import extra/term_ui as ui
 import ./app { App }
 import ./archive { Archive }
+import ./favorite { Favorite }
 import ./follower { Follower }
+import ./roast { Roast }
 import ./view
 
 // Follows a coffee roast, from a log that has a time and a bean temperature on each line.
 data Options {
   log: cli.File,
-  save_in: cli.File?,  // the folder for finished roasts (default: roasts)
+  favorite: cli.File?,  // a saved roast to compare with
+  save_in: cli.File?,   // the folder for finished roasts (default: roasts)
 }
 
-Options is cli.Cli { log as "LOG", save_in as "--save-in FOLDER" }
+Options is cli.Cli {
+  log as "LOG", favorite as "-f --favorite FILE", save_in as "--save-in FOLDER"
+}
 
 const poll_interval = 200ms
 
@@ -26,6 +31,8 @@ const poll_interval = 200ms
 const time_to_stop = 5s
 
 type State { app: App, follower: Follower, archive: Archive }
+
+fn load_favorite(path: Path) -> Favorite { Favorite.of(Roast.from_json(io.read(path))) }
 
 // The beans won't wait, so a log that can't be read is reported and tried again.
 fn poll_log(path: Path, edit state: State, now: Duration) {
@@ -78,8 +85,15 @@ fn run_on_screen(log: Path, folder: Path, edit state: State) -> ui.Ending {
 
 fn main() -> u8 {
   options = cli.read<Options>("roast") catch e { return cli.report(e) }
+  var favorite: Favorite? = none
+  if options.favorite is some(file) {
+    favorite = load_favorite(file.path()) catch e {
+      return io.report(1, "roast: can't use that favorite: {e}")
+    }
+  }
+
   folder: Path = if options.save_in is some(chosen) { chosen.path() } else { "roasts" }
-  var state = State { app: App.new(), follower: Follower.new(), archive: Archive.new() }
+  var state = State { app: App.new(favorite), follower: Follower.new(), archive: Archive.new() }
   code: u8 = match run_on_screen(options.log.path(), folder, edit state) {
     :quit => 0
     :interrupted => 130  // as a shell reports Ctrl-C

@@ -5,7 +5,7 @@ import server/scenarios {
   HostProcess, main_host, read_file, run_command, start_command, write_file,
 }
 import ./roast { Roast }
-import ./samples { healthy, logged }
+import ./samples { finished, healthy, logged, marked }
 
 fn screen(program: HostProcess) -> Text {
   var pane = tui.Pane.new(80, 24, 0)
@@ -88,6 +88,28 @@ test "a roast that can't be saved is reported, and printed at the end" with scen
     program.type_text("q")
     expect program.wait_for_exit(1s) == 1
     expect program.terminal_output().contains(`"marks":{"tipped":299}`)
+  })
+}
+
+test "a saved roast can be the favorite" with scenarios {
+  scenarios.run(main, autostart: false, () => {
+    write_file("best.json", finished(logged(healthy)).to_json())
+    expect screen(start_roast("--favorite best.json")).contains("Favorite here")
+  })
+}
+
+test "a favorite that can't be used is refused before the roast starts" with scenarios {
+  scenarios.run(main, autostart: false, () => {
+    write_file("list.txt", "milk")
+    write_file("half.json", marked(logged(healthy), 270).to_json())
+    (file, reason) = each(
+      ("gone.json", "no such file"),
+      ("list.txt", "must be JSON"),
+      ("half.json", "never tipped out"),
+    )
+    result = run_command("beans.csv --favorite {file}")
+    expect result.exit_code == 1 and result.stderr.contains("can't use that favorite")
+    expect result.stderr.contains(reason)
   })
 }
 

@@ -5,7 +5,7 @@ import ./app { App }
 import ./batch { Batch }
 import ./chart
 import ./figures
-import ./reading { as_float, degrees_text, time_text }
+import ./reading { Second, as_float, degrees_text, time_text }
 
 const notice_time = 4s
 const panel_width = 33
@@ -16,10 +16,12 @@ const problem_style = Style { color: :red, bold: true }
 // This runs again after every key or timer, so it changes the state only inside a handler.
 pub fn show(edit app: App) {
   handle_keys(edit app)
-  headline(app.batch)
+  headline(app)
   alert(app)
   ui.row(height: :fill, gap: 1, () => {
-    ui.canvas((edit frame) => chart.draw(edit frame, app.batch.roast, app.batch.length()))
+    ui.canvas(
+      (edit frame) => chart.draw(edit frame, app.batch.roast, app.batch.length(), app.guide())
+    )
     ui.column(width: :fixed(panel_width), () => figure_table(app))
   })
 
@@ -42,19 +44,28 @@ fn is_letter_pressed(lower: Char, upper: Char, help: Str) -> Bool {
   ui.is_pressed(:char(lower), help: help) or ui.is_pressed(:char(upper))
 }
 
-fn headline(batch: Batch) {
+fn headline(app: App) {
+  batch = app.batch
   latest =
     batch.roast.curve.readings.last() else return ui.label("Waiting for readings", style: bold)
-  trend = batch.roast.curve.trend_at(latest.second)
+  temperature = degrees_text(as_float(latest.temperature))
+  rate = batch.roast.curve.trend_at(latest.second).map(line => rate_text(line.rate)) else ""
   ui.styled_text(
-    runs: [
+    [
       Run { text: "{time_text(batch.length())}  ", style: bold },
-      Run { text: "{degrees_text(as_float(latest.temperature))}  ", style: bold },
-      Run { text: if trend is some(line) { "{rate_text(line.rate)}  " } else { "" }, style: bold },
-      Run { text: stage(batch) },
+      Run { text: "{temperature}  ", style: chart.temperature_style },
+      Run { text: "{rate}  ", style: chart.rate_style },
+      Run { text: "{stage(batch)}  " },
+      Run { text: favorite_here(app, latest.second) else "", style: chart.favorite_style },
     ],
     wraps: false,
   )
+}
+
+fn favorite_here(app: App, second: Second) -> Text? {
+  guide = try app.guide()
+  rate = guide.rate_at(second).map(known => rate_text(known)) else ""
+  "Favorite here: {degrees_text(try guide.temperature_at(second))}  {rate}"
 }
 
 fn rate_text(rate: F64) -> Text {
@@ -82,9 +93,13 @@ fn alert(app: App) {
 }
 
 fn figure_table(app: App) {
-  for row, text in figures.rows(app.batch.roast, app.batch.length()) {
+  ui.label(figures.heading(app.favorite is not none), style: Style { dim: true })
+  for row, (ours, theirs) in figures.rows(app.batch.roast, app.batch.length(), app.favorite) {
     if row == figures.first_phase_row { ui.label("") }
-    ui.label(text)
+    ui.styled_text(
+      [Run { text: ours }, Run { text: theirs, style: chart.favorite_style }],
+      wraps: false,
+    )
   }
 }
 

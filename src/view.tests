@@ -1,7 +1,8 @@
 // A Session runs the view with no terminal.
+import ./favorite { Favorite }
 import ./log
 import ./reading { Reading }
-import ./samples { healthy, logged }
+import ./samples { finished, healthy, logged }
 
 const left = "\x1b[D"
 const right = "\x1b[C"
@@ -9,8 +10,11 @@ const right = "\x1b[C"
 // The program's screen, with a logger that writes these readings as time passes.
 type Bench { app: App, session: ui.Session, to_come: List<Reading> }
 
-fn Bench.new(take readings: List<Reading> = logged(healthy)) -> Bench {
-  Bench { app: App.new(), session: ui.Session.new((80, 24)), to_come: readings }
+fn Bench.new(
+  take readings: List<Reading> = logged(healthy),
+  take favorite: Favorite? = none,
+) -> Bench {
+  Bench { app: App.new(favorite), session: ui.Session.new((80, 24)), to_come: readings }
 }
 
 fn Bench.screen(edit self) -> Text {
@@ -53,6 +57,18 @@ test "the screen follows a roast, with its milestones and phases" {
   expect after(screen, "Browning") == "3:30 35%"
   expect after(screen, "Final phase") == "2:00 20%"
   expect after(screen, "Whole roast") == "10:00"
+}
+
+fn with_favorite(take readings: List<Reading> = logged(healthy)) -> Bench {
+  Bench.new(readings, Favorite.of(finished(logged(healthy))))
+}
+
+test "the favorite's figures are beside the batch's" {
+  var bench = with_favorite()
+  screen = bench.at(300, "y")
+  expect screen.contains("Favorite here: 151.8°  +15.5°/min")
+  expect after(screen, "Drying") == "5:00 100% 4:30 45%"
+  expect after(screen, "First crack") == "- 8:00 194°"
 }
 
 test "a tap can be nudged or taken back, and tapping again doesn't move it" {
