@@ -44,6 +44,8 @@ pub fn Marks.last_tap(self) -> Tap? {
 // Returns whether this milestone or a later one is marked.
 pub fn Marks.is_past(self, tap: Tap) -> Bool { @last_tap() is some(last) and Int(last) >= Int(tap) }
 
+pub fn Marks.earliest(self) -> Second? { @yellowing else @first_crack else @tipped }
+
 // Returns the time of the last mark, or 0 if there's none.
 pub fn Marks.latest(self) -> Second { @tipped else @first_crack else @yellowing else 0 }
 

@@ -3,7 +3,7 @@ import json { Json }
 import ./curve { Curve }
 import ./low_point
 import ./marks { Marks, in_order }
-import ./reading { Second }
+import ./reading { Reading, Second }
 
 pub type Roast {
   pub readonly curve: Curve,
@@ -24,8 +24,14 @@ pub fn Roast.new(take curve: Curve, marks: Marks) -> Roast {
 
   if marks.tipped is some(end) { curve.end_at(end) }
   found = low_point.find(curve.readings)
-  first_tap = marks.yellowing else marks.first_crack else marks.tipped
-  Roast { curve, low_point: if in_order(found, first_tap) { found } else { none }, marks }
+  Roast { curve, low_point: if in_order(found, marks.earliest()) { found } else { none }, marks }
+}
+
+// Returns the readings since the low point. A log that starts with a cold probe has none, and then
+// this goes from the first mark.
+pub fn Roast.climb(self) -> [Reading] {
+  start = @low_point else @marks.earliest() else return @curve.readings[..0]
+  @curve.between(start, Int.max_value())
 }
 
 // The low point is left out, since it follows from the curve.

@@ -1,0 +1,156 @@
+// When to tip the beans out. There are two targets, and each calls for a time of its own.
+import ./curve { Trend, rate_window }
+import ./favorite { Favorite, Guide }
+import ./reading { Reading, Second, Temperature, as_float, parse_time }
+import ./roast { Roast }
+
+pub type Percent = Decimal(1)
+pub type Share = Percent where 0 < it < 100
+
+// The time from first crack to tipping out, as a length or as a share of the whole roast.
+pub type FinalPhase = length(Second) | share(Share)
+
+// Reads "1:45", "105" or "20%".
+pub fn parse_final_phase(text: Str) -> FinalPhase? {
+  if text.strip_suffix("%") is some(number) {
+    return :share(try Share.of(try Percent.read(number)))
+  }
+
+  :length(try parse_time(text))
+}
+
+pub data Targets { temperature: Temperature? = none, final_phase: FinalPhase? = none }
+
+// A target that wasn't given is whatever the favorite did.
+pub fn Targets.or_as_in(self, favorite: Favorite) -> Targets {
+  crack = favorite.roast.marks.first_crack
+  Targets {
+    temperature: @temperature else favorite.peak.temperature,
+    final_phase: @final_phase else crack.map(second => FinalPhase.length(favorite.length - second)),
+  }
+}
+
+pub type Due =
+  // The temperature has been reached, or the final phase has begun.
+  | exactly(Size)
+  | about(Size)
+  | unknown(Reason)
+
+pub table Reason | text: Str {
+  no_target      | "no target"
+  too_early      | "too early"
+  not_rising     | "not rising"
+  before_crack   | "needs crack"
+}
+
+// Only a firm time can say to tip the beans out.
+pub fn Due.has_come(self, now: Second) -> Bool { self is :exactly(second) and second <= now }
+
+pub fn Due.second(self) -> Size? {
+  match self {
+    :exactly(second) | :about(second) => second
+    :unknown(_) => none
+  }
+}
+
+pub data Finish { by_temperature: Due, by_final_phase: Due }
+
+pub fn Finish.of(roast: Roast, now: Second, targets: Targets, guide: Guide?) -> Finish {
+  Finish {
+    by_temperature: if targets.temperature is some(target) {
+      by_temperature(roast, target, guide)
+    } else {
+      :unknown(:no_target)
+    },
+    by_final_phase: if targets.final_phase is some(target) {
+      by_final_phase(roast, now, target, guide)
+    } else {
+      :unknown(:no_target)
+    },
+  }
+}
+
+// Until first crack is marked, it's expected where the favorite's falls in this batch.
+fn by_final_phase(roast: Roast, now: Second, target: FinalPhase, guide: Guide?) -> Due {
+  if roast.marks.first_crack is some(crack) { return :exactly(target.end(crack)) }
+
+  lined_up = guide else return :unknown(:before_crack)
+  usual = lined_up.favorite.roast.marks.first_crack else return :unknown(:before_crack)
+  :about(target.end(max(lined_up.alignment.batch_time(usual), now)))
+}
+
+// Returns the first second at which the final phase is long enough.
+fn FinalPhase.end(self, crack: Size) -> Size {
+  claim match self {
+    :length(seconds) => result - crack == seconds
+    :share(share) => (result - crack) * 1000 >= share.units * result
+      and (result - 1 - crack) * 1000 < share.units * (result - 1)
+  }
+
+  match self {
+    :length(seconds) => crack + seconds
+    :share(share) => (crack * 1000).ceil_div(1000 - share.units)
+  }
+}
+
+// Below this many degrees a minute, a forecast would be mostly noise.
+const least_rate = 0.5
+
+// The probe starts out hotter than any target, so only the climb counts.
+fn by_temperature(roast: Roast, target: Temperature, guide: Guide?) -> Due {
+  climb = roast.climb()
+  if first_reached(climb, target) is some(second) { return :exactly(second) }
+
+  latest = climb.last() else return :unknown(:too_early)
+  if latest.second - climb[0].second < rate_window { return :unknown(:too_early) }
+
+  trend = roast.curve.trend_at(latest.second) else return :unknown(:too_early)
+  if trend.rate < least_rate { return :unknown(:not_rising) }
+
+  to_go = max(as_float(target) - trend.temperature, 0.0)
+  seconds =
+    seconds_as_in_favorite(guide, latest.second, trend, to_go) else to_go / trend.rate * 60.0
+  :about(latest.second + (seconds.round().to_int() else panic("the rate isn't near 0")))
+}
+
+// Returns the time of the first of two readings in a row that are hot enough.
+fn first_reached(readings: [Reading], target: Temperature) -> Second? {
+  // **It takes two readings,** and two in a row are never missed.
+  claim (result is not none) == any i in 1..readings.size {
+    readings[i - 1].temperature >= target and readings[i].temperature >= target
+  }
+
+  for i in 1..readings.size {
+    if readings[i - 1].temperature >= target and readings[i].temperature >= target {
+      return readings[i - 1].second
+    }
+  }
+
+  none
+}
+
+// How long the batch will take to rise this far, if it goes on as the favorite did from the
+// matching place, and stays as much faster or slower as it is now. Returns none if the favorite is
+// no guide.
+fn seconds_as_in_favorite(guide: Guide?, second: Second, trend: Trend, rise: F64) -> F64? {
+  lined_up = try guide
+  favorite = lined_up.favorite
+  place = lined_up.alignment.place(second)
+  here = try favorite.roast.curve.trend_at(place)
+  last_rate = try favorite.rate_at(favorite.peak.second)
+  if place >= favorite.peak.second or min(here.rate, last_rate) < least_rate { return none }
+
+  goal = here.temperature + rise * here.rate / trend.rate
+  var before = (place, here.temperature)
+  for each in favorite.roast.curve.between(place + 1, favorite.peak.second) {
+    (then, heat) = before
+    next_heat = as_float(each.temperature)
+    if next_heat > goal {
+      return F64(then - place) + F64(each.second - then) * (goal - heat) / (next_heat - heat)
+    }
+
+    before = (each.second, next_heat)
+  }
+
+  F64(before.0 - place) + (goal - before.1) / last_rate * 60.0
+}
