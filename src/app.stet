@@ -1,12 +1,14 @@
 // The state of the interface, and what the roaster can do to it. There are no ports here.
 import ./batch { Batch }
 import ./favorite { Favorite, Guide }
+import ./finish { Finish, Targets }
 import ./marks { Tap }
 import ./reading { time_text }
 
 pub data App {
   batch: Batch,
   favorite: Favorite?,
+  targets: Targets,
   // The answer to the last key, which is shown for a few seconds.
   notice: Text? = none,
   // Why the log can't be read at the moment.
@@ -17,11 +19,16 @@ pub data App {
   saved_as: Text? = none,
 }
 
-pub fn App.new(take favorite: Favorite?) -> App { App { batch: Batch.new(), favorite } }
+pub fn App.new(take favorite: Favorite?, given: Targets) -> App {
+  targets = if favorite is some(saved) { given.or_as_in(saved) } else { given }
+  App { batch: Batch.new(), favorite, targets }
+}
 
 pub fn App.guide(self) -> Guide? {
   if @favorite is some(favorite) { favorite.guide(@batch.roast, @batch.length()) } else { none }
 }
+
+pub fn App.finish(self) -> Finish { Finish.of(@batch.roast, @batch.length(), @targets, @guide()) }
 
 pub fn App.tap(edit self, tap: Tap) {
   @batch.tap(tap) catch refusal {

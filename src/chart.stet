@@ -12,6 +12,9 @@ pub const rate_style = Style { color: :cyan, bold: true }
 pub const favorite_style = Style { color: :magenta }
 const grid_style = Style { dim: true }
 
+pub const least_columns = 20
+const least_rows = 11
+
 // The columns to the left of the plots, for their scales.
 const margin = 5
 
@@ -20,7 +23,7 @@ const least_span = 600
 
 // Draws nothing if the frame is too small to be read.
 pub fn draw(edit frame: Frame, roast: Roast, length: Second, guide: Guide?) {
-  if frame.columns < 20 or frame.rows < 11 { return }
+  if frame.columns < least_columns or frame.rows < least_rows { return }
 
   // There's a row of labels above each plot, and one for the times.
   columns = frame.columns - margin

@@ -1,7 +1,7 @@
 // When to tip the beans out. There are two targets, and each calls for a time of its own.
 import ./curve { Trend, rate_window }
 import ./favorite { Favorite, Guide }
-import ./reading { Reading, Second, Temperature, as_float, parse_time }
+import ./reading { Reading, Second, Temperature, as_float, parse_time, time_text }
 import ./roast { Roast }
 
 pub type Percent = Decimal(1)
@@ -10,13 +10,22 @@ pub type Share = Percent where 0 < it < 100
 // The time from first crack to tipping out, as a length or as a share of the whole roast.
 pub type FinalPhase = length(Second) | share(Share)
 
-// Reads "1:45", "105" or "20%".
-pub fn parse_final_phase(text: Str) -> FinalPhase? {
-  if text.strip_suffix("%") is some(number) {
-    return :share(try Share.of(try Percent.read(number)))
+pub FinalPhase is Shown {
+  fn text(self) -> Text {
+    match self {
+      :length(seconds) => time_text(seconds)
+      :share(share) => "{share.text().without_trailing_zeros()}%"
+    }
   }
+}
 
-  :length(try parse_time(text))
+pub FinalPhase is FromText {
+  misfit = "must be a length, such as 1:45, or a share, such as 20%"
+
+  fn read(text: Str) -> FinalPhase? {
+    number = text.strip_suffix("%") else return :length(try parse_time(text))
+    :share(try Share.of(try Percent.read(number)))
+  }
 }
 
 pub data Targets { temperature: Temperature? = none, final_phase: FinalPhase? = none }

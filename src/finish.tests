@@ -21,9 +21,9 @@ fn is_about(due: Due, expected: Int, margin: Int) -> Bool {
 }
 
 test "a final phase is a length or a share" {
-  expect parse_final_phase("1:45") == :length(105)
-  expect parse_final_phase("22.5%") == :share(22.5)
-  expect parse_final_phase(each("0%", "100%", "%", "soon")) is none
+  expect FinalPhase.read("1:45") == :length(105)
+  expect FinalPhase.read("22.5%") == :share(22.5)
+  expect FinalPhase.read(each("0%", "100%", "%", "soon")) is none
 }
 
 test "targets that aren't given come from the favorite" {

@@ -10,19 +10,27 @@ import extra/term_ui as ui
 import ./app { App }
 import ./archive { Archive }
 import ./favorite { Favorite }
+import ./finish { FinalPhase, Targets }
 import ./follower { Follower }
+import ./reading { Temperature }
 import ./roast { Roast }
 import ./view
 
 // Follows a coffee roast, from a log that has a time and a bean temperature on each line.
 data Options {
   log: cli.File,
-  favorite: cli.File?,  // a saved roast to compare with
-  save_in: cli.File?,   // the folder for finished roasts (default: roasts)
+  favorite: cli.File?,        // a saved roast to compare with
+  temperature: Temperature?,  // tip out at this bean temperature (default: the favorite's)
+  final_phase: FinalPhase?,   // the time from first crack, as 1:45 or 20% (default: the favorite's)
+  save_in: cli.File?,         // the folder for finished roasts (default: roasts)
 }
 
 Options is cli.Cli {
-  log as "LOG", favorite as "-f --favorite FILE", save_in as "--save-in FOLDER"
+  log as "LOG",
+  favorite as "-f --favorite FILE",
+  temperature as "-t --temperature DEGREES",
+  final_phase as "-p --final-phase LENGTH",
+  save_in as "--save-in FOLDER"
 }
 
 const poll_interval = 200ms
@@ -93,7 +101,13 @@ fn main() -> u8 {
   }
 
   folder: Path = if options.save_in is some(chosen) { chosen.path() } else { "roasts" }
-  var state = State { app: App.new(favorite), follower: Follower.new(), archive: Archive.new() }
+  targets = Targets { temperature: options.temperature, final_phase: options.final_phase }
+  var state = State {
+    app: App.new(favorite, targets),
+    follower: Follower.new(),
+    archive: Archive.new(),
+  }
+
   code: u8 = match run_on_screen(options.log.path(), folder, edit state) {
     :quit => 0
     :interrupted => 130  // as a shell reports Ctrl-C

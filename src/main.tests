@@ -113,6 +113,15 @@ test "a favorite that can't be used is refused before the roast starts" with sce
   })
 }
 
+test "targets are given on the command line" with scenarios {
+  scenarios.run(main, autostart: false, () => {
+    shown = screen(start_roast("--temperature 207.5 --final-phase 18.5%"))
+    expect shown.contains("Temperature 207.5°") and shown.contains("Final phase 18.5%")
+    expect run_command(each("beans.csv -p 100%", "beans.csv -t hot", "beans.csv -t 9999")).exit_code
+      == 2
+  })
+}
+
 test "Ctrl-C isn't a success" with scenarios {
   scenarios.run(main, autostart: false, () => {
     program = start_command("beans.csv", has_terminal: true)

@@ -4,11 +4,13 @@ import extra/tui { Run, Style }
 import ./app { App }
 import ./batch { Batch }
 import ./chart
+import ./countdown
 import ./figures
 import ./reading { Second, as_float, degrees_text, time_text }
 
 const notice_time = 4s
 const panel_width = 33
+const full_panel_rows = 19
 
 const bold = Style { bold: true }
 const problem_style = Style { color: :red, bold: true }
@@ -17,14 +19,8 @@ const problem_style = Style { color: :red, bold: true }
 pub fn show(edit app: App) {
   handle_keys(edit app)
   headline(app)
-  alert(app)
-  ui.row(height: :fill, gap: 1, () => {
-    ui.canvas(
-      (edit frame) => chart.draw(edit frame, app.batch.roast, app.batch.length(), app.guide())
-    )
-    ui.column(width: :fixed(panel_width), () => figure_table(app))
-  })
-
+  alerts(app)
+  ui.with_size((columns, rows) => body(app, columns, rows))
   status_line(edit app)
   ui.key_help()
 }
@@ -82,14 +78,41 @@ fn stage(batch: Batch) -> Str {
 }
 
 // This row is kept even when it's empty, so that the screen doesn't jump.
-fn alert(app: App) {
-  text = if app.batch.silence() is some(seconds) {
-    "No readings for {time_text(seconds)}"
-  } else {
-    ""
+fn alerts(app: App) {
+  var runs = List<Run>()
+  if not app.batch.is_finished() {
+    if countdown.call(app.finish(), app.targets, app.batch.length()) is some(call) {
+      runs += banner(call, :green)
+    }
+
+    if app.batch.silence() is some(seconds) {
+      runs += banner("No readings for {time_text(seconds)}", :red)
+    }
   }
 
-  ui.label(text, style: problem_style)
+  ui.row(height: :fixed(1), () => ui.styled_text(runs, wraps: false))
+}
+
+fn banner(text: Str, color: tui.Color) -> List<Run> {
+  [Run { text: " {text} ", style: Style { color, bold: true, reverse: true } }, Run { text: " " }]
+}
+
+// On a small screen the countdowns come first, then the table, and then the chart.
+fn body(app: App, columns: Size, rows: Size) {
+  now = app.batch.length()
+  is_large = rows >= full_panel_rows and columns >= panel_width
+  if not is_large { countdown.show(app.finish(), app.targets, now, false) }
+
+  ui.row(height: :fill, gap: 1, () => {
+    if columns > panel_width + chart.least_columns {
+      ui.canvas((edit frame) => chart.draw(edit frame, app.batch.roast, now, app.guide()))
+    }
+
+    ui.column(width: :fixed(panel_width), () => {
+      if is_large { countdown.show(app.finish(), app.targets, now, true) }
+      figure_table(app)
+    })
+  })
 }
 
 fn figure_table(app: App) {

@@ -1,5 +1,6 @@
 // A Session runs the view with no terminal.
 import ./favorite { Favorite }
+import ./finish { Targets }
 import ./log
 import ./reading { Reading }
 import ./samples { finished, healthy, logged }
@@ -13,8 +14,9 @@ type Bench { app: App, session: ui.Session, to_come: List<Reading> }
 fn Bench.new(
   take readings: List<Reading> = logged(healthy),
   take favorite: Favorite? = none,
+  targets: Targets = Targets {},
 ) -> Bench {
-  Bench { app: App.new(favorite), session: ui.Session.new((80, 24)), to_come: readings }
+  Bench { app: App.new(favorite, targets), session: ui.Session.new((80, 24)), to_come: readings }
 }
 
 fn Bench.screen(edit self) -> Text {
@@ -55,12 +57,15 @@ test "the screen follows a roast, with its milestones and phases" {
   expect after(screen, "Tipped out") == "10:00 209°"
   expect after(screen, "Drying") == "4:30 45%"
   expect after(screen, "Browning") == "3:30 35%"
-  expect after(screen, "Final phase") == "2:00 20%"
+  expect screen.contains("Final phase  2:00  20%")
   expect after(screen, "Whole roast") == "10:00"
 }
 
-fn with_favorite(take readings: List<Reading> = logged(healthy)) -> Bench {
-  Bench.new(readings, Favorite.of(finished(logged(healthy))))
+fn with_favorite(
+  take readings: List<Reading> = logged(healthy),
+  targets: Targets = Targets {},
+) -> Bench {
+  Bench.new(readings, Favorite.of(finished(logged(healthy))), targets)
 }
 
 test "the favorite's figures are beside the batch's" {
@@ -69,6 +74,52 @@ test "the favorite's figures are beside the batch's" {
   expect screen.contains("Favorite here: 151.8°  +15.5°/min")
   expect after(screen, "Drying") == "5:00 100% 4:30 45%"
   expect after(screen, "First crack") == "- 8:00 194°"
+}
+
+// The beans reach 208° at 9:54, and a final phase of 2:20 ends at 10:20.
+fn with_targets_apart() -> Bench {
+  var bench = with_favorite(targets: Targets { temperature: 208, final_phase: :length(140) })
+  _ = bench.at(270, "y")
+  _ = bench.at(480, "c")
+  bench
+}
+
+test "when the targets call for different times, both are shown on a screen of any usable size" {
+  var bench = with_targets_apart()
+  _ = bench.at(540)
+  bench.session.resize((each(40, 53, 54, 80, 200), each(7, 8, 12, 22, 23, 24, 60)))
+  screen = bench.screen()
+  expect screen.contains("about 9:54") and screen.contains("at 10:20")
+}
+
+test "the countdowns run down, and then up" {
+  var bench = with_targets_apart()
+  bench.session.resize((80, 20))
+  expect bench.at(540).contains("Temperature 208.0°   0:54  about 9:54")
+  expect bench.screen().contains("Temperature is 0:26 sooner")
+  expect bench.at(600).contains("Temperature 208.0°  +0:06  at 9:54")
+  expect bench.screen().contains("Final phase 2:20     0:20  at 10:20")
+}
+
+test "the call to tip out waits for both targets" {
+  var bench = with_targets_apart()
+  expect bench.at(595).lines()[1].is_blank()
+  expect bench.at(619).lines()[1].trim() == "Target temperature reached"
+  expect bench.at(620).lines()[1].trim() == "TIP THE BEANS OUT"
+  expect bench.at(621, "t").lines()[1].is_blank()
+}
+
+test "one target is enough if it's the only one" {
+  var bench = Bench.new(targets: Targets { final_phase: :share(20) })
+  expect bench.at(400).contains("no target") and bench.screen().contains("needs crack")
+  expect bench.at(480, "c").contains("at 10:00")
+  expect bench.at(600).contains("TIP THE BEANS OUT")
+}
+
+test "a screen of any size can be drawn" (columns: u8, rows: u8) {
+  var bench = with_favorite(logged(healthy, interval: 10))
+  bench.session.resize((Int(columns), Int(rows)))
+  expect bench.at(each(0, 500), "yc") succeeds
 }
 
 test "a tap can be nudged or taken back, and tapping again doesn't move it" {
