@@ -25,3 +25,4 @@ SPEC.md is a short brief. These are the guesses that the owner may want to chang
 - If yellowing or first crack is late, the favorite waits there. It stops waiting once the beans are 15 degrees hotter than the favorite's were, since the tap was probably missed.
 - The favorite's finishing temperature is the hottest of its last half minute, since the tap may have come after the beans were out.
 - The target temperature counts as reached after two readings in a row, and only after the low point (or the first mark, if there's no low point). The forecast begins 30 seconds after that point.
+- Stall warnings begin a minute after the low point, and pause while the log is silent.

@@ -88,15 +88,22 @@ pub fn Curve.temperature_at(self, second: Second) -> F64? {
 }
 
 // Where a straight line through recent readings has got to. The rate is in degrees a minute.
-pub data Trend { temperature: F64, rate: F64 }
+pub data Trend {
+  temperature: F64,
+  rate: F64,
+  // The standard error of the rate, from how the readings scatter about the line.
+  doubt: F64,
+}
 
 pub fn Curve.trend_at(self, second: Int) -> Trend? { trend(@readings, second) }
 
-// Fits a line by least squares to the window that ends at this second. Returns none unless the
-// readings cover at least half of the window, since a shorter run is mostly noise.
+// Fits a line by least squares to the window that ends at this second. Returns none unless three
+// or more readings cover half of the window, since a shorter run is mostly noise.
 pub fn trend(readings: [Reading], second: Int) -> Trend? {
   window = during(readings, second - rate_window, second)
-  if (try window.last()).second - window[0].second < rate_window / 2 { return none }
+  if window.size < 3 or window[window.size - 1].second - window[0].second < rate_window / 2 {
+    return none
+  }
 
   count = F64(window.size)
   mean_time = F64(window.sum(each => each.second - second)) / count
@@ -109,5 +116,9 @@ pub fn trend(readings: [Reading], second: Int) -> Trend? {
   }
 
   slope = covariance / spread
-  Trend { temperature: mean_temperature - slope * mean_time, rate: slope * 60.0 }
+  temperature = mean_temperature - slope * mean_time
+  scatter = window.sum(
+    each => (as_float(each.temperature) - temperature - slope * F64(each.second - second)).powi(2)
+  )
+  Trend { temperature, rate: slope * 60.0, doubt: (scatter / (count - 2.0) / spread).sqrt() * 60.0 }
 }

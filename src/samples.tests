@@ -21,6 +21,9 @@ pub const healthy: Shape = [
   (720, 4.0),
 ]
 
+// The same until 7:30, when the heat fails. It has stopped rising by 9:00.
+pub const stalling: Shape = healthy[..6] + [(450, 9.9), (543, 0.0), (720, 0.0)]
+
 pub fn reading_at(second: Int, temperature: F64) -> Reading {
   degrees = Degrees.from_float(temperature, :half_even) else panic("it isn't a number")
   Reading { second, temperature: Temperature.of(degrees) else panic("it's out of range") }

@@ -7,6 +7,7 @@ import ./chart
 import ./countdown
 import ./figures
 import ./reading { Second, as_float, degrees_text, time_text }
+import ./stall
 
 const notice_time = 4s
 const panel_width = 33
@@ -85,12 +86,23 @@ fn alerts(app: App) {
       runs += banner(call, :green)
     }
 
+    // A forecast from old readings would mislead.
     if app.batch.silence() is some(seconds) {
       runs += banner("No readings for {time_text(seconds)}", :red)
+    } else if stall.warning(app.batch.roast, app.guide()) is some(seconds) {
+      runs += stall_banner(seconds)
     }
   }
 
   ui.row(height: :fixed(1), () => ui.styled_text(runs, wraps: false))
+}
+
+fn stall_banner(seconds: Size) -> List<Run> {
+  if seconds == 0 {
+    return banner("STALLED: the beans have stopped rising", :red)
+  }
+
+  banner("STALL COMING in about {time_text(seconds)}", :yellow)
 }
 
 fn banner(text: Str, color: tui.Color) -> List<Run> {
@@ -136,6 +148,9 @@ fn status_line(edit app: App) {
     ui.label(problem, style: problem_style)
   } else if app.saved_as is some(file) {
     ui.label("Saved as {file}", style: Style { color: :green })
+  } else if stall.is_too_sparse(app.batch.roast) {
+    text = "Stall warnings need a reading at least every {stall.longest_interval} seconds."
+    ui.label(text, style: problem_style)
   } else {
     count = app.batch.unreadable_lines
     text = if count > 0 {

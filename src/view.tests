@@ -3,7 +3,7 @@ import ./favorite { Favorite }
 import ./finish { Targets }
 import ./log
 import ./reading { Reading }
-import ./samples { finished, healthy, logged }
+import ./samples { finished, healthy, logged, reading_at, stalling }
 
 const left = "\x1b[D"
 const right = "\x1b[C"
@@ -114,6 +114,39 @@ test "one target is enough if it's the only one" {
   expect bench.at(400).contains("no target") and bench.screen().contains("needs crack")
   expect bench.at(480, "c").contains("at 10:00")
   expect bench.at(600).contains("TIP THE BEANS OUT")
+}
+
+test "a stall is announced before it comes, and until the beans are out" {
+  var bench = with_favorite(logged(stalling))
+  _ = bench.at(270, "y")
+  _ = bench.at(480, "c")
+  expect bench.at(510).contains("STALL COMING in about 0:")
+  expect bench.at(570).contains("STALLED")
+  expect not bench.at(580, "t").contains("STALL")
+}
+
+test "a log that's too slow for stall warnings says so" {
+  var slow = Bench.new(logged(stalling, interval: 15))
+  var enough = Bench.new(logged(stalling, interval: 10))
+  expect slow.at(300).contains("Stall warnings need")
+  expect not enough.at(300).contains("Stall warnings need") and enough.at(530).contains("STALL")
+}
+
+test "one wild reading, wherever it comes, changes nothing on the screen" (place: u8) {
+  sound = logged(healthy, interval: 5)
+  at = 3 + Int(place) % 115
+  wild = reading_at(sound[at].second + 1, each(-400.0, 0.0, 75.0, 230.0, 999.0))
+  var clean = with_favorite(sound)
+  var noisy = with_favorite(sound[..at + 1] + [wild] + sound[at + 1..])
+
+  // Just after it, the reading before it may be confirmed a little sooner.
+  screen = noisy.at(wild.second)
+  expect screen.lines()[1].is_blank()
+  expect noisy.app.batch.roast.low_point is none or wild.second > 100
+
+  for later in [4, 9, 30] {
+    expect noisy.at(wild.second + later) == clean.at(wild.second + later)
+  }
 }
 
 test "a screen of any size can be drawn" (columns: u8, rows: u8) {

@@ -1,0 +1,98 @@
+// Warns of a stall, in which the beans all but stop rising.
+//
+// Every roast slows down, and many dip around first crack and recover. So the forecast expects the
+// rate to change as the favorite's did from the matching place, and to go on losing whatever the
+// batch has lately been losing beyond that. With no favorite, it just extends the recent fall.
+import ./curve { rate_window, trend }
+import ./favorite { Guide }
+import ./reading { Reading, Second }
+import ./roast { Roast }
+
+// In degrees a minute.
+const stalled_rate = 1.0
+
+// The forecast looks this many seconds ahead, in steps.
+const horizon = 60
+const step = 5
+
+// How the favorite's rate changed over the window before this place, and from here to each step
+// ahead, starting with no change at 0.
+data Usual { behind: F64, ahead: [F64; horizon / step + 1] }
+
+const steady = Usual { behind: 0.0, ahead: [0.0; horizon / step + 1] }
+
+// Returns about how many seconds away a stall is, or 0 if the beans have stalled.
+pub fn warning(roast: Roast, guide: Guide?) -> Size? {
+  // The rate is near zero at the low point too, so both windows have to be after it.
+  climb = roast.climb()
+  now = (try climb.last()).second
+  if now - climb[0].second < 2 * rate_window { return none }
+
+  recent = curve.during(climb, now - 2 * rate_window, now)
+  agreed_forecast(recent, now, usual_at(guide, now) else steady)
+}
+
+// A window has to have a reading to spare, so a slower log than this gets no warnings.
+pub const longest_interval = 10
+
+pub fn is_too_sparse(roast: Roast) -> Bool {
+  [first, second, third] = roast.curve.readings.last_items(3) else return false
+  min(second.second - first.second, third.second - second.second) > longest_interval
+}
+
+fn usual_at(guide: Guide?, second: Second) -> Usual? {
+  lined_up = try guide
+  place = lined_up.alignment.place(second)
+  here = try lined_up.favorite.rate_at(place)
+  var usual = Usual { ..steady, behind: here - try lined_up.favorite.rate_at(place - rate_window) }
+  for i, edit change in usual.ahead {
+    change = try lined_up.favorite.rate_at(place + i * step) - here
+  }
+
+  usual
+}
+
+// The curve has no wild readings, but one that's only a little off could still tip a close call. So
+// the forecast is made again without each reading in turn, and the mildest answer stands.
+fn agreed_forecast(readings: [Reading], now: Second, usual: Usual) -> Size? {
+  // **No one reading makes a warning,** or makes one more urgent.
+  claim if result is some(seconds) {
+    every left_out in 0..readings.size {
+      forecast_without(readings, left_out, now, usual) is some(sooner) and sooner <= seconds
+    }
+  }
+
+  // Nothing else holds a warning back.
+  claim result is not none
+    or forecast(readings, now, usual) is none
+    or any left_out in 0..readings.size { forecast_without(readings, left_out, now, usual) is none }
+
+  var mildest = try forecast(readings, now, usual)
+  for left_out in 0..readings.size {
+    mildest = max(mildest, try forecast_without(readings, left_out, now, usual))
+  }
+
+  mildest
+}
+
+fn forecast_without(readings: [Reading], left_out: Size, now: Second, usual: Usual) -> Size? {
+  require left_out < readings.size
+
+  forecast(readings[..left_out] + readings[left_out + 1..], now, usual)
+}
+
+fn forecast(readings: [Reading], now: Second, usual: Usual) -> Size? {
+  recent = try trend(readings, now)
+  before = try trend(readings, now - rate_window)
+
+  // A noisy probe gets the benefit of the doubt.
+  loss = usual.behind - (recent.rate - before.rate) - (recent.doubt + before.doubt)
+  loss_each_second = max(loss, 0.0) / F64(rate_window)
+  for i, change in usual.ahead {
+    // A measured rate belongs to the middle of its window, so the loss runs from there.
+    lost = loss_each_second * F64(i * step + rate_window / 2)
+    if recent.rate + change - lost <= stalled_rate { return i * step }
+  }
+
+  none
+}

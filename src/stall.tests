@@ -1,0 +1,75 @@
+import ./favorite { Favorite }
+import ./reading { Temperature }
+import ./samples { Shape, finished, healthy, logged, marked, stalling }
+
+// The rate dips after first crack, and then recovers.
+const dipping: Shape = healthy[..7] + [(490, 8.7), (520, 3.5), (560, 6.0), (720, 4.0)]
+
+fn warning_at(now: Second, log: [Reading], favorite: Favorite?) -> Size? {
+  batch = marked(
+    log.filter(each => each.second <= now),
+    if now >= 270 { 270 } else { none },
+    if now >= 480 { 480 } else { none },
+  )
+  warning(batch, if favorite is some(saved) { saved.guide(batch, now) } else { none })
+}
+
+fn first_warning(log: [Reading], favorite: Favorite?) -> Second? {
+  for now in 0..=620 by 5 {
+    if warning_at(now, log, favorite) is not none { return now }
+  }
+
+  none
+}
+
+fn favorite_like(shape: Shape, noise: F64 = 0.0, seed: u64 = 0) -> Favorite? {
+  Favorite.of(finished(logged(shape, noise: noise, seed: seed)))
+}
+
+// Noise can always conspire, so these two are about typical probes, and use fixed seeds.
+test "a healthy roast gets no warning, with a probe's usual noise" {
+  seed = u64(each(0..20))
+  log = logged(healthy, interval: each(1, 2, 5), noise: 0.2, seed: seed)
+  expect first_warning(log, each(none, favorite_like(healthy, 0.2, seed + 1000))) is none
+}
+
+test "a stall is seen coming, and sooner with more readings" {
+  seed = u64(each(0..20))
+  (interval, least_notice) = each((1, 25), (2, 15), (5, 1))
+  log = logged(stalling, interval: interval, noise: 0.2, seed: seed)
+  favorite = each(none, favorite_like(healthy, 0.2, seed + 1000))
+
+  // The heat fails at 7:30, and the true rate is down to a degree a minute at 8:54.
+  expect first_warning(log, favorite) is some(second) and 450 <= second <= 534 - least_notice
+  expect warning_at(580, log, favorite) is not none
+}
+
+test "a warning says how far off the stall is, and then that it's here" {
+  expect warning_at(510, logged(stalling), none) is some(seconds) and 20 <= seconds <= 30
+  expect warning_at(570, logged(stalling), none) == 0
+}
+
+test "a dip is no cause for alarm if the favorite recovered from the same one" {
+  expect first_warning(logged(dipping), favorite_like(healthy)) is not none
+  expect first_warning(logged(dipping), favorite_like(dipping)) is none
+}
+
+test "a batch that's too slow to get through the favorite's dip is warned before it" {
+  slow: Shape = healthy[..6] + [(400, 5.0), (720, 5.0)]
+  expect warning_at(480, logged(slow), none) is none
+  expect warning_at(480, logged(slow), favorite_like(dipping)) is not none
+}
+
+test "one reading that's off by any amount gives no warning" (age: u8, error: Temperature) {
+  var log = logged(healthy, interval: each(1, 5, 10)).filter(each => each.second <= 600)
+  edit odd = log[log.size - 1 - Int(age) % 12]
+  odd.temperature = each(error, odd.temperature - 0.9, odd.temperature - 2, odd.temperature + 2)
+  expect warning_at(600, log, each(none, favorite_like(healthy))) is none
+}
+
+test "a reading that could tip the forecast by itself is outvoted" {
+  var recent = logged(healthy, interval: 5).filter(each => 540 <= each.second <= 600)
+  recent[recent.size - 1].temperature -= 2
+  expect forecast(recent, 600, steady) is not none
+  expect agreed_forecast(recent, 600, steady) is none
+}
