@@ -13,6 +13,7 @@ import ./favorite { Favorite }
 import ./finish { FinalPhase, Targets }
 import ./follower { Follower }
 import ./reading { Temperature }
+import ./replay { Replay }
 import ./roast { Roast }
 import ./view
 
@@ -23,6 +24,7 @@ data Options {
   temperature: Temperature?,  // tip out at this bean temperature (default: the favorite's)
   final_phase: FinalPhase?,   // the time from first crack, as 1:45 or 20% (default: the favorite's)
   save_in: cli.File?,         // the folder for finished roasts (default: roasts)
+  replay: replay.Speed?,      // play a finished log from its start, this many times as fast
 }
 
 Options is cli.Cli {
@@ -30,7 +32,8 @@ Options is cli.Cli {
   favorite as "-f --favorite FILE",
   temperature as "-t --temperature DEGREES",
   final_phase as "-p --final-phase LENGTH",
-  save_in as "--save-in FOLDER"
+  save_in as "--save-in FOLDER",
+  replay as "--replay SPEED"
 }
 
 const poll_interval = 200ms
@@ -38,25 +41,47 @@ const poll_interval = 200ms
 // How long the program has to finish after a signal such as SIGTERM.
 const time_to_stop = 5s
 
-type State { app: App, follower: Follower, archive: Archive }
+type Source = live(Follower) | recorded(Replay)
+
+type State { app: App, source: Source, archive: Archive }
 
 fn load_favorite(path: Path) -> Favorite { Favorite.of(Roast.from_json(io.read(path))) }
 
+fn open_source(log: Path, speed: replay.Speed?) -> Source {
+  if speed is some(times) {
+    :recorded(Replay.new(io.read(log), times))
+  } else {
+    :live(Follower.new())
+  }
+}
+
+fn poll(log: Path, edit state: State, elapsed: Duration) {
+  match edit state.source {
+    :live(live) => {
+      state.app.batch.tick(elapsed)
+      follow(log, edit live, edit state.app)
+    }
+    :recorded(recording) => {
+      state.app.batch.tick(recording.roast_time(elapsed))
+      state.app.batch.add_lines(recording.play(elapsed))
+    }
+  }
+}
+
 // The beans won't wait, so a log that can't be read is reported and tried again.
-fn poll_log(path: Path, edit state: State, now: Duration) {
-  state.app.batch.tick(now)
-  news = state.follower.look(path) catch e {
-    state.app.log_problem = "Can't read the log: {e}"
+fn follow(log: Path, edit live: Follower, edit app: App) {
+  news = live.look(log) catch e {
+    app.log_problem = "Can't read the log: {e}"
     return
   }
 
-  state.app.log_problem = none
+  app.log_problem = none
   match news {
     :nothing => {}
-    :more(lines) => state.app.batch.add_lines(lines)
+    :more(lines) => app.batch.add_lines(lines)
     :restarted(lines) => {
-      state.app.batch.start_next()
-      state.app.batch.add_lines(lines)
+      app.batch.start_next()
+      app.batch.add_lines(lines)
     }
   }
 }
@@ -79,7 +104,7 @@ fn run_on_screen(log: Path, folder: Path, edit state: State) -> ui.Ending {
       if ui.every("poll", poll_interval) {
         // Saving comes first, since the log may have moved on to the next batch.
         save_finished(folder, edit draft)
-        poll_log(log, edit draft, ui.elapsed())
+        poll(log, edit draft, ui.elapsed())
       }
 
       view.show(edit draft.app)
@@ -100,13 +125,13 @@ fn main() -> u8 {
     }
   }
 
+  source = open_source(options.log.path(), options.replay) catch e {
+    return io.report(1, "roast: can't replay the log: {e}")
+  }
+
   folder: Path = if options.save_in is some(chosen) { chosen.path() } else { "roasts" }
   targets = Targets { temperature: options.temperature, final_phase: options.final_phase }
-  var state = State {
-    app: App.new(favorite, targets),
-    follower: Follower.new(),
-    archive: Archive.new(),
-  }
+  var state = State { app: App.new(favorite, targets), source, archive: Archive.new() }
 
   code: u8 = match run_on_screen(options.log.path(), folder, edit state) {
     :quit => 0

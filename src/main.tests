@@ -122,6 +122,19 @@ test "targets are given on the command line" with scenarios {
   })
 }
 
+test "an old log can be replayed and saved" with scenarios {
+  scenarios.run(main, autostart: false, () => {
+    expect run_command("beans.csv --replay 10").stderr.contains("can't replay the log")
+
+    write_log(700)
+    program = start_command("beans.csv --replay 10", has_terminal: true)
+    _ = tasks.sleep(30100ms)
+    program.type_text("tq")
+    expect program.wait_for_exit(1s) == 0
+    expect saved("roasts/batch-1.json").marks.tipped is some(second) and 298 <= second <= 300
+  })
+}
+
 test "Ctrl-C isn't a success" with scenarios {
   scenarios.run(main, autostart: false, () => {
     program = start_command("beans.csv", has_terminal: true)

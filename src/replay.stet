@@ -1,0 +1,37 @@
+// Plays a finished log as though it were being written now. That's for practice, and for making a
+// favorite out of an old log.
+import ./log
+import ./reading { Reading }
+
+pub type Speed = Int where 1 <= it <= 100
+
+pub type Replay { readings: List<Reading>, speed: Speed, played: Size = 0 }
+
+pub fn Replay.new(contents: [u8], speed: Speed) -> Replay {
+  Replay { readings: log.parse(contents).readings, speed }
+}
+
+// Returns the time in the roast, after the replay has run for this long.
+pub fn Replay.roast_time(self, elapsed: Duration) -> Duration { elapsed * @speed }
+
+// Returns the readings that have come due since the last call.
+pub fn Replay.play(edit self, elapsed: Duration) -> log.Lines {
+  rest = @readings[@played..]
+  now = @roast_time(elapsed).seconds()
+
+  // A wild time mustn't hold up the readings behind it.
+  var due = 0
+  while rest[due..].first_items(2).any(each => each.second <= now) { due += 1 }
+
+  lines = log.Lines { readings: rest[..due] }
+  @played += due
+  lines
+}
+
+test "readings come at their times, sped up, and a wild time holds nothing up" {
+  var replay = Replay.new("0,200\n5,190\n9999,185\n10,180\n15,170", 5)
+  expect replay.play(1s) == log.parse("0,200\n5,190")
+  expect replay.play(1s) == log.Lines {}
+  expect replay.play(2s) == log.parse("9999,185\n10,180")
+  expect replay.play(1m) == log.parse("15,170")
+}
