@@ -13,7 +13,7 @@ pub const favorite_style = Style { color: :magenta }
 const grid_style = Style { dim: true }
 
 pub const least_columns = 20
-const least_rows = 11
+pub const least_rows = 9
 
 // The columns to the left of the plots, for their scales.
 const margin = 5
@@ -27,7 +27,7 @@ pub fn draw(edit frame: Frame, roast: Roast, length: Second, guide: Guide?) {
 
   // There's a row of labels above each plot, and one for the times.
   columns = frame.columns - margin
-  rate_rows = (frame.rows - 3) * 2 / 5
+  rate_rows = max((frame.rows - 3) * 2 / 5, 3)
   upper = Area { left: margin, top: 1, columns, rows: frame.rows - 3 - rate_rows }
   lower = Area { left: margin, top: upper.rows + 2, columns, rows: rate_rows }
 

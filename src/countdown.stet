@@ -24,6 +24,9 @@ table glyph(char: Char) -> [Str; 3] {
 // The finishing time goes in this column, after the large digits.
 const detail_column = 20
 
+// How many rows `show` takes without its large digits.
+pub const small_rows = 3
+
 pub fn show(finish: Finish, targets: Targets, now: Second, is_large: Bool) {
   heat = targets.temperature.map(target => degrees_text(as_float(target))) else ""
   one("Temperature {heat}", finish.by_temperature, now, is_large)

@@ -115,8 +115,9 @@ fn body(app: App, columns: Size, rows: Size) {
   is_large = rows >= full_panel_rows and columns >= panel_width
   if not is_large { countdown.show(app.finish(), app.targets, now, false) }
 
+  rows_left = if is_large { rows } else { rows - countdown.small_rows }
   ui.row(height: :fill, gap: 1, () => {
-    if columns > panel_width + chart.least_columns {
+    if columns > panel_width + chart.least_columns and rows_left >= chart.least_rows {
       ui.canvas((edit frame) => chart.draw(edit frame, app.batch.roast, now, app.guide()))
     }
 

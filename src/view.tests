@@ -149,6 +149,14 @@ test "one wild reading, wherever it comes, changes nothing on the screen" (place
   }
 }
 
+test "a small screen keeps its chart for as long as it can be read" {
+  var bench = with_favorite()
+  bench.session.resize((60, 18))
+  expect bench.at(300).contains("Beans")
+  bench.session.resize(each((53, 18), (80, 15)))
+  expect not bench.screen().contains("Beans") and bench.screen().contains("\nLow point")
+}
+
 test "a screen of any size can be drawn" (columns: u8, rows: u8) {
   var bench = with_favorite(logged(healthy, interval: 10))
   bench.session.resize((Int(columns), Int(rows)))
