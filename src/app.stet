@@ -2,6 +2,7 @@
 import ./batch { Batch }
 import ./favorite { Favorite, Guide }
 import ./finish { Finish, Targets }
+import ./log
 import ./marks { Tap }
 import ./reading { time_text }
 
@@ -29,6 +30,16 @@ pub fn App.guide(self) -> Guide? {
 }
 
 pub fn App.finish(self) -> Finish { Finish.of(@batch.roast, @batch.length(), @targets, @guide()) }
+
+// The next batch clears the screen, so that's explained.
+pub fn App.add_lines(edit self, lines: log.Lines, has_restarted: Bool = false) {
+  number = @batch.number
+  if has_restarted { @batch.start_next() }
+  @batch.add_lines(lines)
+  if @batch.number != number {
+    @notice = "The log has started again, so this is a new batch."
+  }
+}
 
 pub fn App.tap(edit self, tap: Tap) {
   @batch.tap(tap) catch refusal {

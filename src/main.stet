@@ -63,7 +63,7 @@ fn poll(log: Path, edit state: State, elapsed: Duration) {
     }
     :recorded(recording) => {
       state.app.batch.tick(recording.roast_time(elapsed))
-      state.app.batch.add_lines(recording.play(elapsed))
+      state.app.add_lines(recording.play(elapsed))
     }
   }
 }
@@ -78,11 +78,8 @@ fn follow(log: Path, edit live: Follower, edit app: App) {
   app.log_problem = none
   match news {
     :nothing => {}
-    :more(lines) => app.batch.add_lines(lines)
-    :restarted(lines) => {
-      app.batch.start_next()
-      app.batch.add_lines(lines)
-    }
+    :more(lines) => app.add_lines(lines)
+    :restarted(lines) => app.add_lines(lines, has_restarted: true)
   }
 }
 

@@ -59,6 +59,7 @@ test "each batch is saved when it's tipped out, and the next starts afresh" with
 
     write_log(200)
     expect settled_screen(program).contains("3:19  132.9°")
+    expect screen(program).contains("this is a new batch")
     program.type_text("tq")
     expect program.wait_for_exit(1s) == 0
     expect saved("roasts/batch-1.json").marks.yellowing == 299

@@ -28,7 +28,7 @@ fn Bench.at(edit self, second: Int, keys: Str = "") -> Text {
   due = @to_come.count(each => each.second <= second)
   for each in @to_come[..due] {
     @app.batch.tick(1s * each.second)
-    @app.batch.add_lines(log.Lines { readings: [each] })
+    @app.add_lines(log.Lines { readings: [each] })
   }
 
   @to_come.remove_range(0, due)
