@@ -24,8 +24,21 @@ pub fn Curve.of_log(logged: [Reading]) -> Curve {
     any at in 0..logged.size { logged[at] == kept and not is_wild(logged, at) }
   }
 
+  // A reading that's later than all before it, and on the way from the last to the next, is kept.
+  claim every at in 1..logged.size - 1 {
+    if is_on_course(logged, at) { result.readings.has(logged[at]) }
+  }
+
   var readings = List<Reading>()
   for at, candidate in logged {
+    invariant if readings.last() is some(last) {
+      any i in 0..at { logged[i] == last }
+    }
+
+    invariant every i in 1..min(at, logged.size - 1) {
+      if is_on_course(logged, i) { readings.has(logged[i]) }
+    }
+
     if readings.last() is some(last) and last.second >= candidate.second { continue }
     if is_backed(logged, at) { readings.push(candidate) }
   }
@@ -45,6 +58,16 @@ spec fn is_wild(logged: [Reading], at: Int) -> Bool {
     or (every i in first..end { i == at or it.temperature < logged[i].temperature - 1 })
     or (every i in first..end { i == at or it.second > logged[i].second })
     or (every i in first..end { i == at or it.second < logged[i].second })
+}
+
+spec fn is_on_course(logged: [Reading], at: Int) -> Bool {
+  require 1 <= at < logged.size - 1
+
+  (before, it, after) =
+    (logged[at - 1].temperature, logged[at].temperature, logged[at + 1].temperature)
+  (before - 1 <= it <= after + 1 or after - 1 <= it <= before + 1)
+    and logged[at].second <= logged[at + 1].second
+    and every i in 0..at { logged[i].second < logged[at].second }
 }
 
 // This looks two readings each way, so that a wild reading doesn't discredit its neighbors.

@@ -1,5 +1,6 @@
 // The saved roast that each batch is compared with.
 import ./alignment { Alignment }
+import ./marks { Phases }
 import ./reading { Reading, Second }
 import ./roast { Roast }
 
@@ -10,6 +11,7 @@ pub type Favorite {
   // may have come a little after that, so this is the hottest of the last half minute.
   pub readonly peak: Reading,
 }
+  claim @roast.marks.tipped == some(@length)
 
 pub table Unfit | message: LogLine {
   unfinished    | "it was never tipped out"
@@ -25,6 +27,12 @@ pub fn Favorite.of(take roast: Roast) -> Favorite {
   ending = roast.curve.between(length - 30, length)
   peak = ending.max_by(each => (each.temperature, each.second)) else fail Unfit.no_ending
   Favorite { length, peak, roast }
+}
+
+pub fn Favorite.phases(self) -> Phases {
+  claim result.drying + result.browning + result.final == @length
+
+  @roast.marks.phases(@length)
 }
 
 // Returns the rate of rise, which is taken to stay as it was at the peak from then on.

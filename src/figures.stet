@@ -1,5 +1,7 @@
 // The table of milestones and phases, for the batch and the favorite.
+import ./batch { Batch }
 import ./favorite { Favorite }
+import ./marks { Phases }
 import ./reading { Second, time_text }
 import ./roast { Roast }
 
@@ -25,9 +27,9 @@ pub fn heading(has_favorite: Bool) -> Text {
 }
 
 // Returns each row's title and figures, and the favorite's figures to go after them.
-pub fn rows(roast: Roast, length: Second, favorite: Favorite?) -> List<(Text, Text)> {
-  ours = column(roast, length)
-  theirs = favorite.map(saved => column(saved.roast, saved.length))
+pub fn rows(batch: Batch, favorite: Favorite?) -> List<(Text, Text)> {
+  ours = column(batch.roast, batch.phases(), batch.length())
+  theirs = favorite.map(saved => column(saved.roast, saved.phases(), saved.length))
   List.filled_by(
     titles.size,
     row => (
@@ -37,8 +39,7 @@ pub fn rows(roast: Roast, length: Second, favorite: Favorite?) -> List<(Text, Te
   )
 }
 
-fn column(roast: Roast, length: Second) -> [Text; 8] {
-  phases = roast.marks.phases(length)
+fn column(roast: Roast, phases: Phases, length: Second) -> [Text; 8] {
   percent = phases.shares_of(100)
   [
     milestone(roast, roast.low_point),

@@ -98,7 +98,7 @@ pub data Phases { drying: Size, browning: Size, final: Size }
 // Splits a roast that has lasted `total` seconds. If a milestone was missed, the phase before it
 // runs on to the next one.
 pub fn Marks.phases(self, total: Second) -> Phases {
-  require total >= @latest()
+  proved require total >= @latest()
 
   // **The phases add up.**
   claim result.drying + result.browning + result.final == total

@@ -130,7 +130,7 @@ fn body(app: App, columns: Size, rows: Size) {
 
 fn figure_table(app: App) {
   ui.label(figures.heading(app.favorite is not none), style: Style { dim: true })
-  for row, (ours, theirs) in figures.rows(app.batch.roast, app.batch.length(), app.favorite) {
+  for row, (ours, theirs) in figures.rows(app.batch, app.favorite) {
     if row == figures.first_phase_row { ui.label("") }
     ui.styled_text(
       [Run { text: ours }, Run { text: theirs, style: chart.favorite_style }],
