@@ -111,6 +111,9 @@ fn draw_times(edit frame: Frame, area: Area, span: Int) {
 
 fn draw_milestones(edit frame: Frame, area: Area, span: Int, roast: Roast) {
   marks = roast.marks
+
+  // A label that would run into the one before it moves along.
+  var free = margin + 1
   for (when, label) in [
     (roast.low_point, "low"),
     (marks.yellowing, "yellow"),
@@ -119,6 +122,8 @@ fn draw_milestones(edit frame: Frame, area: Area, span: Int, roast: Roast) {
   ] {
     column = column_of(area, span, when else continue)
     for row in 1..frame.rows - 1 { frame.put(column, row, "┊", grid_style) }
-    frame.put(column - label.size / 2, 0, label, Style {})
+    start = max(column - label.size / 2, free)
+    frame.put(start, 0, label, Style {})
+    free = start + label.size + 1
   }
 }

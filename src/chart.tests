@@ -44,6 +44,10 @@ test "the favorite runs on ahead of the batch, in its own color" {
   expect List.filled_by(20, row => row).filter(row => rows[row]) == [2, 3, 4, 15, 16]
 }
 
+test "milestones that are close together keep their labels apart" {
+  expect drawn(marked(logged(healthy), 270, 480, 510), 510, (46, 20)).contains("crack out")
+}
+
 test "a chart of any size and length can be drawn" (columns: u8, rows: u8, length: Second) {
   _ = drawn(each(yellowed_roast(), Roast.empty()), length, (Int(columns), Int(rows)))
 }
