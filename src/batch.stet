@@ -90,6 +90,17 @@ pub table Refusal | message: Str {
 }
 
 pub fn Batch.tap(edit self, tap: Tap) {
+  // **A tap marks its own milestone, at the time on the clock,** and never moves a mark.
+  claim succeeds == ((old self).has_started() and not (old @roast.marks).is_past(tap))
+  claim every other: Tap {
+    @roast.marks.get(other)
+      == if succeeds and other == tap {
+        some((old self).length())
+      } else {
+        (old @roast.marks).get(other)
+      }
+  }
+
   if not @has_started() { fail Refusal.not_started }
 
   var marks = copy @roast.marks
@@ -98,6 +109,13 @@ pub fn Batch.tap(edit self, tap: Tap) {
 }
 
 pub fn Batch.undo(edit self) -> Tap? {
+  // The last mark is taken back, and no other.
+  claim every tap: Tap {
+    (result == some(tap)) == (old @roast.marks).is_last(tap)
+      and @roast.marks.get(tap)
+        == if result == some(tap) { none } else { (old @roast.marks).get(tap) }
+  }
+
   var marks = copy @roast.marks
   undone = marks.undo()
   @refresh(marks)
@@ -106,8 +124,20 @@ pub fn Batch.undo(edit self) -> Tap? {
 
 // Moves the last mark by this many seconds, but not into the future.
 pub fn Batch.nudge(edit self, seconds: Int) {
+  // **A nudge moves only the last mark,** unless it would pass the one before it or the clock.
+  spec before = old @roast.marks
+  claim every tap: Tap {
+    if before.is_last(tap)
+        and before.has_room(tap, before.latest() + seconds)
+        and 0 <= before.latest() + seconds <= (old self).clock_second() {
+      @roast.marks.get(tap) is some(moved) and moved == before.latest() + seconds
+    } else {
+      @roast.marks.get(tap) == before.get(tap)
+    }
+  }
+
   var marks = copy @roast.marks
-  second = Second.of(marks.latest() + seconds) else return
-  if second <= @clock_second() { marks.move_last(second) }
+  second = marks.latest() + seconds
+  if 0 <= second <= @clock_second() { marks.move_last(second) }
   @refresh(marks)
 }

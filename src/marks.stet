@@ -68,8 +68,19 @@ pub fn Marks.mark(edit self, tap: Tap, second: Second) -> Bool {
   true
 }
 
+// This milestone is marked, and no later one is.
+pub spec fn Marks.is_last(self, tap: Tap) -> Bool {
+  @get(tap) is not none and every other in Tap.all { Int(other) <= Int(tap) or @get(other) is none }
+}
+
+// No earlier milestone is marked after this second.
+pub spec fn Marks.has_room(self, tap: Tap, second: Int) -> Bool {
+  every other in Tap.all { Int(other) >= Int(tap) or (@get(other) else 0) <= second }
+}
+
 // Takes back the last mark, and says which it was.
 pub fn Marks.undo(edit self) -> Tap? {
+  claim every tap: Tap { (result == some(tap)) == (old self).is_last(tap) }
   claim every other: Tap {
     @get(other) == if result == some(other) { none } else { (old self).get(other) }
   }
@@ -86,6 +97,16 @@ pub fn Marks.undo(edit self) -> Tap? {
 
 // Moves the last mark, for a key that was tapped early or late. It can't pass the mark before it.
 pub fn Marks.move_last(edit self, second: Second) {
+  // **Only the last mark moves,** and it always does if there's room.
+  claim every tap: Tap {
+    @get(tap)
+      == if (old self).is_last(tap) and (old self).has_room(tap, second) {
+        some(second)
+      } else {
+        (old self).get(tap)
+      }
+  }
+
   var moved = self
   tap = moved.undo() else return
   if second >= moved.latest() and moved.mark(tap, second) { self = moved }
