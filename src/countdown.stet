@@ -99,6 +99,16 @@ fn difference(finish: Finish) -> Text {
 
 // Returns what to tell the roaster, once a target has been met.
 pub fn call(finish: Finish, targets: Targets, now: Second) -> Text? {
+  // **The beans are called out when every target has been met,** and never on a forecast.
+  spec heat_is_met = finish.by_temperature.firm_second() is some(second) and second <= now
+  spec phase_is_met = finish.by_final_phase.firm_second() is some(second) and second <= now
+  claim (result is not none) == (heat_is_met or phase_is_met)
+  claim if result is some(text) {
+    (text == "TIP THE BEANS OUT")
+      == ((heat_is_met or targets.temperature is none)
+        and (phase_is_met or targets.final_phase is none))
+  }
+
   is_hot = finish.by_temperature.has_come(now)
   is_long = finish.by_final_phase.has_come(now)
   if not is_hot and not is_long { return none }

@@ -91,12 +91,43 @@ pub fn Curve.end_at(edit self, second: Second) {
 }
 
 // Returns the readings from `first` to `last`, including both.
-pub fn Curve.between(self, first: Int, last: Int) -> [Reading] { during(@readings, first, last) }
+pub fn Curve.between(self, first: Int, last: Int) -> [Reading] {
+  claim result == @readings.filter(each => first <= each.second <= last)
+
+  during(@readings, first, last)
+}
 
 // The same, for any readings that are in order.
 pub fn during(readings: [Reading], first: Int, last: Int) -> [Reading] {
-  rest = readings[readings.partition_point(each => each.second < first)..]
-  rest[..rest.partition_point(each => each.second <= last)]
+  claim if are_in_order(readings) {
+    result == readings.filter(each => first <= each.second <= last)
+  }
+
+  start = readings.partition_point(each => each.second < first)
+  rest = readings[start..]
+  size = rest.partition_point(each => each.second <= last)
+  prove if are_in_order(readings) {
+    readings.filter(each => first <= each.second <= last) == rest[..size]
+  } by {
+    prove readings == readings[..start] + rest[..size] + rest[size..]
+    filter_none(readings[..start], each => first <= each.second <= last)
+    filter_all(rest[..size], each => first <= each.second <= last)
+    filter_none(rest[size..], each => first <= each.second <= last)
+    filter_join(readings[..start], rest[..size], each => first <= each.second <= last)
+    filter_join(
+      readings[..start] + rest[..size],
+      rest[size..],
+      each => first <= each.second <= last,
+    )
+  }
+
+  rest[..size]
+}
+
+pub spec fn are_in_order(readings: [Reading]) -> Bool {
+  every later in 0..readings.size {
+    every earlier in 0..later { readings[earlier].second < readings[later].second }
+  }
 }
 
 // Returns none before the first reading and after the last.

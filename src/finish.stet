@@ -62,9 +62,33 @@ pub fn Due.second(self) -> Size? {
   }
 }
 
+pub spec fn Due.firm_second(self) -> Int? {
+  if self is :exactly(second) { second } else { none }
+}
+
 pub data Finish { by_temperature: Due, by_final_phase: Due }
 
 pub fn Finish.of(roast: Roast, now: Second, targets: Targets, guide: Guide?) -> Finish {
+  // **One reading never reaches the target temperature.** It takes two in a row in the climb, and
+  // the time is that of the first such pair, whatever the other target says.
+  claim if targets.temperature is some(target) {
+    is_first_reached(roast.climb(), target, result.by_temperature.firm_second())
+  } else {
+    result.by_temperature == :unknown(:no_target)
+  }
+
+  // **The final phase has a time of its own,** which is firm from first crack and not before.
+  claim if targets.final_phase is some(target) and roast.marks.first_crack is some(crack) {
+    result.by_final_phase is :exactly(second) and target.is_first_met(crack, second)
+  } else {
+    result.by_final_phase is not :exactly(_)
+  }
+
+  // A forecast for the final phase leaves room for all of it.
+  claim if targets.final_phase is some(target) and result.by_final_phase is :about(second) {
+    target.is_met(now, second)
+  }
+
   Finish {
     by_temperature: if targets.temperature is some(target) {
       by_temperature(roast, target, guide)
@@ -90,16 +114,23 @@ fn by_final_phase(roast: Roast, now: Second, target: FinalPhase, guide: Guide?) 
 
 // Returns the first second at which the final phase is long enough.
 fn FinalPhase.end(self, crack: Size) -> Size {
-  claim match self {
-    :length(seconds) => result - crack == seconds
-    :share(share) => (result - crack) * 1000 >= share.units * result
-      and (result - 1 - crack) * 1000 < share.units * (result - 1)
-  }
+  claim @is_first_met(crack, result)
 
   match self {
     :length(seconds) => crack + seconds
     :share(share) => (crack * 1000).ceil_div(1000 - share.units)
   }
+}
+
+spec fn FinalPhase.is_met(self, crack: Int, end: Int) -> Bool {
+  match self {
+    :length(seconds) => end - crack >= seconds
+    :share(share) => (end - crack) * 1000 >= share.units * end
+  }
+}
+
+spec fn FinalPhase.is_first_met(self, crack: Int, end: Int) -> Bool {
+  @is_met(crack, end) and not @is_met(crack, end - 1)
 }
 
 // Below this many degrees a minute, a forecast would be mostly noise.
@@ -124,10 +155,7 @@ fn by_temperature(roast: Roast, target: Temperature, guide: Guide?) -> Due {
 
 // Returns the time of the first of two readings in a row that are hot enough.
 fn first_reached(readings: [Reading], target: Temperature) -> Second? {
-  // **It takes two readings,** and two in a row are never missed.
-  claim (result is not none) == any i in 1..readings.size {
-    readings[i - 1].temperature >= target and readings[i].temperature >= target
-  }
+  claim is_first_reached(readings, target, result)
 
   for i in 1..readings.size {
     if readings[i - 1].temperature >= target and readings[i].temperature >= target {
@@ -136,6 +164,25 @@ fn first_reached(readings: [Reading], target: Temperature) -> Second? {
   }
 
   none
+}
+
+// `when` is the time of the first two readings in a row that are hot enough, or none if no two are.
+spec fn is_first_reached(readings: [Reading], target: Temperature, when: Int?) -> Bool {
+  if when is some(second) {
+    any at in 0..readings.size {
+      readings[at].second == second
+        and is_hot_twice(readings, at, target)
+        and every earlier in 0..at { not is_hot_twice(readings, earlier, target) }
+    }
+  } else {
+    every at in 0..readings.size { not is_hot_twice(readings, at, target) }
+  }
+}
+
+spec fn is_hot_twice(readings: [Reading], at: Int, target: Temperature) -> Bool {
+  0 <= at < readings.size - 1
+    and readings[at].temperature >= target
+    and readings[at + 1].temperature >= target
 }
 
 // How long the batch will take to rise this far, if it goes on as the favorite did from the

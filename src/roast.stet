@@ -30,8 +30,15 @@ pub fn Roast.new(take curve: Curve, marks: Marks) -> Roast {
 // Returns the readings since the low point. A log that starts with a cold probe has none, and then
 // this goes from the first mark.
 pub fn Roast.climb(self) -> [Reading] {
+  claim result == @curve.readings.filter(each => @is_climbing_at(each.second))
+
   start = @low_point else @marks.earliest() else return @curve.readings[..0]
   @curve.between(start, Int.max_value())
+}
+
+pub spec fn Roast.is_climbing_at(self, second: Int) -> Bool {
+  (@low_point else @marks.yellowing else @marks.first_crack else @marks.tipped) is some(start)
+    and second >= start
 }
 
 // The low point is left out, since it follows from the curve.
