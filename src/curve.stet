@@ -98,7 +98,7 @@ pub fn Curve.between(self, first: Int, last: Int) -> [Reading] {
 }
 
 // The same, for any readings that are in order.
-pub fn during(readings: [Reading], first: Int, last: Int) -> [Reading] {
+fn during(readings: [Reading], first: Int, last: Int) -> [Reading] {
   claim if are_in_order(readings) {
     result == readings.filter(each => first <= each.second <= last)
   }
@@ -124,7 +124,7 @@ pub fn during(readings: [Reading], first: Int, last: Int) -> [Reading] {
   rest[..size]
 }
 
-pub spec fn are_in_order(readings: [Reading]) -> Bool {
+spec fn are_in_order(readings: [Reading]) -> Bool {
   every later in 0..readings.size {
     every earlier in 0..later { readings[earlier].second < readings[later].second }
   }

@@ -23,12 +23,30 @@ const steady = Usual { behind: 0.0, ahead: [0.0; horizon / step + 1] }
 
 // Returns about how many seconds away a stall is, or 0 if the beans have stalled.
 pub fn warning(roast: Roast, guide: Guide?) -> Size? {
+  spec latest = roast.climb().last()?.second else 0
+  spec minute = roast.curve.readings.filter(each => latest - 60 <= each.second <= latest)
+  spec expected = usual_at(guide, latest) else steady
+
+  // **No one reading makes a warning,** or makes one more urgent. Whichever reading of the last
+  // minute is left out, the forecast still sees the stall. The present second, and the matching
+  // place in the favorite, stay as they are.
+  claim if result is some(seconds) {
+    roast.is_climbing_at(latest - 60) and every left_out in 0..minute.size {
+      forecast(minute.without(left_out), latest, expected) is some(sooner) and sooner <= seconds
+    }
+  }
+
+  // After the climb's first minute, nothing else holds a warning back.
+  claim if roast.climb().first() is some(first) and latest - first.second >= 60 {
+    result == agreed_forecast(minute, latest, expected)
+  }
+
   // The rate is near zero at the low point too, so both windows have to be after it.
   climb = roast.climb()
   now = (try climb.last()).second
   if now - climb[0].second < 2 * rate_window { return none }
 
-  recent = curve.during(climb, now - 2 * rate_window, now)
+  recent = roast.curve.between(now - 2 * rate_window, now)
   agreed_forecast(recent, now, usual_at(guide, now) else steady)
 }
 
@@ -36,6 +54,12 @@ pub fn warning(roast: Roast, guide: Guide?) -> Size? {
 pub const longest_interval = 10
 
 pub fn is_too_sparse(roast: Roast) -> Bool {
+  // One missing reading, such as a wild one that was dropped, leaves only one long gap.
+  spec kept = roast.curve.readings
+  claim result
+    == (kept.size >= 3
+      and every at in kept.size - 2..kept.size { kept[at].second - kept[at - 1].second > 10 })
+
   [first, second, third] = roast.curve.readings.last_items(3) else return false
   min(second.second - first.second, third.second - second.second) > longest_interval
 }
@@ -77,6 +101,8 @@ fn agreed_forecast(readings: [Reading], now: Second, usual: Usual) -> Size? {
 
 fn forecast_without(readings: [Reading], left_out: Size, now: Second, usual: Usual) -> Size? {
   require left_out < readings.size
+
+  claim result == forecast(readings.without(left_out), now, usual)
 
   forecast(readings[..left_out] + readings[left_out + 1..], now, usual)
 }
