@@ -43,6 +43,26 @@ pub fn Alignment.of(batch: Roast, favorite: Roast, now: Second) -> Alignment {
       and lines_up(result, batch.marks.first_crack, favorite.marks.first_crack)
   }
 
+  // They line up the other way too, unless two of the favorite's fall in the same second.
+  claim if are_apart(favorite) {
+    leads_back(result, batch.low_point, favorite.low_point)
+      and leads_back(result, batch.marks.yellowing, favorite.marks.yellowing)
+      and leads_back(result, batch.marks.first_crack, favorite.marks.first_crack)
+  }
+
+  // **First crack is expected at the favorite's pace,** from the last milestone that they share.
+  // It's only put off if a milestone is overdue, and then that one is taken to come now.
+  claim if batch.marks.first_crack is none and favorite.marks.first_crack is some(crack) {
+    expected = result.batch_time(crack)
+    on_time = crack + lateness(batch, favorite)
+    expected == on_time
+      or (expected > on_time and any tap in [Tap.yellowing, Tap.first_crack] {
+        batch.marks.get(tap) is none
+          and favorite.marks.get(tap) is some(due)
+          and expected == now + crack - due
+      })
+  }
+
   var alignment = Alignment.by_milestones(batch, favorite)
   last = alignment.pins[alignment.pins.size - 1]
   if awaited(batch, favorite) is some(due) and 0 <= due - last.favorite < now - last.batch {
@@ -65,6 +85,27 @@ spec fn lines_up(alignment: Alignment, batch: Second?, favorite: Second?) -> Boo
     alignment.place(ours) == theirs
   } else {
     true
+  }
+}
+
+spec fn leads_back(alignment: Alignment, batch: Second?, favorite: Second?) -> Bool {
+  if batch is some(ours) and favorite is some(theirs) {
+    alignment.batch_time(theirs) == ours
+  } else {
+    true
+  }
+}
+
+// How many seconds behind the favorite the batch was, at their last milestone before first crack.
+spec fn lateness(batch: Roast, favorite: Roast) -> Int {
+  if batch.marks.yellowing is some(ours) and favorite.marks.yellowing is some(theirs) {
+    return ours - theirs
+  }
+
+  if batch.low_point is some(ours) and favorite.low_point is some(theirs) {
+    ours - theirs
+  } else {
+    0
   }
 }
 
@@ -96,10 +137,25 @@ pub proof fn never_runs_backward(alignment: Alignment, earlier: Second, later: S
   require earlier <= later
 
   claim alignment.place(earlier) <= alignment.place(later)
+  claim alignment.batch_time(earlier) <= alignment.batch_time(later)
 }
 
 // Returns the time in the batch that matches this time in the favorite.
 pub fn Alignment.batch_time(self, second: Second) -> Int {
+  // It's on the same side of each pin in both roasts.
+  claim every each in @pins {
+    if each.favorite <= second { each.batch <= result } else { result <= each.batch }
+  }
+
+  // It keeps the favorite's pace from the last pin, and matches each earlier pin exactly.
+  claim every at, each in @pins {
+    if @pins.get(at + 1) is some(next) {
+      if second == each.favorite and second < next.favorite { result == each.batch }
+    } else {
+      if second >= each.favorite { result - each.batch == second - each.favorite }
+    }
+  }
+
   Alignment { pins: @pins.map(each => Pin { batch: each.favorite, favorite: each.batch }) }.place(
     second
   )

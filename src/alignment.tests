@@ -13,6 +13,13 @@ test "the favorite is stretched between milestones, and runs at its own pace aft
   expect alignment.batch_time(600) == 660
 }
 
+test "a time in the favorite is stretched the same way, and put off while the favorite waits" {
+  alignment = aligned(560, yellowing: 300, first_crack: 540)
+  expect [0, 80, 175, 270, 375, 480].map(second => alignment.batch_time(second))
+    == [0, 80, 190, 300, 420, 540]
+  expect [250, 300, 400].map(now => aligned(now).batch_time(480)) == [480, 510, 480]
+}
+
 test "the favorite skips ahead to a milestone that comes early" {
   expect aligned(250).place(250) == 250
   expect aligned(250, yellowing: 250).place(250) == 270

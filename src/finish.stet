@@ -84,7 +84,16 @@ pub fn Finish.of(roast: Roast, now: Second, targets: Targets, guide: Guide?) -> 
     result.by_final_phase is not :exactly(_)
   }
 
-  // A forecast for the final phase leaves room for all of it.
+  // Until then it's counted from when the favorite's crack is due in this batch, or else from now.
+  claim if targets.final_phase is some(target)
+      and roast.marks.first_crack is none
+      and guide is some(lined_up)
+      and lined_up.favorite.roast.marks.first_crack is some(usual) {
+    result.by_final_phase is :about(second)
+      and target.is_first_met(max(lined_up.alignment.batch_time(usual), now), second)
+  }
+
+  // So a forecast always leaves room for the whole final phase.
   claim if targets.final_phase is some(target) and result.by_final_phase is :about(second) {
     target.is_met(now, second)
   }
