@@ -85,7 +85,7 @@ pub fn Batch.silence(self) -> Int? {
 }
 
 pub table Refusal | message: Str {
-  not_started     | "There are no readings yet."
+  not_started     | "There aren't enough readings yet."
   already_past    | "The roast is already past that. Press u to take a mark back."
 }
 

@@ -45,6 +45,12 @@ test "a tap just after a wild time is timed by the honest readings" {
   expect batch.roast.marks.yellowing == 270 and batch.number == 1
 }
 
+test "a wild time can't start the clock, and so time a tap, before there's a reading to outvote it" {
+  var batch = Batch.new()
+  batch.add_lines(log.Lines { readings: [reading_at(268, 150.0), reading_at(0, 150.0)] })
+  expect batch.tap(:yellowing) fails Refusal.not_started
+}
+
 test "taps are still timed when the logger has stopped, and the silence is reported" {
   var batch = batch_at(268)
   batch.tick(299s)

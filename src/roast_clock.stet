@@ -2,25 +2,50 @@
 // to the second even if the logger is slow or has stopped.
 import ./reading { Second }
 
-// Each of the last three readings implies when the roast began, on the caller's clock.
-pub type RoastClock { starts: List<Duration> = [] }
+// A reading's time in the roast, and when it came on the caller's clock.
+pub data Heard { second: Second, at: Duration }
+
+// Returns the time in the roast, going by this reading alone.
+pub fn Heard.second_at(self, now: Duration) -> Int { @second + (now - @at).seconds() }
+
+pub type RoastClock { pub readonly recent: List<Heard> = [] }
+  claim @recent.size <= 3
 
 pub fn RoastClock.new() -> RoastClock { RoastClock {} }
 
 pub fn RoastClock.hear(edit self, second: Second, now: Duration) {
-  if @starts.size == 3 { @starts.remove(0) }
-  @starts.push(now - 1s * second)
+  claim @recent == (old @recent).last_items(2) + [Heard { second, at: now }]
+
+  if @recent.size == 3 { @recent.remove(0) }
+  @recent.push(Heard { second, at: now })
 }
 
-// This goes by the middle one of the three, so one wild time can't move it. With only two readings
-// it goes by the later start, and with one it hasn't started.
+// This goes by the middle one of the last three readings. It doesn't start with two, since there's
+// no telling which of them is wild.
 pub fn RoastClock.second(self, now: Duration) -> Second? {
-  start = try @starts.sorted().get(1)
-  Second.of((now - start).seconds()) else panic("the clock has gone back, or run for decades")
+  claim (result is not none) == (@recent.size == 3)
+
+  // **One wild time can't move it.** It's between what any two of the three readings say.
+  claim if result is some(second) {
+    every one, first in @recent {
+      every other, last in @recent {
+        if one != other {
+          min(first.second_at(now), last.second_at(now))
+            <= second
+            <= max(first.second_at(now), last.second_at(now))
+        }
+      }
+    }
+  }
+
+  [first, middle, last] = @recent else return none
+  (a, b, c) = (first.second_at(now), middle.second_at(now), last.second_at(now))
+  Second.of(c.clamp(min(a, b), max(a, b))) else panic("the clock has gone back, or run for decades")
 }
 
 test "the clock runs on between readings" {
   var clock = RoastClock.new()
+  clock.hear(295, 5s)
   clock.hear(300, 10s)
   expect clock.second(10s) is none
   clock.hear(305, 15s)
