@@ -40,7 +40,7 @@ That plays a made-up batch at ten times its speed. Press y at about 4:55 and c a
 |-|-|
 | reading, log, follower, replay | Getting readings from a log |
 | curve, low_point, marks, roast | One roast: its trusted readings, milestones and phases |
-| roast_clock, batch | The roast that's under way |
+| roast_clock, logbook, batch | The roast that's under way |
 | favorite, alignment, stall, finish | Comparing it with the favorite, and the forecasts |
 | archive | Saving |
 | app, view, chart, plot, figures, countdown, main | The screen, its keys and the command line |

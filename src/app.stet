@@ -3,6 +3,7 @@ import ./batch { Batch }
 import ./favorite { Favorite, Guide }
 import ./finish { Finish, Targets }
 import ./log
+import ./logbook { runs_on_but_for_one }
 import ./marks { Tap }
 import ./reading { time_text }
 
@@ -33,6 +34,11 @@ pub fn App.finish(self) -> Finish { Finish.of(@batch.roast, @batch.length(), @ta
 
 // The next batch clears the screen, so that's explained.
 pub fn App.add_lines(edit self, lines: log.Lines, has_restarted: Bool = false) {
+  // Unless the file itself has been started again, one wild time leaves the batch and its marks.
+  claim if not has_restarted and runs_on_but_for_one(old @batch.logbook.readings + lines.readings) {
+    @batch.number == old @batch.number and @batch.roast.marks == old @batch.roast.marks
+  }
+
   number = @batch.number
   if has_restarted { @batch.start_next() }
   @batch.add_lines(lines)

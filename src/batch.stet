@@ -2,24 +2,22 @@
 // what time it is, on any clock that doesn't go back.
 import ./curve { Curve }
 import ./log
+import ./logbook { Logbook, runs_on_but_for_one }
 import ./marks { Marks, Phases, Tap }
-import ./reading { Reading, Second }
+import ./reading { Second }
 import ./roast { Roast }
-import ./roast_clock { RoastClock }
 
 pub type Batch {
   // Counts the batches since the program started.
   pub readonly number: Int,
   pub readonly roast: Roast,
   pub readonly unreadable_lines: Size = 0,
-  logged: List<Reading> = [],
-  clock: RoastClock,
+  pub readonly logbook: Logbook,
   now: Duration = 0s,
-  last_heard: Duration = 0s,
 }
 
 pub fn Batch.new(number: Int = 1) -> Batch {
-  Batch { number, roast: Roast.empty(), clock: RoastClock.new() }
+  Batch { number, roast: Roast.empty(), logbook: Logbook.new() }
 }
 
 pub fn Batch.start_next(edit self) { self = Batch { ..Batch.new(@number + 1), now: @now } }
@@ -27,38 +25,22 @@ pub fn Batch.start_next(edit self) { self = Batch { ..Batch.new(@number + 1), no
 pub fn Batch.tick(edit self, now: Duration) { @now = now }
 
 pub fn Batch.add_lines(edit self, lines: log.Lines) {
-  for each in lines.readings {
-    // A fast logger is thinned to one reading a second.
-    if @logged.last()?.second == some(each.second) { continue }
-    if @logged.last() is some(first) and @starts_over(first, each) {
-      @start_next()
-      @hear(first)
-    }
+  // **One wild time never starts a batch,** and nothing else in the log touches the marks.
+  claim if runs_on_but_for_one(old @logbook.readings + lines.readings) { @number == old @number }
+  claim @roast.marks == if @number == old @number { old @roast.marks } else { Marks.new() }
 
-    @hear(each)
-  }
-
+  restarts = @logbook.add_all(lines.readings, @now)
+  if restarts > 0 { @unreadable_lines = 0 }
   @unreadable_lines += lines.unreadable
-  @refresh(@roast.marks)
+  @number += restarts
+  @roast = roast_of(@logbook, if restarts > 0 { Marks.new() } else { @roast.marks })
 }
 
-// A logger may add the next batch to the same file. It takes two readings from the start of a
-// roast, after two from well into one, to show that.
-fn Batch.starts_over(self, first: Reading, second: Reading) -> Bool {
-  first.second < 30
-    and second.second < 30
-    and @logged.last_items(5).count(earlier => earlier.second >= 60) >= 2
+fn roast_of(logbook: Logbook, marks: Marks) -> Roast {
+  Roast.new(Curve.of_log(logbook.readings), marks)
 }
 
-fn Batch.hear(edit self, heard: Reading) {
-  @logged.push(heard)
-  @clock.hear(heard.second, @now)
-  @last_heard = @now
-}
-
-fn Batch.refresh(edit self, marks: Marks) { @roast = Roast.new(Curve.of_log(@logged), marks) }
-
-pub fn Batch.has_started(self) -> Bool { @clock.second(@now) is not none }
+pub fn Batch.has_started(self) -> Bool { @logbook.clock.second(@now) is not none }
 
 pub fn Batch.is_finished(self) -> Bool { @roast.marks.tipped is not none }
 
@@ -66,7 +48,7 @@ pub fn Batch.is_finished(self) -> Bool { @roast.marks.tipped is not none }
 // taken back. It's never before something that's known to have happened.
 fn Batch.clock_second(self) -> Second {
   known = max(@roast.marks.latest(), @roast.curve.readings.last()?.second else 0)
-  max(@clock.second(@now) else 0, known)
+  max(@logbook.clock.second(@now) else 0, known)
 }
 
 // How long the roast has lasted, or lasted in all if it's finished.
@@ -80,7 +62,7 @@ pub fn Batch.phases(self) -> Phases {
 
 // Returns how many seconds ago the last reading came, if that's long enough to worry about.
 pub fn Batch.silence(self) -> Int? {
-  seconds = (@now - @last_heard).seconds()
+  seconds = (@now - (try @logbook.clock.recent.last()).at).seconds()
   if @has_started() and not @is_finished() and seconds >= 30 { seconds } else { none }
 }
 
@@ -105,7 +87,7 @@ pub fn Batch.tap(edit self, tap: Tap) {
 
   var marks = copy @roast.marks
   if not marks.mark(tap, @clock_second()) { fail Refusal.already_past }
-  @refresh(marks)
+  @roast = roast_of(@logbook, marks)
 }
 
 pub fn Batch.undo(edit self) -> Tap? {
@@ -118,7 +100,7 @@ pub fn Batch.undo(edit self) -> Tap? {
 
   var marks = copy @roast.marks
   undone = marks.undo()
-  @refresh(marks)
+  @roast = roast_of(@logbook, marks)
   undone
 }
 
@@ -139,5 +121,5 @@ pub fn Batch.nudge(edit self, seconds: Int) {
   var marks = copy @roast.marks
   second = marks.latest() + seconds
   if 0 <= second <= @clock_second() { marks.move_last(second) }
-  @refresh(marks)
+  @roast = roast_of(@logbook, marks)
 }

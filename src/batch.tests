@@ -1,3 +1,4 @@
+import ./reading { Reading }
 import ./samples { healthy, logged, reading_at }
 
 // Gives the batch each reading at the time that it was taken.
@@ -91,6 +92,28 @@ test "a wild time at the start of the next batch doesn't hide it" {
   next[each(0..3)].second = 9999
   batch.add_lines(log.Lines { readings: next })
   expect batch.number == 2 and batch.length() < 10
+}
+
+test "one wild time, anywhere in a log, keeps the batch, its marks and its clock" (
+  place: u8,
+  time: Second,
+) {
+  interval = each(1, 10)
+  sound = logged(healthy, interval: interval).first_items(72)
+  wild_at = Int(place) % sound.size
+  wild = Reading { ..sound[wild_at], second: each(time, 0, 29, 60) }
+  var batch = Batch.new(), marked: Second? = none
+  for at, taken in sound {
+    batch.tick(1s * taken.second)
+    batch.add_lines(log.Lines { readings: [if at == wild_at { wild } else { taken }] })
+    if at == 3 {
+      batch.tap(:yellowing)
+      marked = taken.second
+    }
+
+    expect batch.number == 1 and batch.roast.marks.yellowing == marked
+    expect at < 3 or batch.length() == taken.second
+  }
 }
 
 type Step = read(Reading) | wait(u8) | tap(Tap) | undo | nudge(i8)

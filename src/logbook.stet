@@ -1,0 +1,137 @@
+// The readings of one batch as they were logged, wild or not, and the clock that they set.
+import ./reading { Reading }
+import ./roast_clock { Heard, RoastClock }
+
+pub type Logbook { pub readonly readings: List<Reading> = [], pub readonly clock: RoastClock }
+  // The clock goes by the last three readings, so each of them has one vote.
+  claim @clock.recent.size == min(@readings.size, 3)
+  claim every i, heard in @clock.recent {
+    heard.second == @readings[@readings.size - @clock.recent.size + i].second
+  }
+
+pub fn Logbook.new() -> Logbook { Logbook { clock: RoastClock.new() } }
+
+// Adds readings that have just come. Returns how many times they start a new batch, whose readings
+// replace those before.
+pub fn Logbook.add_all(edit self, news: [Reading], now: Duration) -> Size {
+  // **One wild time never starts a batch.** That goes for the rest of the log too, however it's
+  // split between calls.
+  claim every to_come: List<Reading> {
+    if runs_on_but_for_one(old @readings + news + to_come) {
+      result == 0 and runs_on_but_for_one(@readings + to_come)
+    }
+  }
+
+  // No reading is made up, or counted twice.
+  claim every each: Reading {
+    @readings.count_of(each) <= (old @readings + news).count_of(each)
+  }
+
+  var restarts = 0
+  for at, each in news {
+    invariant every to_come: List<Reading> {
+      if runs_on_but_for_one(old @readings + news + to_come) {
+        restarts == 0 and runs_on_but_for_one(@readings + news[at..] + to_come)
+      }
+    }
+
+    invariant every one: Reading {
+      @readings.count_of(one) <= (old @readings + news[..at]).count_of(one)
+    }
+
+    spec before = @readings
+    if @add(each, now) { restarts += 1 }
+    prove every to_come: List<Reading> {
+      if runs_on_but_for_one(before + news[at..] + to_come) {
+        not goes_back(before, each) and runs_on_but_for_one(@readings + news[at + 1..] + to_come)
+      }
+    } by {
+      prove before + news[at..] + to_come == before + [each] + (news[at + 1..] + to_come)
+      one_wild_time_is_harmless(before, each, news[at + 1..] + to_come)
+    }
+  }
+
+  restarts
+}
+
+// Returns whether this reading shows that a new batch has started.
+fn Logbook.add(edit self, next: Reading, now: Duration) -> Bool {
+  claim result == goes_back(old @readings, next)
+  claim @readings
+    == if result {
+      (old @readings).last_items(1) + [next]
+    } else if (old @readings).last()?.second == some(next.second) {
+      old @readings
+    } else {
+      old @readings + [next]
+    }
+
+  // A fast logger is thinned to one reading a second.
+  if @readings.last()?.second == some(next.second) { return false }
+  if @readings.last() is some(first) and @starts_over(first, next) {
+    self = Logbook.new()
+    @hear(first, now)
+    @hear(next, now)
+    return true
+  }
+
+  @hear(next, now)
+  false
+}
+
+// A logger may add the next batch to the same file. It takes two readings from the start of a
+// roast, after two from well into one, to show that.
+fn Logbook.starts_over(self, first: Reading, second: Reading) -> Bool {
+  first.second < 30
+    and second.second < 30
+    and @readings.last_items(5).count(earlier => earlier.second >= 60) >= 2
+}
+
+fn Logbook.hear(edit self, heard: Reading, now: Duration) {
+  @readings.push(heard)
+  @clock.hear(heard.second, now)
+}
+
+// The times never go back, if one of them is ignored.
+pub spec fn runs_on_but_for_one(log: [Reading]) -> Bool {
+  any wild in 0..=log.size { runs_on_without(log, wild) }
+}
+
+spec fn runs_on_without(log: [Reading], wild: Int) -> Bool {
+  every later in 0..log.size {
+    every earlier in 0..later {
+      earlier == wild or later == wild or log[earlier].second <= log[later].second
+    }
+  }
+}
+
+spec fn goes_back(log: [Reading], next: Reading) -> Bool {
+  log.last() is some(last)
+    and last.second < 30
+    and next.second < 30
+    and last.second != next.second
+    and any later in max(log.size - 5, 0)..log.size {
+      log[later].second >= 60
+        and any earlier in max(log.size - 5, 0)..later { log[earlier].second >= 60 }
+    }
+}
+
+proof fn one_wild_time_is_harmless(before: [Reading], next: Reading, after: [Reading]) {
+  require runs_on_but_for_one(before + [next] + after)
+
+  claim not goes_back(before, next)
+  claim runs_on_but_for_one(before + after)
+
+  spec whole = before + [next] + after
+  prove every i in 0..before.size { whole[i] == before[i] }
+  prove whole[before.size] == next
+  prove every i in 0..(before + after).size {
+    (before + after)[i] == whole[if i < before.size { i } else { i + 1 }]
+  }
+
+  prove every wild in 0..=whole.size {
+    if runs_on_without(whole, wild) {
+      runs_on_without(before + after, if wild > before.size { wild - 1 } else { wild })
+    }
+  }
+}
