@@ -3,6 +3,7 @@
 import ./curve { Curve }
 import ./log
 import ./logbook { Logbook, runs_on_but_for_one }
+import ./low_point
 import ./marks { Marks, Phases, Tap }
 import ./reading { Second }
 import ./roast { Roast }
@@ -15,6 +16,8 @@ pub type Batch {
   pub readonly logbook: Logbook,
   now: Duration = 0s,
 }
+  // The roast is always what the filter makes of the whole logbook.
+  claim @roast == roast_of(@logbook, @roast.marks)
 
 pub fn Batch.new(number: Int = 1) -> Batch {
   Batch { number, roast: Roast.empty(), logbook: Logbook.new() }
@@ -37,6 +40,12 @@ pub fn Batch.add_lines(edit self, lines: log.Lines) {
 }
 
 fn roast_of(logbook: Logbook, marks: Marks) -> Roast {
+  claim result.marks == marks
+
+  // **No wild reading gets into the roast,** and no one reading makes its low point.
+  claim curve.has_nothing_wild(result.curve.readings, logbook.readings)
+  claim if result.low_point is not none { low_point.dips_without_any_one(result.curve.readings) }
+
   Roast.new(Curve.of_log(logbook.readings), marks)
 }
 
@@ -52,7 +61,26 @@ fn Batch.clock_second(self) -> Second {
 }
 
 // How long the roast has lasted, or lasted in all if it's finished.
-pub fn Batch.length(self) -> Second { @roast.marks.tipped else @clock_second() }
+pub fn Batch.length(self) -> Second {
+  claim if @roast.marks.tipped is some(end) { result == end }
+
+  // **One wild time can't hold the roast back.** Two of the last three readings say that it's no
+  // later than this.
+  claim if @has_started() and not @is_finished() {
+    @logbook.clock.recent.count(heard => heard.second_at(@now) <= result) >= 2
+  }
+
+  // **Nor can it put the roast ahead.** Unless a mark says that it's this late, two readings do.
+  claim result == @roast.marks.latest()
+    or @logbook.clock.recent.count(heard => heard.second_at(@now) >= result) >= 2
+    or any one, first in @logbook.readings {
+      any other, last in @logbook.readings {
+        one != other and min(first.second, last.second) >= result
+      }
+    }
+
+  @roast.marks.tipped else @clock_second()
+}
 
 pub fn Batch.phases(self) -> Phases {
   claim result.drying + result.browning + result.final == @length()

@@ -19,10 +19,8 @@ pub fn Curve.empty() -> Curve { Curve {} }
 // Keeps each reading that's backed by an earlier one and a later one. So the newest reading has to
 // wait for the next, and the very first is never used.
 pub fn Curve.of_log(logged: [Reading]) -> Curve {
-  // **No wild readings.** Each one that's kept is a logged reading that isn't wild.
-  claim every kept in result.readings {
-    any at in 0..logged.size { logged[at] == kept and not is_wild(logged, at) }
-  }
+  // **No wild readings.**
+  claim has_nothing_wild(result.readings, logged)
 
   // A reading that's later than all before it, and on the way from the last to the next, is kept.
   claim every at in 1..logged.size - 1 {
@@ -44,6 +42,13 @@ pub fn Curve.of_log(logged: [Reading]) -> Curve {
   }
 
   Curve { readings }
+}
+
+// Each reading that's kept is a logged reading that isn't wild.
+pub spec fn has_nothing_wild(readings: [Reading], logged: [Reading]) -> Bool {
+  every kept in readings {
+    any at in 0..logged.size { logged[at] == kept and not is_wild(logged, at) }
+  }
 }
 
 // A reading is wild if it's over a degree hotter than all of the two readings on each side of it,

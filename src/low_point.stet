@@ -8,9 +8,7 @@ const least_rise: Degrees = 2
 // those three levels takes two readings in a row. A flat bottom is timed at its middle.
 pub fn find(readings: [Reading]) -> Second? {
   // **No one reading makes a low point.** Whichever is left out, the others still fall and rise.
-  claim if result is not none {
-    every left_out in 0..readings.size { dips_without(readings, left_out) }
-  }
+  claim if result is not none { dips_without_any_one(readings) }
 
   // Each of these is the position of a pair's first reading.
   var peak: Size = 0, bottom: Bottom? = none
@@ -65,6 +63,10 @@ spec fn dips(readings: [Reading], high: Int, low: Int, risen: Int) -> Bool {
   0 <= high < low < risen < readings.size
     and readings[high].temperature >= readings[low].temperature + 10
     and readings[risen].temperature >= readings[low].temperature + 2
+}
+
+pub spec fn dips_without_any_one(readings: [Reading]) -> Bool {
+  readings.size > 0 and every left_out in 0..readings.size { dips_without(readings, left_out) }
 }
 
 spec fn dips_without(readings: [Reading], left_out: Int) -> Bool {
