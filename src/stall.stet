@@ -53,15 +53,15 @@ pub fn warning(roast: Roast, guide: Guide?) -> Size? {
 // A window has to have a reading to spare, so a slower log than this gets no warnings.
 pub const longest_interval = 10
 
+// It takes three long gaps in a row. One odd reading can leave two, by taking the next one's time.
 pub fn is_too_sparse(roast: Roast) -> Bool {
-  // One missing reading, such as a wild one that was dropped, leaves only one long gap.
   spec kept = roast.curve.readings
   claim result
-    == (kept.size >= 3
-      and every at in kept.size - 2..kept.size { kept[at].second - kept[at - 1].second > 10 })
+    == (kept.size >= 4
+      and every at in kept.size - 3..kept.size { kept[at].second - kept[at - 1].second > 10 })
 
-  [first, second, third] = roast.curve.readings.last_items(3) else return false
-  min(second.second - first.second, third.second - second.second) > longest_interval
+  [a, b, c, d] = roast.curve.readings.last_items(4) else return false
+  [b.second - a.second, c.second - b.second, d.second - c.second].all(gap => gap > longest_interval)
 }
 
 fn usual_at(guide: Guide?, second: Second) -> Usual? {
