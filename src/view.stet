@@ -111,9 +111,16 @@ fn banner(text: Str, color: tui.Color) -> List<Run> {
 
 // On a small screen the countdowns come first, then the table, and then the chart.
 fn body(app: App, columns: Size, rows: Size) {
+  // **Both finishing times are drawn,** whatever the size and whatever else is going on.
+  claim any ui.label(row) returned _ { countdown.shows(row, app.finish().by_temperature, columns) }
+  claim any ui.label(row) returned _ { countdown.shows(row, app.finish().by_final_phase, columns) }
+
   now = app.batch.length()
-  is_large = rows >= full_panel_rows and columns >= panel_width
-  if not is_large { countdown.show(app.finish(), app.targets, now, false) }
+  finish = app.finish()
+  is_large = rows >= full_panel_rows
+    and columns >= panel_width
+    and countdown.fits_large(finish, now, panel_width)
+  if not is_large { countdown.show_small(finish, app.targets, now, columns) }
 
   rows_left = if is_large { rows } else { rows - countdown.small_rows }
   ui.row(height: :fill, gap: 1, () => {
@@ -122,7 +129,7 @@ fn body(app: App, columns: Size, rows: Size) {
     }
 
     ui.column(width: :fixed(panel_width), () => {
-      if is_large { countdown.show(app.finish(), app.targets, now, true) }
+      if is_large { countdown.show_large(finish, app.targets, now) }
       figure_table(app)
     })
   })

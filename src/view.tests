@@ -92,6 +92,52 @@ test "when the targets call for different times, both are shown on a screen of a
   expect screen.contains("about 9:54") and screen.contains("at 10:20")
 }
 
+// A time that's cut short isn't the same word. The sign for a forecast is left off.
+fn words_of(screen: Str) -> List<Text> { screen.words().map(word => Text(word.trim_prefix("~"))) }
+
+// Moments with no banner, one or two, and with neither time passed, one or both.
+fn each_moment_with_two_times() -> Bench {
+  var bench = with_targets_apart()
+  (now, keys) = each((540, ""), (600, "q"), (630, ""), (630, "t"), (800, ""), (90_000, ""))
+  _ = bench.at(now, keys)
+  bench
+}
+
+test "both finishing times can be read on a narrow screen, at any moment" {
+  var bench = each_moment_with_two_times()
+  for columns in 12..=60 {
+    for rows in [22, 24, 40] {
+      bench.session.resize((columns, rows))
+      words = words_of(bench.screen())
+      expect words.has("9:54") and words.has("10:20")
+    }
+  }
+}
+
+test "a narrow screen gives up the targets, and then the time left" {
+  var bench = with_targets_apart()
+  _ = bench.at(540)
+  (columns, heat, phase) = each(
+    (37, "Temperature 208.0°   0:54  about 9:54", "Final phase 2:20     1:20  at 10:20"),
+    (36, "Temp    0:54  about 9:54", "Final   1:20  at 10:20"),
+    (23, "Temp  ~9:54", "Final 10:20"),
+  )
+  bench.session.resize((columns, 20))
+  expect bench.screen().lines()[2..4] == [heat, phase]
+}
+
+test "a tall screen counts down in large digits" {
+  var bench = with_targets_apart()
+  bench.session.resize((40, 30))
+  expect bench.screen().lines()[6..10]
+    == ["Final phase 2:20", "╺━┓ ╺━┓┏━┓", "┏━┛:┏━┛┃ ┃          at 10:20", "┗━╸ ┗━╸┗━┛"]
+}
+
+test "large digits give way to a finishing time that wouldn't fit beside them" {
+  var bench = Bench.new(targets: Targets { final_phase: :length(999_999) })
+  expect bench.at(480, "c").contains("16666:39  at 16674:39")
+}
+
 test "the countdowns run down, and then up" {
   var bench = with_targets_apart()
   bench.session.resize((80, 20))
