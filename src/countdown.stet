@@ -24,11 +24,11 @@ table glyph(char: Char) -> [Str; 3] {
 // The finishing time goes in this column, after the large digits.
 const detail_column = 20
 
-// How many rows `show_small` takes.
+// How many rows `show_small` takes, if it has them.
 pub const small_rows = 3
 
 // Draws a row for each target, worded to fit in this many columns.
-pub fn show_small(finish: Finish, targets: Targets, now: Second, columns: Size) {
+pub fn show_small(finish: Finish, targets: Targets, now: Second, columns: Size, rows: Size) {
   // **Both finishing times are drawn,** each in a row that fits.
   claim any ui.label(row) returned _ { shows(row, finish.by_temperature, columns) }
   claim any ui.label(row) returned _ { shows(row, finish.by_final_phase, columns) }
@@ -36,7 +36,7 @@ pub fn show_small(finish: Finish, targets: Targets, now: Second, columns: Size) 
   (heat, phase) = small_text(finish, targets, now, columns)
   ui.label(heat, style: style_of(finish.by_temperature, now))
   ui.label(phase, style: style_of(finish.by_final_phase, now))
-  ui.label(difference(finish), style: Style { dim: true })
+  if rows >= small_rows { ui.label(difference(finish), style: Style { dim: true }) }
 }
 
 // The row ends with the finishing time, if there is one. It isn't cut off, as long as there are

@@ -19,11 +19,21 @@ const problem_style = Style { color: :red, bold: true }
 // This runs again after every key or timer, so it changes the state only inside a handler.
 pub fn show(edit app: App) {
   handle_keys(edit app)
-  headline(app)
-  alerts(app)
+
+  // The timer is named after the notice, so a new notice gets its full time.
+  if app.notice is some(notice) and ui.after(notice, notice_time) { app.notice = none }
+
+  ui.with_size((_, rows) => whole_screen(app, rows))
+}
+
+// The two finishing times get the first two rows that there are. The rest go to the alerts, the
+// headline, the status line and the help, in that order, and then to the body.
+fn whole_screen(app: App, height: Size) {
+  if height >= 4 { headline(app) }
+  if height >= 3 { alerts(app) }
   ui.with_size((columns, rows) => body(app, columns, rows))
-  status_line(edit app)
-  ui.key_help()
+  if height >= 5 { status_line(app) }
+  if height >= 6 { ui.column(height: :at_most(height - 5), () => ui.key_help()) }
 }
 
 fn handle_keys(edit app: App) {
@@ -120,7 +130,12 @@ fn body(app: App, columns: Size, rows: Size) {
   is_large = rows >= full_panel_rows
     and columns >= panel_width
     and countdown.fits_large(finish, now, panel_width)
-  if not is_large { countdown.show_small(finish, app.targets, now, columns) }
+  if not is_large {
+    countdown.show_small(finish, app.targets, now, columns, rows)
+  }
+
+  // Anything more would overflow, and the ellipsis that says so could cover a finishing time.
+  if rows <= countdown.small_rows { return }
 
   rows_left = if is_large { rows } else { rows - countdown.small_rows }
   ui.row(height: :fill, gap: 1, () => {
@@ -146,12 +161,9 @@ fn figure_table(app: App) {
   }
 }
 
-fn status_line(edit app: App) {
+fn status_line(app: App) {
   if app.notice is some(notice) {
     ui.label(notice, style: bold)
-
-    // The timer is named after the notice, so a new notice gets its full time.
-    if ui.after(notice, notice_time) { app.notice = none }
   } else if (app.save_problem else app.log_problem) is some(problem) {
     ui.label(problem, style: problem_style)
   } else if app.saved_as is some(file) {

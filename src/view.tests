@@ -103,14 +103,24 @@ fn each_moment_with_two_times() -> Bench {
   bench
 }
 
-test "both finishing times can be read on a narrow screen, at any moment" {
+test "both finishing times can be read on any screen from 12 by 2 up, at any moment" {
   var bench = each_moment_with_two_times()
-  for columns in 12..=60 {
-    for rows in [22, 24, 40] {
+  for columns in List.filled_by(50, i => 12 + i) + [80, 200] {
+    for rows in 2..=30 {
       bench.session.resize((columns, rows))
       words = words_of(bench.screen())
       expect words.has("9:54") and words.has("10:20")
     }
+  }
+}
+
+test "a short screen keeps its alerts longest, and then its headline and status line" {
+  var bench = with_targets_apart()
+  _ = bench.at(630, "q")
+  rows = each(2..=6)
+  bench.session.resize((80, rows))
+  for needed, text in ["at 10:20", "TIP THE BEANS OUT", "10:30", "Press q again", "yellowing"] {
+    expect bench.screen().contains(text) == (rows >= 2 + needed)
   }
 }
 
@@ -228,6 +238,7 @@ test "quitting takes a second press only in the middle of a roast" {
 test "the question about quitting lapses" {
   var bench = Bench.new()
   expect bench.at(100, "yq").contains("Press q again")
+  bench.session.resize((80, each(24, 2)))
   bench.session.advance(notice_time)
   expect not bench.screen().contains("Press q again")
   _ = bench.at(110, "q")
