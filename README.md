@@ -44,3 +44,4 @@ That plays a made-up batch at ten times its speed. Press y at about 4:55 and c a
 | favorite, alignment, stall, finish | Comparing it with the favorite, and the forecasts |
 | archive | Saving |
 | app, view, chart, plot, figures, countdown, main | The screen, its keys and the command line |
+| written | For proofs: reading numbers back from the table's text |

@@ -137,6 +137,11 @@ pub fn Phases.shares_of(self, whole: u16) -> Phases {
   claim result.drying + result.browning + result.final
     == if @drying + @browning + @final == 0 { 0 } else { Int(whole) }
 
+  // A phase with no length has no share.
+  claim (@drying > 0 or result.drying == 0)
+    and (@browning > 0 or result.browning == 0)
+    and (@final > 0 or result.final == 0)
+
   total = @drying + @browning + @final
   if total == 0 { return self }
 

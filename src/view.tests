@@ -2,7 +2,7 @@
 import ./favorite { Favorite }
 import ./finish { Targets }
 import ./log
-import ./reading { Reading }
+import ./reading { Reading, parse_time }
 import ./samples { finished, healthy, logged, reading_at, stalling }
 
 const left = "\x1b[D"
@@ -248,4 +248,60 @@ test "the question about quitting lapses" {
 test "a logger that has stopped is reported" {
   var bench = Bench.new(copy logged(healthy)[..201])
   expect bench.at(240).contains("No readings for 0:40")
+}
+
+table Key     | bytes: Str {
+  yellowing   | "y"
+  first_crack | "c"
+  tip_out     | "t"
+  undo        | "u"
+  earlier     | left
+  later       | right
+}
+
+// Each step waits this many seconds, and then presses a key.
+type Steps = List<(u8, Key)> where it.size <= 12
+
+// Reads the seconds and the percentage from a cell of the table. A dash stands for none of either.
+fn figures_in(cell: Str) -> (Int, Int) {
+  match cell.words().list() {
+    ["-"] => (0, 0)
+    [time] => (parse_time(time) else panic("{cell} has no time"), 0)
+    [time, percent] =>
+      (figures_in(time).0, percent.trim_suffix("%").to_int() else panic("{cell} has no percentage"))
+    else => panic("{cell} isn't a cell")
+  }
+}
+
+test "whatever is tapped, the figures on the screen add up" (steps: Steps) {
+  var bench = with_favorite(logged(healthy, interval: 10)), now = 20
+  bench.session.resize((panel_width, 30))
+  for (wait, key) in steps {
+    now += Int(wait)
+    lines = bench.at(now, key.bytes).lines().map(line => line.pad_end(panel_width))
+    top = lines.find_where(line => line.starts_with("Drying")) else panic("there's no table")
+    for (start, length) in [(11, bench.app.batch.length()), (22, 600)] {
+      cells = lines[top..top + 4].map(line => figures_in(line[start..start + 11]))
+      expect cells[..3].sum(cell => cell.0) == cells[3].0 and cells[3].0 == length
+      expect cells[..3].sum(cell => cell.1) == if length > 0 { 100 } else { 0 }
+    }
+  }
+}
+
+test "whatever is tapped, and whatever the targets, both finishing times are on the screen" (
+  steps: Steps,
+  targets: Targets,
+  spare_columns: u8,
+  spare_rows: u8,
+) {
+  var bench = with_favorite(logged(each(healthy, stalling), interval: 10), targets), now = 20
+  for (wait, key) in steps {
+    now += Int(wait)
+    _ = bench.at(now, key.bytes)
+    finish = bench.app.finish()
+    times = [finish.by_temperature, finish.by_final_phase].filter_map(due => due.second())
+    least_columns = 7 + time_text(times.max() else 0).size
+    bench.session.resize((least_columns + Int(spare_columns) % 80, 2 + Int(spare_rows) % 30))
+    expect times.all(second => words_of(bench.screen()).has(time_text(second)))
+  }
 }
