@@ -2,8 +2,10 @@
 import io
 import ./roast { Roast }
 
-// `name` is the file that this batch was given, once it has one.
-data Entry { roast: Roast, name: Text? = none, is_saved: Bool = false }
+// The file that a batch was given, and what was last saved in it.
+data Saved { name: Text, contents: Text }
+
+data Entry { roast: Roast, file: Saved? = none, is_saved: Bool = false }
 
 // The entries are keyed by their batches' numbers in this run.
 pub type Archive { entries: Map<Int, Entry> = Map() }
@@ -13,16 +15,26 @@ pub fn Archive.new() -> Archive { Archive {} }
 // Notes a finished roast for the next `save`. If that batch's marks have been corrected, this
 // replaces what was noted before.
 pub fn Archive.keep(edit self, batch: Int, roast: Roast) {
+  // A roast that's new or corrected is left to be saved.
+  claim @entries.get(batch) is some(entry)
+    and entry.roast == roast
+    and (not entry.is_saved or identical((old @entries).get(batch), some(entry)))
+
+  // **No other batch is dropped before it's saved.**
+  claim every other, entry in old @entries {
+    other == batch or entry.is_saved or identical(@entries.get(other), some(entry))
+  }
+
   known: read Entry? = @entries.get(batch)
   if known is some(entry) and entry.roast == roast { return }
-  @entries[batch] = Entry { roast, name: known?.name }
+  @entries[batch] = Entry { roast, file: known?.file }
   @entries.retain((number, entry) => number == batch or not entry.is_saved)
 }
 
 // Returns the name of the file that has this batch as it was last noted.
 pub fn Archive.saved_name(self, batch: Int) -> Text? {
   entry = try @entries.get(batch)
-  if entry.is_saved { entry.name } else { none }
+  if entry.is_saved { entry.file?.name } else { none }
 }
 
 pub fn Archive.unsaved(self) -> List<Roast> {
@@ -31,18 +43,45 @@ pub fn Archive.unsaved(self) -> List<Roast> {
 
 // After a failure, the next call tries again.
 pub fn Archive.save(edit self, folder: Path) {
+  // **No roast replaces another.** It writes only to a free name, or by `correct`.
+  claim never uses files except [files.read, io.make_folders, io.save_new, correct]
+
+  // Whatever fails, no roast is forgotten. If nothing does, they're all saved.
+  claim every batch: Int {
+    identical(@entries.get(batch)?.roast, (old @entries).get(batch)?.roast)
+  }
+
+  claim if succeeds {
+    every _, entry in @entries { entry.is_saved }
+  }
+
   for _, edit entry in @entries {
     if entry.is_saved { continue }
     io.make_folders(folder)
     contents = entry.roast.to_json()
-    if entry.name is some(name) {
-      io.save("{folder}/{name}", contents)
+    name = if entry.file is some(file)
+        and correct("{folder}/{file.name}", file.contents, contents) {
+      file.name
     } else {
-      entry.name = save_under_new_name(folder, contents)
+      save_under_new_name(folder, contents)
     }
 
+    entry.file = Saved { name, contents }
     entry.is_saved = true
   }
+}
+
+// Returns false, and writes nothing, if the file doesn't hold `ours`. It may have been moved away
+// to be a favorite, and another roast may have its name by now.
+fn correct(file: Path, ours: Str, contents: Str) -> Bool {
+  claim before io.save(path, _, _) {
+    last io.read(from, _) returned held and from == path and held == ours.bytes
+  }
+
+  found = io.read(file) catch io.Error { reason: :missing, .. } { return false }
+  if found != ours.bytes { return false }
+  io.save(file, contents)
+  true
 }
 
 // Numbers carry on from the highest in the folder. Another roaster may share it, so a name that

@@ -23,6 +23,30 @@ test "each batch gets the next number, and a correction replaces only its own fi
   expect archive.saved_name(2) == "batch-11.json"
 }
 
+test "a correction doesn't replace a roast that has taken over its file's name" {
+  var ours = Archive.new(), theirs = Archive.new()
+  ours.keep(1, tipped_at(600))
+  ours.save("roasts")
+  io.rename("roasts/batch-1.json", "roasts/best.json")
+  theirs.keep(1, tipped_at(620))
+  theirs.save("roasts")
+
+  ours.keep(1, tipped_at(601))
+  ours.save("roasts")
+  expect saved(1) == tipped_at(620) and saved(2) == tipped_at(601)
+  expect ours.saved_name(1) == "batch-2.json"
+}
+
+test "a correction is saved though its file has gone" {
+  var archive = Archive.new()
+  archive.keep(1, tipped_at(600))
+  archive.save("roasts")
+  io.remove_tree("roasts")
+  archive.keep(1, tipped_at(601))
+  archive.save("roasts")
+  expect saved(1) == tipped_at(601)
+}
+
 test "batches wait until there's room on the disk" {
   var archive = Archive.new()
   Fs.free_bytes = 0
