@@ -4,6 +4,7 @@ import extra/tui
 import server/scenarios {
   HostProcess, main_host, read_file, run_command, start_command, write_file,
 }
+import ./reading
 import ./roast { Roast }
 import ./samples { finished, healthy, logged, marked }
 
@@ -89,6 +90,69 @@ test "a roast that can't be saved is reported, and printed at the end" with scen
     program.type_text("q")
     expect program.wait_for_exit(1s) == 1
     expect program.terminal_output().contains(`"marks":{"tipped":299}`)
+  })
+}
+
+type Step = tip_out | nudge | undo | next_batch | wait | fill_disk | free_disk
+type Steps = List<Step> where it.size <= 12
+
+// A minute of readings, after which the log can go back to the start. Its temperature tells which
+// batch it is.
+fn flat_log(batch: Int) -> Text { List.filled_by(8, i => "{i * 10},{100 + batch}\n").join("") }
+
+fn batch_and_end(roast: Roast) -> (Int, Int) {
+  batch = roast.curve.readings[0].temperature.to_int(:half_even) - 100
+  (batch, roast.marks.tipped else panic("it wasn't tipped out"))
+}
+
+// Returns the time in the screen's row for tipping out.
+fn shown_end(program: HostProcess) -> Int? {
+  row = try screen(program).lines()[..22].first_where(line => line.contains("Tipped out"))
+  reading.parse_time(try (try row.cut_text("Tipped out").1).words().first())
+}
+
+test "every finished batch is saved or printed, whatever comes next" (steps: Steps) with scenarios {
+  scenarios.run(main, autostart: false, () => {
+    var batch = 0, log = flat_log(0), ends = List<(Int, Int)>()
+    write_file("beans.csv", log)
+    program = start_command("beans.csv", has_terminal: true)
+    _ = settled_screen(program)
+    for step in [Step.tip_out] + steps {
+      match step {
+        :tip_out => program.type_text("t")
+        :nudge => program.type_text("\x1b[D")
+        :undo => program.type_text("u")
+        :next_batch => {
+          if shown_end(program) is some(end) { ends.push((batch, end)) }
+          batch += 1
+          log += flat_log(batch)
+          main_host().edit_disk(disk => disk.files["beans.csv"] = copy log.bytes)
+          _ = settled_screen(program)
+        }
+        :wait => _ = settled_screen(program)
+        :fill_disk => main_host().edit_disk(disk => disk.free_bytes = 0)
+        :free_disk => main_host().edit_disk(disk => disk.free_bytes = 1_000_000)
+      }
+
+      // A key waits for any save that's under way. This allows for that, but often not for the
+      // next.
+      _ = tasks.sleep(130ms)
+    }
+
+    if shown_end(program) is some(end) { ends.push((batch, end)) }
+    program.type_text("q")
+    code = program.wait_for_exit(1s)
+
+    printed = program.terminal_output()
+      .lines()
+      .filter_map(line => line.find_bytes(`{"marks"`).map(at => Text(line[at..])))
+    files = List
+      .filled_by(batch + 1, i => read_file("roasts/batch-{i + 1}.json"))
+      .filter_map(file => file)
+    kept = (files + printed).map(text => batch_and_end(Roast.from_json(text)))
+    expect ends.all(end => kept.has(end))
+    expect code == if printed.is_empty() { 0 } else { 1 }
+    expect printed.is_empty() or steps.has(:fill_disk)
   })
 }
 
