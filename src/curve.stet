@@ -108,25 +108,8 @@ fn during(readings: [Reading], first: Int, last: Int) -> [Reading] {
     result == readings.filter(each => first <= each.second <= last)
   }
 
-  start = readings.partition_point(each => each.second < first)
-  rest = readings[start..]
-  size = rest.partition_point(each => each.second <= last)
-  prove if are_in_order(readings) {
-    readings.filter(each => first <= each.second <= last) == rest[..size]
-  } by {
-    prove readings == readings[..start] + rest[..size] + rest[size..]
-    filter_none(readings[..start], each => first <= each.second <= last)
-    filter_all(rest[..size], each => first <= each.second <= last)
-    filter_none(rest[size..], each => first <= each.second <= last)
-    filter_join(readings[..start], rest[..size], each => first <= each.second <= last)
-    filter_join(
-      readings[..start] + rest[..size],
-      rest[size..],
-      each => first <= each.second <= last,
-    )
-  }
-
-  rest[..size]
+  rest = readings[readings.partition_point(each => each.second < first)..]
+  rest[..rest.partition_point(each => each.second <= last)]
 }
 
 spec fn are_in_order(readings: [Reading]) -> Bool {

@@ -63,7 +63,6 @@ fn titled(title: Str, figures: Str) -> Text {
 
   spec before = title.bytes + repeated_byte(' ', width - figures.char_count())
   line = "{title}{figures.pad_start(width)}"
-  prove line == before + figures.bytes
   prove if is_plain(title) {
     seconds_in(line) == seconds_in(figures) and percent_in(line) == percent_in(figures)
   } by {
@@ -104,8 +103,6 @@ fn phase(seconds: Size, percent: Size) -> Text {
   claim percent_in(result) == if seconds == 0 { 0 } else { percent }
 
   proof written.number_is_read(percent, 0)
-  proof written.plain_text_adds_nothing([], signed_decimal(percent), "%")
-  prove "{percent}%".bytes == [] + signed_decimal(percent) + "%".bytes
   if seconds == 0 { "-     " } else { cell(seconds, "{percent}%") }
 }
 
@@ -116,6 +113,5 @@ fn cell(seconds: Size, detail: Str) -> Text {
   text = "{time_text(seconds)} {detail.pad_start(4)}"
   proof written.plain_text_adds_nothing(gap, detail, [])
   proof written.time_is_read(seconds, gap + detail.bytes + [])
-  prove text == time_text(seconds).bytes + (gap + detail.bytes + [])
   text
 }

@@ -46,7 +46,6 @@ pub fn Logbook.add_all(edit self, news: [Reading], now: Duration) -> Size {
         not goes_back(before, each) and runs_on_but_for_one(@readings + news[at + 1..] + to_come)
       }
     } by {
-      prove before + news[at..] + to_come == before + [each] + (news[at + 1..] + to_come)
       one_wild_time_is_harmless(before, each, news[at + 1..] + to_come)
     }
   }
@@ -121,17 +120,4 @@ proof fn one_wild_time_is_harmless(before: [Reading], next: Reading, after: [Rea
 
   claim not goes_back(before, next)
   claim runs_on_but_for_one(before + after)
-
-  spec whole = before + [next] + after
-  prove every i in 0..before.size { whole[i] == before[i] }
-  prove whole[before.size] == next
-  prove every i in 0..(before + after).size {
-    (before + after)[i] == whole[if i < before.size { i } else { i + 1 }]
-  }
-
-  prove every wild in 0..=whole.size {
-    if runs_on_without(whole, wild) {
-      runs_on_without(before + after, if wild > before.size { wild - 1 } else { wild })
-    }
-  }
 }

@@ -22,6 +22,7 @@ pub fn find(readings: [Reading]) -> Second? {
     if edit bottom is some(low) {
       level = hotter(readings, low.first)
       if cooler(readings, pair) >= level + least_rise {
+        // Each level has two readings, so one of them is left whichever is taken out.
         prove every left_out in 0..readings.size { dips_without(readings, left_out) } by {
           prove dips(
             readings,

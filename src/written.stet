@@ -26,12 +26,6 @@ pub proof fn plain_text_adds_nothing(before: [u8], text: [u8], after: [u8]) {
   require is_plain(before), is_plain(after)
 
   claim number_in(before + text + after) == number_in(text)
-
-  filter_none(before, byte => '0' <= byte <= '9')
-  filter_none(after, byte => '0' <= byte <= '9')
-  filter_join(before, text, byte => '0' <= byte <= '9')
-  filter_join(before + text, after, byte => '0' <= byte <= '9')
-  prove digits_in(before + text + after) == digits_in(text)
 }
 
 pub proof fn title_changes_nothing(title: [u8], text: [u8]) {
@@ -40,18 +34,7 @@ pub proof fn title_changes_nothing(title: [u8], text: [u8]) {
   claim seconds_in(title + text) == seconds_in(text)
   claim percent_in(title + text) == percent_in(text)
 
-  spec whole = title + text
-  if text.find(':') is some(colon) {
-    prove whole[title.size + colon] == ':'
-    prove whole.find(':') == some(title.size + colon)
-    plain_text_adds_nothing(title, text[..colon], [])
-    prove whole[..title.size + colon] == title + text[..colon] + []
-    prove whole[title.size + colon + 1..min(title.size + colon + 3, whole.size)]
-      == text[colon + 1..min(colon + 3, text.size)]
-    prove whole[min(title.size + colon + 3, whole.size)..] == text[min(colon + 3, text.size)..]
-  } else {
-    prove whole.find(':') is none
-  }
+  if text.find(':') is some(colon) { plain_text_adds_nothing(title, text[..colon], []) }
 }
 
 pub proof fn number_is_read(number: Size, width: Int) {
@@ -59,9 +42,7 @@ pub proof fn number_is_read(number: Size, width: Int) {
     and number_in(zero_padded(number, width)) == number
 
   number_reads_back(number, width)
-  number_reads_back(number, 0)
   filter_all(signed_decimal(number), byte => '0' <= byte <= '9')
-  filter_all(zero_padded(number, width), byte => '0' <= byte <= '9')
 }
 
 pub proof fn time_is_read(seconds: Size, after: [u8]) {
@@ -71,15 +52,6 @@ pub proof fn time_is_read(seconds: Size, after: [u8]) {
   spec minutes = signed_decimal(seconds / 60)
   spec rest = zero_padded(seconds % 60, 2)
   spec whole = time_text(seconds).bytes + after
-  number_reads_back(seconds / 60, 0)
-  number_reads_back(seconds % 60, 2)
   number_is_read(seconds / 60, 0)
-  number_is_read(seconds % 60, 2)
-  prove rest.size == 2
   prove whole == minutes + [':'] + rest + after
-  prove whole[minutes.size] == ':'
-  prove whole.find(':') == some(minutes.size)
-  prove whole[..minutes.size] == minutes
-  prove whole[minutes.size + 1..minutes.size + 3] == rest
-  prove whole[minutes.size + 3..] == after
 }
