@@ -66,7 +66,7 @@ pub fn Batch.length(self) -> Second {
 
   // **One wild time can't hold the roast back.** Two of the last three readings say that it's no
   // later than this.
-  claim if @has_started() and not @is_finished() {
+  claim if @roast.marks.tipped is none and @logbook.readings.size >= 3 {
     @logbook.clock.recent.count(heard => heard.second_at(@now) <= result) >= 2
   }
 

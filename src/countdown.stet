@@ -42,7 +42,7 @@ pub fn show_small(finish: Finish, targets: Targets, now: Second, columns: Size, 
 // The row ends with the finishing time, if there is one. It isn't cut off, as long as there are
 // seven columns more than the time itself takes.
 pub spec fn shows(row: Str, due: Due, columns: Int) -> Bool {
-  if due.second() is some(second) {
+  if due is :exactly(second) | :about(second) {
     row.ends_with(time_text(second))
       and (row.char_count() <= columns or columns < time_text(second).size + 7)
   } else {

@@ -47,7 +47,11 @@ pub fn Marks.is_past(self, tap: Tap) -> Bool { @last_tap() is some(last) and Int
 pub fn Marks.earliest(self) -> Second? { @yellowing else @first_crack else @tipped }
 
 // Returns the time of the last mark, or 0 if there's none.
-pub fn Marks.latest(self) -> Second { @tipped else @first_crack else @yellowing else 0 }
+pub fn Marks.latest(self) -> Second {
+  claim result == max(@yellowing else 0, max(@first_crack else 0, @tipped else 0))
+
+  @tipped else @first_crack else @yellowing else 0
+}
 
 // Returns false, and changes nothing, if this milestone or a later one is already marked.
 pub fn Marks.mark(edit self, tap: Tap, second: Second) -> Bool {
