@@ -23,17 +23,42 @@ That plays a made-up batch at ten times its speed. Press y at about 4:55 and c a
 - **Each batch is saved** when it's tipped out, as roasts/batch-1.json and so on, or in the folder after `--save-in`. Any of them can be the favorite. If one can't be saved, the screen says so, and it's printed when you quit.
 
 ## What's proved
-- The three phase lengths add up to the whole roast, to the second, for the batch and for the favorite. Once the roast has begun, their percentages add up to 100.
-- The filter that makes a curve from the log never lets a wild reading through (NOTES.md says what counts as wild). It always keeps one that's later than all before it and lies between its neighbors.
-- No single reading makes a milestone or a warning, even if it's too close to count as wild. Without any one of them, the rest still show the low point's fall and rise, and the same forecast still sees the stall. Reaching the target temperature takes two readings in a row.
-- The marks are always in order. Marking a milestone, or taking one back, never moves another, and marking it again doesn't move it.
-- The favorite's low point, yellowing and first crack line up exactly with the batch's, unless two of the batch's are in the same second. The favorite never runs backward.
-- From the time of first crack, the final phase's end is worked out as the first second that meets its target.
+**The phases add up.**
+- The three lengths add up to the whole roast, to the second, for the batch and for the favorite. Once the roast has begun, their percentages add up to 100. Both hold for the figures as they're written in the table's rows. Putting those rows on the screen is only tested.
+
+**One wild reading triggers nothing.**
+- A batch's curve is always made from its logged readings by a filter that lets no wild one through (NOTES.md says what counts as wild). The filter always keeps a reading that's later than all before it and lies between its neighbors.
+- If there's a low point, the curve still shows its fall and rise without any one of its readings.
+- If there's a stall warning, the forecast still sees the stall, at least as soon, without any one reading of the last minute. That's from the same second and the same place in the favorite, though the newest reading helps to choose those.
+- The target temperature is reached exactly when two readings in a row of the climb are hot enough, and its time is that of the first such pair.
+- If the log's times go forward except for one, no new batch starts and the marks stay. That's for lines that are added to the log. Noticing that the file itself has been replaced is only tested.
+- The roast's clock is always between what any two of the last three readings say. The time that's shown and marked is only later than that if a mark or two readings say so.
+
+**Both finishing times are shown.**
+- At any moment, the main part of the screen draws each finishing time that's known, in a row that's no wider than it is. That takes seven columns more than the time itself, so 12 for 10:20. That the layout leaves room for those rows is only tested.
+- From first crack, the final phase's time is the first second that meets its target. Before that, it's counted from when first crack is expected, which is never in the past.
+- "TIP THE BEANS OUT" is chosen exactly when every target has been met, and never on a forecast.
+
+**The marks stay where they're put.**
+- They're always in order. A tap marks its own milestone at the time on the clock, and is refused only if the clock hasn't started or the roast is already past it.
+- Undo takes back the last mark. A nudge moves the last mark, unless it would pass the one before it or the clock. Neither touches another.
+
+**The favorite lines up.**
+- Its low point, yellowing and first crack line up exactly with the batch's, unless two of the batch's are in the same second. The same holds from the favorite's side, and time never runs backward in either direction.
+- First crack is expected at the favorite's pace from the last milestone that they share, or later if an unmarked milestone is taken to come now. Which of those applies is only tested.
+
+**A saved roast doesn't replace another.**
+- Saving writes only to a free name, or to a file that it has just read and compared with what it last saved there. Another program could still get in between that read and the write.
+- A roast that's been handed over for saving is kept until it's flagged as saved, whatever fails. That the flag means it's on the disk is only tested.
+
+These are about calls that return. That the program never panics isn't proved.
 
 ## What's only tested
-- That the low point is found, and where. The rate of rise, and how good the stall and finish forecasts are. All of those have been tried only on made-up roasts.
-- That everything is worked out from the filtered curve, and that one wild time can't move the roast's clock.
-- Reading the log, saving, and all of the screen, including that both finishing times are on it from 40 by 7 up.
+- That the low point is found, and where. The rate of rise, and how good the stall and temperature forecasts are. All of those have been tried only on made-up roasts.
+- That the parts are joined up rightly. One odd reading is tried at each place in a healthy roast, and has to bring on no milestone or warning. Generated runs of taps have to leave figures on the screen that add up.
+- That both finishing times can be read on a screen of 12 by 2 or more, with or without banners, and before or after they've passed.
+- That every finished batch is saved or else printed, through corrections, new batches and a full disk, and that roasters who save at once don't replace each other.
+- Reading the log, the keys, the chart and the rest of the screen.
 
 ## The code
 | In src/ | |
