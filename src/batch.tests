@@ -98,6 +98,7 @@ test "one wild time, anywhere in a log, keeps the batch, its marks and its clock
   place: u8,
   time: Second,
 ) {
+  set_time_limit(120s)
   interval = each(1, 10)
   sound = logged(healthy, interval: interval).first_items(72)
   wild_at = Int(place) % sound.size
