@@ -48,7 +48,7 @@ That plays a made-up batch at ten times its speed. Press y at about 4:55 and c a
 - First crack is expected at the favorite's pace from the last milestone that they share, or later if an unmarked milestone is taken to come now. Which of those applies is only tested.
 
 **A saved roast doesn't replace another.**
-- Saving writes only to a free name, or to a file that it has just read and compared with what it last saved there. Another program could still get in between that read and the write.
+- Saving writes only to a free name, or to a file whose contents it has just checked. That it checks them against what it last saved there is only tested, and another program could still get in between that read and the write.
 - A roast that's been handed over for saving is kept until it's flagged as saved, whatever fails. That the flag means it's on the disk is only tested.
 
 These are about calls that return. That the program never panics isn't proved.
