@@ -188,6 +188,11 @@ test "a log that's too slow for stall warnings says so" {
   expect not enough.at(300).contains("Stall warnings need") and enough.at(530).contains("STALL")
 }
 
+test "a stall is announced with a reading every seven or nine seconds" {
+  var bench = Bench.new(logged(stalling, interval: each(7, 9)))
+  expect bench.at(600).contains("STALLED")
+}
+
 test "one wild reading, wherever it comes, changes nothing on the screen" (place: u8) {
   sound = logged(healthy, interval: 5)
   at = 3 + Int(place) % 115
