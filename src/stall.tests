@@ -44,6 +44,34 @@ test "a stall is seen coming, and sooner with more readings" {
   expect warning_at(580, log, favorite) is not none
 }
 
+type Gap = Int where 1 <= it <= 40
+type Gaps = List<Gap> where 1 <= it.size <= 8
+
+// Logs a roast with these gaps between its readings, over and over.
+fn logged_with_gaps(shape: Shape, gaps: [Int]) -> List<Reading> {
+  all = logged(shape)
+  var log = List<Reading>(), second = 0
+  while second < all.size {
+    log.push(all[second])
+    second += gaps[log.size % gaps.size]
+  }
+
+  log
+}
+
+test "beans that have stopped rising get a warning, if no gap is over ten seconds" (gaps: Gaps) {
+  log = logged_with_gaps(stalling, gaps.map(gap => 1 + (gap - 1) % 10))
+  for now in 600..720 by 7 { expect warning_at(now, log, none) == 0 }
+}
+
+test "with any gaps, they get a warning or the log is said to be too slow" (gaps: Gaps) {
+  log = logged_with_gaps(stalling, gaps)
+  for now in 600..720 by 7 {
+    roast = marked(log.filter(each => each.second <= now), 270, 480)
+    expect warning(roast, none) is not none or is_too_sparse(roast)
+  }
+}
+
 test "a warning says how far off the stall is, and then that it's here" {
   expect warning_at(510, logged(stalling), none) is some(seconds) and 20 <= seconds <= 30
   expect warning_at(570, logged(stalling), none) == 0
