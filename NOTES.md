@@ -25,7 +25,7 @@ SPEC.md is a short brief. These are the guesses that the owner may want to chang
 - If yellowing or first crack is late, the favorite waits there. It stops waiting once the beans are 15 degrees hotter than the favorite's were, since the tap was probably missed.
 - The favorite's finishing temperature is the hottest of its last half minute, since the tap may have come after the beans were out.
 - The target temperature counts as reached after two readings in a row, and only after the low point (or the first mark, if there's no low point). The forecast begins 30 seconds after that point.
-- Stall warnings begin a minute after the low point, and pause while the log is silent. They need a reading at least every ten seconds, and the screen says so after three longer gaps in a row.
+- Stall warnings begin a minute after the low point, and pause while the log is silent. A reading every ten seconds is always enough for them. The screen says that the log is too slow after three longer gaps in a row, or after any three if there's too little for a forecast.
 - A line with no reading on it, or a temperature outside -500 to 5000, is skipped and counted on the screen. A log with several readings a second is thinned to one.
 - The call to tip the beans out comes when every target has been met. Until then, the screen names the one that has.
 - A small screen keeps the two finishing times longest. It takes 12 columns and 2 rows to show them, or more columns for a time past 99:59. Alerts need a third row, the headline a fourth and messages a fifth.

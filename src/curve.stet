@@ -95,6 +95,11 @@ pub fn Curve.end_at(edit self, second: Second) {
   @readings.truncate(@readings.partition_point(each => each.second <= second))
 }
 
+// Returns the seconds from each reading to the next.
+pub fn Curve.gaps(self) -> List<Int> {
+  List.filled_by(max(@readings.size - 1, 0), i => @readings[i + 1].second - @readings[i].second)
+}
+
 // Returns the readings from `first` to `last`, including both.
 pub fn Curve.between(self, first: Int, last: Int) -> [Reading] {
   claim result == @readings.filter(each => first <= each.second <= last)
@@ -139,13 +144,21 @@ pub data Trend {
 
 pub fn Curve.trend_at(self, second: Int) -> Trend? { trend(@readings, second) }
 
-// Fits a line by least squares to the window that ends at this second. Returns none unless three
-// or more readings cover half of the window, since a shorter run is mostly noise.
+// Returns none unless readings cover half of the window, since a shorter run is mostly noise.
 pub fn trend(readings: [Reading], second: Int) -> Trend? {
+  if covers(readings, second, rate_window / 2) { rough_trend(readings, second) } else { none }
+}
+
+// Whether the window that ends at this second has three or more readings, over this many seconds.
+pub fn covers(readings: [Reading], second: Int, seconds: Int) -> Bool {
   window = during(readings, second - rate_window, second)
-  if window.size < 3 or window[window.size - 1].second - window[0].second < rate_window / 2 {
-    return none
-  }
+  window.size >= 3 and window[window.size - 1].second - window[0].second >= seconds
+}
+
+// Fits a line by least squares to the window that ends at this second. It takes two readings.
+pub fn rough_trend(readings: [Reading], second: Int) -> Trend? {
+  window = during(readings, second - rate_window, second)
+  if window.size < 2 { return none }
 
   count = F64(window.size)
   mean_time = F64(window.sum(each => each.second - second)) / count
@@ -162,5 +175,6 @@ pub fn trend(readings: [Reading], second: Int) -> Trend? {
   scatter = window.sum(
     each => (as_float(each.temperature) - temperature - slope * F64(each.second - second)).powi(2)
   )
-  Trend { temperature, rate: slope * 60.0, doubt: (scatter / (count - 2.0) / spread).sqrt() * 60.0 }
+  doubt = if window.size == 2 { 0.0 } else { (scatter / (count - 2.0) / spread).sqrt() * 60.0 }
+  Trend { temperature, rate: slope * 60.0, doubt }
 }

@@ -3,7 +3,7 @@
 // Every roast slows down, and many dip around first crack and recover. So the forecast expects the
 // rate to change as the favorite's did from the matching place, and to go on losing whatever the
 // batch has lately been losing beyond that. With no favorite, it just extends the recent fall.
-import ./curve { rate_window, trend }
+import ./curve { covers, rate_window, rough_trend }
 import ./favorite { Guide }
 import ./reading { Reading, Second }
 import ./roast { Roast }
@@ -36,8 +36,11 @@ pub fn warning(roast: Roast, guide: Guide?) -> Size? {
     }
   }
 
-  // After the climb's first minute, nothing else holds a warning back.
-  claim if roast.climb().first() is some(first) and latest - first.second >= 60 {
+  // After the climb's first minute, nothing else holds a warning back, if there are enough
+  // readings.
+  claim if roast.climb().first() is some(first)
+      and latest - first.second >= 60
+      and are_enough(minute, latest) {
     result == agreed_forecast(minute, latest, expected)
   }
 
@@ -47,21 +50,34 @@ pub fn warning(roast: Roast, guide: Guide?) -> Size? {
   if now - climb[0].second < 2 * rate_window { return none }
 
   recent = roast.curve.between(now - 2 * rate_window, now)
+  if not are_enough(recent, now) { return none }
   agreed_forecast(recent, now, usual_at(guide, now) else steady)
 }
 
-// A window has to have a reading to spare, so a slower log than this gets no warnings.
+// A log with no longer gaps than this always has enough readings for a forecast.
 pub const longest_interval = 10
 
-// It takes three long gaps in a row. One odd reading can leave two, by taking the next one's time.
-pub fn is_too_sparse(roast: Roast) -> Bool {
-  spec kept = roast.curve.readings
-  claim result
-    == (kept.size >= 4
-      and every at in kept.size - 3..kept.size { kept[at].second - kept[at - 1].second > 10 })
+// Each window has to have a reading to spare, and more than one short burst of them.
+fn are_enough(readings: [Reading], now: Second) -> Bool {
+  covers(readings, now, longest_interval) and covers(readings, now - rate_window, longest_interval)
+}
 
-  [a, b, c, d] = roast.curve.readings.last_items(4) else return false
-  [b.second - a.second, c.second - b.second, d.second - c.second].all(gap => gap > longest_interval)
+// It takes three long gaps, since one odd reading can leave two, by taking the next one's time.
+// They have to be the last three, unless there are too few readings for a forecast.
+pub fn is_too_sparse(roast: Roast) -> Bool {
+  spec gaps = roast.curve.gaps()
+  claim if result { gaps.count(gap => gap > 10) >= 3 }
+  claim if gaps.size >= 3 and gaps.last_items(3).all(gap => gap > 10) { result }
+
+  latest = roast.curve.readings.last() else return false
+  all = roast.curve.gaps()
+  counted = if are_enough(roast.curve.readings, latest.second) {
+    all.last_items(3)
+  } else {
+    all[..]
+  }
+
+  counted.count(gap => gap > longest_interval) >= 3
 }
 
 fn usual_at(guide: Guide?, second: Second) -> Usual? {
@@ -108,8 +124,8 @@ fn forecast_without(readings: [Reading], left_out: Size, now: Second, usual: Usu
 }
 
 fn forecast(readings: [Reading], now: Second, usual: Usual) -> Size? {
-  recent = try trend(readings, now)
-  before = try trend(readings, now - rate_window)
+  recent = try rough_trend(readings, now)
+  before = try rough_trend(readings, now - rate_window)
 
   // A noisy probe gets the benefit of the doubt.
   loss = usual.behind - (recent.rate - before.rate) - (recent.doubt + before.doubt)

@@ -89,7 +89,7 @@ test "a batch that's too slow to get through the favorite's dip is warned before
 }
 
 test "one reading that's off by any amount gives no warning" (age: u8, error: Temperature) {
-  var log = logged(healthy, interval: each(1, 5, 10)).filter(each => each.second <= 600)
+  var log = logged(healthy, interval: each(1, 5, 7, 9, 10)).filter(each => each.second <= 600)
   edit odd = log[log.size - 1 - Int(age) % 12]
   odd.temperature = each(error, odd.temperature - 0.9, odd.temperature - 2, odd.temperature + 2)
   expect warning_at(600, log, each(none, favorite_like(healthy))) is none
