@@ -101,3 +101,16 @@ test "a reading that could tip the forecast by itself is outvoted" {
   expect forecast(recent, 600, steady) is not none
   expect agreed_forecast(recent, 600, steady) is none
 }
+
+test "a wild reading in the favorite doesn't hide the dip that it recovered from" {
+  var log = logged(dipping, interval: 10)
+  expect first_warning(logged(dipping), Favorite.of(finished(log))) is none
+  log[50].temperature = 999
+  expect first_warning(logged(dipping), Favorite.of(finished(log))) is none
+}
+
+test "a reading that's two degrees off in the favorite doesn't alarm a healthy batch" {
+  var log = logged(healthy, interval: 5)
+  log[110].temperature += 2
+  expect first_warning(logged(healthy), Favorite.of(finished(log))) is none
+}
