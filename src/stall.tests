@@ -114,3 +114,15 @@ test "a reading that's two degrees off in the favorite doesn't alarm a healthy b
   log[110].temperature += 2
   expect first_warning(logged(healthy), Favorite.of(finished(log))) is none
 }
+
+test "no one reading of the favorite alarms a batch that's just like it" (
+  place: u8,
+  wild: Temperature,
+) {
+  shape = each(healthy, dipping)
+  var log = logged(shape, interval: each(2, 5, 7, 10)).filter(each => each.second <= 620)
+  edit odd = log[Int(place) * log.size / 256]
+  usual = odd.temperature
+  odd.temperature = each(wild, usual - 3, usual - 2, usual - 1, usual + 1, usual + 2, usual + 3)
+  expect first_warning(logged(shape, interval: 5), Favorite.of(finished(log))) is none
+}
