@@ -15,6 +15,9 @@ const stalled_rate = 1.0
 const horizon = 60
 const step = 5
 
+// The favorite's readings around the place that matches the present, and the time of its peak.
+data Stretch { readings: List<Reading> = [], place: Int = 0, end: Second = 0 }
+
 // How the favorite's rate changed over the window before this place, and from here to each step
 // ahead, starting with no change at 0.
 data Usual { behind: F64, ahead: [F64; horizon / step + 1] }
@@ -25,7 +28,7 @@ const steady = Usual { behind: 0.0, ahead: [0.0; horizon / step + 1] }
 pub fn warning(roast: Roast, guide: Guide?) -> Size? {
   spec latest = roast.climb().last()?.second else 0
   spec minute = roast.curve.readings.filter(each => latest - 60 <= each.second <= latest)
-  spec expected = usual_at(guide, latest) else steady
+  spec expected = stretch_at(guide, latest)
 
   // **No one reading makes a warning,** or makes one more urgent. Whichever reading of the last
   // minute is left out, the forecast still sees the stall. The present second, and the matching
@@ -33,6 +36,13 @@ pub fn warning(roast: Roast, guide: Guide?) -> Size? {
   claim if result is some(seconds) {
     roast.is_climbing_at(latest - 60) and every left_out in 0..minute.size {
       forecast(minute.without(left_out), latest, expected) is some(sooner) and sooner <= seconds
+    }
+  }
+
+  // Nor does one reading of the favorite's.
+  claim if result is some(seconds) {
+    every left_out in 0..expected.readings.size {
+      forecast(minute, latest, expected.without(left_out)) is some(sooner) and sooner <= seconds
     }
   }
 
@@ -51,7 +61,7 @@ pub fn warning(roast: Roast, guide: Guide?) -> Size? {
 
   recent = roast.curve.between(now - 2 * rate_window, now)
   if not are_enough(recent, now) { return none }
-  agreed_forecast(recent, now, usual_at(guide, now) else steady)
+  agreed_forecast(recent, now, stretch_at(guide, now))
 }
 
 // A log with no longer gaps than this always has enough readings for a forecast.
@@ -80,50 +90,82 @@ pub fn is_too_sparse(roast: Roast) -> Bool {
   counted.count(gap => gap > longest_interval) >= 3
 }
 
-fn usual_at(guide: Guide?, second: Second) -> Usual? {
-  lined_up = try guide
+fn stretch_at(guide: Guide?, second: Second) -> Stretch {
+  lined_up = guide else return Stretch {}
   place = lined_up.alignment.place(second)
-  here = try lined_up.favorite.rate_at(place)
-  var usual = Usual { ..steady, behind: here - try lined_up.favorite.rate_at(place - rate_window) }
-  for i, edit change in usual.ahead {
-    change = try lined_up.favorite.rate_at(place + i * step) - here
-  }
+  end = lined_up.favorite.peak.second
+  first = min(place - rate_window, end) - rate_window
+  Stretch { readings: lined_up.favorite.roast.curve.between(first, place + horizon), place, end }
+}
 
+fn Stretch.without(self, left_out: Size) -> Stretch {
+  require left_out < @readings.size
+
+  claim result == Stretch { ..self, readings: @readings.without(left_out) }
+
+  Stretch { ..self, readings: @readings[..left_out] + @readings[left_out + 1..] }
+}
+
+// The rate is taken to stay as it was at the favorite's end.
+fn Stretch.rate_after(self, seconds: Int) -> F64? {
+  rough_trend(@readings, min(@place + seconds, @end))?.rate
+}
+
+fn Stretch.usual(self) -> Usual? {
+  here = try @rate_after(0)
+  var usual = Usual { ..steady, behind: here - try @rate_after(-rate_window) }
+  for i, edit change in usual.ahead { change = try @rate_after(i * step) - here }
   usual
 }
 
-// The curve has no wild readings, but one that's only a little off could still tip a close call. So
-// the forecast is made again without each reading in turn, and the mildest answer stands.
-fn agreed_forecast(readings: [Reading], now: Second, usual: Usual) -> Size? {
+// The curves have no wild readings, but one that's only a little off could still tip a close call.
+// So the forecast is made again without each reading in turn, and the mildest answer stands.
+fn agreed_forecast(readings: [Reading], now: Second, stretch: Stretch) -> Size? {
   // **No one reading makes a warning,** or makes one more urgent.
   claim if result is some(seconds) {
     every left_out in 0..readings.size {
-      forecast_without(readings, left_out, now, usual) is some(sooner) and sooner <= seconds
+      forecast_without(readings, left_out, now, stretch) is some(sooner) and sooner <= seconds
+    }
+  }
+
+  claim if result is some(seconds) {
+    every left_out in 0..stretch.readings.size {
+      forecast(readings, now, stretch.without(left_out)) is some(sooner) and sooner <= seconds
     }
   }
 
   // Nothing else holds a warning back.
   claim result is not none
-    or forecast(readings, now, usual) is none
-    or any left_out in 0..readings.size { forecast_without(readings, left_out, now, usual) is none }
+    or forecast(readings, now, stretch) is none
+    or (any left_out in 0..readings.size {
+      forecast_without(readings, left_out, now, stretch) is none
+    })
+    or any left_out in 0..stretch.readings.size {
+      forecast(readings, now, stretch.without(left_out)) is none
+    }
 
-  var mildest = try forecast(readings, now, usual)
+  var mildest = try forecast(readings, now, stretch)
   for left_out in 0..readings.size {
-    mildest = max(mildest, try forecast_without(readings, left_out, now, usual))
+    mildest = max(mildest, try forecast_without(readings, left_out, now, stretch))
+  }
+
+  for left_out in 0..stretch.readings.size {
+    mildest = max(mildest, try forecast(readings, now, stretch.without(left_out)))
   }
 
   mildest
 }
 
-fn forecast_without(readings: [Reading], left_out: Size, now: Second, usual: Usual) -> Size? {
+fn forecast_without(readings: [Reading], left_out: Size, now: Second, stretch: Stretch) -> Size? {
   require left_out < readings.size
 
-  claim result == forecast(readings.without(left_out), now, usual)
+  claim result == forecast(readings.without(left_out), now, stretch)
 
-  forecast(readings[..left_out] + readings[left_out + 1..], now, usual)
+  forecast(readings[..left_out] + readings[left_out + 1..], now, stretch)
 }
 
-fn forecast(readings: [Reading], now: Second, usual: Usual) -> Size? {
+fn forecast(readings: [Reading], now: Second, stretch: Stretch) -> Size? {
+  usual = stretch.usual() else steady
   recent = try rough_trend(readings, now)
   before = try rough_trend(readings, now - rate_window)
 

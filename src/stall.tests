@@ -98,8 +98,8 @@ test "one reading that's off by any amount gives no warning" (age: u8, error: Te
 test "a reading that could tip the forecast by itself is outvoted" {
   var recent = logged(healthy, interval: 5).filter(each => 540 <= each.second <= 600)
   recent[recent.size - 1].temperature -= 2
-  expect forecast(recent, 600, steady) is not none
-  expect agreed_forecast(recent, 600, steady) is none
+  expect forecast(recent, 600, Stretch {}) is not none
+  expect agreed_forecast(recent, 600, Stretch {}) is none
 }
 
 test "a wild reading in the favorite doesn't hide the dip that it recovered from" {
