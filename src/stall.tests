@@ -126,3 +126,17 @@ test "no one reading of the favorite alarms a batch that's just like it" (
   odd.temperature = each(wild, usual - 3, usual - 2, usual - 1, usual + 1, usual + 2, usual + 3)
   expect first_warning(logged(shape, interval: 5), Favorite.of(finished(log))) is none
 }
+
+// First crack isn't tapped, so the favorite waits just before its dip until the beans are too hot.
+fn is_warned_with_crack_missed(now: Second, log: [Reading], favorite: Favorite) -> Bool {
+  batch = marked(log.filter(each => each.second <= now), yellowing: 270)
+  warning(batch, favorite.guide(batch, now)) is not none
+}
+
+test "one low reading doesn't send the favorite back to its dip, and so bring back a warning" {
+  favorite = Favorite.of(finished(logged(dipping), tipped: 700))
+  var log = logged(healthy, interval: 2)
+  expect not is_warned_with_crack_missed(618, log, favorite)
+  log[308].temperature -= 1
+  expect not is_warned_with_crack_missed(618, log, favorite)
+}
