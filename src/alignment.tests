@@ -1,3 +1,4 @@
+import ./reading { Degrees }
 import ./samples { finished, healthy, logged, marked }
 
 // The favorite has its low point at 80, yellowing at 270 and first crack at 480.
@@ -42,4 +43,22 @@ test "two milestones in one second go by the later" {
 test "the favorite never runs backward" (batch: Roast, favorite: Roast, now: Second, second: u16) {
   alignment = Alignment.of(batch, favorite, now)
   expect alignment.place(Int(second)) <= alignment.place(Int(second) + 1)
+}
+
+test "one odd reading moves the favorite no further than the readings around it do" {
+  favorite = finished(logged(healthy, interval: 10), tipped: 700)
+  interval = each(2, 10)
+  sound = logged(healthy, interval: interval)
+  yellowing: Second? = each(none, 270)
+  for at in 280 / interval..sound.size - 6 {
+    // Each of these is the place that one log gives for the odd reading's own time.
+    second = sound[at].second
+    before = Alignment.of(marked(sound[..at - 1], yellowing), favorite, second).place(second)
+    after = Alignment.of(marked(sound[..at + 6], yellowing), favorite, second).place(second)
+    for error in [-3, -2, -1, 1, 2, 3] {
+      var log = copy sound[..at + 2]
+      log[at].temperature += Degrees(error)
+      expect before <= Alignment.of(marked(log, yellowing), favorite, second).place(second) <= after
+    }
+  }
 }
