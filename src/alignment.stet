@@ -111,7 +111,10 @@ spec fn lateness(batch: Roast, favorite: Roast) -> Int {
 
 // Returns the favorite's time for the next milestone that the batch can still be expected to reach.
 fn awaited(batch: Roast, favorite: Roast) -> Second? {
-  heat = as_float((try batch.curve.readings.last()).temperature)
+  // This is the middle one of the last three readings, so that no one of them decides.
+  heats = batch.curve.readings.last_items(3).map(each => each.temperature).sorted()
+  [_, middle, _] = heats else return none
+  heat = as_float(middle)
   for tap in [Tap.yellowing, Tap.first_crack] {
     due = favorite.marks.get(tap) else continue
     is_missed =
