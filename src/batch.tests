@@ -94,6 +94,15 @@ test "a wild time at the start of the next batch doesn't hide it" {
   expect batch.number == 2 and batch.length() < 10
 }
 
+test "a slow logger's next batch is noticed, and so is one after a false start" {
+  (interval, length) = each((30, 600), (1, 40))
+  next = logged(healthy, interval: interval).first_items(5)
+  var batch = Batch.new()
+  batch.play(logged(healthy, interval: interval).filter(taken => taken.second <= length))
+  batch.add_lines(log.Lines { readings: next })
+  expect batch.number == 2 and batch.logbook.readings == next
+}
+
 test "one wild time, anywhere in a log, keeps the batch, its marks and its clock" (
   place: u8,
   time: Second,
