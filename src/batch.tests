@@ -103,6 +103,24 @@ test "a slow logger's next batch is noticed, and so is one after a false start" 
   expect batch.number == 2 and batch.logbook.readings == next
 }
 
+type Interval = Int where 1 <= it <= 30
+
+test "the next batch is followed at any interval, whichever of its times is wild" (
+  interval: Interval,
+  time: Second,
+) {
+  sound = logged(healthy, interval: interval)
+  var batch = Batch.new()
+  batch.add_lines(log.Lines { readings: sound.first_items(each(12, sound.size)) })
+  batch.tap(:tipped)
+
+  var next = copy sound.first_items(12)
+  next[each(0..5)].second = each(time, 0, 9999)
+  batch.add_lines(log.Lines { readings: next })
+  expect batch.number == 2 and not batch.is_finished()
+  expect batch.roast.curve.readings.last() == next[10]
+}
+
 test "one wild time, anywhere in a log, keeps the batch, its marks and its clock" (
   place: u8,
   time: Second,
