@@ -78,12 +78,11 @@ fn Logbook.add(edit self, next: Reading, now: Duration) -> Bool {
   false
 }
 
-// A logger may add the next batch to the same file. It takes two readings from the start of a
-// roast, after two from well into one, to show that.
+// A logger may add the next batch to the same file. It takes two readings from the first two
+// minutes of a roast, after two from over twice as far in, to show that.
 fn Logbook.starts_over(self, first: Reading, second: Reading) -> Bool {
-  first.second < 30
-    and second.second < 30
-    and @readings.last_items(5).count(earlier => earlier.second >= 60) >= 2
+  reached = max(first.second, second.second)
+  reached <= 120 and @readings.last_items(5).count(earlier => earlier.second > 2 * reached) >= 2
 }
 
 fn Logbook.hear(edit self, heard: Reading, now: Duration) {
@@ -105,14 +104,12 @@ spec fn runs_on_without(log: [Reading], wild: Int) -> Bool {
 }
 
 spec fn goes_back(log: [Reading], next: Reading) -> Bool {
-  log.last() is some(last)
-    and last.second < 30
-    and next.second < 30
-    and last.second != next.second
-    and any later in max(log.size - 5, 0)..log.size {
-      log[later].second >= 60
-        and any earlier in max(log.size - 5, 0)..later { log[earlier].second >= 60 }
-    }
+  last = log.last() else return false
+  reached = max(last.second, next.second)
+  reached <= 120 and last.second != next.second and any later in max(log.size - 5, 0)..log.size {
+    log[later].second > 2 * reached
+      and any earlier in max(log.size - 5, 0)..later { log[earlier].second > 2 * reached }
+  }
 }
 
 proof fn one_wild_time_is_harmless(before: [Reading], next: Reading, after: [Reading]) {
