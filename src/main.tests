@@ -68,6 +68,18 @@ test "each batch is saved when it's tipped out, and the next starts afresh" with
   })
 }
 
+test "the marks outlast a logger that takes a second to rewrite its file" with scenarios {
+  scenarios.run(main, autostart: false, () => {
+    program = start_roast()
+    program.type_text("y")
+    write_file("beans.csv", "")
+    _ = tasks.sleep(1s)
+    write_log(302)
+    expect settled_screen(program).contains("Browning  ")
+      and screen(program).contains("Yellowing    4:59")
+  })
+}
+
 test "a roast is saved though the program is stopped right after the tap" with scenarios {
   scenarios.run(main, autostart: false, () => {
     program = start_roast("--save-in kenya")
