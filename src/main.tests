@@ -34,10 +34,11 @@ test "it waits for the log, and then follows it" with scenarios {
   })
 }
 
-fn write_log(seconds: Size) {
-  lines = logged(healthy)[..seconds + 1].map(each => "{each.second},{each.temperature}\n")
-  write_file("beans.csv", lines.join(""))
+fn log_text(seconds: Size) -> Text {
+  logged(healthy)[..seconds + 1].map(each => "{each.second},{each.temperature}\n").join("")
 }
+
+fn write_log(seconds: Size) { write_file("beans.csv", log_text(seconds)) }
 
 // Starts the program on a log that's five minutes long.
 fn start_roast(options: Str = "") -> HostProcess {
@@ -77,6 +78,25 @@ test "the marks outlast a logger that takes a second to rewrite its file" with s
     write_log(302)
     expect settled_screen(program).contains("Browning  ")
       and screen(program).contains("Yellowing    4:59")
+  })
+}
+
+// Each is how many bytes have been written, and for how many milliseconds the logger then pauses.
+type Pauses = List<(u16, u16)> where it.size <= 4
+
+test "however a rewrite of up to four seconds goes, the marks stay" (pauses: Pauses)
+    with scenarios {
+  scenarios.run(main, autostart: false, () => {
+    program = start_roast()
+    program.type_text("y")
+    for (written, pause) in pauses {
+      part = Text(log_text(302).first_bytes(Int(written) % 4000))
+      main_host().edit_disk(disk => disk.files["beans.csv"] = copy part.bytes)
+      _ = tasks.sleep(1ms * (Int(pause) % 1000))
+    }
+
+    write_log(302)
+    expect settled_screen(program).contains("Yellowing    4:59")
   })
 }
 
