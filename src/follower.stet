@@ -2,9 +2,16 @@
 import io
 import ./log
 
+// How long a logger may take to rewrite its file.
+pub const time_to_rewrite = 5s
+
 // The whole file is read again at each look. That costs little for a roast, and it works whether
 // the logger appends to the file, rewrites it or replaces it.
-pub type Follower { seen: Frozen<List<u8>>, has_doubts: Bool = false }
+pub type Follower {
+  seen: Frozen<List<u8>>,
+  // When the file was first found not to begin with what has been seen.
+  doubted_since: Duration? = none,
+}
 
 pub type News =
   | nothing
@@ -14,18 +21,21 @@ pub type News =
 
 pub fn Follower.new() -> Follower { Follower { seen: Frozen.of(List<u8>()) } }
 
-pub fn Follower.look(edit self, path: Path) -> News {
+pub fn Follower.look(edit self, path: Path, now: Duration) -> News {
   // Reading a pipe or a device would freeze the screen.
   if io.stat(path) is some(stat) and stat.kind is not :file { fail io.error(path, :not_file) }
-  @compare(log.whole_lines(io.read(path)))
+  @compare(log.whole_lines(io.read(path)), now)
 }
 
-fn Follower.compare(edit self, contents: [u8]) -> News {
+fn Follower.compare(edit self, contents: [u8], now: Duration) -> News {
   continues = contents.starts_with(@seen)
+  if not continues and not @has_restarted(contents, now) {
+    @doubted_since = @doubted_since else now
+    return :nothing
+  }
 
-  // A logger that rewrites its file may be caught halfway, so a restart has to be seen twice.
-  @has_doubts = not continues and not @has_doubts
-  if @has_doubts or (continues and contents.size == @seen.size) { return :nothing }
+  @doubted_since = none
+  if continues and contents.size == @seen.size { return :nothing }
 
   news: News = if continues {
     :more(log.parse(contents[@seen.size..]))
@@ -35,4 +45,11 @@ fn Follower.compare(edit self, contents: [u8]) -> News {
 
   @seen = Frozen.of(copy contents)
   news
+}
+
+// A logger that rewrites its file may be caught halfway, so a restart has to be seen twice. If the
+// file is only shorter, the logger also gets time to finish.
+fn Follower.has_restarted(self, contents: [u8], now: Duration) -> Bool {
+  since = @doubted_since else return false
+  not @seen.starts_with(contents) or now - since >= time_to_rewrite
 }

@@ -2,9 +2,9 @@ import system { FakeDisk }
 
 with Fs, Disk, FileInfo, FileControl = FakeDisk.new()
 
-fn Follower.look_at(edit self, contents: Str) -> News {
+fn Follower.look_at(edit self, contents: Str, now: Duration = 0s) -> News {
   Fs.files["log"] = copy contents.bytes
-  @look("log")
+  @look("log", now)
 }
 
 test "each line is reported once, when it's whole" {
@@ -25,15 +25,15 @@ test "a log that's caught while it's being rewritten hasn't restarted" {
 test "a log that stays shorter or different has restarted" {
   var follower = Follower.new()
   _ = follower.look_at("0,200\n1,197\n")
-  next = each("", "0,200\n", "0,205\n1,201\n2,198\n")
+  (next, later) = each(("", 5s), ("0,200\n", 5s), ("0,205\n1,201\n2,198\n", 0s))
   expect follower.look_at(next) == :nothing
-  expect follower.look_at(next) == :restarted(log.parse(next))
-  expect follower.look_at(next) == :nothing
+  expect follower.look_at(next, later) == :restarted(log.parse(next))
+  expect follower.look_at(next, later) == :nothing
 }
 
 test "a log has to be a file" {
   var follower = Follower.new()
-  expect follower.look("log") fails io.Error { reason: :missing, .. }
+  expect follower.look("log", 0s) fails io.Error { reason: :missing, .. }
   io.make_folders("log")
-  expect follower.look("log") fails io.Error { reason: :not_file, .. }
+  expect follower.look("log", 0s) fails io.Error { reason: :not_file, .. }
 }

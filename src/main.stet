@@ -59,7 +59,7 @@ fn poll(log: Path, edit state: State, elapsed: Duration) {
   match edit state.source {
     :live(live) => {
       state.app.batch.tick(elapsed)
-      follow(log, edit live, edit state.app)
+      follow(log, edit live, edit state.app, elapsed)
     }
     :recorded(recording) => {
       state.app.batch.tick(recording.roast_time(elapsed))
@@ -69,8 +69,8 @@ fn poll(log: Path, edit state: State, elapsed: Duration) {
 }
 
 // The beans won't wait, so a log that can't be read is reported and tried again.
-fn follow(log: Path, edit live: Follower, edit app: App) {
-  news = live.look(log) catch e {
+fn follow(log: Path, edit live: Follower, edit app: App, now: Duration) {
+  news = live.look(log, now) catch e {
     app.log_problem = "Can't read the log: {e}"
     return
   }

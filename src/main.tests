@@ -60,6 +60,7 @@ test "each batch is saved when it's tipped out, and the next starts afresh" with
     expect settled_screen(program).contains("Saved as roasts/batch-1.json")
 
     write_log(200)
+    _ = tasks.sleep(follower.time_to_rewrite)
     expect settled_screen(program).contains("3:19  132.9°")
     expect screen(program).contains("this is a new batch")
     program.type_text("tq")
