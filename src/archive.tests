@@ -37,6 +37,27 @@ test "a correction doesn't replace a roast that has taken over its file's name" 
   expect ours.saved_name(1) == "batch-2.json"
 }
 
+test "nor does it if the name is taken over while the correction is being saved" {
+  var ours = Archive.new()
+  ours.keep(1, tipped_at(600))
+  ours.save("roasts")
+  ours.keep(1, tipped_at(601))
+  delay = 1ms * each(0..8)
+  names = simulate(only: [], () => tasks.map([true, false], is_ours => {
+    var archive = if is_ours { copy ours } else { Archive.new() }
+    if not is_ours {
+      _ = tasks.sleep(delay)
+      io.rename("roasts/batch-1.json", "roasts/best.json") catch _ {}
+      archive.keep(1, tipped_at(620))
+    }
+
+    archive.save("roasts") catch _ {}
+    archive.saved_name(1)
+  }))
+
+  if names[1] is some(file) { expect Fs.files["roasts/{file}"] == tipped_at(620).to_json() }
+}
+
 test "a correction is saved though its file has gone" {
   var archive = Archive.new()
   archive.keep(1, tipped_at(600))
