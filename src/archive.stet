@@ -74,14 +74,19 @@ pub fn Archive.save(edit self, folder: Path) {
 // Returns false, and writes nothing, if the file doesn't hold `ours`. It may have been moved away
 // to be a favorite, and another roast may have its name by now.
 fn correct(file: Path, ours: Str, contents: Str) -> Bool {
-  claim before io.save(path, _, _) {
-    last io.read(from, _) returned held and from == path and held == ours.bytes
-  }
+  claim never uses files except [io.update]
+  claim if succeeds and result { replacement(ours: ours) returned _ }
 
-  found = io.read(file) catch io.Error { reason: :missing, .. } { return false }
-  if found != ours.bytes { return false }
-  io.save(file, contents)
+  io.update(file, found => replacement(found, ours, contents)) catch NotOurs(_) { return false }
   true
+}
+
+type NotOurs {}
+
+fn replacement(found: [u8]?, ours: Str, contents: Str) -> List<u8> {
+  claim succeeds == (found is some(held) and held == ours.bytes)
+
+  if found is some(held) and held == ours.bytes { copy contents.bytes } else { fail NotOurs {} }
 }
 
 // Numbers carry on from the highest in the folder. Another roaster may share it, so a name that
