@@ -1,3 +1,4 @@
+import file_details
 import system { FakeDisk }
 import tasks
 import ./samples { finished, healthy, logged }
@@ -66,6 +67,17 @@ test "a correction is saved though its file has gone" {
   archive.keep(1, tipped_at(601))
   archive.save("roasts")
   expect saved(1) == tipped_at(601)
+}
+
+test "a file that's been made read-only doesn't keep later batches from being saved" {
+  var archive = Archive.new()
+  archive.keep(1, tipped_at(600))
+  archive.save("roasts")
+  file_details.chmod("roasts/batch-1.json", 0o444)
+  archive.keep(1, tipped_at(601))
+  archive.keep(2, tipped_at(610))
+  archive.save("roasts") catch _ {}
+  expect archive.saved_name(2) is not none
 }
 
 test "batches wait until there's room on the disk" {
