@@ -80,6 +80,33 @@ test "a file that's been made read-only doesn't keep later batches from being sa
   expect archive.saved_name(2) is not none
 }
 
+type Mishap = removed | emptied | read_only | unreadable | made_a_folder | linked_to_itself
+
+fn Mishap.befall(self, file: Path) {
+  if self is :removed | :made_a_folder | :linked_to_itself { io.remove(file) }
+  match self {
+    :removed => {}
+    :emptied => io.save(file, "")
+    :read_only => file_details.chmod(file, 0o444)
+    :unreadable => file_details.chmod(file, 0)
+    :made_a_folder => io.make_folders(file)
+    :linked_to_itself => file_details.make_symlink("batch-1.json", file)
+  }
+}
+
+test "whatever has become of its file, a correction is saved, and so is the next batch" {
+  var archive = Archive.new()
+  archive.keep(1, tipped_at(600))
+  archive.save("roasts")
+  each(Mishap.all).befall("roasts/batch-1.json")
+  archive.keep(1, tipped_at(601))
+  archive.keep(2, tipped_at(610))
+  archive.save("roasts")
+  for roast in [tipped_at(601), tipped_at(610)] {
+    expect Fs.files.any((_, contents) => contents == roast.to_json())
+  }
+}
+
 test "batches wait until there's room on the disk" {
   var archive = Archive.new()
   Fs.free_bytes = 0
