@@ -71,13 +71,14 @@ pub fn Archive.save(edit self, folder: Path) {
   }
 }
 
-// Returns false, and writes nothing, if the file doesn't hold `ours`. It may have been moved away
-// to be a favorite, and another roast may have its name by now.
+// Returns false if the file doesn't hold `ours`. It may have been moved away to be a favorite, and
+// another roast may have its name by now. Any failure counts as false too, since a new name may
+// work. If it doesn't, that failure is the one that's reported.
 fn correct(file: Path, ours: Str, contents: Str) -> Bool {
   claim never uses files except [io.update]
-  claim if succeeds and result { replacement(ours: ours) returned _ }
+  claim if result { replacement(ours: ours) returned _ }
 
-  io.update(file, found => replacement(found, ours, contents)) catch NotOurs(_) { return false }
+  io.update(file, found => replacement(found, ours, contents)) catch _ { return false }
   true
 }
 
