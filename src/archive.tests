@@ -120,6 +120,18 @@ test "batches wait until there's room on the disk" {
   expect archive.unsaved().is_empty() and saved(1) == tipped_at(600) and saved(2) == tipped_at(610)
 }
 
+test "a roaster whose save hangs doesn't freeze the others" {
+  waits = simulate(replay: "lost_request(Disk.publish, 1)", () => tasks.map([600, 610], end => {
+    start = Clock.monotonic()
+    var archive = Archive.new()
+    archive.keep(1, tipped_at(end))
+    archive.save("roasts") catch _ {}
+    Clock.monotonic() - start
+  }))
+
+  expect waits.any(wait => wait > 10s) and waits.any(wait => wait < 1s)
+}
+
 test "roasters that save at once never replace each other, whatever fails" {
   ends = [600, 610, 620]
   said_saved = simulate(() => tasks.map(ends, end => {
