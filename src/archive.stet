@@ -46,6 +46,10 @@ pub fn Archive.save(edit self, folder: Path) {
   // **No roast replaces another.** It writes only to a free name, or by `correct`.
   claim never uses files except [files.read, io.make_folders, io.save_new, correct]
 
+  // The screen waits for this, so it never waits long for another program's turn at a file.
+  claim before io.save_new(wait: wait) { wait <= 500ms }
+  claim before io.update(wait: wait) { wait <= 500ms }
+
   // Whatever fails, no roast is forgotten. If nothing does, they're all saved.
   claim every batch: Int {
     identical(@entries.get(batch)?.roast, (old @entries).get(batch)?.roast)
