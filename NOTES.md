@@ -22,6 +22,7 @@ SPEC.md is a short brief. These are the guesses that the owner may want to chang
 - The roast's clock follows the times in the log, and runs on between readings. It starts at the third reading, and a tap before then is refused. After 30 seconds with no reading, the screen says so.
 - When the log is emptied, replaced or goes back to the start of a roast, the next batch begins. A file that's only shorter than before gets five seconds to come back, since the logger may be rewriting it. Going back takes two readings in a row from the first two minutes, after two from over twice as far in. The marks of a batch that wasn't tipped out go with it.
 - Correcting the marks of a finished batch updates its file. If that file has been moved or changed, or can't be written, the batch is saved under a new name. A batch that was never tipped out isn't saved.
+- A save waits half a second at most for another roaster's. Then it's reported as not saved, and tried again.
 - If yellowing or first crack is late, the favorite waits there. It stops waiting once two of the last three readings are 15 degrees hotter than the favorite's beans were, since the tap was probably missed.
 - The favorite's finishing temperature is the hottest of its last half minute, since the tap may have come after the beans were out.
 - The target temperature counts as reached after two readings in a row, and only after the low point (or the first mark, if there's no low point). The forecast begins 30 seconds after that point.

@@ -2,6 +2,9 @@
 import io
 import ./roast { Roast }
 
+// How long to wait while another roaster saves under the same name.
+const longest_wait = 500ms
+
 // The file that a batch was given, and what was last saved in it.
 data Saved { name: Text, contents: Text }
 
@@ -82,7 +85,10 @@ fn correct(file: Path, ours: Str, contents: Str) -> Bool {
   claim never uses files except [io.update]
   claim if result { replacement(ours: ours) returned _ }
 
-  io.update(file, found => replacement(found, ours, contents)) catch _ { return false }
+  io.update(file, wait: longest_wait, found => replacement(found, ours, contents)) catch _ {
+    return false
+  }
+
   true
 }
 
@@ -101,7 +107,10 @@ fn save_under_new_name(folder: Path, contents: Str) -> Text {
   loop {
     number += 1
     name = "batch-{number}.json"
-    io.save_new("{folder}/{name}", contents) catch io.Error { reason: :exists, .. } { continue }
+    io.save_new("{folder}/{name}", contents, longest_wait) catch io.Error { reason: :exists, .. } {
+      continue
+    }
+
     return name
   }
 }
