@@ -10,6 +10,11 @@ test "columns may be separated in the usual ways" {
   expect parse("{line}\n") == Lines { readings: [Reading { second: 95, temperature: 187.2 }] }
 }
 
+test "a note in a later column may have a comma or a semicolon" {
+  line = each("95\t187.2\tgas 3, air 2", "95,187.2,gas 3; air 2", "95 187.2 crack, loud")
+  expect parse("{line}\n") == Lines { readings: [Reading { second: 95, temperature: 187.2 }] }
+}
+
 test "blank lines and comments are passed over, and other lines are counted" {
   expect parse("# Kenya\n\ntime,beans\n5,,240\n6\n") == Lines { unreadable: 3 }
 }
