@@ -15,6 +15,26 @@ test "a note in a later column may have a comma or a semicolon" {
   expect parse("{line}\n") == Lines { readings: [Reading { second: 95, temperature: 187.2 }] }
 }
 
+table Piece | text: Str {
+  comma     | ","
+  semicolon | ";"
+  tab       | "\t"
+  space     | " "
+  digit     | "7"
+  word      | "gas"
+}
+
+test "whatever is in the later columns, the first two are the reading" (later: List<Piece>) {
+  rest = later.map(piece => piece.text).join("")
+  gap = each(",", ";", "\t", " ")
+  expect parse("95{gap}187{gap}{rest}\n").readings == [Reading { second: 95, temperature: 187 }]
+
+  // Spaces can't leave a column empty.
+  if gap != " " {
+    expect parse(each("95{gap}{gap}{rest}\n", "{gap}187{gap}{rest}\n")) == Lines { unreadable: 1 }
+  }
+}
+
 test "blank lines and comments are passed over, and other lines are counted" {
   expect parse("# Kenya\n\ntime,beans\n5,,240\n6\n") == Lines { unreadable: 3 }
 }
