@@ -20,14 +20,18 @@ pub fn parse(bytes: [u8]) -> Lines {
   lines
 }
 
-// A log with semicolons may have decimal commas.
+// The separator is whichever ends the time, since a later column may hold any of the others.
 fn parse_line(line: Str) -> Reading? {
-  if line.has(';') {
-    return parse_columns(line.replace(",", ".").split(';').list())
+  for separator in ["\t", ";", ","] {
+    if not line.contains(separator) { continue }
+
+    // A log with semicolons may have decimal commas.
+    text = if separator == ";" { line.replace(",", ".") } else { Text(line) }
+    columns = text.split_text(separator).list()
+    time = columns[0].trim()
+    if time.is_empty() or parse_time(time) is not none { return parse_columns(columns) }
   }
 
-  if line.has(',') { return parse_columns(line.split(',').list()) }
-  if line.has('\t') { return parse_columns(line.split('\t').list()) }
   parse_columns(line.words().list())
 }
 
