@@ -255,6 +255,13 @@ test "a logger that has stopped is reported" {
   expect bench.at(240).contains("No readings for 0:40")
 }
 
+test "one reading that's off the scale doesn't make a slow logger look stopped" {
+  var bench = Bench.new(logged(healthy, interval: 20).filter(each => each.second != 200))
+  _ = bench.at(200)
+  bench.app.add_lines(log.parse("200,32767\n"))
+  expect not bench.at(215).contains("No readings")
+}
+
 table Key     | bytes: Str {
   yellowing   | "y"
   first_crack | "c"
