@@ -61,6 +61,41 @@ test "taps are still timed when the logger has stopped, and the silence is repor
   expect batch.silence() == 30 and batch.roast.marks.yellowing == 300
 }
 
+test "a logger that's on time is never reported silent for one bad line" {
+  interval = each(1..30)
+  bad = each(3..8)
+  var batch = Batch.new()
+  for i in 0..12 {
+    second = i * interval
+    batch.tick(1s * second)
+    expect batch.silence() is none
+    line = if i == bad {
+      each(
+        "{second},32767",
+        "error",
+        "{second - interval},150",
+        "{second + interval},150",
+        "9999,150",
+      )
+    } else {
+      "{second},150"
+    }
+
+    batch.add_lines(log.parse(line))
+  }
+}
+
+test "a logger that goes on writing bad lines is reported" {
+  var batch = batch_at(268)
+  is_stuck = each(false, true)
+  for second in 271..=301 {
+    batch.tick(1s * second)
+    batch.add_lines(log.parse(if is_stuck { "270,150" } else { "{second},32767" }))
+  }
+
+  expect batch.silence() is not none
+}
+
 test "a mark can be nudged, but not into the future" {
   var batch = batch_at(268)
   batch.tap(:yellowing)
