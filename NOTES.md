@@ -19,7 +19,7 @@ SPEC.md is a short brief. These are the guesses that the owner may want to chang
 - A reading is wild if it's over a degree hotter or colder than all of the two readings on each side, or if its time is out of step with theirs.
 - The low point takes a fall of ten degrees and then a rise of two. A flat bottom is timed at its middle.
 - If a milestone is missed, the phase before it runs on to the next milestone. So with no yellowing, all the time before first crack counts as drying.
-- The roast's clock follows the times in the log, and runs on between readings. It starts at the third reading, and a tap before then is refused. After 30 seconds with no reading, the screen says so.
+- The roast's clock follows the times in the log, and runs on between readings. It starts at the third reading, and a tap before then is refused. After 30 seconds with no reading, the screen says so. One bad line counts as a reading for that.
 - When the log is emptied, replaced or goes back to the start of a roast, the next batch begins. A file that's only shorter than before gets five seconds to come back, since the logger may be rewriting it. Going back takes two readings in a row from the first two minutes, after two from over twice as far in. The marks of a batch that wasn't tipped out go with it.
 - Correcting the marks of a finished batch updates its file. If that file has been moved or changed, or can't be written, the batch is saved under a new name. A batch that was never tipped out isn't saved.
 - A save waits half a second at most for another roaster's. Then it's reported as not saved, and tried again.

@@ -15,6 +15,8 @@ pub type Batch {
   pub readonly unreadable_lines: Size = 0,
   pub readonly logbook: Logbook,
   now: Duration = 0s,
+  // When the first line came that added nothing, since the last one that did.
+  unused_line_at: Duration? = none,
 }
   // The roast is always what the filter makes of the whole logbook.
   claim @roast == roast_of(@logbook, @roast.marks)
@@ -32,7 +34,14 @@ pub fn Batch.add_lines(edit self, lines: log.Lines) {
   claim if runs_on_but_for_one(old @logbook.readings + lines.readings) { @number == old @number }
   claim @roast.marks == if @number == old @number { old @roast.marks } else { Marks.new() }
 
+  last_heard = @logbook.clock.recent.last()
   restarts = @logbook.add_all(lines.readings, @now)
+  if @logbook.clock.recent.last() != last_heard {
+    @unused_line_at = none
+  } else if lines != log.Lines {} {
+    @unused_line_at = @unused_line_at else @now
+  }
+
   if restarts > 0 { @unreadable_lines = 0 }
   @unreadable_lines += lines.unreadable
   @number += restarts
@@ -90,8 +99,15 @@ pub fn Batch.phases(self) -> Phases {
 
 // Returns how many seconds ago the last reading came, if that's long enough to worry about.
 pub fn Batch.silence(self) -> Int? {
-  seconds = (@now - (try @logbook.clock.recent.last()).at).seconds()
-  if @has_started() and not @is_finished() and seconds >= 30 { seconds } else { none }
+  heard_at = (try @logbook.clock.recent.last()).at
+
+  // One bad line still shows that the logger is running.
+  is_silent = @now - (@unused_line_at else heard_at) >= 30s
+  if @has_started() and not @is_finished() and is_silent {
+    (@now - heard_at).seconds()
+  } else {
+    none
+  }
 }
 
 pub table Refusal | message: Str {
