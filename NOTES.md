@@ -30,4 +30,5 @@ SPEC.md is a short brief. These are the guesses that the owner may want to chang
 - A line with no reading on it, or a temperature outside -500 to 5000, is skipped and counted on the screen. A log with several readings a second is thinned to one.
 - The call to tip the beans out comes when every target has been met. Until then, the screen names the one that has.
 - A small screen keeps the two finishing times longest. It takes 12 columns and 2 rows to show them, or more columns for a time past 99:59. Alerts need a third row, the headline a fourth and messages a fifth.
+- A replay plays a log's batches one after another, with no pause between them.
 - Quitting with marks that would be lost takes a second q.

@@ -1,14 +1,22 @@
 // Plays a finished log as though it were being written now. That's for practice, and for making a
 // favorite out of an old log.
 import ./log
+import ./logbook { Logbook }
 import ./reading { Reading }
 
 pub type Speed = Int where 1 <= it <= 100
 
-pub type Replay { readings: List<Reading>, speed: Speed, played: Size = 0 }
+pub type Replay {
+  readings: List<Reading>,
+  speed: Speed,
+  played: Size = 0,
+  // A log may hold several batches. This tells when the next begins, and its times count from then.
+  logbook: Logbook,
+  batch_start: Duration = 0s,
+}
 
 pub fn Replay.new(contents: [u8], speed: Speed) -> Replay {
-  Replay { readings: log.parse(contents).readings, speed }
+  Replay { readings: log.parse(contents).readings, speed, logbook: Logbook.new() }
 }
 
 // Returns the time in the roast, after the replay has run for this long.
@@ -16,16 +24,21 @@ pub fn Replay.roast_time(self, elapsed: Duration) -> Duration { elapsed * @speed
 
 // Returns the readings that have come due since the last call.
 pub fn Replay.play(edit self, elapsed: Duration) -> log.Lines {
-  rest = @readings[@played..]
-  now = @roast_time(elapsed).seconds()
+  now = @roast_time(elapsed)
+  var lines = log.Lines {}
+  while @is_next_due((now - @batch_start).seconds()) {
+    next = @readings[@played]
+    @played += 1
+    lines.readings.push(next)
+    if @logbook.add_all([next], now) > 0 { @batch_start = now - 1s * next.second }
+  }
 
-  // A wild time mustn't hold up the readings behind it.
-  var due = 0
-  while rest[due..].first_items(2).any(each => each.second <= now) { due += 1 }
-
-  lines = log.Lines { readings: rest[..due] }
-  @played += due
   lines
+}
+
+// A wild time mustn't hold up the readings behind it.
+fn Replay.is_next_due(self, second: Int) -> Bool {
+  @readings[@played..].first_items(2).any(each => each.second <= second)
 }
 
 test "readings come at their times, sped up, and a wild time holds nothing up" {
