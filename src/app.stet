@@ -3,7 +3,7 @@ import ./batch { Batch }
 import ./favorite { Favorite, Guide }
 import ./finish { Finish, Targets }
 import ./log
-import ./logbook { runs_on_but_for_one }
+import ./logbook { is_sound, runs_on_but_for_one }
 import ./marks { Tap }
 import ./reading { time_text }
 
@@ -38,6 +38,9 @@ pub fn App.add_lines(edit self, lines: log.Lines, has_restarted: Bool = false) {
   claim if not has_restarted and runs_on_but_for_one(old @batch.logbook.readings + lines.readings) {
     @batch.number == old @batch.number and @batch.roast.marks == old @batch.roast.marks
   }
+
+  spec whole = old @batch.logbook.readings + lines.readings
+  claim if not has_restarted and is_sound(whole) { @batch.logbook.readings == whole }
 
   number = @batch.number
   if has_restarted { @batch.start_next() }

@@ -2,9 +2,9 @@
 // what time it is, on any clock that doesn't go back.
 import ./curve { Curve }
 import ./log
-import ./logbook { Logbook, runs_on_but_for_one }
+import ./logbook { Logbook, is_sound, runs_on_but_for_one }
 import ./low_point
-import ./marks { Marks, Phases, Tap }
+import ./marks { Marks, Phases, Tap, in_order }
 import ./reading { Second }
 import ./roast { Roast }
 
@@ -34,6 +34,9 @@ pub fn Batch.add_lines(edit self, lines: log.Lines) {
   claim if runs_on_but_for_one(old @logbook.readings + lines.readings) { @number == old @number }
   claim @roast.marks == if @number == old @number { old @roast.marks } else { Marks.new() }
 
+  spec whole = old @logbook.readings + lines.readings
+  claim if is_sound(whole) { @logbook.readings == whole }
+
   last_heard = @logbook.clock.recent.last()
   restarts = @logbook.add_all(lines.readings, @now)
   if @logbook.clock.recent.last() != last_heard {
@@ -54,6 +57,11 @@ fn roast_of(logbook: Logbook, marks: Marks) -> Roast {
   // **No wild reading gets into the roast,** and no one reading makes its low point.
   claim curve.has_nothing_wild(result.curve.readings, logbook.readings)
   claim if result.low_point is not none { low_point.dips_without_any_one(result.curve.readings) }
+
+  // All that the filter keeps is in the roast, until the beans are out.
+  claim every kept in Curve.of_log(logbook.readings).readings {
+    if in_order(kept.second, marks.tipped) { result.curve.readings.has(kept) }
+  }
 
   Roast.new(Curve.of_log(logbook.readings), marks)
 }

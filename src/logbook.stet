@@ -22,6 +22,9 @@ pub fn Logbook.add_all(edit self, news: [Reading], now: Duration) -> Size {
     }
   }
 
+  // No reading of a sound log is lost.
+  claim if is_sound(old @readings + news) { @readings == old @readings + news }
+
   // No reading is made up, or counted twice.
   claim every each: Reading {
     @readings.count_of(each) <= (old @readings + news).count_of(each)
@@ -35,6 +38,7 @@ pub fn Logbook.add_all(edit self, news: [Reading], now: Duration) -> Size {
       }
     }
 
+    invariant if is_sound(old @readings + news) { @readings == old @readings + news[..at] }
     invariant every one: Reading {
       @readings.count_of(one) <= (old @readings + news[..at]).count_of(one)
     }
@@ -88,6 +92,13 @@ fn Logbook.starts_over(self, first: Reading, second: Reading) -> Bool {
 fn Logbook.hear(edit self, heard: Reading, now: Duration) {
   @readings.push(heard)
   @clock.hear(heard.second, now)
+}
+
+// Each reading is later than those before it.
+pub spec fn is_sound(log: [Reading]) -> Bool {
+  every later in 0..log.size {
+    every earlier in 0..later { log[earlier].second < log[later].second }
+  }
 }
 
 // The times never go back, if one of them is ignored.
