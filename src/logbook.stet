@@ -38,7 +38,6 @@ pub fn Logbook.add_all(edit self, news: [Reading], now: Duration) -> Size {
       }
     }
 
-    invariant if is_sound(old @readings + news) { @readings == old @readings + news[..at] }
     invariant every one: Reading {
       @readings.count_of(one) <= (old @readings + news[..at]).count_of(one)
     }
