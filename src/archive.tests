@@ -107,6 +107,19 @@ test "whatever has become of its file, a correction is saved, and so is the next
   }
 }
 
+test "a disk that's full for a moment doesn't give a batch a second file" {
+  var archive = Archive.new()
+  archive.keep(1, tipped_at(600))
+  archive.save("roasts")
+  archive.keep(1, tipped_at(601))
+  Disk.write_at.answer_next(:failed(:full))
+  for _ in 0..2 {
+    archive.save("roasts") catch _ {}
+  }
+
+  expect io.list_names("roasts") == ["batch-1.json"] and saved(1) == tipped_at(601)
+}
+
 test "batches wait until there's room on the disk" {
   var archive = Archive.new()
   Fs.free_bytes = 0
