@@ -79,13 +79,14 @@ pub fn Archive.save(edit self, folder: Path) {
 }
 
 // Returns false if the file doesn't hold `ours`. It may have been moved away to be a favorite, and
-// another roast may have its name by now. Any failure counts as false too, since a new name may
-// work. If it doesn't, that failure is the one that's reported.
+// another roast may have its name by now. A failure counts as false too, since a new name may
+// work, unless it's the whole disk that's full.
 fn correct(file: Path, ours: Str, contents: Str) -> Bool {
   claim never uses files except [io.update]
-  claim if result { replacement(ours: ours) returned _ }
+  claim if succeeds and result { replacement(ours: ours) returned _ }
 
-  io.update(file, wait: longest_wait, found => replacement(found, ours, contents)) catch _ {
+  io.update(file, wait: longest_wait, found => replacement(found, ours, contents)) catch e {
+    if e is io.Error(problem) and problem.reason is :full { fail problem }
     return false
   }
 

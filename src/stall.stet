@@ -64,7 +64,7 @@ pub fn warning(roast: Roast, guide: Guide?) -> Size? {
   agreed_forecast(recent, now, stretch_at(guide, now))
 }
 
-// A log with no longer gaps than this always has enough readings for a forecast.
+// A log whose gaps are no longer than this has enough readings for a forecast.
 pub const longest_interval = 10
 
 // Each window has to have a reading to spare, and more than one short burst of them.
