@@ -6,6 +6,10 @@ SPEC.md is a short brief. These are the guesses that the owner may want to chang
 - **Is the target final phase a length or a share of the roast?** Roasters use both, so we take either.
 - **What is a stall?** We say it's a rise of one degree a minute or less, and we look a minute ahead.
 - **Celsius or Fahrenheit?** Temperatures are shown as the log has them. The thresholds were chosen for Celsius, on made-up roasts.
+- **How noisy is the probe?** Healthy roasts within 0.2° seldom get a false stall warning. Within 0.5°, up to 3 in 100 do at a reading a second, and up to 3 in 10 at five seconds or more. Longer windows would mean fewer, but later warnings. A few real logs would settle it.
+- **Can two wild readings come together?** We believe two that agree. So two of 999° count as reaching the target temperature, and two times that are far ahead freeze the curve for the rest of the batch. Outvoting two would delay the screen by another reading.
+- **Does any logger take over 15 seconds?** It gets no rate of rise, and no time for the target temperature until that's reached. The window could grow with the interval.
+- **Should the marks of an unfinished roast be kept?** Ctrl-C drops them without asking, and so does editing a line of the log, which counts as a new batch. They could be saved at each tap.
 
 ## Rules that must always hold
 1. The phase lengths add up to the whole roast, to the second.

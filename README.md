@@ -27,11 +27,11 @@ That plays a made-up batch at ten times its speed. Press y at about 4:55 and c a
 - The three lengths add up to the whole roast, to the second, for the batch and for the favorite. Once the roast has begun, their percentages add up to 100. Both hold for the figures as they're written in the table's rows. Putting those rows on the screen is only tested.
 
 **One wild reading triggers nothing.**
-- A batch's curve is always made from its logged readings by a filter that lets no wild one through (NOTES.md says what counts as wild). The filter always keeps a reading that's later than all before it and lies between its neighbors.
+- A batch's curve is always made from its logged readings by a filter that lets no wild one through (NOTES.md says what counts as wild). The filter always keeps a reading that's later than all before it and lies between its neighbors. If the times go forward, every reading reaches the filter, and all that it keeps is in the curve until the beans are out.
 - If there's a low point, the curve still shows its fall and rise without any one of its readings.
-- If there's a stall warning, the forecast still sees the stall, at least as soon, without any one reading of the last minute. That's from the same second and the same place in the favorite, though the newest reading helps to choose those.
+- If there's a stall warning, the forecast still sees the stall, at least as soon, without any one reading of the last minute, or any one of the favorite's. That's from the same second and the same place in the favorite. That one reading can't move that place is only tested.
 - The target temperature is reached exactly when two readings in a row of the climb are hot enough, and its time is that of the first such pair.
-- If the log's times go forward except for one, no new batch starts and the marks stay. That's for lines that are added to the log. Noticing that the file itself has been replaced is only tested.
+- If the log's times go forward except for one, no new batch starts and the marks stay. That's for lines that are added to the log. That a real new batch is noticed, and that a file which is being rewritten isn't taken for one, is only tested.
 - The roast's clock is always between what any two of the last three readings say. The time that's shown and marked is only later than that if a mark or two readings say so.
 
 **Both finishing times are shown.**
@@ -48,17 +48,19 @@ That plays a made-up batch at ten times its speed. Press y at about 4:55 and c a
 - First crack is expected at the favorite's pace from the last milestone that they share, or later if an unmarked milestone is taken to come now. Which of those applies is only tested.
 
 **A saved roast doesn't replace another.**
-- Saving writes only to a free name, or to a file whose contents it has just checked. That it checks them against what it last saved there is only tested, and another program could still get in between that read and the write.
+- Saving writes only to a free name, or to a file whose contents it has just checked. That it checks them against what it last saved there is only tested, and so is taking turns with another roaster. A different program could still write in the instant after the last check.
+- Saving asks to wait no more than half a second at a time for another roaster. A disk that hangs still holds up the screen.
 - A roast that's been handed over for saving is kept until it's flagged as saved, whatever fails. That the flag means it's on the disk is only tested.
 
 These are about calls that return. That the program never panics isn't proved.
 
 ## What's only tested
 - That the low point is found, and where. The rate of rise, and how good the stall and temperature forecasts are. All of those have been tried only on made-up roasts.
-- That the parts are joined up rightly. One odd reading is tried at each place in a healthy roast, and has to bring on no milestone or warning. Generated runs of taps have to leave figures on the screen that add up.
+- That beans which have stopped rising get a warning, or else a notice that the log is too slow, whatever the gaps between readings.
+- That the parts are joined up rightly. One odd reading is tried at each place in a healthy roast, and at drawn places in the favorite, and has to bring on no milestone or warning. Generated runs of taps have to leave figures on the screen that add up.
 - That both finishing times can be read on a screen of 12 by 2 or more, with or without banners, and before or after they've passed.
 - That every finished batch is saved or else printed, through corrections, new batches and a full disk, and that roasters who save at once don't replace each other.
-- Reading the log, the keys, the chart and the rest of the screen.
+- Reading and replaying the log, the alarm for a logger that has stopped, the keys, the chart and the rest of the screen.
 
 ## The code
 | In src/ | |
