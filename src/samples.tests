@@ -53,6 +53,24 @@ pub fn logged(shape: Shape, interval: Int = 1, noise: F64 = 0.0, seed: u64 = 0) 
   readings
 }
 
+// A reading a second for 11 minutes. It falls by 1.5° a second from 210° to 90° at 1:20, and then
+// rises by 0.2° a second, so it reaches 200° at 10:30.
+pub fn straight() -> List<Reading> {
+  List.filled_by(
+    661,
+    second => reading_at(second, max(210.0 - 1.5 * F64(second), 74.0 + 0.2 * F64(second))),
+  )
+}
+
+// Replaces the temperatures from this position on.
+pub fn overwritten(take log: List<Reading>, first: Size, temperatures: [Int]) -> List<Reading> {
+  for i, heat in temperatures {
+    log[first + i] = reading_at(log[first + i].second, F64(heat))
+  }
+
+  log
+}
+
 pub fn marked(
   readings: [Reading],
   yellowing: Second? = none,

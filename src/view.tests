@@ -3,7 +3,7 @@ import ./favorite { Favorite }
 import ./finish { Targets }
 import ./log
 import ./reading { Reading, parse_time }
-import ./samples { finished, healthy, logged, reading_at, stalling }
+import ./samples { finished, healthy, logged, overwritten, reading_at, stalling, straight }
 
 const left = "\x1b[D"
 const right = "\x1b[C"
@@ -208,6 +208,55 @@ test "one wild reading, wherever it comes, changes nothing on the screen" (place
   for later in [4, 9, 30] {
     expect noisy.at(wild.second + later) == clean.at(wild.second + later)
   }
+}
+
+fn aiming_for_200(take readings: List<Reading>) -> Bench {
+  Bench.new(readings, targets: Targets { temperature: 200 })
+}
+
+// Runs through these seconds, and expects no alert at any of them.
+fn Bench.run_calmly(edit self, first: Int, last: Int) {
+  for second in first..=last {
+    lines = @at(second).lines()
+    expect lines[1].is_blank() and not lines[0].contains("999")
+  }
+}
+
+test "a probe that reads 999 for four seconds doesn't call the beans out" {
+  var bench = aiming_for_200(overwritten(straight(), 401, [999; 4]))
+  bench.run_calmly(0, 481)
+  expect bench.screen().contains("170.0°  +12.0°/min") and bench.screen().contains("about 10:30")
+  bench.run_calmly(482, 631)
+  expect bench.at(632).contains("TIP THE BEANS OUT") and bench.screen().contains("at 10:30")
+
+  _ = bench.at(640, "t")
+  expect bench.app.batch.roast.curve.between(390, 410)
+    == straight()[390..401] + straight()[405..411]
+}
+
+test "a dropout brings no stall warning, and the clock and the keys carry on through it" {
+  dropout = each(List.filled(11, 0), List.filled(2, 0), List.filled_by(11, i => i % 2 * 999))
+  var bench = aiming_for_200(overwritten(straight(), 401, dropout))
+  bench.run_calmly(400, 405)
+  expect bench.at(406, "y").contains("Yellowing at 6:46.")
+  expect bench.screen().contains(if dropout.size == 11 { "6:46  153.8°" } else { "6:46  155.0°" })
+  bench.run_calmly(407, 629)
+}
+
+test "a dropout in the first fall doesn't make the low point" {
+  var bench = aiming_for_200(overwritten(straight(), 30, [each(0, 999); 4]))
+  for second in 0..=80 { expect after(bench.at(second), "Low point") == "-" }
+  expect after(bench.at(100), "Low point") == "1:20 90°"
+  bench.run_calmly(101, 631)
+  expect bench.at(632).contains("TIP THE BEANS OUT") and bench.screen().contains("at 10:30")
+}
+
+test "a jump that lasts is believed, once it's too long for a dropout" {
+  var readings = straight()
+  for edit later in readings[401..] { later.temperature += 50 }
+  var bench = aiming_for_200(readings)
+  bench.run_calmly(400, 411)
+  expect bench.at(414).contains("TIP THE BEANS OUT") and bench.screen().contains("at 6:41")
 }
 
 test "a small screen keeps its chart for as long as it can be read" {
