@@ -1,3 +1,4 @@
+import ./curve { Curve }
 import ./reading { Degrees, Reading, Second, Temperature }
 import ./samples { finished, healthy, logged }
 import ./stall
@@ -60,4 +61,56 @@ test "nor does one that's close enough to get through the filter" {
 test "a reading that takes the next one's time doesn't make the log look too slow" {
   sound = logged(healthy, interval: 10)[7]
   follow_with_one_odd_reading(10, 70, Reading { second: 80, temperature: sound.temperature + 2 })
+}
+
+// Each reading of a dropout is just over 30° too hot or too cold, and then this much more.
+type Excess = Degrees where -460 <= it <= 460
+type Excesses = List<Excess> where 1 <= it.size <= 11
+
+// Returns a dropout that begins at this position, or as much of it as fits in ten seconds.
+fn dropout_at(sound: [Reading], first: Size, excesses: [Excess]) -> List<Reading> {
+  run = sound[first..first + excesses.size].filter(each => each.second <= sound[first].second + 10)
+  (before, after) = (sound[first - 1].temperature, sound[first + run.size].temperature)
+  List.filled_by(run.size, i => Reading {
+    ..run[i],
+    temperature: if excesses[i] > 0 {
+      max(before, after) + 30 + excesses[i]
+    } else {
+      min(before, after) - 30.01 + excesses[i]
+    },
+  })
+}
+
+test "dropouts leave no trace at any moment, wherever they come and whatever they read" (
+  place: u8,
+  one: Excesses,
+  spacing: u8,
+  other: Excesses,
+) {
+  interval = each(1, 2, 5)
+  sound = logged(healthy, interval: interval)
+  start = 1 + Int(place) * (560 / interval) / 256
+  first = dropout_at(sound, start, one)
+  second = dropout_at(sound, start + first.size + 1 + Int(spacing) % 12, other)
+  bad = first + second
+  good = sound.filter(each => not bad.any(out => out.second == each.second))
+
+  var app = App.new(none, Targets { temperature: 208 })
+  app.add_lines(log.Lines { readings: sound[..start] })
+  end = bad[bad.size - 1].second + 25
+  for line in (good[start..] + bad).sorted_by(each => each.second) {
+    now = line.second
+    if now > end { break }
+
+    app.batch.tick(1s * (now - sound[start - 1].second))
+    app.add_lines(log.Lines { readings: [line] })
+    roast = app.batch.roast
+    expect roast.curve.readings.all(kept => kept == sound[kept.second / interval])
+    expect not app.batch.has_started() or app.batch.length() == now
+    expect roast.low_point is none or now > 90
+    expect not app.finish().by_temperature.has_come(now) or now >= 594
+    expect stall.warning(roast, none) is none
+  }
+
+  expect app.batch.roast.curve == Curve.of_log(good.filter(each => each.second <= end))
 }
