@@ -91,7 +91,17 @@ test "dropouts leave no trace at any moment, wherever they come and whatever the
   sound = logged(healthy, interval: interval)
   start = 1 + Int(place) * (560 / interval) / 256
   first = dropout_at(sound, start, one)
-  second = dropout_at(sound, start + first.size + 1 + Int(spacing) % 12, other)
+  var second = dropout_at(sound, start + first.size + 1 + Int(spacing) % 12, other)
+
+  // If the beans fell over 30° during the first, and the second read as they did before that, the
+  // good readings in between would be a dropout by the rule.
+  fall = sound[start - 1].temperature - sound[start + first.size].temperature
+  for i, edit each in second {
+    if fall > 30 and other[i] > 0 {
+      each.temperature = sound[start - 1].temperature + 30 + other[i]
+    }
+  }
+
   bad = first + second
   good = sound.filter(each => not bad.any(out => out.second == each.second))
 

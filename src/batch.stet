@@ -1,6 +1,7 @@
 // The batch that's in the drum: its log so far, its clock and the roaster's taps. The caller says
 // what time it is, on any clock that doesn't go back.
 import ./curve { Curve }
+import ./dropout
 import ./log
 import ./logbook { Logbook, is_sound, runs_on_but_for_one }
 import ./low_point
@@ -55,7 +56,7 @@ fn roast_of(logbook: Logbook, marks: Marks) -> Roast {
   claim result.marks == marks
 
   // **No wild reading gets into the roast,** and no one reading makes its low point.
-  claim curve.has_nothing_wild(result.curve.readings, logbook.readings)
+  claim curve.has_nothing_wild(result.curve.readings, dropout.sift(logbook.readings).good)
   claim if result.low_point is not none { low_point.dips_without_any_one(result.curve.readings) }
 
   // All that the filter keeps is in the roast, until the beans are out.

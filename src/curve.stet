@@ -1,6 +1,8 @@
 // The readings that can be trusted, and how fast they rise. Milestones, warnings and countdowns are
-// all worked out from a Curve, so a wild reading that's kept out of it can't reach them.
+// all worked out from a Curve, so a wild reading or a dropout that's kept out of it can't reach
+// them.
 import json { Json }
+import ./dropout
 import ./reading { Degrees, Reading, Second, as_float }
 
 // How far a reading may stray outside its neighbors and still pass for the probe's usual noise.
@@ -16,9 +18,12 @@ pub Curve is Json
 
 pub fn Curve.empty() -> Curve { Curve {} }
 
+// Dropouts go first, so that they can neither back a wild reading nor discredit a good one.
+pub fn Curve.of_log(logged: [Reading]) -> Curve { Curve.of_backed(dropout.sift(logged).good) }
+
 // Keeps each reading that's backed by an earlier one and a later one. So the newest reading has to
 // wait for the next, and the very first is never used.
-pub fn Curve.of_log(logged: [Reading]) -> Curve {
+fn Curve.of_backed(logged: [Reading]) -> Curve {
   // **No wild readings.**
   claim has_nothing_wild(result.readings, logged)
 

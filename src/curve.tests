@@ -31,8 +31,17 @@ test "a wild first or last reading isn't kept, and doesn't spoil the rest" {
 }
 
 test "a real jump is believed" {
-  curve = Curve.of_log(readings_of([100, 100, 100, 140, 140, 140]))
-  expect curve.readings.map(kept => kept.temperature) == [100, 100, 140, 140]
+  curve = Curve.of_log(readings_of([100, 100, 100, 130, 130, 130]))
+  expect curve.readings.map(kept => kept.temperature) == [100, 100, 130, 130]
+
+  // A larger one has to outlast a dropout.
+  log = readings_of(List.filled(3, 100) + List.filled(13, 140))
+  expect Curve.of_log(log).readings == log[1..15]
+}
+
+test "a dropout doesn't back a wild reading next to it" {
+  log = readings_of([150, 150, 150, 170, 999, 999, 150, 150])
+  expect Curve.of_log(log).readings == [log[1], log[2], log[6]]
 }
 
 test "temperatures between readings are interpolated" {
