@@ -88,6 +88,14 @@ pub fn finished(readings: [Reading], tipped: Second = 600) -> Roast {
   marked(readings, 270, 480, tipped)
 }
 
+// A finished roast from a file that has all of these readings. Older files have their dropouts.
+pub fn saved_unfiltered(readings: [Reading]) -> Roast {
+  rows =
+    readings.map(each => `{"second":` + "{each.second}" + `,"temperature":` + "{each.temperature}}")
+  marks = `"marks":{"yellowing":270,"first_crack":480,"tipped":600}`
+  Roast.from_json("\{{marks}," + `"curve":{"readings":[` + rows.join(",") + "]}}")
+}
+
 pub fn is_near(value: F64?, expected: F64, margin: F64 = 0.001) -> Bool {
   value is some(found) and (found - expected).abs() <= margin
 }

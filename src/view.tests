@@ -3,7 +3,9 @@ import ./favorite { Favorite }
 import ./finish { Targets }
 import ./log
 import ./reading { Reading, parse_time }
-import ./samples { finished, healthy, logged, overwritten, reading_at, stalling, straight }
+import ./samples {
+  finished, healthy, logged, overwritten, reading_at, saved_unfiltered, stalling, straight,
+}
 
 const left = "\x1b[D"
 const right = "\x1b[C"
@@ -257,6 +259,12 @@ test "a jump that lasts is believed, once it's too long for a dropout" {
   var bench = aiming_for_200(readings)
   bench.run_calmly(400, 411)
   expect bench.at(414).contains("TIP THE BEANS OUT") and bench.screen().contains("at 6:41")
+}
+
+test "a favorite that was saved with a dropout in it doesn't set a target of 999°" {
+  saved = saved_unfiltered(overwritten(straight(), 590, [999; 4]))
+  var bench = Bench.new(straight(), Favorite.of(saved))
+  expect bench.at(300).contains("Temperature 194.0°")
 }
 
 test "a small screen keeps its chart for as long as it can be read" {
