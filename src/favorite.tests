@@ -1,4 +1,6 @@
-import ./samples { finished, healthy, is_near, logged, marked, reading_at }
+import ./samples {
+  finished, healthy, is_near, logged, marked, overwritten, reading_at, saved_unfiltered,
+}
 
 test "a favorite ends on its hottest reading, though the tap was late" {
   cooling = [
@@ -23,4 +25,19 @@ test "a guide gives the favorite's figures at the matching place" {
   expect is_near(guide.temperature_at(300), 152.1, margin: 0.1)
   expect guide.rate_at(300) == favorite.rate_at(270)
   expect guide.temperature_at(631) is none and guide.rate_at(631) is none
+}
+
+type Dropout = List<Bool> where 1 <= it.size <= 11
+
+test "a favorite is the same as if its dropout had never been saved" (place: u16, is_hot: Dropout) {
+  sound = logged(healthy)
+  first = 1 + Int(place) % 570
+  spoiled = overwritten(sound, first, is_hot.map(hot => if hot { 999 } else { 0 }))
+  expect Favorite.of(saved_unfiltered(spoiled)).roast
+    == saved_unfiltered(sound[..first] + sound[first + is_hot.size..])
+}
+
+test "it keeps a jump at its end, which nothing shows to be a dropout" {
+  saved = saved_unfiltered(overwritten(logged(healthy), 597, [100; 4]))
+  expect Favorite.of(saved).roast == saved
 }
