@@ -23,6 +23,7 @@ SPEC.md is a short brief. These are the guesses that the owner may want to chang
 ## Other rules
 - A dropout is a run of readings whose first and last are at most ten seconds apart. Each is over 30 degrees hotter than both the last good reading before the run and the first one after it, or over 30 degrees colder than both. The curve is made as though those lines weren't in the log.
 - Readings that may yet prove to be a dropout aren't used until the log settles it. Meanwhile the screen keeps its last good figures, the clock runs, and taps are timed as usual. A jump is believed at the reading after the one that makes it too long, in case that one's time is wild.
+- A favorite's dropouts are taken out when it's opened, and its file is left as it is.
 - Once dropouts are out, a reading is wild if it's over a degree hotter or colder than all of the two readings on each side, or if its time is out of step with theirs.
 - The low point takes a fall of ten degrees and then a rise of two. A flat bottom is timed at its middle.
 - If a milestone is missed, the phase before it runs on to the next milestone. So with no yellowing, all the time before first crack counts as drying.

@@ -95,6 +95,12 @@ fn lies_between(middle: Reading, before: Reading, after: Reading) -> Bool {
     and middle.temperature <= max(before.temperature, after.temperature) + noise
 }
 
+// For a saved curve. No more readings will come, so a jump at its end stays.
+pub fn Curve.without_dropouts(self) -> Curve {
+  sifted = dropout.sift(@readings)
+  Curve { readings: sifted.good + @readings[sifted.settled..] }
+}
+
 // Drops the readings after this second.
 pub fn Curve.end_at(edit self, second: Second) {
   @readings.truncate(@readings.partition_point(each => each.second <= second))

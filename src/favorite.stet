@@ -22,7 +22,9 @@ pub Unfit is Shown {
   fn text(self) -> LogLine { @message }
 }
 
-pub fn Favorite.of(take roast: Roast) -> Favorite {
+pub fn Favorite.of(saved: Roast) -> Favorite {
+  // An older file may have dropouts in it.
+  roast = Roast.new(saved.curve.without_dropouts(), saved.marks)
   length = roast.marks.tipped else fail Unfit.unfinished
   ending = roast.curve.between(length - 30, length)
   peak = ending.max_by(each => (each.temperature, each.second)) else fail Unfit.no_ending
