@@ -242,6 +242,50 @@ test "Ctrl-C isn't a success" with scenarios {
   })
 }
 
+test "a slip of Ctrl-C asks first, and asks again once the question has lapsed" with scenarios {
+  scenarios.run(main, autostart: false, () => {
+    program = start_roast()
+    program.type_text("y\x03")
+    expect settled_screen(program).contains("Press Ctrl-C again to quit")
+    _ = tasks.sleep(4s)
+    expect not screen(program).contains("again to quit")
+
+    program.type_text("\x03")
+    expect settled_screen(program).contains("Press Ctrl-C again to quit")
+    expect screen(program).contains("Yellowing    4:59")
+    program.type_text("\x03")
+    expect program.wait_for_exit(1s) == 130
+  })
+}
+
+test "either key answers the question, and the last one sets the exit code" with scenarios {
+  scenarios.run(main, autostart: false, () => {
+    (keys, code) = each(("yq\x03", 130), ("y\x03q", 0), ("yqq", 0))
+    program = start_roast()
+    program.type_text(keys)
+    expect program.wait_for_exit(1s) == code
+  })
+}
+
+test "one Ctrl-C is enough after tipping out, and the roast is saved" with scenarios {
+  scenarios.run(main, autostart: false, () => {
+    program = start_roast()
+    program.type_text("yt\x03")
+    expect program.wait_for_exit(1s) == 130
+    expect saved("roasts/batch-1.json").marks.yellowing == 299
+  })
+}
+
+test "a signal from outside doesn't ask" with scenarios {
+  scenarios.run(main, autostart: false, () => {
+    program = start_roast()
+    program.type_text("y")
+    _ = settled_screen(program)
+    program.signal(:int)
+    expect program.wait_for_exit(1s) == 130
+  })
+}
+
 test "it says so if there's no terminal" with scenarios {
   scenarios.run(main, autostart: false, () => {
     result = run_command("beans.csv")
