@@ -267,6 +267,28 @@ test "either key answers the question, and the last one sets the exit code" with
   })
 }
 
+// A terminal may send a key as one byte, with Esc before it for Alt, or by its number and
+// modifiers.
+fn each_key() -> Text {
+  match each(0..3) {
+    0 => "{Char(u8(each(0..128)))}"
+    1 => "\x1b{Char(u8(each(0..128)))}"
+    else => "\x1b[{each(67, 81, 99, 113)};{each(1..=16) + each(0, 64)}u"
+  }
+}
+
+test "no single key ends a roast that has marks to lose" with scenarios {
+  scenarios.run(main, autostart: false, () => {
+    write_file("beans.csv", flat_log(0))
+    program = start_command("beans.csv", has_terminal: true)
+    _ = settled_screen(program)
+    program.type_text(each("y", "c", "yctu"))
+    _ = tasks.sleep(100ms)
+    program.type_text(each_key())
+    expect program.wait_for_exit(1s) is none
+  })
+}
+
 test "one Ctrl-C is enough after tipping out, and the roast is saved" with scenarios {
   scenarios.run(main, autostart: false, () => {
     program = start_roast()
