@@ -19,6 +19,7 @@ SPEC.md is a short brief. These are the guesses that the owner may want to chang
 5. My favorite's milestones line up with this batch's.
 6. A finished roast is never lost without my being told, and never replaces another.
 7. A dropout never triggers a milestone, a warning or the call to tip out, even for a moment.
+8. No single key press quits and loses my marks.
 
 ## Other rules
 - A dropout is a run of readings whose first and last are at most ten seconds apart. Each is over 30 degrees hotter than both the last good reading before the run and the first one after it, or over 30 degrees colder than both. The curve is made as though those lines weren't in the log.
@@ -39,4 +40,4 @@ SPEC.md is a short brief. These are the guesses that the owner may want to chang
 - The call to tip the beans out comes when every target has been met. Until then, the screen names the one that has.
 - A small screen keeps the two finishing times longest. It takes 12 columns and 2 rows to show them, or more columns for a time past 99:59. Alerts need a third row, the headline a fourth and messages a fifth.
 - A replay plays a log's batches one after another, with no pause between them.
-- Quitting with marks that would be lost takes a second q.
+- With marks that would be lost, q and Ctrl-C ask first. The question shows for four seconds, and while it does, either key quits. The exit code is 130 if that key is Ctrl-C. A signal from outside doesn't ask.

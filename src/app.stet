@@ -19,6 +19,8 @@ pub data App {
   save_problem: Text? = none,
   // The file that this batch is saved in.
   saved_as: Text? = none,
+  // The key that ended the program.
+  quit_by: QuitKey? = none,
 }
 
 pub fn App.new(take favorite: Favorite?, given: Targets) -> App {
@@ -69,14 +71,21 @@ pub fn App.nudge(edit self, seconds: Int) {
   @notice = marks.last_tap().map(tap => "{tap.title} at {time_text(marks.latest())}.")
 }
 
-const quit_question = "This roast isn't finished. Press q again to quit."
+pub table QuitKey | question: Str {
+  q               | "This roast isn't finished. Press q again to quit."
+  ctrl_c          | "This roast isn't finished. Press Ctrl-C again to quit."
+}
 
 // Returns true if the program should end. Quitting would lose the marks of a roast that's under
-// way, so that takes a second press while the question is showing.
-pub fn App.ask_to_quit(edit self) -> Bool {
+// way, so that takes a second press, of either key, while the question is showing.
+pub fn App.ask_to_quit(edit self, key: QuitKey) -> Bool {
   has_marks_to_lose = @batch.roast.marks.last_tap() is not none and not @batch.is_finished()
-  if not has_marks_to_lose or (@notice is some(notice) and notice == quit_question) { return true }
+  is_asking = @notice is some(notice) and QuitKey.all.any(each => notice == each.question)
+  if has_marks_to_lose and not is_asking {
+    @notice = key.question
+    return false
+  }
 
-  @notice = quit_question
-  false
+  @quit_by = key
+  true
 }

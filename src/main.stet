@@ -110,7 +110,7 @@ fn run_on_screen(log: Path, folder: Path, edit state: State) -> ui.Ending {
 
   // If a signal stopped the program, it exits by that signal once main has returned.
   if received is some(signal) { Signals.exit_with_signal(signal) }
-  ending
+  if state.app.quit_by == :ctrl_c { :interrupted } else { ending }
 }
 
 fn main() -> u8 {

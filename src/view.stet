@@ -43,7 +43,8 @@ fn handle_keys(edit app: App) {
   if is_letter_pressed('u', 'U', "undo") { app.undo() }
   if ui.is_pressed(:left, help: "earlier") { app.nudge(-1) }
   if ui.is_pressed(:right, help: "later") { app.nudge(1) }
-  if is_letter_pressed('q', 'Q', "quit") and app.ask_to_quit() { ui.quit() }
+  if is_letter_pressed('q', 'Q', "quit") and app.ask_to_quit(:q) { ui.quit() }
+  if ui.is_pressed(:char('c'), mods: :ctrl) and app.ask_to_quit(:ctrl_c) { ui.quit() }
 }
 
 // First crack shouldn't be missed because Caps Lock was on.
