@@ -190,6 +190,15 @@ test "a log that's too slow for stall warnings says so" {
   expect not enough.at(300).contains("Stall warnings need") and enough.at(530).contains("STALL")
 }
 
+test "so does its temperature countdown, once the forecast would have begun" {
+  var slow = aiming_for_200(straight().filter(each => each.second % 20 == 0))
+  expect slow.at(140).contains("Stall warnings need") and slow.screen().contains("too early")
+  expect slow.at(500).contains("log too slow") and not slow.screen().contains("too early")
+
+  var fast = aiming_for_200(straight())
+  expect fast.at(60).contains("too early")
+}
+
 test "a stall is announced with a reading every seven or nine seconds" {
   var bench = Bench.new(logged(stalling, interval: each(7, 9)))
   expect bench.at(600).contains("STALLED")
