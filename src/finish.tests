@@ -1,4 +1,5 @@
 import ./samples { Shape, finished, healthy, logged, marked, reading_at }
+import ./stall
 
 // The healthy roast passes 208° just before 9:54.
 const hot = Targets { temperature: 208 }
@@ -99,6 +100,29 @@ test "the target is reached once two readings say so" {
 test "there's no forecast for beans that aren't rising" {
   flat = logged(healthy)[..500] + List.filled_by(40, i => reading_at(500 + i, 197.0))
   expect finish_of(marked(flat, 270, 480), 539, hot).by_temperature == :unknown(:not_rising)
+}
+
+type Interval = Int where 1 <= it <= 60
+
+test "at any interval, a forecast that's due is given or the log is called too slow" (
+  interval: Interval,
+) {
+  // A log that starts at the bottom has no low point, so its climb begins at the first mark.
+  log = logged(healthy, interval: interval)[each(0, 80 / interval)..]
+  for now in 20..590 by 3 {
+    roast = marked(log.filter(each => each.second <= now), if now >= 400 { 400 } else { none })
+    due = Finish.of(roast, now, hot, none).by_temperature
+    said = if due is :unknown(reason) { reason.text } else { "a time" }
+    since = (roast.low_point else roast.marks.yellowing).map(start => now - start) else 0
+    if since < 30 {
+      expect said == "too early"
+    } else if interval > 15 and stall.is_too_sparse(roast) {
+      expect said == "log too slow"
+    } else if interval <= 15 {
+      // The newest reading has to wait for the next, and the climb may begin between two.
+      expect said == "a time" or (said == "too early" and since < 30 + 4 * interval)
+    }
+  }
 }
 
 test "any roast can be forecast from any favorite" (batch: Roast, saved: Roast, targets: Targets) {
