@@ -34,7 +34,7 @@ SPEC.md is a short brief. These are the guesses that the owner may want to chang
 - A save waits half a second at most for another roaster's. Then it's reported as not saved, and tried again.
 - If yellowing or first crack is late, the favorite waits there. It stops waiting once two of the last three readings are 15 degrees hotter than the favorite's beans were, since the tap was probably missed.
 - The favorite's finishing temperature is the hottest of its last half minute, since the tap may have come after the beans were out.
-- The target temperature counts as reached after two readings in a row, and only after the low point (or the first mark, if there's no low point). The forecast begins 30 seconds after that point.
+- The target temperature counts as reached after two readings in a row, and only after the low point (or the first mark, if there's no low point). The forecast begins 30 seconds after that point. From then on, if it lacks readings and the screen says that the log is too slow, the countdown says "log too slow". It goes on saying so while another message takes that line.
 - Stall warnings begin a minute after the low point, and pause while the log is silent. A reading every ten seconds is always enough for them. The screen says that the log is too slow after three longer gaps in a row, or after any three if there's too little for a forecast.
 - A line with no reading on it, or a temperature outside -500 to 5000, is skipped and counted on the screen. A log with several readings a second is thinned to one.
 - The call to tip the beans out comes when every target has been met. Until then, the screen names the one that has.

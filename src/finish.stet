@@ -3,6 +3,7 @@ import ./curve { Trend, rate_window }
 import ./favorite { Favorite, Guide }
 import ./reading { Reading, Second, Temperature, as_float, parse_time, time_text }
 import ./roast { Roast }
+import ./stall
 
 pub type Percent = Decimal(1)
 pub type Share = Percent where 0 < it < 100
@@ -48,6 +49,7 @@ pub type Due =
 pub table Reason | text: Str {
   no_target      | "no target"
   too_early      | "too early"
+  log_too_slow   | "log too slow"
   not_rising     | "not rising"
   before_crack   | "needs crack"
 }
@@ -100,7 +102,7 @@ pub fn Finish.of(roast: Roast, now: Second, targets: Targets, guide: Guide?) -> 
 
   Finish {
     by_temperature: if targets.temperature is some(target) {
-      by_temperature(roast, target, guide)
+      by_temperature(roast, now, target, guide)
     } else {
       :unknown(:no_target)
     },
@@ -146,9 +148,11 @@ spec fn FinalPhase.is_first_met(self, crack: Int, end: Int) -> Bool {
 const least_rate = 0.5
 
 // The probe starts out hotter than any target, so only the climb counts.
-fn by_temperature(roast: Roast, target: Temperature, guide: Guide?) -> Due {
+fn by_temperature(roast: Roast, now: Second, target: Temperature, guide: Guide?) -> Due {
   climb = roast.climb()
   if first_reached(climb, target) is some(second) { return :exactly(second) }
+
+  if is_log_too_slow(roast, now) { return :unknown(:log_too_slow) }
 
   latest = climb.last() else return :unknown(:too_early)
   if latest.second - climb[0].second < rate_window { return :unknown(:too_early) }
@@ -160,6 +164,15 @@ fn by_temperature(roast: Roast, target: Temperature, guide: Guide?) -> Due {
   seconds =
     seconds_as_in_favorite(guide, latest.second, trend, to_go) else to_go / trend.rate * 60.0
   :about(latest.second + (seconds.round().to_int() else panic("the rate isn't near 0")))
+}
+
+// The forecast is due by now, but there's no rate to make it from, and the screen says why.
+fn is_log_too_slow(roast: Roast, now: Second) -> Bool {
+  start = roast.climb_start() else return false
+  latest = roast.curve.readings.last() else return false
+  now - start >= rate_window
+    and roast.curve.trend_at(latest.second) is none
+    and stall.is_too_sparse(roast)
 }
 
 // Returns the time of the first of two readings in a row that are hot enough.

@@ -27,12 +27,15 @@ pub fn Roast.new(take curve: Curve, marks: Marks) -> Roast {
   Roast { curve, low_point: if in_order(found, marks.earliest()) { found } else { none }, marks }
 }
 
-// Returns the readings since the low point. A log that starts with a cold probe has none, and then
-// this goes from the first mark.
+// This is the low point. A log that starts with a cold probe has none, and then it's the first
+// mark.
+pub fn Roast.climb_start(self) -> Second? { @low_point else @marks.earliest() }
+
+// Returns the readings since then.
 pub fn Roast.climb(self) -> [Reading] {
   claim result == @curve.readings.filter(each => @is_climbing_at(each.second))
 
-  start = @low_point else @marks.earliest() else return @curve.readings[..0]
+  start = @climb_start() else return @curve.readings[..0]
   @curve.between(start, Int.max_value())
 }
 
