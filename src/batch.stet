@@ -21,9 +21,11 @@ pub type Batch {
 }
   // The roast is always what the filter makes of the whole logbook.
   claim @roast == roast_of(@logbook, @roast.marks)
+  claim every kept in @roast.curve.readings { curve.two_reach(@logbook.readings, kept.second) }
 
 pub fn Batch.new(number: Int = 1) -> Batch {
-  Batch { number, roast: Roast.empty(), logbook: Logbook.new() }
+  logbook = Logbook.new()
+  Batch { number, roast: roast_of(logbook, Marks.new()), logbook }
 }
 
 pub fn Batch.start_next(edit self) { self = Batch { ..Batch.new(@number + 1), now: @now } }
@@ -55,7 +57,7 @@ pub fn Batch.add_lines(edit self, lines: log.Lines) {
 fn roast_of(logbook: Logbook, marks: Marks) -> Roast {
   claim result.marks == marks
 
-  // **No wild reading gets into the roast,** and no one reading makes its low point.
+  // **No dropout or wild reading gets into the roast,** and no one reading makes its low point.
   claim curve.has_nothing_wild(result.curve.readings, dropout.sift(logbook.readings).good)
   claim if result.low_point is not none { low_point.dips_without_any_one(result.curve.readings) }
 

@@ -49,5 +49,5 @@ test "milestones that are close together keep their labels apart" {
 }
 
 test "a chart of any size and length can be drawn" (columns: u8, rows: u8, length: Second) {
-  _ = drawn(each(yellowed_roast(), Roast.empty()), length, (Int(columns), Int(rows)))
+  _ = drawn(each(yellowed_roast(), marked([])), length, (Int(columns), Int(rows)))
 }

@@ -16,10 +16,25 @@ pub type Curve { pub readonly readings: List<Reading> = [] }
 
 pub Curve is Json
 
-pub fn Curve.empty() -> Curve { Curve {} }
-
 // Dropouts go first, so that they can neither back a wild reading nor discredit a good one.
-pub fn Curve.of_log(logged: [Reading]) -> Curve { Curve.of_backed(dropout.sift(logged).good) }
+pub fn Curve.of_log(logged: [Reading]) -> Curve {
+  claim every kept in result.readings { two_reach(logged, kept.second) }
+
+  good = dropout.sift(logged).good
+  curve = Curve.of_backed(good)
+  prove every kept in curve.readings { two_reach(logged, kept.second) } by {
+    prove two_reach(good, kept.second)
+  }
+
+  curve
+}
+
+// Two of the readings are at least this late.
+pub spec fn two_reach(logged: [Reading], second: Int) -> Bool {
+  any later in 0..logged.size {
+    any earlier in 0..later { min(logged[earlier].second, logged[later].second) >= second }
+  }
+}
 
 // Keeps each reading that's backed by an earlier one and a later one. So the newest reading has to
 // wait for the next, and the very first is never used.

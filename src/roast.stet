@@ -15,8 +15,6 @@ pub type Roast {
     and in_order(@low_point, @marks.first_crack)
     and in_order(@low_point, @marks.tipped)
 
-pub fn Roast.empty() -> Roast { Roast.new(Curve.empty(), Marks.new()) }
-
 // What the probe says once the beans are out isn't part of the roast, and a dip after a tap isn't
 // the early low point.
 pub fn Roast.new(take curve: Curve, marks: Marks) -> Roast {
