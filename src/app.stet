@@ -4,7 +4,7 @@ import ./favorite { Favorite, Guide }
 import ./finish { Finish, Targets }
 import ./log
 import ./logbook { is_sound, runs_on_but_for_one }
-import ./marks { Tap }
+import ./marks { Marks, Tap }
 import ./reading { time_text }
 
 pub data App {
@@ -79,6 +79,14 @@ pub table QuitKey | question: Str {
 // Returns true if the program should end. Quitting would lose the marks of a roast that's under
 // way, so that takes a second press, of either key, while the question is showing.
 pub fn App.ask_to_quit(edit self, key: QuitKey) -> Bool {
+  // **One press never quits with marks to lose,** and asking leaves them as they are.
+  spec marks = old @batch.roast.marks
+  claim result
+    == (marks == Marks.new()
+      or marks.tipped is not none
+      or (old @notice is some(shown) and any asked: QuitKey { shown == asked.question }))
+  claim @batch.roast.marks == marks
+
   has_marks_to_lose = @batch.roast.marks.last_tap() is not none and not @batch.is_finished()
   is_asking = @notice is some(notice) and QuitKey.all.any(each => notice == each.question)
   if has_marks_to_lose and not is_asking {
