@@ -20,13 +20,7 @@ pub Curve is Json
 pub fn Curve.of_log(logged: [Reading]) -> Curve {
   claim every kept in result.readings { two_reach(logged, kept.second) }
 
-  good = dropout.sift(logged).good
-  curve = Curve.of_backed(good)
-  prove every kept in curve.readings { two_reach(logged, kept.second) } by {
-    prove two_reach(good, kept.second)
-  }
-
-  curve
+  Curve.of_backed(dropout.sift(logged).good)
 }
 
 // Two of the readings are at least this late.

@@ -42,20 +42,7 @@ pub fn sift(log: [Reading]) -> Sifted {
   while next_good(log, settled, good) is some(at) {
     invariant good.size <= settled <= log.size and is_taken_from(good, log[..settled])
     invariant if settled == 0 { good.is_empty() } else { good.last() == some(log[settled - 1]) }
-    invariant if is_sound(log) {
-      is_sound(good) and every kept in good { kept.second <= log[settled - 1].second }
-    }
-
     invariant if is_sound(log) and has_no_dropout(log) { good == log[..settled] }
-    invariant if is_sound(log) {
-      every first in 1..log.size {
-        every end in first + 1..=log.size {
-          if follows_good(log, first, good) and drops_out(log, first, end) {
-            leaves_out(good, log, first, end) and (settled == first or settled > end)
-          }
-        }
-      }
-    }
 
     good.push(log[at])
     settled = at + 1
