@@ -40,14 +40,14 @@ class Program:
     def press(self, keys):
         os.write(self.keyboard, keys.encode())
 
-    def quit(self):
-        self.press("q")
+    def quit(self, key="q", code=0):
+        self.press(key)
         try:
             while os.read(self.keyboard, 65536):
                 pass
         except OSError:
             pass  # On Linux, this is how a read says that the program has closed the terminal.
-        assert self.process.wait() == 0
+        assert self.process.wait() == code
 
 
 def saved(path):
@@ -104,5 +104,22 @@ def copes_with_a_logger_left_on_for_a_day():
     assert len(saved("long/batch-1.json")["curve"]["readings"]) == 86_399
 
 
+def copes_with_a_day_of_dropouts_and_a_slip_of_ctrl_c():
+    with open("loose.csv", "w") as log:
+        for second in range(86_401):
+            log.write(f"{second},{second % 2 * 999 if second % 12 else 100 + second / 1000:.2f}\n")
+
+    with Program("loose.csv", "--save-in", "loose") as program:
+        program.wait_for("186.4°")
+        program.press("y\x03")
+        program.wait_for("Ctrl-C again")
+        program.press("t")
+        program.quit("\x03", 130)
+
+    readings = saved("loose/batch-1.json")["curve"]["readings"]
+    assert [reading["second"] for reading in readings] == list(range(12, 86_400, 12))
+
+
 follows_the_sample_batch()
 copes_with_a_logger_left_on_for_a_day()
+copes_with_a_day_of_dropouts_and_a_slip_of_ctrl_c()
