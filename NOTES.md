@@ -1,8 +1,8 @@
 # Notes
 
 ## Open questions
-- **What if the probe is out when the log begins?** There's no good reading before it, so it isn't a dropout, and it's believed. If the probe then works for ten seconds or less and goes out again, it's the real readings that fit the rule, and they're left out. The same goes after any fault that was long enough to be believed. Only a range of believable temperatures could tell them apart.
-- **Is 999 for eight seconds and then 0 for eight one long fault, or two dropouts?** Each half fits the rule, so we leave out both. A probe that keeps flapping between two wrong values is believed, at the one nearer the last good reading, so that the screen doesn't wait for ever.
+- **With `--all-day`, is `0:00:00` after `14:00:00` midnight, or a logger that has started again?** Dates aren't read, so they look alike. A time in the first two minutes is midnight if the log had reached 23:00:00, and otherwise it's the log starting again. Any other time of day that goes back over ten minutes is the next day's, so a logger may add to yesterday's file. If that happens during a roast, as when the clocks go back, the roast seems about a day long.
+- **What if the log's clock has gone back to before the last tipping out when I press b?** The batch starts on the clock, since its readings will be timed by that. Left can't move it any earlier.
 
 ## Rules that must always hold
 1. The phase lengths add up to the whole roast, to the second.
@@ -13,21 +13,26 @@
 6. A finished roast is never lost without my being told, and never replaces another.
 7. A dropout never triggers a milestone, a warning or the call to tip out, even for a moment.
 8. No single key press quits and loses my marks.
+9. A batch's milestones, warnings, countdowns and saved roast are the same wherever in the day it falls, and whatever was roasted before it.
+10. Between batches, no reading triggers a milestone, a stall warning or the call to tip out.
 
 ## Other rules
-- The log's times count from when the beans go in. Two wild times in a row are believed.
+- Without `--all-day`, the log's times count from when the beans go in. Two wild times in a row are believed.
+- A time in the log may be hours, minutes and seconds, and then its minutes and seconds are under 60. It may be up to 100,000,000 seconds, or 4,000,000,000 with `--all-day`.
 - Temperatures and thresholds are in the log's own scale.
 - The target final phase is a length or a share of the roast.
 - A stall is a rise of a degree a minute or less, and it's looked for a minute ahead. Its windows are 30 seconds, however noisy or slow the probe is.
 - A logger slower than 15 seconds gets no rate of rise and no temperature forecast.
 - A dropout is a run of readings whose first and last are at most ten seconds apart. Each is over 30 degrees hotter than both the last good reading before the run and the first one after it, or over 30 degrees colder than both. The curve is made as though those lines weren't in the log, so the gap that they leave counts like any other.
 - Readings that may yet prove to be a dropout aren't used until the log settles it. Meanwhile the screen keeps its last good figures, the clock runs, and taps are timed as usual. A jump is believed at the reading after the one that makes it too long, in case that one's time is wild.
+- A probe that's out when the log begins is believed, since there's no good reading before it. If it then works for ten seconds or less and goes out again, it's the real readings that are left out. The same goes after any fault that was long enough to be believed.
+- 999 for eight seconds and then 0 for eight is two dropouts, and both are left out. A probe that keeps flapping between two wrong values is believed, at the one nearer the last good reading, so that the screen doesn't wait for ever.
 - A favorite's dropouts are taken out when it's opened, and its file is left as it is.
 - Once dropouts are out, a reading is wild if it's over a degree hotter or colder than all of the two readings on each side, or if its time is out of step with theirs.
 - The low point takes a fall of ten degrees and then a rise of two. A flat bottom is timed at its middle.
 - If a milestone is missed, the phase before it runs on to the next milestone. So with no yellowing, all the time before first crack counts as drying.
 - The roast's clock follows the times in the log, and runs on between readings. It starts at the third reading, and a tap before then is refused. After 30 seconds with no reading, the screen says so. One bad line counts as a reading for that.
-- When the log is emptied, replaced, has a line edited or goes back to the start of a roast, the next batch begins. A file that's only shorter than before gets five seconds to come back, since the logger may be rewriting it. Going back takes two readings in a row from the first two minutes, after two from over twice as far in. The marks of a batch that wasn't tipped out go with it.
+- When the log is emptied, replaced, has a line edited or goes back to the start of a roast, the next batch begins, or with `--all-day` the screen waits for b. A file that's only shorter than before gets five seconds to come back, since the logger may be rewriting it. Going back takes two readings in a row from the first two minutes, after two from over twice as far in. The marks of a batch that wasn't tipped out go with it.
 - Correcting the marks of a finished batch updates its file. If that file has been moved or changed, or can't be written, the batch is saved under a new name. A batch that was never tipped out isn't saved.
 - A save waits half a second at most for another roaster's. Then it's reported as not saved, and tried again.
 - If yellowing or first crack is late, the favorite waits there. It stops waiting once two of the last three readings are 15 degrees hotter than the favorite's beans were, since the tap was probably missed.
@@ -39,3 +44,15 @@
 - A small screen keeps the two finishing times longest. It takes 12 columns and 2 rows to show them, or more columns for a time past 99:59. Alerts need a third row, the headline a fourth and messages a fifth.
 - A replay plays a log's batches one after another, with no pause between them.
 - With marks that would be lost, q and Ctrl-C ask first. The question shows for four seconds, and while it does, either key quits. The exit code is 130 if that key is Ctrl-C. A signal from outside doesn't ask.
+
+With `--all-day`:
+- The screen starts by waiting for b. While it waits, y, c and t are refused, and there are no finishing times.
+- Between batches, which is while it waits or after t, it shows the probe's latest trusted temperature and the favorite's first. The alarm for a stopped logger works then too.
+- The second on the log's clock when I press b is the batch's 0:00. Earlier readings aren't part of the batch, but they help to spot a wild reading or a dropout at its start. Until the batch has a trusted reading of its own, the headline has the probe's last one.
+- b is refused until the clock has started, and during a roast. Without the option, it only says that it needs it.
+- Beans in is a mark, so quitting asks first. While it's the last mark, u takes it back, and Left and Right move it. It can't pass the clock, or go before the log's first trusted reading or the previous batch's tipping out.
+- After t, b closes the batch with the readings that are trusted by then, and no key changes it afterward. If it isn't saved yet, it's kept and tried again. Each b starts a batch with a file of its own, even if every mark of the one before was taken back.
+- Two wild times in a row spoil no batch that starts after them.
+- The count of skipped lines is for the whole log.
+- A time of day runs on through midnight, and one wild time never changes the day.
+- A replay begins at the log's first reading. If that's later than the next two, or over a minute before them, its time is taken to be wild and isn't waited on.
