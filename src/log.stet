@@ -1,5 +1,5 @@
 // The text of a bean temperature log, which has a time and a temperature on each line.
-import ./reading { Reading, parse_temperature, parse_time }
+import ./reading { Reading, parse_temperature, parse_logged_time }
 
 pub data Lines { readings: List<Reading> = [], unreadable: Size = 0 }
 
@@ -29,7 +29,7 @@ fn parse_line(line: Str) -> Reading? {
     text = if separator == ";" { line.replace(",", ".") } else { Text(line) }
     columns = text.split_text(separator).list()
     time = columns[0].trim()
-    if time.is_empty() or parse_time(time) is not none { return parse_columns(columns) }
+    if time.is_empty() or parse_logged_time(time) is not none { return parse_columns(columns) }
   }
 
   parse_columns(line.words().list())
@@ -39,7 +39,7 @@ fn parse_line(line: Str) -> Reading? {
 fn parse_columns(columns: [Str]) -> Reading? {
   [time, temperature, ..] = columns else return none
   Reading {
-    second: try parse_time(time.trim()),
+    second: try parse_logged_time(time.trim()),
     temperature: try parse_temperature(temperature.trim()),
   }
 }

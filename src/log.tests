@@ -2,6 +2,9 @@ test "columns may be separated in the usual ways" {
   line = each(
     "95,187.2",
     "1:35, 187.2, 240",
+    "0:01:35,187.2",
+    "0:01:35;187,2",
+    "0:01:35 187.2",
     "95\t187.2\r",
     " 95  187.2",
     "95;187,2",
@@ -47,4 +50,9 @@ test "half a line waits for the rest" {
 test "any bytes can be read" (bytes: List<u8>) {
   lines = parse(bytes)
   expect lines.readings.size + lines.unreadable <= bytes.count(byte => byte == '\n') + 1
+}
+
+test "a date isn't read" {
+  line = each("2027-01-09 14:05:09,187.2", "2027-01-09T14:05:09,187.2", "9/1/27,14:05:09,187.2")
+  expect parse("{line}\n") == Lines { unreadable: 1 }
 }

@@ -28,6 +28,20 @@ pub fn parse_time(text: Str) -> Second? {
   Second.of(try seconds.round().to_int(0, max_written_second))
 }
 
+// A log may also have hours, as in "0:01:35" or "14:05:09".
+pub fn parse_logged_time(text: Str) -> Second? {
+  if not has_hours(text) { return parse_time(text) }
+
+  (hours, rest) = text.cut(':')
+  minutes = try (try rest).cut(':').0.parse_digits(10)
+  if minutes >= 60 { return none }
+
+  seconds = 3600.0 * F64(try hours.parse_digits(10)) + F64(try parse_time(try rest))
+  Second.of(try seconds.to_int(0, max_written_second))
+}
+
+fn has_hours(time: Str) -> Bool { time.count(":") == 2 }
+
 pub fn parse_temperature(text: Str) -> Temperature? {
   Temperature.of(try Degrees.from_float(try text.to_float(), :half_even))
 }

@@ -9,6 +9,18 @@ test "anything else isn't a time" {
   expect parse_time(each("", "-1", "-0.2", "1:60", "1:-5", "-1:05", "1:2:3", "nan", "1e30")) is none
 }
 
+test "a logged time may have hours" {
+  expect parse_logged_time(each("0:01:35", "00:01:34.7", "1:35", "95")) == 95
+  expect parse_logged_time("14:05:09") == 50_709
+  expect parse_logged_time(each("24:00:00", "23:59:59.7")) == 86_400
+}
+
+test "its minutes and seconds are then under 60" {
+  bad = each("0:60:00", "0:00:60", "0:-1:00", "-1:00:00", "1::00", ":01:00", "1:00:", "1:0:0:0")
+  expect parse_logged_time(bad) is none
+  expect parse_logged_time(each("27778:00:00", "18446744073709551615:00:00")) is none
+}
+
 test "a time reads back as it's written" (seconds: u16) {
   expect parse_time(time_text(Int(seconds))) == Int(seconds)
 }

@@ -62,6 +62,15 @@ pub fn straight() -> List<Reading> {
   )
 }
 
+// Writes a time as hours, minutes and seconds, which start again at midnight.
+pub fn time_of_day(second: Int) -> Text {
+  "{second / 3600 % 24}:{(second / 60 % 60).zero_pad(2)}:{(second % 60).zero_pad(2)}"
+}
+
+pub fn log_by_time_of_day(readings: [Reading]) -> Text {
+  readings.map(each => "{time_of_day(each.second)},{each.temperature}\n").join("")
+}
+
 // Replaces the temperatures from this position on.
 pub fn overwritten(take log: List<Reading>, first: Size, temperatures: [Int]) -> List<Reading> {
   for i, heat in temperatures {

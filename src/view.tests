@@ -4,7 +4,8 @@ import ./finish { Targets }
 import ./log
 import ./reading { Reading, parse_time }
 import ./samples {
-  finished, healthy, logged, overwritten, reading_at, saved_unfiltered, stalling, straight,
+  finished, healthy, log_by_time_of_day, logged, overwritten, reading_at, saved_unfiltered,
+  stalling, straight,
 }
 
 const left = "\x1b[D"
@@ -381,5 +382,13 @@ test "whatever is tapped, and whatever the targets, both finishing times are on 
     least_columns = 7 + time_text(times.max() else 0).size
     bench.session.resize((least_columns + Int(spare_columns) % 80, 2 + Int(spare_rows) % 30))
     expect times.all(second => words_of(bench.screen()).has(time_text(second)))
+  }
+}
+
+test "a roast that's timed with hours has the same screen as one that's timed in seconds" {
+  var plain = aiming_for_200(straight())
+  var with_hours = aiming_for_200(log.parse(log_by_time_of_day(straight())).readings)
+  for (second, keys) in [(2, ""), (100, ""), (300, "y"), (480, "c"), (635, ""), (640, "t")] {
+    expect with_hours.at(second, keys) == plain.at(second, keys)
   }
 }
