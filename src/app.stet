@@ -23,16 +23,25 @@ pub data App {
   quit_by: QuitKey? = none,
 }
 
-pub fn App.new(take favorite: Favorite?, given: Targets) -> App {
+pub fn App.new(take favorite: Favorite?, given: Targets, is_all_day: Bool = false) -> App {
   targets = if favorite is some(saved) { given.or_as_in(saved) } else { given }
-  App { batch: Batch.new(), favorite, targets }
+  App { batch: Batch.new(is_all_day: is_all_day), favorite, targets }
 }
 
 pub fn App.guide(self) -> Guide? {
   if @favorite is some(favorite) { favorite.guide(@batch.roast, @batch.length()) } else { none }
 }
 
-pub fn App.finish(self) -> Finish { Finish.of(@batch.roast, @batch.length(), @targets, @guide()) }
+pub fn App.finish(self) -> Finish {
+  if @batch.is_waiting() {
+    return Finish {
+      by_temperature: :unknown(:before_beans),
+      by_final_phase: :unknown(:before_beans),
+    }
+  }
+
+  Finish.of(@batch.roast, @batch.length(), @targets, @guide())
+}
 
 // The next batch clears the screen, so that's explained.
 pub fn App.add_lines(edit self, lines: log.Lines, has_restarted: Bool = false) {
@@ -48,8 +57,21 @@ pub fn App.add_lines(edit self, lines: log.Lines, has_restarted: Bool = false) {
   if has_restarted { @batch.start_next() }
   @batch.add_lines(lines)
   if @batch.number != number {
-    @notice = "The log has started again, so this is a new batch."
+    @notice = if @batch.is_all_day {
+      "The log has started again. Press b when the beans go in."
+    } else {
+      "The log has started again, so this is a new batch."
+    }
   }
+}
+
+pub fn App.put_beans_in(edit self) {
+  @batch.put_beans_in() catch refusal {
+    @notice = refusal.message
+    return
+  }
+
+  @notice = "Beans in."
 }
 
 pub fn App.tap(edit self, tap: Tap) {

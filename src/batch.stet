@@ -6,12 +6,16 @@ import ./log
 import ./logbook { Logbook, is_sound, runs_on_but_for_one }
 import ./low_point
 import ./marks { Marks, Phases, Tap, in_order }
-import ./reading { Second }
+import ./reading { Reading, Second }
 import ./roast { Roast }
 
 pub type Batch {
   // Counts the batches since the program started.
   pub readonly number: Int,
+  // Whether the logger runs on from batch to batch, so that the roaster says when each starts.
+  pub readonly is_all_day: Bool,
+  // The second on the log's clock that's the roast's 0:00, or none until the beans are in.
+  pub readonly start: Second?,
   pub readonly roast: Roast,
   pub readonly unreadable_lines: Size = 0,
   pub readonly logbook: Logbook,
@@ -20,15 +24,29 @@ pub type Batch {
   unused_line_at: Duration? = none,
 }
   // The roast is always what the filter makes of the whole logbook.
-  claim @roast == roast_of(@logbook, @roast.marks)
-  claim every kept in @roast.curve.readings { curve.two_reach(@logbook.readings, kept.second) }
+  claim @roast == roast_of(@logbook, @start, @roast.marks)
+  claim every kept in @roast.curve.readings {
+    @start is some(start) and curve.two_reach(@logbook.readings, start + kept.second)
+  }
 
-pub fn Batch.new(number: Int = 1) -> Batch {
+  // Only an all-day log has a start to mark, and that comes before any other mark.
+  claim @is_all_day or @start == some(0)
+  claim @start is not none or @roast.marks == Marks.new()
+
+pub fn Batch.new(number: Int = 1, is_all_day: Bool = false) -> Batch {
   logbook = Logbook.new()
-  Batch { number, roast: roast_of(logbook, Marks.new()), logbook }
+  start = first_start(is_all_day)
+  Batch { number, is_all_day, start, roast: roast_of(logbook, start, Marks.new()), logbook }
 }
 
-pub fn Batch.start_next(edit self) { self = Batch { ..Batch.new(@number + 1), now: @now } }
+// Where a batch starts in a log that has just begun.
+fn first_start(is_all_day: Bool) -> Second? {
+  if is_all_day { none } else { 0 }
+}
+
+pub fn Batch.start_next(edit self) {
+  self = Batch { ..Batch.new(@number + 1, @is_all_day), now: @now }
+}
 
 pub fn Batch.tick(edit self, now: Duration) { @now = now }
 
@@ -48,36 +66,53 @@ pub fn Batch.add_lines(edit self, lines: log.Lines) {
     @unused_line_at = @unused_line_at else @now
   }
 
-  if restarts > 0 { @unreadable_lines = 0 }
+  if restarts > 0 {
+    @unreadable_lines = 0
+    @start = first_start(@is_all_day)
+  }
+
   @unreadable_lines += lines.unreadable
   @number += restarts
-  @roast = roast_of(@logbook, if restarts > 0 { Marks.new() } else { @roast.marks })
+  @roast = roast_of(@logbook, @start, if restarts > 0 { Marks.new() } else { @roast.marks })
 }
 
-fn roast_of(logbook: Logbook, marks: Marks) -> Roast {
+// The filter sees the readings from before the start too, so that it can judge the first ones.
+fn roast_of(logbook: Logbook, start: Second?, marks: Marks) -> Roast {
   claim result.marks == marks
 
   // **No dropout or wild reading gets into the roast,** and no one reading makes its low point.
-  claim curve.has_nothing_wild(result.curve.readings, dropout.sift(logbook.readings).good)
-  claim if result.low_point is not none { low_point.dips_without_any_one(result.curve.readings) }
-
-  // All that the filter keeps is in the roast, until the beans are out.
-  claim every kept in Curve.of_log(logbook.readings).readings {
-    if in_order(kept.second, marks.tipped) { result.curve.readings.has(kept) }
+  claim every kept in result.curve.readings {
+    start is some(zero)
+      and curve.has_tame(dropout.sift(logbook.readings).good, zero + kept.second, kept.temperature)
   }
 
-  Roast.new(Curve.of_log(logbook.readings), marks)
+  claim if result.low_point is not none { low_point.dips_without_any_one(result.curve.readings) }
+
+  // All that the filter keeps is in the roast, from when the beans go in until they're out.
+  claim every kept in Curve.of_log(logbook.readings).readings {
+    if start is some(zero) and zero <= kept.second and in_order(kept.second - zero, marks.tipped) {
+      result.curve.readings.has(Reading { ..kept, second: kept.second - zero })
+    }
+  }
+
+  zero = start else return Roast.new(Curve.of_log([]), marks)
+  var trusted = Curve.of_log(logbook.readings)
+  trusted.start_at(zero)
+  Roast.new(trusted, marks)
 }
 
 pub fn Batch.has_started(self) -> Bool { @logbook.clock.second(@now) is not none }
+
+pub fn Batch.is_waiting(self) -> Bool { @start is none }
 
 pub fn Batch.is_finished(self) -> Bool { @roast.marks.tipped is not none }
 
 // The time on the roast's clock, which keeps running after the beans are out, in case that tap is
 // taken back. It's never before something that's known to have happened.
 fn Batch.clock_second(self) -> Second {
+  start = @start else return 0
   known = max(@roast.marks.latest(), @roast.curve.readings.last()?.second else 0)
-  max(@logbook.clock.second(@now) else 0, known)
+  max((@logbook.clock.second(@now) else 0) - start, known)
 }
 
 // How long the roast has lasted, or lasted in all if it's finished.
@@ -86,16 +121,17 @@ pub fn Batch.length(self) -> Second {
 
   // **One wild time can't hold the roast back.** Two of the last three readings say that it's no
   // later than this.
-  claim if @roast.marks.tipped is none and @logbook.readings.size >= 3 {
-    @logbook.clock.recent.count(heard => heard.second_at(@now) <= result) >= 2
+  spec zero = @start else 0
+  claim if @start is not none and @roast.marks.tipped is none and @logbook.readings.size >= 3 {
+    @logbook.clock.recent.count(heard => heard.second_at(@now) <= zero + result) >= 2
   }
 
   // **Nor can it put the roast ahead.** Unless a mark says that it's this late, two readings do.
   claim result == @roast.marks.latest()
-    or @logbook.clock.recent.count(heard => heard.second_at(@now) >= result) >= 2
+    or @logbook.clock.recent.count(heard => heard.second_at(@now) >= zero + result) >= 2
     or any one, first in @logbook.readings {
       any other, last in @logbook.readings {
-        one != other and min(first.second, last.second) >= result
+        one != other and min(first.second, last.second) >= zero + result
       }
     }
 
@@ -124,11 +160,24 @@ pub fn Batch.silence(self) -> Int? {
 pub table Refusal | message: Str {
   not_started     | "There aren't enough readings yet."
   already_past    | "The roast is already past that. Press u to take a mark back."
+  not_in          | "Press b first, when the beans go in."
+  already_in      | "The beans are already in."
+  not_all_day     | "b needs --all-day."
+}
+
+// Starts the roast at the time on the log's clock.
+pub fn Batch.put_beans_in(edit self) {
+  if not @is_all_day { fail Refusal.not_all_day }
+  if not @is_waiting() { fail Refusal.already_in }
+
+  @start = @logbook.clock.second(@now) else fail Refusal.not_started
+  @roast = roast_of(@logbook, @start, Marks.new())
 }
 
 pub fn Batch.tap(edit self, tap: Tap) {
   // **A tap marks its own milestone, at the time on the clock,** and never moves a mark.
-  claim succeeds == ((old self).has_started() and not (old @roast.marks).is_past(tap))
+  claim succeeds
+    == ((old self).has_started() and old @start is not none and not (old @roast.marks).is_past(tap))
   claim every other: Tap {
     @roast.marks.get(other)
       == if succeeds and other == tap {
@@ -139,10 +188,11 @@ pub fn Batch.tap(edit self, tap: Tap) {
   }
 
   if not @has_started() { fail Refusal.not_started }
+  if @is_waiting() { fail Refusal.not_in }
 
   var marks = copy @roast.marks
   if not marks.mark(tap, @clock_second()) { fail Refusal.already_past }
-  @roast = roast_of(@logbook, marks)
+  @roast = roast_of(@logbook, @start, marks)
 }
 
 pub fn Batch.undo(edit self) -> Tap? {
@@ -155,7 +205,7 @@ pub fn Batch.undo(edit self) -> Tap? {
 
   var marks = copy @roast.marks
   undone = marks.undo()
-  @roast = roast_of(@logbook, marks)
+  @roast = roast_of(@logbook, @start, marks)
   undone
 }
 
@@ -176,5 +226,5 @@ pub fn Batch.nudge(edit self, seconds: Int) {
   var marks = copy @roast.marks
   second = marks.latest() + seconds
   if 0 <= second <= @clock_second() { marks.move_last(second) }
-  @roast = roast_of(@logbook, marks)
+  @roast = roast_of(@logbook, @start, marks)
 }

@@ -65,6 +65,15 @@ pub spec fn has_nothing_wild(readings: [Reading], logged: [Reading]) -> Bool {
   }
 }
 
+// The log has this time and temperature in a reading that isn't wild.
+pub spec fn has_tame(logged: [Reading], second: Int, temperature: Degrees) -> Bool {
+  any at in 0..logged.size {
+    logged[at].second == second
+      and logged[at].temperature == temperature
+      and not is_wild(logged, at)
+  }
+}
+
 // A reading is wild if it's over a degree hotter than all of the two readings on each side of it,
 // or over a degree colder, or if its time is after or before all of theirs.
 spec fn is_wild(logged: [Reading], at: Int) -> Bool {
@@ -108,6 +117,12 @@ fn lies_between(middle: Reading, before: Reading, after: Reading) -> Bool {
 pub fn Curve.without_dropouts(self) -> Curve {
   sifted = dropout.sift(@readings)
   Curve { readings: sifted.good + @readings[sifted.settled..] }
+}
+
+// Drops the readings before this second, and counts the others' times from it.
+pub fn Curve.start_at(edit self, start: Second) {
+  @readings.remove_range(0, @readings.partition_point(each => each.second < start))
+  for edit each in @readings { each.second -= start }
 }
 
 // Drops the readings after this second.

@@ -51,6 +51,7 @@ pub table Reason | text: Str {
   too_early      | "too early"
   log_too_slow   | "log too slow"
   not_rising     | "not rising"
+  before_beans   | "needs beans"
   before_crack   | "needs crack"
 }
 

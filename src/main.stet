@@ -25,6 +25,7 @@ data Options {
   final_phase: FinalPhase?,   // the time from first crack, as 1:45 or 20% (default: the favorite's)
   save_in: cli.File?,         // the folder for finished roasts (default: roasts)
   replay: replay.Speed?,      // play a finished log from its start, this many times as fast
+  all_day: Bool,              // the logger runs on between batches: press b when the beans go in
 }
 
 Options is cli.Cli {
@@ -128,7 +129,11 @@ fn main() -> u8 {
 
   folder: Path = if options.save_in is some(chosen) { chosen.path() } else { "roasts" }
   targets = Targets { temperature: options.temperature, final_phase: options.final_phase }
-  var state = State { app: App.new(favorite, targets), source, archive: Archive.new() }
+  var state = State {
+    app: App.new(favorite, targets, options.all_day),
+    source,
+    archive: Archive.new(),
+  }
 
   code: u8 = match run_on_screen(options.log.path(), folder, edit state) {
     :quit => 0

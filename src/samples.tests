@@ -62,6 +62,20 @@ pub fn straight() -> List<Reading> {
   )
 }
 
+pub fn at_time(hours: Int, minutes: Int, seconds: Int) -> Int {
+  3600 * hours + 60 * minutes + seconds
+}
+
+// A reading a second for 36 minutes, from 9:00:00 unless another start is given. The beans go in
+// two minutes later, and again 18 minutes after that. Each batch goes as `straight` does, and the
+// probe reads 210° in between.
+pub fn day(first: Int = 9 * 3600) -> List<Reading> {
+  List.filled_by(2160, i => {
+    second = F64((i - 120).floor_mod(1080))
+    reading_at(first + i, min(max(210.0 - 1.5 * second, 74.0 + 0.2 * second), 210.0))
+  })
+}
+
 // Writes a time as hours, minutes and seconds, which start again at midnight.
 pub fn time_of_day(second: Int) -> Text {
   "{second / 3600 % 24}:{(second / 60 % 60).zero_pad(2)}:{(second % 60).zero_pad(2)}"

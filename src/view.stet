@@ -37,9 +37,17 @@ fn whole_screen(app: App, height: Size) {
 }
 
 fn handle_keys(edit app: App) {
-  if is_letter_pressed('y', 'Y', "yellowing") { app.tap(:yellowing) }
+  // A key with no help isn't listed. To fit b in a row of 80 columns, two others are shortened.
+  (b_help, y_help, t_help) = if app.batch.is_all_day {
+    ("beans in", "yellow", "out")
+  } else {
+    ("", "yellowing", "tip out")
+  }
+
+  if is_letter_pressed('b', 'B', b_help) { app.put_beans_in() }
+  if is_letter_pressed('y', 'Y', y_help) { app.tap(:yellowing) }
   if is_letter_pressed('c', 'C', "crack") { app.tap(:first_crack) }
-  if is_letter_pressed('t', 'T', "tip out") { app.tap(:tipped) }
+  if is_letter_pressed('t', 'T', t_help) { app.tap(:tipped) }
   if is_letter_pressed('u', 'U', "undo") { app.undo() }
   if ui.is_pressed(:left, help: "earlier") { app.nudge(-1) }
   if ui.is_pressed(:right, help: "later") { app.nudge(1) }
@@ -54,6 +62,10 @@ fn is_letter_pressed(lower: Char, upper: Char, help: Str) -> Bool {
 
 fn headline(app: App) {
   batch = app.batch
+  if batch.is_waiting() {
+    return ui.label("Waiting for b: press it when the beans go in", style: bold)
+  }
+
   latest =
     batch.roast.curve.readings.last() else return ui.label("Waiting for readings", style: bold)
   temperature = degrees_text(as_float(latest.temperature))

@@ -4,8 +4,8 @@ import ./finish { Targets }
 import ./log
 import ./reading { Reading, parse_time }
 import ./samples {
-  finished, healthy, log_by_time_of_day, logged, overwritten, reading_at, saved_unfiltered,
-  stalling, straight,
+  at_time, day, finished, healthy, log_by_time_of_day, logged, overwritten, reading_at,
+  saved_unfiltered, stalling, straight,
 }
 
 const left = "\x1b[D"
@@ -18,8 +18,13 @@ fn Bench.new(
   take readings: List<Reading> = logged(healthy),
   take favorite: Favorite? = none,
   targets: Targets = Targets {},
+  is_all_day: Bool = false,
 ) -> Bench {
-  Bench { app: App.new(favorite, targets), session: ui.Session.new((80, 24)), to_come: readings }
+  Bench {
+    app: App.new(favorite, targets, is_all_day),
+    session: ui.Session.new((80, 24)),
+    to_come: readings,
+  }
 }
 
 fn Bench.screen(edit self) -> Text {
@@ -391,4 +396,108 @@ test "a roast that's timed with hours has the same screen as one that's timed in
   for (second, keys) in [(2, ""), (100, ""), (300, "y"), (480, "c"), (635, ""), (640, "t")] {
     expect with_hours.at(second, keys) == plain.at(second, keys)
   }
+}
+
+test "without --all-day, b only says that it needs it" {
+  var plain = aiming_for_200(straight()), pressed = aiming_for_200(straight())
+  (second, keys) = each((0, ""), (100, ""), (300, "y"), (640, "t"))
+  expected = plain.at(second, keys).lines()
+  lines = pressed.at(second, "{keys}b").lines()
+  expect lines[..22] == expected[..22] and lines[22] == "b needs --all-day."
+  expect not lines[23].contains("beans in")
+}
+
+fn all_day(take readings: List<Reading> = day(), take favorite: Favorite? = none) -> Bench {
+  Bench.new(readings, favorite, Targets { temperature: 200, final_phase: :share(20) }, true)
+}
+
+fn is_waiting(screen: Str) -> Bool {
+  screen.starts_with("Waiting for b")
+    and after(screen, "Low point").starts_with("-")
+    and screen.count("needs beans") == 2
+    and ["TIP", "STALL", "reached", "complete", " at ", "about"].all(
+      word => not screen.contains(word)
+    )
+}
+
+test "with --all-day, the screen waits for b, and refuses the other marks" {
+  var bench = all_day(favorite: each(none, Favorite.of(finished(straight()))))
+  expect is_waiting(bench.screen())
+  screen = bench.at(at_time(9, 1, 0), each("y", "c", "t"))
+  expect is_waiting(screen) and screen.contains("Press b first")
+  expect bench.app.batch.roast.marks.last_tap() is none
+
+  _ = bench.at(at_time(9, 1, 0), "q")
+  expect bench.session.has_quit()
+}
+
+test "until b is pressed, nothing in the log brings a milestone, a warning or a finishing time" {
+  var bench = all_day()
+  for second in at_time(9, 0, 0)..at_time(9, 36, 0) { expect is_waiting(bench.at(second)) }
+}
+
+test "b is refused until the clock has started" {
+  var bench = all_day()
+  screen = bench.at(at_time(9, 0, 1), "b")
+  expect is_waiting(screen) and screen.contains("aren't enough readings")
+  expect not is_waiting(bench.at(at_time(9, 0, 2), each("b", "B")))
+}
+
+test "every figure counts from b" {
+  var bench = all_day()
+  _ = bench.at(at_time(9, 2, 0), "b")
+  expect bench.at(at_time(9, 7, 0), "y").contains("Yellowing at 5:00.")
+  screen = bench.at(at_time(9, 10, 0), "c")
+  expect screen.starts_with("8:00  169.8°  +12.0°/min  Final phase")
+  expect screen.contains("about 10:30") and screen.contains("at 10:00")
+  expect after(screen, "Low point") == "1:20 90°" and after(screen, "Yellowing") == "5:00 134°"
+
+  _ = bench.at(at_time(9, 12, 40), "t")
+  later = bench.at(at_time(9, 15, 0))
+  expect after(later, "First crack") == "8:00 170°" and after(later, "Whole roast") == "10:40"
+  expect after(later, "Drying") == "5:00 47%" and after(later, "Browning") == "3:00 28%"
+  expect later.contains("Final phase  2:40  25%")
+  expect bench.app.batch.roast.curve.readings == straight()[..641]
+}
+
+test "readings from before b help to spot a dropout at the batch's start" {
+  var bench = all_day(overwritten(day(), 118, [999; 6]))
+  for second in -10..=631 {
+    screen = bench.at(at_time(9, 2, second), match second {
+      0 => "b"
+      300 => "y"
+      480 => "c"
+      else => ""
+    })
+
+    expect ["999", "STALL", "TIP"].all(word => not screen.contains(word))
+  }
+
+  expect after(bench.at(at_time(9, 12, 40), "t"), "Low point") == "1:20 90°"
+  expect bench.app.batch.roast.curve.readings[0] == reading_at(4, 204.0)
+}
+
+test "and a wild reading, even at 0:00" {
+  var bench = all_day(overwritten(day(), 120, [each(190, 230)]))
+  _ = bench.at(at_time(9, 2, 0), "b")
+  _ = bench.at(at_time(9, 2, 10))
+  expect bench.app.batch.roast.curve.readings == straight()[1..10]
+}
+
+test "a screen of 80 by 24 lists every key, and keeps its large digits" {
+  var bench = all_day()
+  screen = bench.at(at_time(9, 2, 0), each("", "b"))
+  expect screen.lines()[23]
+    == "b beans in  y yellow  c crack  t out  u undo  left earlier  right later  q quit"
+  expect screen.contains("╺━╸")
+}
+
+test "a log that starts again ends the batch, and the screen waits for b" {
+  var bench = all_day()
+  _ = bench.at(at_time(9, 2, 0), "b")
+  _ = bench.at(at_time(9, 7, 0), each("y", "yt"))
+  is_new_file = each(false, true)
+  lines = log.Lines { readings: if is_new_file { day(at_time(10, 0, 0)) } else { straight() } }
+  bench.app.add_lines(lines, is_new_file)
+  expect is_waiting(bench.screen()) and bench.screen().contains("The log has started again")
 }
