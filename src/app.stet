@@ -84,11 +84,25 @@ pub fn App.tap(edit self, tap: Tap) {
 }
 
 pub fn App.undo(edit self) {
+  was_start_last = @batch.is_start_last()
   @notice = if @batch.undo() is some(tap) { "{tap.title} is taken back." } else { none }
+  if was_start_last { @notice = "Beans in is taken back." }
 }
 
 pub fn App.nudge(edit self, seconds: Int) {
+  start = @batch.start
   @batch.nudge(seconds)
+  if @batch.is_start_last() {
+    way = if seconds < 0 { "earlier" } else { "later" }
+    @notice = if @batch.start == start {
+      "Beans in can't be any {way}."
+    } else {
+      "Beans in is moved {way}."
+    }
+
+    return
+  }
+
   marks = @batch.roast.marks
   @notice = marks.last_tap().map(tap => "{tap.title} at {time_text(marks.latest())}.")
 }
@@ -104,12 +118,13 @@ pub fn App.ask_to_quit(edit self, key: QuitKey) -> Bool {
   // **One press never quits with marks to lose,** and asking leaves them as they are.
   spec marks = old @batch.roast.marks
   claim result
-    == (marks == Marks.new()
+    == ((marks == Marks.new() and (not old @batch.is_all_day or old @batch.start is none))
       or marks.tipped is not none
       or (old @notice is some(shown) and any asked: QuitKey { shown == asked.question }))
-  claim @batch.roast.marks == marks
+  claim @batch.roast.marks == marks and @batch.start == old @batch.start
 
-  has_marks_to_lose = @batch.roast.marks.last_tap() is not none and not @batch.is_finished()
+  has_marks = @batch.is_start_last() or @batch.roast.marks.last_tap() is not none
+  has_marks_to_lose = has_marks and not @batch.is_finished()
   is_asking = @notice is some(notice) and QuitKey.all.any(each => notice == each.question)
   if has_marks_to_lose and not is_asking {
     @notice = key.question

@@ -105,6 +105,11 @@ pub fn Batch.has_started(self) -> Bool { @logbook.clock.second(@now) is not none
 
 pub fn Batch.is_waiting(self) -> Bool { @start is none }
 
+// Whether the roaster has marked the start, and nothing since.
+pub fn Batch.is_start_last(self) -> Bool {
+  @is_all_day and not @is_waiting() and @roast.marks.last_tap() is none
+}
+
 pub fn Batch.is_finished(self) -> Bool { @roast.marks.tipped is not none }
 
 // The time on the roast's clock, which keeps running after the beans are out, in case that tap is
@@ -195,6 +200,7 @@ pub fn Batch.tap(edit self, tap: Tap) {
   @roast = roast_of(@logbook, @start, marks)
 }
 
+// Returns none if the last mark is the start, or there's none.
 pub fn Batch.undo(edit self) -> Tap? {
   // The last mark is taken back, and no other.
   claim every tap: Tap {
@@ -202,6 +208,8 @@ pub fn Batch.undo(edit self) -> Tap? {
       and @roast.marks.get(tap)
         == if result == some(tap) { none } else { (old @roast.marks).get(tap) }
   }
+
+  if @is_start_last() { @start = none }
 
   var marks = copy @roast.marks
   undone = marks.undo()
@@ -223,8 +231,19 @@ pub fn Batch.nudge(edit self, seconds: Int) {
     }
   }
 
+  if @is_start_last() and @start is some(start) and @can_move_start(start, seconds) {
+    @start = start + seconds
+  }
+
   var marks = copy @roast.marks
   second = marks.latest() + seconds
   if 0 <= second <= @clock_second() { marks.move_last(second) }
   @roast = roast_of(@logbook, @start, marks)
+}
+
+fn Batch.can_move_start(self, start: Second, seconds: Int) -> Bool {
+  if seconds >= 0 { return seconds <= @clock_second() }
+
+  Curve.of_log(@logbook.readings).readings.first() is some(first)
+    and start + seconds >= first.second
 }

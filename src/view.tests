@@ -501,3 +501,44 @@ test "a log that starts again ends the batch, and the screen waits for b" {
   bench.app.add_lines(lines, is_new_file)
   expect is_waiting(bench.screen()) and bench.screen().contains("The log has started again")
 }
+
+test "a late b can be moved back, and every figure follows" {
+  var late = all_day(), on_time = all_day()
+  _ = on_time.at(at_time(9, 2, 0), "b")
+  expect late.at(at_time(9, 2, 5), "b{left.repeat(5)}").contains("Beans in is moved earlier.")
+  screen = late.at(at_time(9, 4, 0))
+  expect screen.starts_with("2:00 ") and after(screen, "Low point") == "1:20 90°"
+  expect screen.lines()[..22] == on_time.at(at_time(9, 4, 0)).lines()[..22]
+}
+
+test "during a roast b is refused, q asks first, and u takes the start back" {
+  var bench = all_day()
+  _ = bench.at(at_time(9, 2, 0), "b")
+  screen = bench.at(at_time(9, 4, 0), "b")
+  expect screen.starts_with("2:00 ") and screen.contains("The beans are already in.")
+  expect bench.at(at_time(9, 4, 0), each("q", "\x03")).contains("again to quit")
+  expect not bench.session.has_quit()
+
+  waiting = bench.at(at_time(9, 4, 0), "u")
+  expect is_waiting(waiting) and waiting.contains("Beans in is taken back.")
+  expect is_waiting(bench.at(at_time(9, 4, 0), each("u", left, right)))
+}
+
+test "the start can't pass the clock, or go before the log's first trusted reading" {
+  var bench = all_day()
+  expect bench.at(at_time(9, 0, 10), "b{right}").contains("can't be any later")
+  expect bench.at(at_time(9, 0, 12), right.repeat(5)).contains("can't be any later")
+  expect bench.app.batch.start == at_time(9, 0, 12)
+
+  // The log's very first reading is never trusted.
+  expect bench.at(at_time(9, 0, 12), left.repeat(20)).contains("can't be any earlier")
+  expect bench.app.batch.start == at_time(9, 0, 1)
+}
+
+test "the start stays where it is while there's a later mark" {
+  var bench = all_day()
+  _ = bench.at(at_time(9, 2, 0), "b")
+  expect bench.at(at_time(9, 7, 0), "y{left}").contains("Yellowing at 4:59.")
+  expect bench.at(at_time(9, 7, 0), "u").starts_with("5:00 ")
+  expect bench.at(at_time(9, 7, 0), left).starts_with("5:01 ")
+}
