@@ -6,11 +6,14 @@ import ./log
 import ./logbook { is_sound, runs_on_but_for_one }
 import ./marks { Marks, Tap }
 import ./reading { time_text }
+import ./roast { Roast }
 
 pub data App {
   batch: Batch,
   favorite: Favorite?,
   targets: Targets,
+  // The batches that b has closed, with their numbers, until they're handed over for saving.
+  closed: List<(Int, Roast)> = [],
   // The answer to the last key, which is shown for a few seconds.
   notice: Text? = none,
   // Why the log can't be read at the moment.
@@ -66,11 +69,13 @@ pub fn App.add_lines(edit self, lines: log.Lines, has_restarted: Bool = false) {
 }
 
 pub fn App.put_beans_in(edit self) {
+  finished: (Int, Roast)? = if @batch.is_finished() { (@batch.number, @batch.roast) } else { none }
   @batch.put_beans_in() catch refusal {
     @notice = refusal.message
     return
   }
 
+  if finished is some(before) { @closed.push(before) }
   @notice = "Beans in."
 }
 

@@ -16,6 +16,8 @@ pub type Batch {
   pub readonly is_all_day: Bool,
   // The second on the log's clock that's the roast's 0:00, or none until the beans are in.
   pub readonly start: Second?,
+  // When the batch before was tipped out, on the log's clock, or 0 if this is the log's first.
+  pub readonly previous_end: Size = 0,
   pub readonly roast: Roast,
   pub readonly unreadable_lines: Size = 0,
   pub readonly logbook: Logbook,
@@ -69,6 +71,7 @@ pub fn Batch.add_lines(edit self, lines: log.Lines) {
   if restarts > 0 {
     @unreadable_lines = 0
     @start = first_start(@is_all_day)
+    @previous_end = 0
   }
 
   @unreadable_lines += lines.unreadable
@@ -111,6 +114,8 @@ pub fn Batch.is_start_last(self) -> Bool {
 }
 
 pub fn Batch.is_finished(self) -> Bool { @roast.marks.tipped is not none }
+
+pub fn Batch.is_between_batches(self) -> Bool { @is_all_day and (@is_waiting() or @is_finished()) }
 
 // The time on the roast's clock, which keeps running after the beans are out, in case that tap is
 // taken back. It's never before something that's known to have happened.
@@ -170,12 +175,16 @@ pub table Refusal | message: Str {
   not_all_day     | "b needs --all-day."
 }
 
-// Starts the roast at the time on the log's clock.
+// Starts a batch at the time on the log's clock. It always gets a new number, since one whose marks
+// were all taken back may have been saved under this one.
 pub fn Batch.put_beans_in(edit self) {
   if not @is_all_day { fail Refusal.not_all_day }
-  if not @is_waiting() { fail Refusal.already_in }
+  if not @is_between_batches() { fail Refusal.already_in }
+  second = @logbook.clock.second(@now) else fail Refusal.not_started
 
-  @start = @logbook.clock.second(@now) else fail Refusal.not_started
+  if @start is some(start) and @roast.marks.tipped is some(end) { @previous_end = start + end }
+  @number += 1
+  @start = second
   @roast = roast_of(@logbook, @start, Marks.new())
 }
 
@@ -244,6 +253,6 @@ pub fn Batch.nudge(edit self, seconds: Int) {
 fn Batch.can_move_start(self, start: Second, seconds: Int) -> Bool {
   if seconds >= 0 { return seconds <= @clock_second() }
 
-  Curve.of_log(@logbook.readings).readings.first() is some(first)
-    and start + seconds >= first.second
+  first = Curve.of_log(@logbook.readings).readings.first() else return false
+  start + seconds >= max(first.second, @previous_end)
 }

@@ -85,6 +85,9 @@ fn follow(log: Path, edit live: Follower, edit app: App, now: Duration) {
 }
 
 fn save_finished(folder: Path, edit state: State) {
+  // A batch may have been tipped out or corrected, and then closed, since the last call.
+  for (number, roast) in replace(edit state.app.closed, []) { state.archive.keep(number, roast) }
+
   batch = state.app.batch
   if batch.is_finished() { state.archive.keep(batch.number, batch.roast) }
 

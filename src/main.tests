@@ -6,7 +6,7 @@ import server/scenarios {
 }
 import ./reading
 import ./roast { Roast }
-import ./samples { finished, healthy, logged, marked }
+import ./samples { day, finished, healthy, log_by_time_of_day, logged, marked, straight }
 
 fn screen(program: HostProcess) -> Text {
   var pane = tui.Pane.new(80, 24, 0)
@@ -312,5 +312,110 @@ test "it says so if there's no terminal" with scenarios {
   scenarios.run(main, autostart: false, () => {
     result = run_command("beans.csv")
     expect result.exit_code == 1 and result.stderr.contains("can't use the terminal")
+  })
+}
+
+// The program with --all-day, and the lines of its log.
+type Day { program: HostProcess, lines: List<Text> }
+
+fn Day.start(log: Str = log_by_time_of_day(day()), options: Str = "") -> Day {
+  write_file("beans.csv", "")
+  program = start_command("beans.csv --all-day -t 200 -p 20% {options}", has_terminal: true)
+  Day { program, lines: log.lines().map(line => "{line}\n") }
+}
+
+// Brings the log's clock to this many seconds after its first reading, and presses the keys. Lines
+// that come together leave the clock at the last but one.
+fn Day.at(self, second: Size, keys: Str = "") -> Text {
+  log = @lines[..second + 2].join("")
+  main_host().edit_disk(disk => disk.files["beans.csv"] = copy log.bytes)
+  _ = tasks.sleep(400ms)
+  @program.type_text(keys)
+  settled_screen(@program)
+}
+
+fn Day.roast_from(self, start: Size, last_keys: Str = "t") {
+  for (second, key) in [(0, "b"), (300, "y"), (480, "c")] { _ = @at(start + second, key) }
+  _ = @at(start + 640, last_keys)
+}
+
+fn Day.quit(self, keys: Str = "q") -> Int? {
+  @program.type_text(keys)
+  @program.wait_for_exit(1s)
+}
+
+fn is_the_days_roast(roast: Roast) -> Bool {
+  roast.marks == marked([], 300, 480, 640).marks and roast.curve.readings == straight()[..641]
+}
+
+test "batch after batch is saved from one log, each counted from its own b" with scenarios {
+  scenarios.run(main, autostart: false, () => {
+    today = Day.start()
+    today.roast_from(120)
+    first = read_file("roasts/batch-1.json")
+    expect is_the_days_roast(saved("roasts/batch-1.json"))
+
+    today.roast_from(1200)
+    expect today.quit() == 0
+    expect read_file("roasts/batch-1.json") == first and read_file("roasts/batch-2.json") == first
+  })
+}
+
+test "if b is never pressed, nothing is saved" with scenarios {
+  scenarios.run(main, autostart: false, () => {
+    today = Day.start()
+    for second in [60, 760, 2158] { expect today.at(second, "yct").starts_with("Waiting for b") }
+    expect today.quit() == 0 and read_file("roasts/batch-1.json") is none
+  })
+}
+
+test "a batch is saved as it stood at b, however soon that follows" with scenarios {
+  scenarios.run(main, autostart: false, () => {
+    today = Day.start()
+    today.roast_from(120, each("tb", "t\x1b[D\x1b[Cb"))
+    _ = today.at(780, "\x1b[Duu")
+    expect today.quit() == 0 and is_the_days_roast(saved("roasts/batch-1.json"))
+    expect read_file("roasts/batch-2.json") is none
+  })
+}
+
+test "a correction just before b goes in the batch's own file" with scenarios {
+  scenarios.run(main, autostart: false, () => {
+    today = Day.start()
+    today.roast_from(120)
+    _ = today.at(780, "\x1b[Dbt")
+    expect saved("roasts/batch-1.json").marks.tipped == 639
+    expect saved("roasts/batch-2.json").marks.tipped == 0
+  })
+}
+
+test "a saved batch isn't replaced by the next, though its marks were all taken back"
+    with scenarios {
+  scenarios.run(main, autostart: false, () => {
+    today = Day.start()
+    today.roast_from(120)
+    expect today.at(780, "uuuu").starts_with("Waiting for b")
+    today.roast_from(1200, "t\x1b[D")
+    expect is_the_days_roast(saved("roasts/batch-1.json"))
+    expect saved("roasts/batch-2.json").marks.tipped == 639
+  })
+}
+
+test "a closed batch that couldn't be saved is tried again, or printed at the end" with scenarios {
+  scenarios.run(main, autostart: false, () => {
+    today = Day.start()
+    main_host().edit_disk(disk => disk.free_bytes = 0)
+    today.roast_from(120)
+    _ = today.at(1200, "b")
+    _ = tasks.sleep(4s)
+    expect today.at(1210).contains("Not saved")
+
+    if each(false, true) {
+      main_host().edit_disk(disk => disk.free_bytes = 1_000_000)
+      expect not today.at(1220).contains("Not saved")
+      expect is_the_days_roast(saved("roasts/batch-1.json"))
+    } else {
+      expect today.quit("qq") == 1 and today.program.terminal_output().contains(`"tipped":640`)
+    }
   })
 }

@@ -542,3 +542,31 @@ test "the start stays where it is while there's a later mark" {
   expect bench.at(at_time(9, 7, 0), "u").starts_with("5:00 ")
   expect bench.at(at_time(9, 7, 0), left).starts_with("5:01 ")
 }
+
+// Presses b, y, c and t for a batch that goes as `straight` does.
+fn Bench.roast_from(edit self, start: Int) -> Text {
+  for (second, key) in [(0, "b"), (300, "y"), (480, "c")] { _ = @at(start + second, key) }
+  @at(start + 640, "t")
+}
+
+test "the next batch can't start before the last was tipped out, and no key reopens that one" {
+  var bench = all_day()
+  _ = bench.roast_from(at_time(9, 2, 0))
+  expect bench.at(at_time(9, 12, 42), "b{left.repeat(5)}").contains("can't be any earlier")
+  expect bench.at(at_time(9, 13, 0)).starts_with("0:20 ")
+  expect is_waiting(bench.at(at_time(9, 13, 0), "uu{left}"))
+  expect bench.app.closed.map(each => each.1.marks.tipped) == [some(640)]
+
+  // The limit stays, though that start was taken back.
+  _ = bench.at(at_time(9, 13, 0), "b{left.repeat(30)}")
+  expect bench.app.batch.start == at_time(9, 12, 40) and bench.app.closed.size == 1
+}
+
+test "a log that starts again has no batch before" {
+  var bench = all_day()
+  _ = bench.roast_from(at_time(9, 2, 0))
+  _ = bench.at(at_time(9, 13, 0), "b")
+  bench.app.add_lines(log.Lines { readings: straight()[..12] }, each(false, true))
+  _ = bench.at(at_time(9, 13, 0), "b{left}")
+  expect bench.app.batch.start == 9
+}
