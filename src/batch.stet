@@ -6,7 +6,7 @@ import ./log
 import ./logbook { Logbook, is_sound, runs_on_but_for_one }
 import ./low_point
 import ./marks { Marks, Phases, Tap, in_order }
-import ./reading { Reading, Second }
+import ./reading { Reading, Second, Temperature }
 import ./roast { Roast }
 
 pub type Batch {
@@ -154,13 +154,18 @@ pub fn Batch.phases(self) -> Phases {
   @roast.marks.phases(@length())
 }
 
+// The latest temperature that can be trusted, whether or not it's part of the roast.
+pub fn Batch.probe(self) -> Temperature? {
+  Curve.of_log(@logbook.readings).readings.last()?.temperature
+}
+
 // Returns how many seconds ago the last reading came, if that's long enough to worry about.
 pub fn Batch.silence(self) -> Int? {
   heard_at = (try @logbook.clock.recent.last()).at
 
   // One bad line still shows that the logger is running.
   is_silent = @now - (@unused_line_at else heard_at) >= 30s
-  if @has_started() and not @is_finished() and is_silent {
+  if @has_started() and (@is_all_day or not @is_finished()) and is_silent {
     (@now - heard_at).seconds()
   } else {
     none

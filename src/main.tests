@@ -419,3 +419,25 @@ test "a closed batch that couldn't be saved is tried again, or printed at the en
     }
   })
 }
+
+test "roasts that are saved with and without --all-day serve as each other's favorites"
+    with scenarios {
+  scenarios.run(main, autostart: false, () => {
+    today = Day.start()
+    today.roast_from(120)
+    expect today.quit() == 0
+
+    tomorrow = Day.start(options: "--favorite roasts/batch-1.json")
+    expect tomorrow.at(60).contains("Probe 210.0°  Favorite's start: 210.0°")
+    expect tomorrow.quit() == 0
+
+    plain = start_roast("--favorite roasts/batch-1.json")
+    expect screen(plain).contains("Favorite here")
+    plain.type_text("tq")
+    expect plain.wait_for_exit(1s) == 0
+
+    later = Day.start(options: "--favorite roasts/batch-2.json")
+    _ = later.at(120, "b")
+    expect later.at(300).contains("Favorite here")
+  })
+}

@@ -6,7 +6,7 @@ import ./batch { Batch }
 import ./chart
 import ./countdown
 import ./figures
-import ./reading { Second, as_float, degrees_text, time_text }
+import ./reading { Second, Temperature, as_float, degrees_text, time_text }
 import ./stall
 
 const notice_time = 4s
@@ -66,23 +66,32 @@ fn headline(app: App) {
     return ui.label("Waiting for b: press it when the beans go in", style: bold)
   }
 
-  latest =
-    batch.roast.curve.readings.last() else return ui.label("Waiting for readings", style: bold)
-  temperature = degrees_text(as_float(latest.temperature))
-  rate = batch.roast.curve.trend_at(latest.second).map(line => rate_text(line.rate)) else ""
+  // Just after b, the batch has no trusted reading of its own.
+  latest = batch.roast.curve.readings.last()
+  heat = latest?.temperature else batch.probe()
+  if heat is none and not batch.is_all_day { return ui.label("Waiting for readings", style: bold) }
+
+  temperature = temperature_text(heat)
+  trend = if latest is some(last) { batch.roast.curve.trend_at(last.second) } else { none }
+  rate = trend.map(line => rate_text(line.rate)) else ""
   ui.styled_text(
     [
       Run { text: "{time_text(batch.length())}  ", style: bold },
       Run { text: "{temperature}  ", style: chart.temperature_style },
       Run { text: "{rate}  ", style: chart.rate_style },
       Run { text: "{stage(batch)}  " },
-      Run { text: favorite_here(app, latest.second) else "", style: chart.favorite_style },
+      Run { text: favorite_here(app, latest?.second) else "", style: chart.favorite_style },
     ],
     wraps: false,
   )
 }
 
-fn favorite_here(app: App, second: Second) -> Text? {
+fn temperature_text(heat: Temperature?) -> Text {
+  heat.map(known => degrees_text(as_float(known))) else "-"
+}
+
+fn favorite_here(app: App, latest: Second?) -> Text? {
+  second = try latest
   guide = try app.guide()
   rate = guide.rate_at(second).map(known => rate_text(known)) else ""
   "Favorite here: {degrees_text(try guide.temperature_at(second))}  {rate}"
@@ -104,20 +113,32 @@ fn stage(batch: Batch) -> Str {
 // This row is kept even when it's empty, so that the screen doesn't jump.
 fn alerts(app: App) {
   var runs = List<Run>()
-  if not app.batch.is_finished() {
-    if countdown.call(app.finish(), app.targets, app.batch.length()) is some(call) {
-      runs += banner(call, :green)
-    }
-
-    // A forecast from old readings would mislead.
-    if app.batch.silence() is some(seconds) {
-      runs += banner("No readings for {time_text(seconds)}", :red)
-    } else if stall.warning(app.batch.roast, app.guide()) is some(seconds) {
-      runs += stall_banner(seconds)
-    }
+  is_roasting = not app.batch.is_waiting() and not app.batch.is_finished()
+  if is_roasting and countdown.call(app.finish(), app.targets, app.batch.length()) is some(call) {
+    runs += banner(call, :green)
   }
 
+  // A forecast from old readings would mislead.
+  if app.batch.silence() is some(seconds) {
+    runs += banner("No readings for {time_text(seconds)}", :red)
+  } else if is_roasting and stall.warning(app.batch.roast, app.guide()) is some(seconds) {
+    runs += stall_banner(seconds)
+  }
+
+  if app.batch.is_between_batches() { runs += loading_heat(app) }
   ui.row(height: :fixed(1), () => ui.styled_text(runs, wraps: false))
+}
+
+// For loading the drum at the heat that the favorite went in at.
+fn loading_heat(app: App) -> List<Run> {
+  probe = Run {
+    text: "Probe {temperature_text(app.batch.probe())}  ",
+    style: chart.temperature_style,
+  }
+
+  favorite = app.favorite else return [probe]
+  first = temperature_text(favorite.roast.curve.readings.first()?.temperature)
+  [probe, Run { text: "Favorite's start: {first}", style: chart.favorite_style }]
 }
 
 fn stall_banner(seconds: Size) -> List<Run> {

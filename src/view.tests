@@ -570,3 +570,47 @@ test "a log that starts again has no batch before" {
   _ = bench.at(at_time(9, 13, 0), "b{left}")
   expect bench.app.batch.start == 9
 }
+
+test "between batches the screen has the probe's temperature, and the favorite's first" {
+  (favorite, beside) =
+    each((none, ""), (some(Favorite.of(finished(straight()))), "  Favorite's start: 208.5°"))
+  var bench = all_day(favorite: favorite)
+  expect bench.screen().lines()[1] == "Probe -{beside}"
+  expect bench.at(at_time(9, 1, 0)).lines()[1] == "Probe 210.0°{beside}"
+
+  expect bench.roast_from(at_time(9, 2, 0)).lines()[1] == "Probe 201.8°{beside}"
+  screen = bench.at(at_time(9, 15, 0))
+  expect screen.starts_with("10:40  202.0°") and screen.lines()[1] == "Probe 210.0°{beside}"
+  expect bench.at(at_time(9, 21, 0)).lines()[1] == "Probe 121.5°{beside}"
+  expect bench.at(at_time(9, 21, 0), "b").lines()[1].is_blank()
+}
+
+test "that temperature is never a wild reading or a dropout" {
+  var bench = all_day(overwritten(day(), 50, each(List.filled(1, 230), List.filled(11, 999))))
+  for second in 40..80 {
+    expect bench.at(at_time(9, 0, second)).lines()[1] == "Probe 210.0°"
+  }
+}
+
+test "the clock shows from the moment of b, with the last good temperature" {
+  var bench = all_day(overwritten(day(), 118, [999; 6]))
+  expect bench.at(at_time(9, 2, 0), "b").starts_with("0:00  210.0°")
+  expect bench.at(at_time(9, 2, 3)).starts_with("0:03  210.0°")
+}
+
+test "a logger that stops between batches is reported" {
+  var bench = all_day(copy day()[..901])
+  if each(false, true) { _ = bench.roast_from(at_time(9, 2, 0)) }
+  expect not bench.at(at_time(9, 15, 29)).contains("No readings")
+  expect bench.at(at_time(9, 15, 40)).lines()[1].trim() == "No readings for 0:40  Probe 210.0°"
+}
+
+test "after tipping out, the rest of the log changes nothing but the probe's temperature" {
+  var bench = all_day()
+  _ = bench.roast_from(at_time(9, 2, 0))
+  expected = bench.at(at_time(9, 12, 41)).lines()
+  for second in at_time(9, 12, 42)..at_time(9, 36, 0) {
+    lines = bench.at(second).lines()
+    expect lines[0] == expected[0] and lines[1].starts_with("Probe") and lines[2..] == expected[2..]
+  }
+}
