@@ -132,8 +132,10 @@ pub fn Alignment.place(self, second: Second) -> Int {
   at = @pins.find_last_where(each => each.batch <= second) else panic("the first pin is at 0")
   before = @pins[at]
   after = @pins.get(at + 1) else return before.favorite + (second - before.batch)
-  before.favorite
-    + (second - before.batch) * (after.favorite - before.favorite) / (after.batch - before.batch)
+
+  // The product of two times may not fit in an Int.
+  stretched = i128(second - before.batch) * (after.favorite - before.favorite)
+  before.favorite + Int(stretched / (after.batch - before.batch))
 }
 
 pub proof fn never_runs_backward(alignment: Alignment, earlier: Second, later: Second) {

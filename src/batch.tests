@@ -185,7 +185,7 @@ test "whatever is logged or tapped, the phases add up" (steps: List<Step>) {
   var batch = Batch.new(), now = 0s
   for step in steps {
     match step {
-      :read(each) => if each.second <= 100_000_000 {
+      :read(each) => if each.second <= reading.max_all_day_second {
         batch.add_lines(log.Lines { readings: [each] })
       }
       :wait(seconds) => {

@@ -8,6 +8,7 @@ pub const time_to_rewrite = 5s
 // The whole file is read again at each look. That costs little for a roast, and it works whether
 // the logger appends to the file, rewrites it or replaces it.
 pub type Follower {
+  is_all_day: Bool,
   seen: Frozen<List<u8>>,
   // When the file was first found not to begin with what has been seen.
   doubted_since: Duration? = none,
@@ -19,7 +20,9 @@ pub type News =
   // The log has been started again, and these are its first lines.
   | restarted(log.Lines)
 
-pub fn Follower.new() -> Follower { Follower { seen: Frozen.of(List<u8>()) } }
+pub fn Follower.new(is_all_day: Bool = false) -> Follower {
+  Follower { is_all_day, seen: Frozen.of(List<u8>()) }
+}
 
 pub fn Follower.look(edit self, path: Path, now: Duration) -> News {
   // Reading a pipe or a device would freeze the screen.
@@ -38,9 +41,9 @@ fn Follower.compare(edit self, contents: [u8], now: Duration) -> News {
   if continues and contents.size == @seen.size { return :nothing }
 
   news: News = if continues {
-    :more(log.parse(contents[@seen.size..]))
+    :more(log.parse(contents[@seen.size..], @is_all_day))
   } else {
-    :restarted(log.parse(contents))
+    :restarted(log.parse(contents, @is_all_day))
   }
 
   @seen = Frozen.of(copy contents)

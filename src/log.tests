@@ -56,3 +56,11 @@ test "a date isn't read" {
   line = each("2027-01-09 14:05:09,187.2", "2027-01-09T14:05:09,187.2", "9/1/27,14:05:09,187.2")
   expect parse("{line}\n") == Lines { unreadable: 1 }
 }
+
+test "only an all-day log may be in Unix seconds" {
+  line = each("1799485200,210", "1799485199.6;210", "1799485200\t210")
+  expect parse(line) == Lines { unreadable: 1 }
+  expect parse(line, true).readings == [Reading { second: 1_799_485_200, temperature: 210 }]
+  expect parse("4000000000,210\n4000000001,210\n", true)
+    == Lines { readings: [Reading { second: 4_000_000_000, temperature: 210 }], unreadable: 1 }
+}

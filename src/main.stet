@@ -48,11 +48,11 @@ type State { app: App, source: Source, archive: Archive }
 
 fn load_favorite(path: Path) -> Favorite { Favorite.of(Roast.from_json(io.read(path))) }
 
-fn open_source(log: Path, speed: replay.Speed?) -> Source {
+fn open_source(log: Path, speed: replay.Speed?, is_all_day: Bool) -> Source {
   if speed is some(times) {
-    :recorded(Replay.new(io.read(log), times))
+    :recorded(Replay.new(io.read(log), times, is_all_day))
   } else {
-    :live(Follower.new())
+    :live(Follower.new(is_all_day))
   }
 }
 
@@ -126,7 +126,7 @@ fn main() -> u8 {
     }
   }
 
-  source = open_source(options.log.path(), options.replay) catch e {
+  source = open_source(options.log.path(), options.replay, options.all_day) catch e {
     return io.report(1, "roast: can't replay the log: {e}")
   }
 

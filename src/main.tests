@@ -441,3 +441,12 @@ test "roasts that are saved with and without --all-day serve as each other's fav
     expect later.at(300).contains("Favorite here")
   })
 }
+
+test "the same roast is saved however the log's times are written" with scenarios {
+  scenarios.run(main, autostart: false, () => {
+    readings = day(each(0, 1_799_485_200, 4_000_000_000 - 800))
+    today = Day.start(readings.map(each => "{each.second},{each.temperature}\n").join(""))
+    today.roast_from(120)
+    expect is_the_days_roast(saved("roasts/batch-1.json"))
+  })
+}

@@ -1,8 +1,8 @@
 // One reading of the bean probe, and how its time and temperature are written.
 
-// A time in a roast, counted from when the beans went in. The limit is over 30 years, and is only
-// there so that two times can be multiplied.
-pub type Second = Int where 0 <= it <= 1_000_000_000
+// A time on the log's clock, or in a roast, counted from when the beans went in. The limit leaves
+// the clock 30 years to run on from the latest time that can be logged.
+pub type Second = Int where 0 <= it <= 5_000_000_000
 
 // A temperature or a difference of two, in whichever scale the log uses.
 pub type Degrees = Decimal(2)
@@ -12,11 +12,12 @@ pub type Temperature = Degrees where -500 <= it <= 5000
 
 pub data Reading { second: Second, temperature: Temperature }
 
-// A logged time has to leave the roast's clock room to run on from it.
-const max_written_second = 100_000_000
+// The latest time that can be written. An all-day log may be in Unix seconds.
+pub const max_written_second = 100_000_000
+pub const max_all_day_second = 4_000_000_000
 
 // Reads seconds, as in "95" or "94.7", or minutes and seconds, as in "1:35", to the nearest second.
-pub fn parse_time(text: Str) -> Second? {
+pub fn parse_time(text: Str, limit: Second = max_written_second) -> Second? {
   (before, after) = text.cut(':')
   var seconds = try (after else before).to_float()
   if after is not none {
@@ -25,19 +26,19 @@ pub fn parse_time(text: Str) -> Second? {
   }
 
   if seconds < 0.0 { return none }
-  Second.of(try seconds.round().to_int(0, max_written_second))
+  Second.of(try seconds.round().to_int(0, limit))
 }
 
 // A log may also have hours, as in "0:01:35" or "14:05:09".
-pub fn parse_logged_time(text: Str) -> Second? {
-  if not has_hours(text) { return parse_time(text) }
+pub fn parse_logged_time(text: Str, limit: Second = max_written_second) -> Second? {
+  if not has_hours(text) { return parse_time(text, limit) }
 
   (hours, rest) = text.cut(':')
   minutes = try (try rest).cut(':').0.parse_digits(10)
   if minutes >= 60 { return none }
 
   seconds = 3600.0 * F64(try hours.parse_digits(10)) + F64(try parse_time(try rest))
-  Second.of(try seconds.to_int(0, max_written_second))
+  Second.of(try seconds.to_int(0, limit))
 }
 
 fn has_hours(time: Str) -> Bool { time.count(":") == 2 }

@@ -15,8 +15,8 @@ pub type Replay {
   batch_start: Duration = 0s,
 }
 
-pub fn Replay.new(contents: [u8], speed: Speed) -> Replay {
-  Replay { readings: log.parse(contents).readings, speed, logbook: Logbook.new() }
+pub fn Replay.new(contents: [u8], speed: Speed, is_all_day: Bool = false) -> Replay {
+  Replay { readings: log.parse(contents, is_all_day).readings, speed, logbook: Logbook.new() }
 }
 
 // Returns the time in the roast, after the replay has run for this long.

@@ -4,7 +4,7 @@ import ./finish { Targets }
 import ./log
 import ./reading { Reading, parse_time }
 import ./samples {
-  at_time, day, finished, healthy, log_by_time_of_day, logged, overwritten, reading_at,
+  at_time, day, finished, healthy, log_by_time_of_day, logged, marked, overwritten, reading_at,
   saved_unfiltered, stalling, straight,
 }
 
@@ -613,4 +613,13 @@ test "after tipping out, the rest of the log changes nothing but the probe's tem
     lines = bench.at(second).lines()
     expect lines[0] == expected[0] and lines[1].starts_with("Probe") and lines[2..] == expected[2..]
   }
+}
+
+// That's what two wild times in a log of Unix seconds can do.
+test "roasts that seem over a century long can still be lined up" {
+  far = 3_999_999_000
+  long = straight()[..100] + day(far)[..900]
+  var bench = all_day(long, Favorite.of(marked(long, far + 420, far + 600, far + 760)))
+  _ = bench.at(2, "b")
+  expect bench.at(far + 420, "y").contains("Favorite here")
 }
