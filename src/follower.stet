@@ -8,7 +8,7 @@ pub const time_to_rewrite = 5s
 // The whole file is read again at each look. That costs little for a roast, and it works whether
 // the logger appends to the file, rewrites it or replaces it.
 pub type Follower {
-  is_all_day: Bool,
+  reader: log.Reader,
   seen: Frozen<List<u8>>,
   // When the file was first found not to begin with what has been seen.
   doubted_since: Duration? = none,
@@ -21,7 +21,7 @@ pub type News =
   | restarted(log.Lines)
 
 pub fn Follower.new(is_all_day: Bool = false) -> Follower {
-  Follower { is_all_day, seen: Frozen.of(List<u8>()) }
+  Follower { reader: log.Reader.new(is_all_day), seen: Frozen.of(List<u8>()) }
 }
 
 pub fn Follower.look(edit self, path: Path, now: Duration) -> News {
@@ -41,9 +41,10 @@ fn Follower.compare(edit self, contents: [u8], now: Duration) -> News {
   if continues and contents.size == @seen.size { return :nothing }
 
   news: News = if continues {
-    :more(log.parse(contents[@seen.size..], @is_all_day))
+    :more(@reader.parse(contents[@seen.size..]))
   } else {
-    :restarted(log.parse(contents, @is_all_day))
+    @reader.start_again()
+    :restarted(@reader.parse(contents))
   }
 
   @seen = Frozen.of(copy contents)

@@ -37,3 +37,11 @@ test "a log has to be a file" {
   io.make_folders("log")
   expect follower.look("log", 0s) fails io.Error { reason: :not_file, .. }
 }
+
+test "midnight may come between two looks, and a new log has a first day of its own" {
+  var follower = Follower.new(true)
+  _ = follower.look_at("23:59:59,200\n")
+  expect follower.look_at("23:59:59,200\n0:00:00,197\n") == :more(log.parse("86400,197\n"))
+  _ = follower.look_at("0:00:00,205\n")
+  expect follower.look_at("0:00:00,205\n") == :restarted(log.parse("0,205\n"))
+}

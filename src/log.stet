@@ -1,5 +1,6 @@
 // The text of a bean temperature log, which has a time and a temperature on each line.
-import ./reading { Reading, Second, parse_temperature, parse_logged_time }
+import ./calendar { Calendar }
+import ./reading { Reading, Second, Temperature, parse_temperature, parse_logged_time }
 
 pub data Lines { readings: List<Reading> = [], unreadable: Size = 0 }
 
@@ -10,23 +11,41 @@ pub fn whole_lines(bytes: [u8]) -> [u8] {
   bytes[..last_break + 1]
 }
 
+// Reads one log, a piece at a time.
+pub type Reader { is_all_day: Bool, calendar: Calendar }
+
+pub fn Reader.new(is_all_day: Bool) -> Reader { Reader { is_all_day, calendar: Calendar.new() } }
+
+pub fn Reader.start_again(edit self) { self = Reader.new(@is_all_day) }
+
+// Reads a whole log.
 pub fn parse(bytes: [u8], is_all_day: Bool = false) -> Lines {
-  limit = if is_all_day { reading.max_all_day_second } else { reading.max_written_second }
+  var reader = Reader.new(is_all_day)
+  reader.parse(bytes)
+}
+
+pub fn Reader.parse(edit self, bytes: [u8]) -> Lines {
+  limit = if @is_all_day { reading.max_all_day_second } else { reading.max_written_second }
   var lines = Lines {}
   for line in bytes.utf8_lossy().trim_prefix("\u{feff}").lines() {
     if line.is_blank() or line.starts_with("#") { continue }
-    if parse_line(line, limit) is some(found) {
-      lines.readings.push(found)
-    } else {
+    found = parse_line(line, limit) else {
       lines.unreadable += 1
+      continue
     }
+
+    second = if @is_all_day { @calendar.place(found.time, found.has_hours) } else { found.time }
+    lines.readings.push(Reading { second, temperature: found.temperature })
   }
 
   lines
 }
 
+// A reading as it's written. A time with hours may be a time of day.
+data Line { time: Second, has_hours: Bool, temperature: Temperature }
+
 // The separator is whichever ends the time, since a later column may hold any of the others.
-fn parse_line(line: Str, limit: Second) -> Reading? {
+fn parse_line(line: Str, limit: Second) -> Line? {
   for separator in ["\t", ";", ","] {
     if not line.contains(separator) { continue }
 
@@ -43,10 +62,11 @@ fn parse_line(line: Str, limit: Second) -> Reading? {
 }
 
 // An empty column still counts, so a missing bean temperature isn't taken from the next probe.
-fn parse_columns(columns: [Str], limit: Second) -> Reading? {
+fn parse_columns(columns: [Str], limit: Second) -> Line? {
   [time, temperature, ..] = columns else return none
-  Reading {
-    second: try parse_logged_time(time.trim(), limit),
+  Line {
+    time: try parse_logged_time(time.trim(), limit),
+    has_hours: reading.has_hours(time),
     temperature: try parse_temperature(temperature.trim()),
   }
 }

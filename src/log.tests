@@ -64,3 +64,11 @@ test "only an all-day log may be in Unix seconds" {
   expect parse("4000000000,210\n4000000001,210\n", true)
     == Lines { readings: [Reading { second: 4_000_000_000, temperature: 210 }], unreadable: 1 }
 }
+
+test "only an all-day log's times of day run on through midnight" {
+  night = "23:59:58,210\n23:59:59,210\n0:00:00,210\n0:00:01,210\n"
+  expect parse(night, true).readings.map(each => each.second) == [86_398, 86_399, 86_400, 86_401]
+  expect parse(night).readings.map(each => each.second) == [86_398, 86_399, 0, 1]
+  expect parse("86399,210\n0,210\n0:01,210\n", true).readings.map(each => each.second)
+    == [86_399, 0, 1]
+}

@@ -2,6 +2,9 @@
 import ./reading { Reading }
 import ./roast_clock { Heard, RoastClock }
 
+// A log that starts again has two readings from this many seconds.
+pub const restart_window = 120
+
 pub type Logbook { pub readonly readings: List<Reading> = [], pub readonly clock: RoastClock }
   // The clock goes by the last three readings, so each of them has one vote.
   claim @clock.recent.size == min(@readings.size, 3)
@@ -85,7 +88,8 @@ fn Logbook.add(edit self, next: Reading, now: Duration) -> Bool {
 // minutes of a roast, after two from over twice as far in, to show that.
 fn Logbook.starts_over(self, first: Reading, second: Reading) -> Bool {
   reached = max(first.second, second.second)
-  reached <= 120 and @readings.last_items(5).count(earlier => earlier.second > 2 * reached) >= 2
+  reached <= restart_window
+    and @readings.last_items(5).count(earlier => earlier.second > 2 * reached) >= 2
 }
 
 fn Logbook.hear(edit self, heard: Reading, now: Duration) {

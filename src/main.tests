@@ -6,7 +6,7 @@ import server/scenarios {
 }
 import ./reading
 import ./roast { Roast }
-import ./samples { day, finished, healthy, log_by_time_of_day, logged, marked, straight }
+import ./samples { at_time, day, finished, healthy, log_by_time_of_day, logged, marked, straight }
 
 fn screen(program: HostProcess) -> Text {
   var pane = tui.Pane.new(80, 24, 0)
@@ -447,6 +447,24 @@ test "the same roast is saved however the log's times are written" with scenario
     readings = day(each(0, 1_799_485_200, 4_000_000_000 - 800))
     today = Day.start(readings.map(each => "{each.second},{each.temperature}\n").join(""))
     today.roast_from(120)
+    expect is_the_days_roast(saved("roasts/batch-1.json"))
+  })
+}
+
+test "a batch carries on through midnight" with scenarios {
+  scenarios.run(main, autostart: false, () => {
+    today = Day.start(log_by_time_of_day(day(at_time(23, each(55, 58), 0))))
+    today.roast_from(120)
+    expect is_the_days_roast(saved("roasts/batch-1.json"))
+  })
+}
+
+test "an all-day log that goes back to 0:00:00 in the afternoon has started again" with scenarios {
+  scenarios.run(main, autostart: false, () => {
+    today = Day.start(log_by_time_of_day(day(at_time(14, 0, 0))[..500] + day(0)))
+    _ = today.at(120, "b")
+    expect today.at(510).starts_with("Waiting for b")
+    today.roast_from(620)
     expect is_the_days_roast(saved("roasts/batch-1.json"))
   })
 }

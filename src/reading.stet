@@ -41,7 +41,7 @@ pub fn parse_logged_time(text: Str, limit: Second = max_written_second) -> Secon
   Second.of(try seconds.to_int(0, limit))
 }
 
-fn has_hours(time: Str) -> Bool { time.count(":") == 2 }
+pub fn has_hours(time: Str) -> Bool { time.count(":") == 2 }
 
 pub fn parse_temperature(text: Str) -> Temperature? {
   Temperature.of(try Degrees.from_float(try text.to_float(), :half_even))

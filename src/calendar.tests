@@ -1,0 +1,56 @@
+import ./samples { at_time }
+
+fn placed(times: [Int]) -> List<Int> {
+  var calendar = Calendar.new()
+  times.map(time => Int(calendar.place(time % one_day, true)))
+}
+
+// Four times, a second apart.
+fn run_from(first: Int) -> List<Int> { List.filled_by(4, i => first + i) }
+
+test "the times run on through midnight, however soon it comes, and night after night" {
+  interval = each(1, 30, 1800)
+  first = one_day - each(1..5) * interval
+  times = List.filled_by(200, i => first + i * interval)
+  expect placed(times) == times
+}
+
+test "a logger may stop for a while, or until the next morning" {
+  (last, next) = each(
+    (at_time(23, 10, 0), at_time(24, 0, 0)),
+    (at_time(20, 0, 0), at_time(24, 30, 0)),
+    (at_time(9, 0, 0), at_time(22, 0, 0)),
+    (at_time(17, 0, 0), at_time(24 + 9, 0, 0)),
+    (at_time(9, 40, 0), at_time(24 + 9, 10, 0)),
+  )
+  times = run_from(last) + run_from(next)
+  expect placed(times) == times
+}
+
+test "a clock that's put back a little stays on its day, even across midnight" {
+  last = each(at_time(9, 0, 0), at_time(23, 59, 58))
+  times = run_from(last) + run_from(last - each(1, 5, 590))
+  expect placed(times) == times
+}
+
+test "a logger that starts again from 0:00:00 isn't taken to have passed midnight" {
+  times = run_from(each(40, 700, at_time(12, 0, 0), at_time(22, 50, 0))) + run_from(0)
+  expect placed(times) == times
+}
+
+type TimeOfDay = Int where 0 <= it < 86_400
+
+test "one wild time, wherever it comes, leaves the others in step" (
+  first: TimeOfDay,
+  wild: TimeOfDay,
+) {
+  interval = each(1, 10)
+  start = each(first, 0, one_day - interval * each(3..8))
+  at = each(0..8)
+  var times = List.filled_by(10, i => start + i * interval)
+  times[at] =
+    each(wild, 0, one_day - 1, (times[at] + one_day - longest_slip - each(-2..=2)) % one_day)
+  found = placed(times)
+  shift = found[9] - times[9]
+  for i in 0..10 { expect i == at or found[i] == times[i] + shift }
+}
