@@ -468,3 +468,17 @@ test "an all-day log that goes back to 0:00:00 in the afternoon has started agai
     expect is_the_days_roast(saved("roasts/batch-1.json"))
   })
 }
+
+test "a day's log can be replayed, and its batches marked" with scenarios {
+  scenarios.run(main, autostart: false, () => {
+    write_file("beans.csv", log_by_time_of_day(day()))
+    program = start_command("beans.csv --all-day --replay 10", has_terminal: true)
+    _ = tasks.sleep(1s)
+    expect screen(program).contains("Probe 210.0°")
+
+    _ = tasks.sleep(11100ms)
+    program.type_text("b")
+    _ = tasks.sleep(12s)
+    expect screen(program).starts_with("2:00 ") and screen(program).contains("Low point    1:20")
+  })
+}

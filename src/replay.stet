@@ -2,7 +2,7 @@
 // favorite out of an old log.
 import ./log
 import ./logbook { Logbook }
-import ./reading { Reading }
+import ./reading { Reading, Second }
 
 pub type Speed = Int where 1 <= it <= 100
 
@@ -12,11 +12,22 @@ pub type Replay {
   played: Size = 0,
   // A log may hold several batches. This tells when the next begins, and its times count from then.
   logbook: Logbook,
-  batch_start: Duration = 0s,
+  batch_start: Duration,
 }
 
 pub fn Replay.new(contents: [u8], speed: Speed, is_all_day: Bool = false) -> Replay {
-  Replay { readings: log.parse(contents, is_all_day).readings, speed, logbook: Logbook.new() }
+  readings = log.parse(contents, is_all_day).readings
+  batch_start = if is_all_day { -1s * first_second(readings) } else { 0s }
+  Replay { readings, speed, logbook: Logbook.new(), batch_start }
+}
+
+// Returns the time of the first reading, unless the next two show that it's wild. Starting from
+// that would play the whole log at once, or never reach it.
+fn first_second(readings: [Reading]) -> Second {
+  first = (readings.first() else return 0).second
+  times = readings.first_items(3).map(each => each.second).sorted()
+  middle = times[times.size / 2]
+  if 0 <= middle - first <= 60 { first } else { middle }
 }
 
 // Returns the time in the roast, after the replay has run for this long.

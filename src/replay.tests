@@ -27,3 +27,32 @@ test "every batch of a log is played at its own pace, to near its end" (lengths:
 
   for i, minutes in lengths { expect reached[i] >= minutes * 60 - interval - 1 }
 }
+
+test "an all-day replay begins at the first reading, however late that is" {
+  log_text = each(
+    "500,210\n510,209\n520,208\n530,207\n",
+    "23:59:50,210\n0:00:00,209\n0:00:10,208\n0:00:20,207\n",
+    "3999999970,210\n3999999980,209\n3999999990,208\n4000000000,207\n",
+  )
+  var replay = Replay.new(log_text, 10, true)
+  for (elapsed, count) in [(0s, 1), (900ms, 0), (1s, 1), (3s, 2)] {
+    expect replay.play(elapsed).readings.size == count
+  }
+}
+
+test "a wild time at its start neither holds it up nor plays it all at once" {
+  var times = List.filled_by(100, i => 1_799_485_200 + i)
+  times[each(0..3)] = each(0, 1_799_485_000, 1_799_486_000, 4_000_000_000)
+  var replay = Replay.new(times.map(time => "{time},210\n").join(""), 1, true)
+  expect 11 <= replay.play(10s).readings.size <= 13
+}
+
+test "without --all-day, a replay still counts from 0:00" {
+  var replay = Replay.new("500,210\n510,209\n", 1)
+  expect replay.play(499s).readings.is_empty() and replay.play(500s).readings.size == 1
+}
+
+test "an all-day log may be empty" {
+  var replay = Replay.new("", 1, true)
+  expect replay.play(1m) == log.Lines {}
+}
