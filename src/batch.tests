@@ -1,5 +1,5 @@
 import ./reading { Reading }
-import ./samples { healthy, logged, reading_at }
+import ./samples { day, healthy, logged, reading_at, straight }
 
 // Gives the batch each reading at the time that it was taken.
 fn Batch.play(edit self, readings: [Reading]) {
@@ -200,4 +200,45 @@ test "whatever is logged or tapped, the phases add up" (steps: List<Step>) {
     phases = batch.phases()
     expect phases.drying + phases.browning + phases.final == batch.length()
   }
+}
+
+test "wild times that froze the curve spoil no batch that starts after them" {
+  var readings = day(1_799_485_200)
+  first = each(30, 500, 1000, 1196)
+  readings[first].second += each(10_000, 2_000_000_000)
+  readings[first + each(1, 2)].second = readings[first].second + 1
+  var batch = Batch.new(is_all_day: true)
+  batch.add_lines(log.Lines { readings: readings[..122] })
+  batch.put_beans_in()
+  batch.add_lines(log.Lines { readings: readings[122..762] })
+  batch.tap(:tipped)
+  batch.add_lines(log.Lines { readings: readings[762..1202] })
+  expect batch.probe() == 210
+
+  batch.put_beans_in()
+  batch.add_lines(log.Lines { readings: readings[1202..1842] })
+  expect batch.length() == 640 and batch.roast.curve.readings == straight()[..641]
+}
+
+test "nor does a logger whose clock has been put back" {
+  var batch = Batch.new(is_all_day: true)
+  batch.add_lines(log.Lines { readings: day(9000)[..902] })
+  batch.put_beans_in()
+  batch.tap(:tipped)
+
+  later = day(each(1000, 9300))
+  batch.add_lines(log.Lines { readings: later[..122] })
+  batch.put_beans_in()
+  batch.add_lines(log.Lines { readings: later[122..762] })
+  expect batch.length() == 640 and batch.roast.curve.readings == straight()[..641]
+}
+
+test "but one wild time before b loses nothing of the log" (time: Second) {
+  var readings = copy day()[..122]
+  readings[each(110..122)].second = each(time, 0, 99_999)
+  var batch = Batch.new(is_all_day: true)
+  batch.add_lines(log.Lines { readings })
+  before = copy batch.logbook.readings
+  batch.put_beans_in()
+  expect batch.logbook.readings == before
 }

@@ -1,4 +1,4 @@
-// The readings of one batch as they were logged, wild or not, and the clock that they set.
+// The readings since the log began, as they were logged, wild or not, and the clock that they set.
 import ./reading { Reading }
 import ./roast_clock { Heard, RoastClock }
 
@@ -90,6 +90,28 @@ fn Logbook.starts_over(self, first: Reading, second: Reading) -> Bool {
   reached = max(first.second, second.second)
   reached <= restart_window
     and @readings.last_items(5).count(earlier => earlier.second > 2 * reached) >= 2
+}
+
+// Two readings that are close together and ahead of the clock can back each other, and then no
+// later one joins the curve. Returns how many readings to pass over to be rid of any such pair.
+pub fn Logbook.spoiled(self, now: Duration) -> Size {
+  claim result <= max(@readings.size - 3, 0)
+
+  second = @clock.second(now) else return 0
+  for at in reverse 0..@readings.size {
+    if @readings[at].second > second
+        and @readings[max(at - 2, 0)..at].any(earlier => earlier.second > second) {
+      // The clock goes by the last three. If one of those is wild, it's alone.
+      return min(at + 1, @readings.size - 3)
+    }
+  }
+
+  0
+}
+
+pub fn Logbook.forget_spoiled(edit self, now: Duration) {
+  count = @spoiled(now)
+  @readings.remove_range(0, count)
 }
 
 fn Logbook.hear(edit self, heard: Reading, now: Duration) {
