@@ -1,6 +1,6 @@
 import ./curve { Curve }
 import ./reading { Degrees, Reading, Second, Temperature }
-import ./samples { finished, healthy, logged }
+import ./samples { finished, healthy, logged, reading_at, stalling }
 import ./stall
 
 // The healthy roast has its low point at 1:20, passes 208° just before 9:54, and never stalls. It's
@@ -123,4 +123,74 @@ test "dropouts leave no trace at any moment, wherever they come and whatever the
   }
 
   expect app.batch.roast.curve == Curve.of_log(good.filter(each => each.second <= end))
+}
+
+// All that the screen says of a batch at one moment.
+data Snapshot { length: Second, roast: Roast, finish: Finish, stall: Size? }
+
+// Logs a minute at the loading heat and then a roast, with the beans in at `start`.
+fn App.roast_at(edit self, start: Int, readings: [Reading]) -> List<Snapshot> {
+  loading = List.filled_by(12, i => reading_at(5 * i, 220.0))
+  var snapshots = List<Snapshot>()
+  for line in loading + readings.map(each => Reading { ..each, second: each.second + 60 }) {
+    @log_one(Reading { ..line, second: start - 60 + line.second })
+    match line.second - 60 {
+      0 => @put_beans_in()
+      270 => @tap(:yellowing)
+      480 => @tap(:first_crack)
+      640 => @tap(:tipped)
+      else => {}
+    }
+
+    if line.second < 60 { continue }
+    roast = @batch.roast
+    stall = stall.warning(roast, @guide())
+    snapshots.push(Snapshot { length: @batch.length(), roast, finish: @finish(), stall })
+  }
+
+  snapshots
+}
+
+fn App.log_one(edit self, line: Reading) {
+  @batch.tick(1s * line.second)
+  @add_lines(log.Lines { readings: [line] })
+}
+
+type Event = read(Temperature) | wild(Reading) | beans_in | tap(Tap) | undo | nudge(i8)
+type Morning = List<Event> where it.size <= 40
+type Start = Int where 1000 <= it <= 3_999_999_000
+
+test "a batch is the same wherever in the day it falls, and whatever came before it" (
+  morning: Morning,
+  start: Start,
+  seed: u64,
+) {
+  readings = logged(each(healthy, stalling), interval: 10, noise: 0.3, seed: seed)
+  favorite = Favorite.of(finished(logged(healthy, interval: 10)))
+  var alone = App.new(favorite, Targets {}, true), busy = App.new(favorite, Targets {}, true)
+  busy.batch.tick(1s * (start - 900))
+  for i, event in morning {
+    match event {
+      :read(temperature) => busy.log_one(Reading { second: start - 900 + 10 * i, temperature })
+      :wild(line) => if line.second <= reading.max_all_day_second {
+        busy.add_lines(log.Lines { readings: [line] })
+      }
+      :beans_in => busy.put_beans_in()
+      :tap(tap) => busy.tap(tap)
+      :undo => busy.undo()
+      :nudge(seconds) => busy.nudge(Int(seconds))
+    }
+  }
+
+  // Any roast that's under way has to end first.
+  busy.tap(:tipped)
+  expect busy.roast_at(start, readings) == alone.roast_at(60, readings)
+}
+
+test "two wild times from before a batch aren't taken for its readings, once the clock reaches them" {
+  readings = logged(healthy, interval: 10)
+  var alone = App.new(none, Targets {}, true), busy = App.new(none, Targets {}, true)
+  between = each("120,0\n", "120,30.01\n130,0\n")
+  busy.add_lines(log.parse("100,0\n1000,0\n{between}1000,0\n"))
+  expect busy.roast_at(1000, readings) == alone.roast_at(60, readings)
 }

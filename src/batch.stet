@@ -156,7 +156,7 @@ pub fn Batch.phases(self) -> Phases {
 
 // The latest temperature that can be trusted, whether or not it's part of the roast.
 pub fn Batch.probe(self) -> Temperature? {
-  Curve.of_log(@logbook.readings[@logbook.spoiled(@now)..]).readings.last()?.temperature
+  Curve.of_log(@logbook.readings[@logbook.spoiled()..]).readings.last()?.temperature
 }
 
 // Returns how many seconds ago the last reading came, if that's long enough to worry about.
@@ -188,7 +188,7 @@ pub fn Batch.put_beans_in(edit self) {
   second = @logbook.clock.second(@now) else fail Refusal.not_started
 
   if @start is some(start) and @roast.marks.tipped is some(end) { @previous_end = start + end }
-  @logbook.forget_spoiled(@now)
+  @logbook.forget_spoiled()
   @number += 1
   @start = second
   @roast = roast_of(@logbook, @start, Marks.new())

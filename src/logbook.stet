@@ -1,5 +1,5 @@
 // The readings since the log began, as they were logged, wild or not, and the clock that they set.
-import ./reading { Reading }
+import ./reading { Reading, Second }
 import ./roast_clock { Heard, RoastClock }
 
 // A log that starts again has two readings from this many seconds.
@@ -92,25 +92,40 @@ fn Logbook.starts_over(self, first: Reading, second: Reading) -> Bool {
     and @readings.last_items(5).count(earlier => earlier.second > 2 * reached) >= 2
 }
 
-// Two readings that are close together and ahead of the clock can back each other, and then no
-// later one joins the curve. Returns how many readings to pass over to be rid of any such pair.
-pub fn Logbook.spoiled(self, now: Duration) -> Size {
+// A reading is too late if the log's clock has shown an earlier time since. Two of those can back
+// each other, and keep all that follow out of the curve. Returns how many readings to pass over to
+// leave only one.
+pub fn Logbook.spoiled(self) -> Size {
+  // The clock keeps its three.
   claim result <= max(@readings.size - 3, 0)
 
-  second = @clock.second(now) else return 0
-  for at in reverse 0..@readings.size {
-    if @readings[at].second > second
-        and @readings[max(at - 2, 0)..at].any(earlier => earlier.second > second) {
-      // The clock goes by the last three. If one of those is wild, it's alone.
-      return min(at + 1, @readings.size - 3)
+  if @readings.size < 3 { return 0 }
+
+  // The newest reading is left out, since the clock may not have caught up with it.
+  last_three = @readings.size - 3
+  var earliest = middle_time(@readings[last_three..]), has_one = false
+  for at in reverse 0..@readings.size - 1 {
+    if @readings[at].second > earliest {
+      if has_one { return at + 1 }
+      has_one = true
     }
+
+    if at < last_three { earliest = min(earliest, middle_time(@readings[at..])) }
   }
 
   0
 }
 
-pub fn Logbook.forget_spoiled(edit self, now: Duration) {
-  count = @spoiled(now)
+// Of the first three readings.
+fn middle_time(readings: [Reading]) -> Second {
+  require readings.size >= 3
+
+  (a, b, c) = (readings[0].second, readings[1].second, readings[2].second)
+  c.clamp(min(a, b), max(a, b))
+}
+
+pub fn Logbook.forget_spoiled(edit self) {
+  count = @spoiled()
   @readings.remove_range(0, count)
 }
 
