@@ -120,6 +120,46 @@ def copes_with_a_day_of_dropouts_and_a_slip_of_ctrl_c():
     assert [reading["second"] for reading in readings] == list(range(12, 86_400, 12))
 
 
+def answers_at_once_after_twelve_hours():
+    def lines(first, end):
+        """Ten readings a second from 11:55:00, with the beans in every 18 minutes."""
+        for tenth in range(10 * first, 10 * end):
+            since = tenth // 10 % 1080
+            heat = min(max(210 - 1.5 * since, 74 + 0.2 * since), 210)
+            minutes, seconds = divmod(42_900 + tenth / 10, 60)
+            yield f"{minutes // 60 % 24:.0f}:{minutes % 60:02.0f}:{seconds:04.1f},{heat:.1f}\n"
+
+    with open("all-day.csv", "w") as log:
+        log.writelines(lines(0, 43_200))
+        log.flush()
+        options = ["--all-day", "--favorite", FAVORITE, "--save-in", "all-day"]
+        with Program("all-day.csv", *options) as program:
+            program.wait_for("210.0°")
+            program.press("b")
+            program.wait_for("Drying")
+
+            # The batch runs through midnight.
+            log.writelines(lines(43_200, 43_840))
+            log.flush()
+            program.wait_for("201.6°")
+            began = time.monotonic()
+            for _ in range(10):
+                program.press("t")
+                program.wait_for("Probe")
+                program.press("u")
+                program.wait_for("taken")
+            assert (time.monotonic() - began) / 20 < 0.25
+
+            program.press("tb")
+            program.quit("qq")
+
+    roast = saved("all-day/batch-1.json")
+    assert os.listdir("all-day") == ["batch-1.json"]
+    assert 630 <= roast["marks"]["tipped"] <= 650, roast["marks"]
+    assert [reading["second"] for reading in roast["curve"]["readings"]][:630] == list(range(630))
+
+
 follows_the_sample_batch()
 copes_with_a_logger_left_on_for_a_day()
 copes_with_a_day_of_dropouts_and_a_slip_of_ctrl_c()
+answers_at_once_after_twelve_hours()
