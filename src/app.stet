@@ -36,6 +36,11 @@ pub fn App.guide(self) -> Guide? {
 }
 
 pub fn App.finish(self) -> Finish {
+  // There are no finishing times until the beans are in.
+  claim if @batch.start is none {
+    result.by_temperature is :unknown(_) and result.by_final_phase is :unknown(_)
+  }
+
   if @batch.is_waiting() {
     return Finish {
       by_temperature: :unknown(:before_beans),
@@ -50,7 +55,9 @@ pub fn App.finish(self) -> Finish {
 pub fn App.add_lines(edit self, lines: log.Lines, has_restarted: Bool = false) {
   // Unless the file itself has been started again, one wild time leaves the batch and its marks.
   claim if not has_restarted and runs_on_but_for_one(old @batch.logbook.readings + lines.readings) {
-    @batch.number == old @batch.number and @batch.roast.marks == old @batch.roast.marks
+    @batch.number == old @batch.number
+      and @batch.roast.marks == old @batch.roast.marks
+      and @batch.start == old @batch.start
   }
 
   spec whole = old @batch.logbook.readings + lines.readings
@@ -69,6 +76,15 @@ pub fn App.add_lines(edit self, lines: log.Lines, has_restarted: Bool = false) {
 }
 
 pub fn App.put_beans_in(edit self) {
+  // **b never loses a finished roast.** It's either still the batch, or kept as it stood.
+  claim if old @batch.roast.marks.tipped is not none and @batch.number != old @batch.number {
+    @closed == old @closed + [(old @batch.number, old @batch.roast)]
+  } else {
+    @closed == old @closed
+  }
+
+  claim if @batch.number == old @batch.number { identical(@batch, old @batch) }
+
   finished: (Int, Roast)? = if @batch.is_finished() { (@batch.number, @batch.roast) } else { none }
   @batch.put_beans_in() catch refusal {
     @notice = refusal.message

@@ -57,6 +57,8 @@ pub fn Batch.add_lines(edit self, lines: log.Lines) {
   claim if runs_on_but_for_one(old @logbook.readings + lines.readings) { @number == old @number }
   claim @roast.marks == if @number == old @number { old @roast.marks } else { Marks.new() }
 
+  claim @start == if @number == old @number { old @start } else { first_start(@is_all_day) }
+
   spec whole = old @logbook.readings + lines.readings
   claim if is_sound(whole) { @logbook.readings == whole }
 
@@ -90,6 +92,12 @@ fn roast_of(logbook: Logbook, start: Second?, marks: Marks) -> Roast {
   }
 
   claim if result.low_point is not none { low_point.dips_without_any_one(result.curve.readings) }
+
+  // **No reading from between batches is in the roast,** so none can make a milestone.
+  claim every kept in result.curve.readings { in_order(kept.second, marks.tipped) }
+  claim if start is none {
+    result.curve.readings.is_empty() and result.low_point is none
+  }
 
   // All that the filter keeps is in the roast, from when the beans go in until they're out.
   claim every kept in Curve.of_log(logbook.readings).readings {
@@ -183,6 +191,24 @@ pub table Refusal | message: Str {
 // Starts a batch at the time on the log's clock. It always gets a new number, since one whose marks
 // were all taken back may have been saved under this one.
 pub fn Batch.put_beans_in(edit self) {
+  // **b works only between batches,** once the clock has started. Otherwise it moves nothing.
+  spec was_roasting = old @start is not none and old @roast.marks.tipped is none
+  claim succeeds == (old @is_all_day and not was_roasting and old @logbook.readings.size >= 3)
+  claim if fails { identical(self, old self) }
+
+  // **The log's clock is the new batch's 0:00,** and no mark carries over.
+  claim if succeeds {
+    @start == (old @logbook.clock).second(old @now)
+      and @roast.marks == Marks.new()
+      and @number > old @number
+  }
+
+  claim if succeeds and old @start is some(start) and old @roast.marks.tipped is some(end) {
+    @previous_end == start + end
+  } else {
+    @previous_end == old @previous_end
+  }
+
   if not @is_all_day { fail Refusal.not_all_day }
   if not @is_between_batches() { fail Refusal.already_in }
   second = @logbook.clock.second(@now) else fail Refusal.not_started
@@ -207,6 +233,8 @@ pub fn Batch.tap(edit self, tap: Tap) {
       }
   }
 
+  claim @start == old @start
+
   if not @has_started() { fail Refusal.not_started }
   if @is_waiting() { fail Refusal.not_in }
 
@@ -223,6 +251,9 @@ pub fn Batch.undo(edit self) -> Tap? {
       and @roast.marks.get(tap)
         == if result == some(tap) { none } else { (old @roast.marks).get(tap) }
   }
+
+  claim @start
+    == if old @is_all_day and old @roast.marks == Marks.new() { none } else { old @start }
 
   if @is_start_last() { @start = none }
 
@@ -246,13 +277,30 @@ pub fn Batch.nudge(edit self, seconds: Int) {
     }
   }
 
-  if @is_start_last() and @start is some(start) and @can_move_start(start, seconds) {
-    @start = start + seconds
+  // **The start moves only while it's the last mark.** It doesn't pass the clock, or go before the
+  // first trusted reading or the end of the batch before. Within those limits, it always moves.
+  claim if old @is_all_day
+      and before == Marks.new()
+      and old @start is some(start)
+      and seconds <= (old self).length()
+      and (seconds >= 0
+        or (start + seconds >= old @previous_end
+          and any kept in Curve.of_log(old @logbook.readings).readings {
+            kept.second <= start + seconds
+          })) {
+    @start is some(moved) and moved == start + seconds
+  } else {
+    @start == old @start
   }
 
   var marks = copy @roast.marks
   second = marks.latest() + seconds
-  if 0 <= second <= @clock_second() { marks.move_last(second) }
+  if @is_start_last() and @start is some(start) {
+    if @can_move_start(start, seconds) { @start = start + seconds }
+  } else if 0 <= second <= @clock_second() {
+    marks.move_last(second)
+  }
+
   @roast = roast_of(@logbook, @start, marks)
 }
 

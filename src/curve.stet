@@ -121,8 +121,20 @@ pub fn Curve.without_dropouts(self) -> Curve {
 
 // Drops the readings before this second, and counts the others' times from it.
 pub fn Curve.start_at(edit self, start: Second) {
-  @readings.remove_range(0, @readings.partition_point(each => each.second < start))
-  for edit each in @readings { each.second -= start }
+  claim every each in old @readings {
+    if each.second >= start {
+      @readings.has(Reading { ..each, second: each.second - start })
+    }
+  }
+
+  claim every kept in @readings {
+    any each in old @readings {
+      each.second == start + kept.second and each.temperature == kept.temperature
+    }
+  }
+
+  first = @readings.partition_point(each => each.second < start)
+  @readings = @readings[first..].map(each => Reading { ..each, second: each.second - start })
 }
 
 // Drops the readings after this second.

@@ -105,6 +105,12 @@ pub fn Logbook.spoiled(self) -> Size {
   last_three = @readings.size - 3
   var earliest = middle_time(@readings[last_three..]), has_one = false
   for at in reverse 0..@readings.size - 1 {
+    // No two of the last three are later than their middle one.
+    invariant if at >= last_three {
+      earliest == middle_time(@readings[last_three..])
+        and (not has_one or any i in at..@readings.size { @readings[i].second > earliest })
+    }
+
     if @readings[at].second > earliest {
       if has_one { return at + 1 }
       has_one = true

@@ -112,6 +112,11 @@ fn stage(batch: Batch) -> Str {
 
 // This row is kept even when it's empty, so that the screen doesn't jump.
 fn alerts(app: App) {
+  // **Between batches, there's no stall warning and no call to tip out.**
+  claim if app.batch.start is none or app.batch.roast.marks.tipped is not none {
+    stall_banner never called and countdown.call never called
+  }
+
   var runs = List<Run>()
   is_roasting = not app.batch.is_waiting() and not app.batch.is_finished()
   if is_roasting and countdown.call(app.finish(), app.targets, app.batch.length()) is some(call) {
