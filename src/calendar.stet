@@ -30,7 +30,12 @@ pub fn Calendar.place(edit self, written: Second, is_time_of_day: Bool) -> Secon
   }
 
   claim is_time_of_day or result == written
-  claim @recent == (old @recent).last_items(2) + [result]
+  claim @recent
+    == if (old @recent).last() == some(result) {
+      old @recent
+    } else {
+      (old @recent).last_items(2) + [result]
+    }
 
   second = if is_time_of_day and @present(written) is some(now) {
     on_day(written, now)
@@ -38,6 +43,8 @@ pub fn Calendar.place(edit self, written: Second, is_time_of_day: Bool) -> Secon
     written
   }
 
+  // As in the logbook, the lines of one second count as one reading.
+  if @recent.last() == some(second) { return second }
   if @recent.size == 3 { @recent.remove(0) }
   @recent.push(second)
   second

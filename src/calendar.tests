@@ -54,3 +54,9 @@ test "one wild time, wherever it comes, leaves the others in step" (
   shift = found[9] - times[9]
   for i in 0..10 { expect i == at or found[i] == times[i] + shift }
 }
+
+test "a wild time that a fast logger repeats still counts once" {
+  first = at_time(23, 59, 58)
+  times = run_from(first) + List.filled(5, each(0, at_time(15, 0, 0))) + run_from(first + 900)
+  expect placed(times).last_items(4) == run_from(first + 900)
+}
