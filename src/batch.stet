@@ -203,6 +203,9 @@ pub fn Batch.put_beans_in(edit self) {
       and @number > old @number
   }
 
+  // No reading of a sound log is forgotten.
+  claim if is_sound(old @logbook.readings) { @logbook.readings == old @logbook.readings }
+
   claim if succeeds and old @start is some(start) and old @roast.marks.tipped is some(end) {
     @previous_end == start + end
   } else {

@@ -98,6 +98,7 @@ fn Logbook.starts_over(self, first: Reading, second: Reading) -> Bool {
 pub fn Logbook.spoiled(self) -> Size {
   // The clock keeps its three.
   claim result <= max(@readings.size - 3, 0)
+  claim if is_sound(@readings) { result == 0 }
 
   if @readings.size < 3 { return 0 }
 
@@ -105,6 +106,10 @@ pub fn Logbook.spoiled(self) -> Size {
   last_three = @readings.size - 3
   var earliest = middle_time(@readings[last_three..]), has_one = false
   for at in reverse 0..@readings.size - 1 {
+    invariant if is_sound(@readings) {
+      not has_one and earliest >= @readings[min(at, last_three) + 1].second
+    }
+
     // No two of the last three are later than their middle one.
     invariant if at >= last_three {
       earliest == middle_time(@readings[last_three..])
