@@ -18,7 +18,7 @@
 
 ## Other rules
 - Without `--all-day`, the log's times count from when the beans go in. Two wild times in a row are believed.
-- A time in the log may be hours, minutes and seconds, and then its minutes and seconds are under 60. It may be up to 100,000,000 seconds, or 4,000,000,000 with `--all-day`.
+- A time in the log may be hours, minutes and seconds, and then its minutes and seconds are under 60. It may be up to 100,000,000 seconds, or 4,000,000,000 with `--all-day`. A target final phase has no hours.
 - Temperatures and thresholds are in the log's own scale.
 - The target final phase is a length or a share of the roast.
 - A stall is a rise of a degree a minute or less, and it's looked for a minute ahead. Its windows are 30 seconds, however noisy or slow the probe is.
@@ -52,7 +52,7 @@ With `--all-day`:
 - b is refused until the clock has started, and during a roast. Without the option, it only says that it needs it.
 - Beans in is a mark, so quitting asks first. While it's the last mark, u takes it back, and Left and Right move it. It can't pass the clock, or go before the log's first trusted reading or the previous batch's tipping out.
 - After t, b closes the batch with the readings that are trusted by then, and no key changes it afterward. If it isn't saved yet, it's kept and tried again. Each b starts a batch with a file of its own, even if every mark of the one before was taken back.
-- Two wild times in a row spoil no batch that starts after them.
+- Wild times that froze the curve, or a clock that was put back, spoil no batch that starts after them. If two readings are later than the log's clock has been since, b forgets the log up to the first of the last two, and Left can't go back past that.
 - The count of skipped lines is for the whole log.
 - A time of day runs on through midnight, and one wild time never changes the day.
 - A replay begins at the log's first reading. If that's later than the next two, or over a minute before them, its time is taken to be wild and isn't waited on.

@@ -13,14 +13,34 @@ That plays a made-up batch at ten times its speed. Press y at about 4:55 and c a
 
 | Key | |
 |-|-|
+| b | Mark the beans going in, with `--all-day` |
 | y, c, t | Mark yellowing, first crack, and tipping out |
 | Left, Right | Move the last mark a second earlier or later |
 | u | Take the last mark back |
 | q, Ctrl-C | Quit. If that would lose marks, it asks first, and then either key quits |
 
-- **The log** is a file that your logger writes, with lines such as `95,187.2` or `1:35,187.2`: the time since the beans went in, and the bean temperature. Semicolons, tabs or spaces will do, and further columns are ignored. A reading every second or two is best. When the log starts again, so does the screen.
+- **The log** is a file that your logger writes, with lines such as `95,187.2`, `1:35,187.2` or `0:01:35,187.2`: the time since the beans went in, and the bean temperature. Semicolons, tabs or spaces will do, and further columns are ignored. A reading every second or two is best. When the log starts again, so does the screen.
 - **The targets** are a temperature and a final phase, which is the time from first crack, as `1:45` or as a share of the roast. They default to what the favorite did. Each has its own countdown.
 - **Each batch is saved** when it's tipped out, as roasts/batch-1.json and so on, or in the folder after `--save-in`. Any of them can be the favorite. If one can't be saved, the screen says so, and it's printed when you quit.
+
+## A day's work
+If the logger runs all day, add `--all-day`, and press b each time the beans go in.
+
+    tmp/main today.csv --all-day --favorite roasts/batch-1.json
+
+| At | Press | |
+|-|-|-|
+| 9:00:00 | | The logger and the program start. The screen waits for b, and shows the probe's temperature beside the favorite's first |
+| 9:02:05 | b, and Left five times | The beans went in five seconds ago, so 9:02:00 is this batch's 0:00 |
+| 9:07:00 | y | Yellowing is at 5:00 |
+| 9:10:00 | c | First crack is at 8:00 |
+| 9:12:40 | t | The batch is saved, and stays on the screen to be corrected. The probe's temperature is back, for loading the next |
+| 9:20:00 | b | The next batch starts, with the same targets and favorite. No key changes the one before |
+
+- **b is a mark like the others.** While it's the last one, Left and Right move it, and u takes it back.
+- **The log's times** may also be times of day, as in `14:05:09,187.2`, which run on through midnight, or Unix seconds up to 4,000,000,000. **Dates in the log aren't read,** so a line that begins with one is skipped.
+- **When the log starts again,** the batch ends and the screen waits for b.
+- **A replay** begins at the log's first reading.
 
 ## Limits
 - **A probe may drop out for ten seconds.** Those readings are left out, if each is over 30° hotter, or over 30° colder, than the good readings on both sides. While that's in doubt, the screen keeps its last good figures, and the clock and the keys carry on. So a real jump of over 30° shows about 12 seconds late.
@@ -28,8 +48,10 @@ That plays a made-up batch at ten times its speed. Press y at about 4:55 and c a
 - **Log a reading every second or two.** A noisy probe that's read five or more seconds apart may give false stall warnings. Stall warnings need a reading every ten seconds. A logger slower than 15 seconds gets no rate of rise and no temperature forecast, and that countdown says "log too slow".
 - **A stall** is a rise of a degree a minute or less, and it's looked for a minute ahead.
 - **Nothing is converted.** Temperatures and thresholds are in the log's own scale. The thresholds were chosen for Celsius.
-- **Start the logger when the beans go in,** since its times count from then. Two wild times in a row are believed, and can freeze the curve for the rest of the batch.
-- **An unfinished roast isn't saved.** Editing a line of the log starts a new batch, and the marks go with the old one. So they do if a signal from outside stops the program.
+- **Without `--all-day`, start the logger when the beans go in,** since its times count from then.
+- **Two wild times in a row are believed,** and can freeze the curve for the rest of the batch.
+- **With `--all-day`, a time of day that goes back over ten minutes is the next day's.** So a roast that's under way when the clocks go back seems about a day long. Going back to 0:00:00 is midnight only from 23:00:00 on. Before that, it's the log starting again.
+- **An unfinished roast isn't saved.** Editing a line of the log ends the batch, and its marks go with it. So they do if a signal from outside stops the program.
 
 ## What's proved
 **The phases add up.**
@@ -40,7 +62,7 @@ That plays a made-up batch at ten times its speed. Press y at about 4:55 and c a
 - A log with no dropout loses no reading to this. All that's held back is a jump of over 30° at its end, until that has lasted over ten seconds and one more reading has come. That the good readings around a dropout are kept is only tested.
 
 **One wild reading triggers nothing.**
-- A batch's curve is always made from its logged readings, less the dropouts and what's held back, by a filter that lets no wild one through (NOTES.md says what counts as wild). Of those, the filter always keeps a reading that's later than all before it and lies between its neighbors. If the times go forward, no reading is lost before these two steps, and all that they keep is in the curve until the beans are out.
+- A batch's curve is always made from its logged readings, less the dropouts and what's held back, by a filter that lets no wild one through (NOTES.md says what counts as wild). Of those, the filter always keeps a reading that's later than all before it and lies between its neighbors. If the times go forward, no reading is lost before these two steps, and all that they keep is in the curve from when the beans go in until they're out.
 - If there's a low point, the curve still shows its fall and rise without any one of its readings.
 - If there's a stall warning, the forecast still sees the stall, at least as soon, without any one reading of the last minute, or any one of the favorite's. That's from the same second and the same place in the favorite. That one reading can't move that place is only tested.
 - The target temperature is reached exactly when two readings in a row of the climb are hot enough, and its time is that of the first such pair.
@@ -53,9 +75,16 @@ That plays a made-up batch at ten times its speed. Press y at about 4:55 and c a
 - "TIP THE BEANS OUT" is chosen exactly when every target has been met, and never on a forecast.
 
 **The marks stay where they're put.**
-- They're always in order. A tap marks its own milestone at the time on the clock, and is refused only if the clock hasn't started or the roast is already past it.
+- They're always in order. A tap marks its own milestone at the time on the clock, and is refused only if the clock hasn't started, the screen is waiting for b, or the roast is already past it.
 - Undo takes back the last mark. A nudge moves the last mark, unless it would pass the one before it or the clock. Neither touches another.
-- A request to quit is granted exactly when there are no marks, the beans are out, or the question is already up. That q and Ctrl-C make that request, and that no other key quits, is only tested.
+- A request to quit is granted exactly when there are no marks (b's included), the beans are out, or the question is already up. That q and Ctrl-C make that request, and that no other key quits, is only tested.
+
+**A batch starts at b.**
+- b is accepted exactly when there's `--all-day`, the clock has started and no roast is under way. Then the second on the log's clock is the batch's 0:00, and no mark carries over. Otherwise the batch stays as it was.
+- While it's the last mark, undo takes it back, and a nudge moves it unless it would pass the clock, or go before the first trusted reading or the previous batch's tipping out. No other tap, undo or nudge moves it.
+- A batch's curve has no reading from before b or after tipping out. While the screen waits, there's no low point and no finishing time. Between batches, the row of alerts has no stall warning and no call to tip out.
+- When b closes a finished batch, that's kept as it stood. Handing it over for saving is only tested.
+- A time of day is put on the right day if two of the last three times were in the hour before it, so one wild time doesn't change the day. The log's first three lines, and longer gaps, are only tested.
 
 **The favorite lines up.**
 - Its low point, yellowing and first crack line up exactly with the batch's, unless two of the batch's are in the same second. The same holds from the favorite's side, and time never runs backward in either direction.
@@ -69,6 +98,8 @@ That plays a made-up batch at ten times its speed. Press y at about 4:55 and c a
 These are about calls that return. That the program never panics isn't proved.
 
 ## What's only tested
+- That a batch's milestones, warnings, countdowns and saved roast are the same wherever in the day it falls. A roast is run alone, and again at a drawn time after drawn readings, wild times and keys, and the two are compared at each reading.
+- That the keys answer at once after twelve hours of readings, in the built program.
 - That the low point is found, and where. The rate of rise, and how good the stall and temperature forecasts are. All of those have been tried only on made-up roasts.
 - That beans which have stopped rising get a warning, or else a notice that the log is too slow, whatever the gaps between readings.
 - That the parts are joined up rightly. One odd reading is tried at each place in a healthy roast, and at drawn places in the favorite, and has to bring on no milestone or warning. Generated runs of taps have to leave figures on the screen that add up.
@@ -81,7 +112,7 @@ These are about calls that return. That the program never panics isn't proved.
 ## The code
 | In src/ | |
 |-|-|
-| reading, log, follower, replay | Getting readings from a log |
+| reading, log, calendar, follower, replay | Getting readings from a log |
 | dropout, curve, low_point, marks, roast | One roast: its trusted readings, milestones and phases |
 | roast_clock, logbook, batch | The roast that's under way |
 | favorite, alignment, stall, finish | Comparing it with the favorite, and the forecasts |
