@@ -53,7 +53,11 @@ pub fn Calendar.place(edit self, written: Second, is_time_of_day: Bool) -> Secon
 // This is the middle one of the last three times. Until there are three, it's the one that the
 // next time follows most closely.
 fn Calendar.present(self, next: Second) -> Second? {
-  [a, b, c] = @recent else return @recent.min_by(each => (on_day(next, each) - each).abs())
+  [a, b, c] = @recent else return @recent.min_by(each => {
+    gap = on_day(next, each) - each
+    (gap <= 0, gap.abs())
+  })
+
   c.clamp(min(a, b), max(a, b))
 }
 

@@ -52,7 +52,20 @@ test "one wild time, wherever it comes, leaves the others in step" (
     each(wild, 0, one_day - 1, (times[at] + one_day - longest_slip - each(-2..=2)) % one_day)
   found = placed(times)
   shift = found[9] - times[9]
-  for i in 0..10 { expect i == at or found[i] == times[i] + shift }
+  out_of_step = List.filled_by(10, i => i).filter(i => i != at and found[i] != times[i] + shift)
+
+  // The third time may follow either of the first two, and then there's no telling which is wild.
+  apart = min((times[at] - start).floor_mod(one_day), (start - times[at]).floor_mod(one_day))
+  expect out_of_step.is_empty() or (at < 2 and apart <= 2 * interval and out_of_step == [1 - at])
+}
+
+test "a wild first line doesn't hide a midnight that comes at the third" {
+  expect placed([0, one_day - 10, 0, 10])[1..] == [one_day - 10, one_day, one_day + 10]
+  expect placed([1, one_day - 1, 0, 1])[1..] == [one_day - 1, one_day, one_day + 1]
+}
+
+test "if the third line fits either of the first two, the rest are still in step with it" {
+  expect placed([0, one_day - 5, 5, 15, 25]) == [0, one_day - 5, 5, 15, 25]
 }
 
 test "a wild time that a fast logger repeats still counts once" {
