@@ -1,8 +1,7 @@
 # Notes
 
 ## Open questions
-- **With `--all-day`, is `0:00:00` after `14:00:00` midnight, or a logger that has started again?** Dates aren't read, so they look alike. A time in the first two minutes is midnight if the log had reached 23:00:00, and otherwise it's the log starting again. Any other time of day that goes back over ten minutes is the next day's, so a logger may add to yesterday's file. If that happens during a roast, as when the clocks go back, the roast seems about a day long.
-- **What if the log's clock has gone back to before the last tipping out when I press b?** The batch starts on the clock, since its readings will be timed by that. Left can't move it any earlier.
+None.
 
 ## Rules that must always hold
 1. The phase lengths add up to the whole roast, to the second.
@@ -15,6 +14,7 @@
 8. No single key press quits and loses my marks.
 9. A batch's milestones, warnings, countdowns and saved roast are the same wherever in the day it falls, and whatever was roasted before it.
 10. Between batches, no reading triggers a milestone, a stall warning or the call to tip out.
+11. Putting yellowing in, moving it or taking it back never changes the time of first crack or of tipping out.
 
 ## Other rules
 - Without `--all-day`, the log's times count from when the beans go in. Two wild times in a row are believed.
@@ -31,6 +31,10 @@
 - Once dropouts are out, a reading is wild if it's over a degree hotter or colder than all of the two readings on each side, or if its time is out of step with theirs.
 - The low point takes a fall of ten degrees and then a rise of two. A flat bottom is timed at its middle.
 - If a milestone is missed, the phase before it runs on to the next milestone. So with no yellowing, all the time before first crack counts as drying.
+- When yellowing has no mark, and first crack or tipping out has one, y puts it in where the batch first reached the favorite's yellowing temperature, unrounded. That takes two trusted readings in a row, from the low point on, or from 0:00 if there's none. So a probe that starts hot and has no low point gets its yellowing at its first trusted reading. Nothing but y puts it in.
+- If the favorite has no reading at its yellowing, its temperature there is on the straight line between the readings on each side.
+- Putting yellowing in is refused if there's no favorite, if the favorite has no yellowing or its readings don't cover that time, or if the batch hasn't been that hot. It's also refused if the batch got that hot only after first crack, since the milestones stay in order.
+- The last mark is the one that was made most recently. Left and Right move it, as far as the same second as the mark on either side, or the clock. u takes the marks back from the newest to the oldest. A mark that's moved to before the low point takes the low point away, until it's moved back.
 - The roast's clock follows the times in the log, and runs on between readings. It starts at the third reading, and a tap before then is refused. After 30 seconds with no reading, the screen says so. One bad line counts as a reading for that.
 - When the log is emptied, replaced, has a line edited or goes back to the start of a roast, the next batch begins, or with `--all-day` the screen waits for b. A file that's only shorter than before gets five seconds to come back, since the logger may be rewriting it. Going back takes two readings in a row from the first two minutes, after two from over twice as far in. The marks of a batch that wasn't tipped out go with it.
 - Correcting the marks of a finished batch updates its file. If that file has been moved or changed, or can't be written, the batch is saved under a new name. A batch that was never tipped out isn't saved.
@@ -50,9 +54,11 @@ With `--all-day`:
 - Between batches, which is while it waits or after t, it shows the probe's latest trusted temperature and the favorite's first. The alarm for a stopped logger works then too.
 - The second on the log's clock when I press b is the batch's 0:00. Earlier readings aren't part of the batch, but they help to spot a wild reading or a dropout at its start. Until the batch has a trusted reading of its own, the headline has the probe's last one.
 - b is refused until the clock has started, and during a roast. Without the option, it only says that it needs it.
+- If the log's clock has gone back to before the last tipping out, b still starts the batch on the clock, since its readings will be timed by that. Left can't move it any earlier.
 - Beans in is a mark, so quitting asks first. While it's the last mark, u takes it back, and Left and Right move it. It can't pass the clock, or go before the log's first trusted reading or the previous batch's tipping out.
 - After t, b closes the batch with the readings that are trusted by then, and no key changes it afterward. If it isn't saved yet, it's kept and tried again. Each b starts a batch with a file of its own, even if every mark of the one before was taken back.
 - Wild times that froze the curve, or a clock that was put back, spoil no batch that starts after them. If two readings are later than the log's clock has been since, b forgets the log up to the first of the last two, and Left can't go back past that.
 - The count of skipped lines is for the whole log.
 - A time of day runs on through midnight, and one wild time never changes the day.
+- Dates aren't read. A time of day that goes back to the first two minutes is midnight if the log had reached 23:00:00, and otherwise it's the log starting again. Any other time of day that goes back over ten minutes is the next day's, so a logger may add to yesterday's file. If that happens during a roast, as when the clocks go back, the roast seems about a day long.
 - A replay begins at the log's first reading. If that's later than the next two, or over a minute before them, its time is taken to be wild and isn't waited on.
