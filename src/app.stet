@@ -101,7 +101,12 @@ pub fn App.tap(edit self, tap: Tap) {
     return
   }
 
-  @notice = "{tap.title} at {time_text(@batch.length())}."
+  @notice = @last_mark_text().map(text => "{text}.")
+}
+
+fn App.last_mark_text(self) -> Text? {
+  tap = try @batch.last_mark()
+  "{tap.title} at {time_text(try @batch.roast.marks.get(tap))}"
 }
 
 pub fn App.undo(edit self) {
@@ -124,8 +129,7 @@ pub fn App.nudge(edit self, seconds: Int) {
     return
   }
 
-  marks = @batch.roast.marks
-  @notice = marks.last_tap().map(tap => "{tap.title} at {time_text(marks.latest())}.")
+  @notice = @last_mark_text().map(text => "{text}.")
 }
 
 pub table QuitKey | question: Str {
@@ -144,7 +148,7 @@ pub fn App.ask_to_quit(edit self, key: QuitKey) -> Bool {
       or (old @notice is some(shown) and any asked: QuitKey { shown == asked.question }))
   claim @batch.roast.marks == marks and @batch.start == old @batch.start
 
-  has_marks = @batch.is_start_last() or @batch.roast.marks.last_tap() is not none
+  has_marks = @batch.is_start_last() or @batch.last_mark() is not none
   has_marks_to_lose = has_marks and not @batch.is_finished()
   is_asking = @notice is some(notice) and QuitKey.all.any(each => notice == each.question)
   if has_marks_to_lose and not is_asking {

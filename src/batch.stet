@@ -19,6 +19,8 @@ pub type Batch {
   // When the batch before was tipped out, on the log's clock, or 0 if this is the log's first.
   pub readonly previous_end: Size = 0,
   pub readonly roast: Roast,
+  // The roast's marks in the order that they were made, which isn't saved with it.
+  pub readonly made: List<Tap> = [],
   pub readonly unreadable_lines: Size = 0,
   pub readonly logbook: Logbook,
   now: Duration = 0s,
@@ -29,6 +31,11 @@ pub type Batch {
   claim @roast == roast_of(@logbook, @start, @roast.marks)
   claim every kept in @roast.curve.readings {
     @start is some(start) and curve.two_reach(@logbook.readings, start + kept.second)
+  }
+
+  // Each mark is listed once, so taking them back leaves none behind.
+  claim every tap in Tap.all {
+    @made.count_of(tap) == if @roast.marks.get(tap) is none { 0 } else { 1 }
   }
 
   // Only an all-day log has a start to mark, and that comes before any other mark.
@@ -56,6 +63,7 @@ pub fn Batch.add_lines(edit self, lines: log.Lines) {
   // **One wild time never starts a batch,** and nothing else in the log touches the marks.
   claim if runs_on_but_for_one(old @logbook.readings + lines.readings) { @number == old @number }
   claim @roast.marks == if @number == old @number { old @roast.marks } else { Marks.new() }
+  claim @number != old @number or @made == old @made
 
   claim @start == if @number == old @number { old @start } else { first_start(@is_all_day) }
 
@@ -74,6 +82,7 @@ pub fn Batch.add_lines(edit self, lines: log.Lines) {
     @unreadable_lines = 0
     @start = first_start(@is_all_day)
     @previous_end = 0
+    @made.clear()
   }
 
   @unreadable_lines += lines.unreadable
@@ -116,9 +125,12 @@ pub fn Batch.has_started(self) -> Bool { @logbook.clock.second(@now) is not none
 
 pub fn Batch.is_waiting(self) -> Bool { @start is none }
 
+// The mark that was made most recently, apart from the start.
+pub fn Batch.last_mark(self) -> Tap? { @made.last() }
+
 // Whether the roaster has marked the start, and nothing since.
 pub fn Batch.is_start_last(self) -> Bool {
-  @is_all_day and not @is_waiting() and @roast.marks.last_tap() is none
+  @is_all_day and not @is_waiting() and @last_mark() is none
 }
 
 pub fn Batch.is_finished(self) -> Bool { @roast.marks.tipped is not none }
@@ -220,6 +232,7 @@ pub fn Batch.put_beans_in(edit self) {
   @logbook.forget_spoiled()
   @number += 1
   @start = second
+  @made.clear()
   @roast = roast_of(@logbook, @start, Marks.new())
 }
 
@@ -236,6 +249,7 @@ pub fn Batch.tap(edit self, tap: Tap) {
       }
   }
 
+  claim @made == if succeeds { old @made + [tap] } else { old @made }
   claim @start == old @start
 
   if not @has_started() { fail Refusal.not_started }
@@ -243,16 +257,16 @@ pub fn Batch.tap(edit self, tap: Tap) {
 
   var marks = copy @roast.marks
   if not marks.mark(tap, @clock_second()) { fail Refusal.already_past }
+  @made.push(tap)
   @roast = roast_of(@logbook, @start, marks)
 }
 
 // Returns none if the last mark is the start, or there's none.
 pub fn Batch.undo(edit self) -> Tap? {
-  // The last mark is taken back, and no other.
+  // **The newest mark is taken back,** and no other. The rest keep their order.
+  claim if result is some(tap) { old @made == @made + [tap] } else { (old @made).is_empty() }
   claim every tap: Tap {
-    (result == some(tap)) == (old @roast.marks).is_last(tap)
-      and @roast.marks.get(tap)
-        == if result == some(tap) { none } else { (old @roast.marks).get(tap) }
+    @roast.marks.get(tap) == if result == some(tap) { none } else { (old @roast.marks).get(tap) }
   }
 
   claim @start
@@ -261,24 +275,28 @@ pub fn Batch.undo(edit self) -> Tap? {
   if @is_start_last() { @start = none }
 
   var marks = copy @roast.marks
-  undone = marks.undo()
+  undone = @made.pop()
+  if undone is some(tap) { marks.clear(tap) }
   @roast = roast_of(@logbook, @start, marks)
   undone
 }
 
 // Moves the last mark by this many seconds, but not into the future.
 pub fn Batch.nudge(edit self, seconds: Int) {
-  // **A nudge moves only the last mark,** unless it would pass the one before it or the clock.
+  // **A nudge moves only the newest mark,** unless it would pass another or the clock.
   spec before = old @roast.marks
   claim every tap: Tap {
-    if before.is_last(tap)
-        and before.has_room(tap, before.latest() + seconds)
-        and 0 <= before.latest() + seconds <= (old self).clock_second() {
-      @roast.marks.get(tap) is some(moved) and moved == before.latest() + seconds
+    if (old @made).last() == some(tap)
+        and before.get(tap) is some(marked)
+        and before.has_room(tap, marked + seconds)
+        and 0 <= marked + seconds <= (old self).clock_second() {
+      @roast.marks.get(tap) is some(moved) and moved == marked + seconds
     } else {
       @roast.marks.get(tap) == before.get(tap)
     }
   }
+
+  claim @made == old @made
 
   // **The start moves only while it's the last mark.** It doesn't pass the clock, or go before the
   // first trusted reading or the end of the batch before. Within those limits, it always moves.
@@ -297,11 +315,10 @@ pub fn Batch.nudge(edit self, seconds: Int) {
   }
 
   var marks = copy @roast.marks
-  second = marks.latest() + seconds
   if @is_start_last() and @start is some(start) {
     if @can_move_start(start, seconds) { @start = start + seconds }
-  } else if 0 <= second <= @clock_second() {
-    marks.move_last(second)
+  } else if @last_mark() is some(tap) and marks.get(tap) is some(marked) {
+    if 0 <= marked + seconds <= @clock_second() { _ = marks.place(tap, marked + seconds) }
   }
 
   @roast = roast_of(@logbook, @start, marks)

@@ -105,6 +105,15 @@ test "a mark can be nudged, but not into the future" {
   expect batch.roast.marks.yellowing == 269
 }
 
+test "marks are taken back last first" {
+  var batch = batch_at(268)
+  batch.tap(:yellowing)
+  batch.tap(:tipped)
+  expect batch.undo() == :tipped
+  expect batch.undo() == :yellowing
+  expect batch.undo() is none and batch.roast.marks == Marks.new()
+}
+
 test "a dip after a tap isn't the low point, unless the tap is taken back" {
   var batch = batch_at(40)
   batch.tap(:yellowing)
@@ -119,6 +128,7 @@ test "a log that goes back to the start is the next batch" {
   batch.tap(:yellowing)
   batch.add_lines(log.Lines { readings: logged(healthy)[..10] })
   expect batch.number == 2 and batch.roast.marks.yellowing is none
+  expect batch.last_mark() is none
   expect batch.roast.curve.readings == logged(healthy)[1..9]
 }
 

@@ -35,18 +35,19 @@ pub fn Marks.get(self, tap: Tap) -> Second? {
   }
 }
 
-pub fn Marks.last_tap(self) -> Tap? {
+// Returns the milestone that the roast has got to.
+pub fn Marks.furthest(self) -> Tap? {
   if @tipped is not none { return :tipped }
   if @first_crack is not none { return :first_crack }
   if @yellowing is not none { :yellowing } else { none }
 }
 
 // Returns whether this milestone or a later one is marked.
-pub fn Marks.is_past(self, tap: Tap) -> Bool { @last_tap() is some(last) and Int(last) >= Int(tap) }
+pub fn Marks.is_past(self, tap: Tap) -> Bool { @furthest() is some(last) and Int(last) >= Int(tap) }
 
 pub fn Marks.earliest(self) -> Second? { @yellowing else @first_crack else @tipped }
 
-// Returns the time of the last mark, or 0 if there's none.
+// Returns the time of the furthest mark, or 0 if there's none.
 pub fn Marks.latest(self) -> Second {
   claim result == max(@yellowing else 0, max(@first_crack else 0, @tipped else 0))
 
@@ -63,57 +64,47 @@ pub fn Marks.mark(edit self, tap: Tap, second: Second) -> Bool {
   }
 
   if @is_past(tap) { return false }
+  @place(tap, second)
+}
+
+// No earlier milestone is marked after this second, and no later one before it.
+pub spec fn Marks.has_room(self, tap: Tap, second: Int) -> Bool {
+  every other in Tap.all {
+    if @get(other) is some(marked) {
+      (Int(other) >= Int(tap) or marked <= second) and (Int(other) <= Int(tap) or second <= marked)
+    }
+  }
+}
+
+// Puts a mark at this second, or moves it there. Returns false if it would pass another.
+pub fn Marks.place(edit self, tap: Tap, second: Second) -> Bool {
+  // **Only that mark changes,** and it always does if there's room.
+  claim result == (old self).has_room(tap, second)
+  claim every other: Tap {
+    @get(other) == if result and other == tap { some(second) } else { (old self).get(other) }
+  }
+
   match tap {
-    :yellowing => @yellowing = second
-    :first_crack => @first_crack = second
-    :tipped => @tipped = second
+    :yellowing if in_order(second, @first_crack else @tipped) => @yellowing = second
+    :first_crack if in_order(@yellowing, second) and in_order(second, @tipped) =>
+      @first_crack = second
+    :tipped if in_order(@first_crack else @yellowing, second) => @tipped = second
+    else => return false
   }
 
   true
 }
 
-// This milestone is marked, and no later one is.
-pub spec fn Marks.is_last(self, tap: Tap) -> Bool {
-  @get(tap) is not none and every other in Tap.all { Int(other) <= Int(tap) or @get(other) is none }
-}
-
-// No earlier milestone is marked after this second.
-pub spec fn Marks.has_room(self, tap: Tap, second: Int) -> Bool {
-  every other in Tap.all { Int(other) >= Int(tap) or (@get(other) else 0) <= second }
-}
-
-// Takes back the last mark, and says which it was.
-pub fn Marks.undo(edit self) -> Tap? {
-  claim every tap: Tap { (result == some(tap)) == (old self).is_last(tap) }
+pub fn Marks.clear(edit self, tap: Tap) {
   claim every other: Tap {
-    @get(other) == if result == some(other) { none } else { (old self).get(other) }
+    @get(other) == if other == tap { none } else { (old self).get(other) }
   }
 
-  last = try @last_tap()
-  match last {
+  match tap {
     :yellowing => @yellowing = none
     :first_crack => @first_crack = none
     :tipped => @tipped = none
   }
-
-  last
-}
-
-// Moves the last mark, for a key that was tapped early or late. It can't pass the mark before it.
-pub fn Marks.move_last(edit self, second: Second) {
-  // **Only the last mark moves,** and it always does if there's room.
-  claim every tap: Tap {
-    @get(tap)
-      == if (old self).is_last(tap) and (old self).has_room(tap, second) {
-        some(second)
-      } else {
-        (old self).get(tap)
-      }
-  }
-
-  var moved = self
-  tap = moved.undo() else return
-  if second >= moved.latest() and moved.mark(tap, second) { self = moved }
 }
 
 // The length of each phase in seconds, or its share in percent. The final phase, which roasters

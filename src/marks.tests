@@ -16,18 +16,24 @@ test "first crack can be marked though yellowing was missed, but not the other w
   expect marks.phases(500) == Phases { drying: 480, browning: 0, final: 20 }
 }
 
-test "marks are taken back last first" {
+test "a mark is cleared alone" {
   var marks = Marks { yellowing: 270, tipped: 600 }
-  expect marks.undo() == :tipped
-  expect marks.undo() == :yellowing
-  expect marks.undo() is none and marks == Marks {}
+  marks.clear(:yellowing)
+  expect marks == Marks { tipped: 600 }
+  marks.clear(:tipped)
+  expect marks == Marks {}
 }
 
-test "the last mark moves as far back as the one before it" {
+test "a mark moves as far back as the one before it" {
   var marks = Marks { yellowing: 270, first_crack: 480 }
-  marks.move_last(270)
-  marks.move_last(269)
+  expect marks.place(:first_crack, 270) and not marks.place(:first_crack, 269)
   expect marks == Marks { yellowing: 270, first_crack: 270 }
+}
+
+test "and as far on as the one after it" {
+  var marks = each(Marks { first_crack: 480, tipped: 600 }, Marks { tipped: 480 })
+  expect marks.place(:yellowing, 480) and not marks.place(:yellowing, 481)
+  expect marks.yellowing == 480
 }
 
 test "three equal phases still make a hundred percent" {

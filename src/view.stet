@@ -102,7 +102,7 @@ fn rate_text(rate: F64) -> Text {
 }
 
 fn stage(batch: Batch) -> Str {
-  match batch.roast.marks.last_tap() {
+  match batch.roast.marks.furthest() {
     none => "Drying"
     some(:yellowing) => "Browning"
     some(:first_crack) => "Final phase"

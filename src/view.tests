@@ -425,7 +425,7 @@ test "with --all-day, the screen waits for b, and refuses the other marks" {
   expect is_waiting(bench.screen())
   screen = bench.at(at_time(9, 1, 0), each("y", "c", "t"))
   expect is_waiting(screen) and screen.contains("Press b first")
-  expect bench.app.batch.roast.marks.last_tap() is none
+  expect bench.app.batch.roast.marks.furthest() is none
 
   _ = bench.at(at_time(9, 1, 0), "q")
   expect bench.session.has_quit()
