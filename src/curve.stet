@@ -3,7 +3,7 @@
 // them.
 import json { Json }
 import ./dropout
-import ./reading { Degrees, Reading, Second, as_float }
+import ./reading { Degrees, Reading, Second, Temperature, as_float }
 
 // How far a reading may stray outside its neighbors and still pass for the probe's usual noise.
 const noise: Degrees = 1
@@ -181,6 +181,18 @@ pub fn Curve.temperature_at(self, second: Second) -> F64? {
   as_float(before.temperature) + share * as_float(after.temperature - before.temperature)
 }
 
+// Returns the least temperature that a reading can have and be as hot as the curve is at this
+// second. As a float, the curve could come out a hair hotter than a reading that's equal to it.
+pub fn Curve.least_as_hot_as_at(self, second: Second) -> Temperature? {
+  next = @readings.partition_point(each => each.second < second)
+  after = try @readings.get(next)
+  if after.second == second { return after.temperature }
+
+  before = try @readings.get(next - 1)
+  rise = (after.temperature - before.temperature).units * (second - before.second)
+  before.temperature + Degrees.units(rise.ceil_div(after.second - before.second))
+}
+
 // Where a straight line through recent readings has got to. The rate is in degrees a minute.
 pub data Trend {
   temperature: F64,
@@ -224,4 +236,36 @@ pub fn rough_trend(readings: [Reading], second: Int) -> Trend? {
   )
   doubt = if window.size == 2 { 0.0 } else { (scatter / (count - 2.0) / spread).sqrt() * 60.0 }
   Trend { temperature, rate: slope * 60.0, doubt }
+}
+
+// Returns the time of the first of two readings in a row that are hot enough.
+pub fn first_reached(readings: [Reading], target: Temperature) -> Second? {
+  claim is_first_reached(readings, target, result)
+
+  for i in 1..readings.size {
+    if readings[i - 1].temperature >= target and readings[i].temperature >= target {
+      return readings[i - 1].second
+    }
+  }
+
+  none
+}
+
+// `when` is the time of the first two readings in a row that are hot enough, or none if no two are.
+pub spec fn is_first_reached(readings: [Reading], target: Temperature, when: Int?) -> Bool {
+  if when is some(second) {
+    any at in 0..readings.size {
+      readings[at].second == second
+        and is_hot_twice(readings, at, target)
+        and every earlier in 0..at { not is_hot_twice(readings, earlier, target) }
+    }
+  } else {
+    every at in 0..readings.size { not is_hot_twice(readings, at, target) }
+  }
+}
+
+spec fn is_hot_twice(readings: [Reading], at: Int, target: Temperature) -> Bool {
+  0 <= at < readings.size - 1
+    and readings[at].temperature >= target
+    and readings[at + 1].temperature >= target
 }

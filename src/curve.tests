@@ -50,6 +50,16 @@ test "temperatures between readings are interpolated" {
   expect curve.temperature_at(each(9, 15)) is none
 }
 
+test "a reading has to be as hot as the line between two others, by however little" {
+  rising = Curve { readings: [reading_at(10, 100.0), reading_at(13, 101.0)] }
+  expect rising.least_as_hot_as_at(10) == 100 and rising.least_as_hot_as_at(13) == 101
+  expect rising.least_as_hot_as_at(11) == 100.34 and rising.least_as_hot_as_at(12) == 100.67
+  expect rising.least_as_hot_as_at(each(9, 14)) is none
+
+  falling = Curve { readings: [reading_at(10, 101.0), reading_at(13, 100.0)] }
+  expect falling.least_as_hot_as_at(11) == 100.67
+}
+
 test "the rate is in degrees a minute, and needs fifteen seconds of readings" {
   interval = each(1, 5)
   readings = List.filled_by(100, i => reading_at(i * interval, 100.0 + 0.2 * F64(i * interval)))

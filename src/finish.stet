@@ -1,5 +1,5 @@
 // When to tip the beans out. There are two targets, and each calls for a time of its own.
-import ./curve { Trend, rate_window }
+import ./curve { Trend, first_reached, is_first_reached, rate_window }
 import ./favorite { Favorite, Guide }
 import ./reading { Reading, Second, Temperature, as_float, parse_time, time_text }
 import ./roast { Roast }
@@ -174,38 +174,6 @@ fn is_log_too_slow(roast: Roast, now: Second) -> Bool {
   now - start >= rate_window
     and roast.curve.trend_at(latest.second) is none
     and stall.is_too_sparse(roast)
-}
-
-// Returns the time of the first of two readings in a row that are hot enough.
-fn first_reached(readings: [Reading], target: Temperature) -> Second? {
-  claim is_first_reached(readings, target, result)
-
-  for i in 1..readings.size {
-    if readings[i - 1].temperature >= target and readings[i].temperature >= target {
-      return readings[i - 1].second
-    }
-  }
-
-  none
-}
-
-// `when` is the time of the first two readings in a row that are hot enough, or none if no two are.
-spec fn is_first_reached(readings: [Reading], target: Temperature, when: Int?) -> Bool {
-  if when is some(second) {
-    any at in 0..readings.size {
-      readings[at].second == second
-        and is_hot_twice(readings, at, target)
-        and every earlier in 0..at { not is_hot_twice(readings, earlier, target) }
-    }
-  } else {
-    every at in 0..readings.size { not is_hot_twice(readings, at, target) }
-  }
-}
-
-spec fn is_hot_twice(readings: [Reading], at: Int, target: Temperature) -> Bool {
-  0 <= at < readings.size - 1
-    and readings[at].temperature >= target
-    and readings[at + 1].temperature >= target
 }
 
 // How long the batch will take to rise this far, if it goes on as the favorite did from the

@@ -62,6 +62,14 @@ pub fn straight() -> List<Reading> {
   )
 }
 
+// The same, but it rises by 0.25° a second, so it reaches 134° at 4:16.
+pub fn quick() -> List<Reading> {
+  List.filled_by(
+    661,
+    second => reading_at(second, max(210.0 - 1.5 * F64(second), 70.0 + 0.25 * F64(second))),
+  )
+}
+
 pub fn at_time(hours: Int, minutes: Int, seconds: Int) -> Int {
   3600 * hours + 60 * minutes + seconds
 }
