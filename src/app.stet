@@ -96,12 +96,25 @@ pub fn App.put_beans_in(edit self) {
 }
 
 pub fn App.tap(edit self, tap: Tap) {
+  if tap == :yellowing and @batch.roast.marks.is_yellowing_missed() { return @put_in_yellowing() }
+
   @batch.tap(tap) catch refusal {
     @notice = refusal.message
     return
   }
 
   @notice = @last_mark_text().map(text => "{text}.")
+}
+
+fn App.put_in_yellowing(edit self) {
+  proved require @batch.roast.marks.is_yellowing_missed()
+
+  @batch.put_in_yellowing(@favorite) catch reason {
+    @notice = reason.message
+    return
+  }
+
+  @notice = @last_mark_text().map(text => "{text}, from the favorite's temperature.")
 }
 
 fn App.last_mark_text(self) -> Text? {

@@ -2,10 +2,12 @@
 // what time it is, on any clock that doesn't go back.
 import ./curve { Curve }
 import ./dropout
+import ./favorite { Favorite }
 import ./log
 import ./logbook { Logbook, is_sound, runs_on_but_for_one }
 import ./low_point
 import ./marks { Marks, Phases, Tap, in_order }
+import ./missed
 import ./reading { Reading, Second, Temperature }
 import ./roast { Roast }
 
@@ -258,6 +260,17 @@ pub fn Batch.tap(edit self, tap: Tap) {
   var marks = copy @roast.marks
   if not marks.mark(tap, @clock_second()) { fail Refusal.already_past }
   @made.push(tap)
+  @roast = roast_of(@logbook, @start, marks)
+}
+
+// Marks a yellowing that was missed, at the favorite's temperature. It's then the last mark.
+pub fn Batch.put_in_yellowing(edit self, favorite: Favorite?) {
+  proved require @roast.marks.is_yellowing_missed()
+
+  second = missed.yellowing(@roast, favorite)
+  var marks = copy @roast.marks
+  if not marks.place(:yellowing, second) { panic("the guess is before the later marks") }
+  @made.push(:yellowing)
   @roast = roast_of(@logbook, @start, marks)
 }
 

@@ -45,6 +45,8 @@ pub fn Marks.furthest(self) -> Tap? {
 // Returns whether this milestone or a later one is marked.
 pub fn Marks.is_past(self, tap: Tap) -> Bool { @furthest() is some(last) and Int(last) >= Int(tap) }
 
+pub fn Marks.is_yellowing_missed(self) -> Bool { @yellowing is none and @is_past(:first_crack) }
+
 pub fn Marks.earliest(self) -> Second? { @yellowing else @first_crack else @tipped }
 
 // Returns the time of the furthest mark, or 0 if there's none.
