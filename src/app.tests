@@ -1,6 +1,6 @@
 import ./curve { Curve }
 import ./reading { Degrees, Reading, Second, Temperature }
-import ./samples { finished, healthy, logged, reading_at, stalling }
+import ./samples { finished, healthy, logged, marked, quick, reading_at, stalling, straight }
 import ./stall
 
 // The healthy roast has its low point at 1:20, passes 208° just before 9:54, and never stalls. It's
@@ -129,19 +129,19 @@ test "dropouts leave no trace at any moment, wherever they come and whatever the
 data Snapshot { length: Second, roast: Roast, finish: Finish, stall: Size? }
 
 // Logs a minute at the loading heat and then a roast, with the beans in at `start`.
-fn App.roast_at(edit self, start: Int, readings: [Reading]) -> List<Snapshot> {
+fn App.roast_at(edit self, start: Int, readings: [Reading], y_at: Int = 270) -> List<Snapshot> {
   loading = List.filled_by(12, i => reading_at(5 * i, 220.0))
   var snapshots = List<Snapshot>()
   for line in loading + readings.map(each => Reading { ..each, second: each.second + 60 }) {
     @log_one(Reading { ..line, second: start - 60 + line.second })
     match line.second - 60 {
       0 => @put_beans_in()
-      270 => @tap(:yellowing)
       480 => @tap(:first_crack)
       640 => @tap(:tipped)
       else => {}
     }
 
+    if line.second - 60 == y_at { @tap(:yellowing) }
     if line.second < 60 { continue }
     roast = @batch.roast
     stall = stall.warning(roast, @guide())
@@ -184,7 +184,9 @@ test "a batch is the same wherever in the day it falls, and whatever came before
 
   // Any roast that's under way has to end first.
   busy.tap(:tipped)
-  expect busy.roast_at(start, readings) == alone.roast_at(60, readings)
+  y_at = each(270, 490, 650)
+  expect busy.roast_at(start, readings, y_at) == alone.roast_at(60, readings, y_at)
+  expect busy.batch.roast.marks.yellowing is not none
 }
 
 test "two wild times from before a batch aren't taken for its readings, once the clock reaches them" {
@@ -193,4 +195,73 @@ test "two wild times from before a batch aren't taken for its readings, once the
   between = each("120,0\n", "120,30.01\n130,0\n")
   busy.add_lines(log.parse("100,0\n1000,0\n{between}1000,0\n"))
   expect busy.roast_at(1000, readings) == alone.roast_at(60, readings)
+}
+
+// A plain model of the marks, oldest first, for a batch that goes as `quick` does. That's as hot as
+// the favorite's yellowing from 4:16.
+type Model { marks: List<(Tap, Int)> = [] }
+
+fn Model.get(self, tap: Tap) -> Int? { @marks.first_where(mark => mark.0 == tap)?.1 }
+
+fn Model.is_in_order(self) -> Bool { Tap.all.filter_map(tap => @get(tap)).is_sorted() }
+
+fn Model.tap(edit self, tap: Tap, now: Int) {
+  if @marks.all(mark => Int(mark.0) < Int(tap)) {
+    @marks.push((tap, now))
+  } else if tap == :yellowing and @get(tap) is none and (@get(:tipped) else now - 1) >= 257 {
+    @marks.push((tap, 256))
+    if not @is_in_order() { _ = @marks.pop() }
+  }
+}
+
+fn Model.nudge(edit self, seconds: Int, now: Int) {
+  var moved = self
+  (tap, second) = moved.marks.pop() else return
+  moved.marks.push((tap, second + seconds))
+  if moved.is_in_order() and second + seconds <= now { self = moved }
+}
+
+type Key = tap(Tap) | undo | left | right | wait
+type Keys = List<Key> where it.size <= 30
+
+// The keys start near 4:16, so that the marks run into each other.
+test "whatever is pressed, the marks are those of a plain model" (keys: Keys) {
+  is_all_day = each(false, true)
+  readings = quick()
+  var app = App.new(Favorite.of(marked(straight(), 300, 480, 640)), Targets {}, is_all_day)
+  var model = Model {}, now = each(255, 258)
+  for line in readings[..=now] {
+    app.log_one(line)
+    if line.second == 2 and is_all_day { app.put_beans_in() }
+  }
+
+  start = if is_all_day { 2 } else { 0 }
+  for key in keys {
+    // With no other mark, these would move the start.
+    if is_all_day and model.marks.is_empty() and key is :undo | :left | :right { continue }
+
+    match key {
+      :tap(tap) => {
+        app.tap(tap)
+        model.tap(tap, now)
+      }
+      :undo => {
+        app.undo()
+        _ = model.marks.pop()
+      }
+      :left | :right => {
+        seconds = if key == :left { -1 } else { 1 }
+        app.nudge(seconds)
+        model.nudge(seconds, now)
+      }
+      :wait => {
+        now += 1
+        app.log_one(readings[now])
+      }
+    }
+
+    for tap in Tap.all {
+      expect app.batch.roast.marks.get(tap).map(second => start + second) == model.get(tap)
+    }
+  }
 }

@@ -4,9 +4,11 @@ import extra/tui
 import server/scenarios {
   HostProcess, main_host, read_file, run_command, start_command, write_file,
 }
-import ./reading
+import ./reading { Reading }
 import ./roast { Roast }
-import ./samples { at_time, day, finished, healthy, log_by_time_of_day, logged, marked, straight }
+import ./samples {
+  at_time, day, finished, healthy, log_by_time_of_day, logged, marked, quick, straight,
+}
 
 fn screen(program: HostProcess) -> Text {
   var pane = tui.Pane.new(80, 24, 0)
@@ -315,12 +317,17 @@ test "it says so if there's no terminal" with scenarios {
   })
 }
 
-// The program with --all-day, and the lines of its log.
+// The program, usually with --all-day, and the lines of its log.
 type Day { program: HostProcess, lines: List<Text> }
 
-fn Day.start(log: Str = log_by_time_of_day(day()), options: Str = "") -> Day {
+fn Day.start(
+  log: Str = log_by_time_of_day(day()),
+  options: Str = "",
+  is_all_day: Bool = true,
+) -> Day {
   write_file("beans.csv", "")
-  program = start_command("beans.csv --all-day -t 200 -p 20% {options}", has_terminal: true)
+  all_day = if is_all_day { "--all-day" } else { "" }
+  program = start_command("beans.csv {all_day} -t 200 -p 20% {options}", has_terminal: true)
   Day { program, lines: log.lines().map(line => "{line}\n") }
 }
 
@@ -480,5 +487,53 @@ test "a day's log can be replayed, and its batches marked" with scenarios {
     program.type_text("b")
     _ = tasks.sleep(12s)
     expect screen(program).starts_with("2:00 ") and screen(program).contains("Low point    1:20")
+  })
+}
+
+// Roasts a batch whose yellowing is missed, with c at 7:00 and t at 9:00. With --all-day, the log
+// holds 210° for two minutes first. Returns the second in the log that's the batch's 0:00 too.
+fn miss_yellowing(is_all_day: Bool) -> (Day, Size) {
+  write_file("best.json", marked(straight(), 300, 480, 640).to_json())
+  start = if is_all_day { 120 } else { 0 }
+  batch = quick().map(each => Reading { ..each, second: start + each.second })
+  today = Day.start(log_by_time_of_day(day(0)[..start] + batch), "-f best.json", is_all_day)
+  if is_all_day { _ = today.at(start, "b") }
+  _ = today.at(start + 420, "c")
+  _ = today.at(start + 540, "t")
+  (today, start)
+}
+
+test "a yellowing that's put in, moved or taken back goes in the finished batch's own file"
+    with scenarios {
+  scenarios.run(main, autostart: false, () => {
+    (today, start) = miss_yellowing(each(false, true))
+    before = read_file("roasts/batch-1.json")
+    expect saved("roasts/batch-1.json").marks == marked([], none, 420, 540).marks
+
+    expect today.at(start + 570, "y").contains("Yellowing at 4:16, from the favorite's")
+    expect saved("roasts/batch-1.json").marks == marked([], 256, 420, 540).marks
+    _ = today.at(start + 571, "\x1b[C")
+    expect saved("roasts/batch-1.json").marks == marked([], 257, 420, 540).marks
+
+    expect today.at(start + 572, "u").contains("Finished")
+    expect today.quit() == 0
+    expect read_file("roasts/batch-1.json") == before and read_file("roasts/batch-2.json") is none
+  })
+}
+
+test "it's saved though q or b comes right after" with scenarios {
+  scenarios.run(main, autostart: false, () => {
+    (is_all_day, keys) = each((false, "yq"), (true, "yq"), (true, "ybuq"))
+    (today, _) = miss_yellowing(is_all_day)
+    expect today.quit(keys) == 0 and read_file("roasts/batch-2.json") is none
+    expect saved("roasts/batch-1.json").marks == marked([], 256, 420, 540).marks
+  })
+}
+
+test "once b has closed a batch, y doesn't put its yellowing in" with scenarios {
+  scenarios.run(main, autostart: false, () => {
+    (today, start) = miss_yellowing(true)
+    expect today.at(start + 570, "buy").contains("Press b first")
+    expect today.quit() == 0 and saved("roasts/batch-1.json").marks.yellowing is none
   })
 }
