@@ -2,6 +2,7 @@
 """Runs the built program, $PROGRAM, on a pseudo-terminal, beside a logger."""
 import fcntl
 import json
+import math
 import os
 import pty
 import select
@@ -104,6 +105,27 @@ def copes_with_a_logger_left_on_for_a_day():
     assert len(saved("long/batch-1.json")["curve"]["readings"]) == 86_399
 
 
+def puts_in_a_yellowing_after_a_day():
+    with open("slow.csv", "w") as log:
+        for second in range(86_401):
+            log.write(f"{second},{max(second - 85_400, 0) / 5:.1f}\n")
+
+    favorite = saved(FAVORITE)
+    heats = {each["second"]: each["temperature"] for each in favorite["curve"]["readings"]}
+    reached = 85_400 + math.ceil(5 * heats[favorite["marks"]["yellowing"]])
+
+    with Program("slow.csv", "--favorite", FAVORITE, "--save-in", "missed") as program:
+        program.wait_for("199.8°")
+        program.press("cty")
+        program.wait_for("favorite's")
+        program.press("\x1b[D")
+        program.quit()
+
+    assert os.listdir("missed") == ["batch-1.json"]
+    marks = saved("missed/batch-1.json")["marks"]
+    assert marks["yellowing"] == reached - 1 and marks["first_crack"] >= 86_399, marks
+
+
 def copes_with_a_day_of_dropouts_and_a_slip_of_ctrl_c():
     with open("loose.csv", "w") as log:
         for second in range(86_401):
@@ -161,5 +183,6 @@ def answers_at_once_after_twelve_hours():
 
 follows_the_sample_batch()
 copes_with_a_logger_left_on_for_a_day()
+puts_in_a_yellowing_after_a_day()
 copes_with_a_day_of_dropouts_and_a_slip_of_ctrl_c()
 answers_at_once_after_twelve_hours()
