@@ -5,6 +5,7 @@ import ./finish { Finish, Targets }
 import ./log
 import ./logbook { is_sound, runs_on_but_for_one }
 import ./marks { Marks, Tap }
+import ./missed
 import ./reading { time_text }
 import ./roast { Roast }
 
@@ -96,6 +97,29 @@ pub fn App.put_beans_in(edit self) {
 }
 
 pub fn App.tap(edit self, tap: Tap) {
+  // **A key marks no milestone but its own, and moves none.** So only y puts yellowing in.
+  spec before = old @batch.roast.marks
+  claim every other: Tap {
+    if other != tap or before.get(other) is not none {
+      @batch.roast.marks.get(other) == before.get(other)
+    }
+  }
+
+  // Yellowing is guessed once a later milestone is marked. Until then, it's timed by the clock.
+  claim if before.yellowing is none and @batch.roast.marks.yellowing is some(second) {
+    if before == Marks.new() {
+      second == (old @batch).length()
+    } else {
+      missed.is_guess(old @batch.roast, old @favorite, second)
+    }
+  }
+
+  claim if tap == :yellowing and before != Marks.new() and @batch.roast.marks.yellowing is none {
+    identical(@batch, old @batch) and every each in @batch.roast.curve.readings {
+      not missed.is_guess(@batch.roast, @favorite, each.second)
+    }
+  }
+
   if tap == :yellowing and @batch.roast.marks.is_yellowing_missed() { return @put_in_yellowing() }
 
   @batch.tap(tap) catch refusal {

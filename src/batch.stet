@@ -267,9 +267,26 @@ pub fn Batch.tap(edit self, tap: Tap) {
 pub fn Batch.put_in_yellowing(edit self, favorite: Favorite?) {
   proved require @roast.marks.is_yellowing_missed()
 
+  // **Yellowing goes in at the guess, if there is one.** Otherwise nothing changes.
+  claim if succeeds {
+    @roast.marks.yellowing is some(second)
+      and missed.is_guess(old @roast, favorite, second)
+      and @made == old @made + [Tap.yellowing]
+  } else {
+    identical(self, old self)
+      and every each in @roast.curve.readings { not missed.is_guess(@roast, favorite, each.second) }
+  }
+
+  // **It disturbs nothing that was known.**
+  claim @roast.marks.first_crack == old @roast.marks.first_crack
+    and @roast.marks.tipped == old @roast.marks.tipped
+    and @start == old @start
+    and @number == old @number
+  claim @roast.low_point == old @roast.low_point
+
   second = missed.yellowing(@roast, favorite)
   var marks = copy @roast.marks
-  if not marks.place(:yellowing, second) { panic("the guess is before the later marks") }
+  _ = marks.place(:yellowing, second)  // A guess is never after a later mark.
   @made.push(:yellowing)
   @roast = roast_of(@logbook, @start, marks)
 }

@@ -184,6 +184,20 @@ pub fn Curve.temperature_at(self, second: Second) -> F64? {
 // Returns the least temperature that a reading can have and be as hot as the curve is at this
 // second. As a float, the curve could come out a hair hotter than a reading that's equal to it.
 pub fn Curve.least_as_hot_as_at(self, second: Second) -> Temperature? {
+  claim (result is not none)
+    == (@readings.any(each => each.second <= second)
+      and @readings.any(each => each.second >= second))
+  claim every each in @readings { each.second != second or result == some(each.temperature) }
+
+  // Between two readings, it's on or above the line that joins them, and any less would be below.
+  claim every i in 1..@readings.size {
+    if @readings[i - 1].second < second < @readings[i].second {
+      result is some(heat)
+        and is_up_to_line(@readings[i - 1], @readings[i], second, heat.units)
+        and not is_up_to_line(@readings[i - 1], @readings[i], second, heat.units - 1)
+    }
+  }
+
   next = @readings.partition_point(each => each.second < second)
   after = try @readings.get(next)
   if after.second == second { return after.temperature }
@@ -191,6 +205,11 @@ pub fn Curve.least_as_hot_as_at(self, second: Second) -> Temperature? {
   before = try @readings.get(next - 1)
   rise = (after.temperature - before.temperature).units * (second - before.second)
   before.temperature + Degrees.units(rise.ceil_div(after.second - before.second))
+}
+
+spec fn is_up_to_line(from: Reading, to: Reading, second: Int, hundredths: Int) -> Bool {
+  hundredths * (to.second - from.second)
+    >= from.temperature.units * (to.second - second) + to.temperature.units * (second - from.second)
 }
 
 // Where a straight line through recent readings has got to. The rate is in degrees a minute.

@@ -1,8 +1,8 @@
 // Guesses when the beans turned yellow, if that wasn't marked, from how hot the favorite's were.
-import ./curve { first_reached }
+import ./curve { first_reached, is_first_reached }
 import ./favorite { Favorite }
 import ./marks { in_order }
-import ./reading { Second }
+import ./reading { Reading, Second, Temperature }
 import ./roast { Roast }
 
 pub table NoGuess | message: Str {
@@ -15,6 +15,14 @@ pub table NoGuess | message: Str {
 
 // Returns the second at which the batch first reached the favorite's yellowing temperature.
 pub fn yellowing(batch: Roast, favorite: Favorite?) -> Second {
+  // **One reading never makes a yellowing.** It takes two in a row, and it's the first such pair.
+  claim if succeeds { is_guess(batch, favorite, result) }
+
+  // There's always a guess if such a pair comes by first crack.
+  claim if fails {
+    every each in batch.curve.readings { not is_guess(batch, favorite, each.second) }
+  }
+
   usual = (favorite else fail NoGuess.no_favorite).roast
   marked = usual.marks.yellowing else fail NoGuess.no_yellowing
   heat = usual.curve.least_as_hot_as_at(marked) else fail NoGuess.no_temperature
@@ -24,4 +32,13 @@ pub fn yellowing(batch: Roast, favorite: Favorite?) -> Second {
   second = first_reached(rise, heat) else fail NoGuess.not_reached
   if not in_order(second, batch.marks.first_crack) { fail NoGuess.after_crack }
   second
+}
+
+pub spec fn is_guess(batch: Roast, favorite: Favorite?, second: Int) -> Bool {
+  rise = batch.curve.readings.filter(each => each.second >= (batch.low_point else 0))
+  favorite is some(usual)
+    and usual.roast.marks.yellowing is some(marked)
+    and usual.roast.curve.least_as_hot_as_at(marked) is some(heat)
+    and is_first_reached(rise, heat, second)
+    and second <= (batch.marks.first_crack else second)
 }
