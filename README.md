@@ -14,14 +14,28 @@ That plays a made-up batch at ten times its speed. Press y at about 4:55 and c a
 | Key | |
 |-|-|
 | b | Mark the beans going in, with `--all-day` |
-| y, c, t | Mark yellowing, first crack, and tipping out |
-| Left, Right | Move the last mark a second earlier or later |
+| y, c, t | Mark yellowing, first crack, and tipping out. After c or t, y puts in a missed yellowing |
+| Left, Right | Move the last mark, which is the one that you made most recently, a second earlier or later |
 | u | Take the last mark back |
 | q, Ctrl-C | Quit. If that would lose marks, it asks first, and then either key quits |
 
 - **The log** is a file that your logger writes, with lines such as `95,187.2`, `1:35,187.2` or `0:01:35,187.2`: the time since the beans went in, and the bean temperature. Semicolons, tabs or spaces will do, and further columns are ignored. A reading every second or two is best. When the log starts again, so does the screen.
 - **The targets** are a temperature and a final phase, which is the time from first crack, as `1:45` or as a share of the roast. They default to what the favorite did. Each has its own countdown.
 - **Each batch is saved** when it's tipped out, as roasts/batch-1.json and so on, or in the folder after `--save-in`. Any of them can be the favorite. If one can't be saved, the screen says so, and it's printed when you quit.
+
+## If you miss yellowing
+Press y after first crack or tipping out. Yellowing goes in at the second when the batch first reached the temperature that the favorite had at its own yellowing. Say that was 134°:
+
+| At | Press | |
+|-|-|-|
+| 7:00 | c | Yellowing was missed, so all 7:00 counts as drying |
+| 7:10 | y | "Yellowing at 4:16, from the favorite's temperature." The phases, the chart and the lining up follow |
+| 7:15 | Left twice | It's only a guess, so move it, here to 4:14. Or u takes it back. First crack stays at 7:00 |
+
+- **It takes two readings in a row** that are at least that hot, from the low point on, or from 0:00 if there's none.
+- **It works on a finished batch,** until the next one starts, and updates its file.
+- **It's then the last mark.** u takes the marks back from the newest to the oldest, so to correct first crack or tipping out, take yellowing back first, and press y again afterward.
+- **If it can't be put in,** y says why and changes nothing. It needs a favorite with a yellowing, and a batch that got that hot by first crack.
 
 ## A day's work
 If the logger runs all day, add `--all-day`, and press b each time the beans go in.
@@ -75,9 +89,15 @@ If the logger runs all day, add `--all-day`, and press b each time the beans go 
 - "TIP THE BEANS OUT" is chosen exactly when every target has been met, and never on a forecast.
 
 **The marks stay where they're put.**
-- They're always in order. A tap marks its own milestone at the time on the clock, and is refused only if the clock hasn't started, the screen is waiting for b, or the roast is already past it.
-- Undo takes back the last mark. A nudge moves the last mark, unless it would pass the one before it or the clock. Neither touches another.
+- They're always in order. Apart from a missed yellowing, a tap marks its own milestone at the time on the clock, and is refused only if the clock hasn't started, the screen is waiting for b, or the roast is already past it.
+- Undo takes back the newest mark, and the rest keep the order that they were made in. A nudge moves the newest mark, unless it would pass another mark, 0:00 or the clock. Neither touches another.
 - A request to quit is granted exactly when there are no marks (b's included), the beans are out, or the question is already up. That q and Ctrl-C make that request, and that no other key quits, is only tested.
+
+**A missed yellowing is put in, and disturbs nothing.**
+- Once first crack or tipping out is marked, a tap for a yellowing that has no mark puts it at the first of two readings in a row that are as hot as the favorite's yellowing. That's the first such pair in the curve from the low point on, or from 0:00 if there's none. If there's no such pair by first crack, or no temperature to go by, the batch stays just as it was.
+- The favorite's temperature is its reading at that second, or else exactly on the line between the two around it.
+- Putting yellowing in, moving it or taking it back never changes first crack or tipping out. Putting it in leaves the low point too.
+- No reading and no other tap puts it in. That y is the key for it, what the status line says, and that the batch's file is updated are only tested.
 
 **A batch starts at b.**
 - b is accepted exactly when there's `--all-day`, the clock has started and no roast is under way. Then the second on the log's clock is the batch's 0:00, and no mark carries over. Otherwise the batch stays as it was.
@@ -102,7 +122,7 @@ These are about calls that return. That the program never panics isn't proved.
 - That the keys answer at once after twelve hours of readings, in the built program.
 - That the low point is found, and where. The rate of rise, and how good the stall and temperature forecasts are. All of those have been tried only on made-up roasts.
 - That beans which have stopped rising get a warning, or else a notice that the log is too slow, whatever the gaps between readings.
-- That the parts are joined up rightly. One odd reading is tried at each place in a healthy roast, and at drawn places in the favorite, and has to bring on no milestone or warning. Generated runs of taps have to leave figures on the screen that add up.
+- That the parts are joined up rightly. One odd reading is tried at each place in a healthy roast, and at drawn places in the favorite, and has to bring on no milestone or warning. Generated runs of taps have to leave figures on the screen that add up, and the same marks as a plain model.
 - That dropouts leave no trace in the low point, the warnings, the countdowns or the saved roast. Pairs of them are drawn anywhere in a healthy roast, and checked at each reading.
 - That a temperature forecast which is due is given, or else says "log too slow", at intervals up to a minute.
 - That both finishing times can be read on a screen of 12 by 2 or more, with or without banners, and before or after they've passed.
@@ -115,7 +135,7 @@ These are about calls that return. That the program never panics isn't proved.
 | reading, log, calendar, follower, replay | Getting readings from a log |
 | dropout, curve, low_point, marks, roast | One roast: its trusted readings, milestones and phases |
 | roast_clock, logbook, batch | The roast that's under way |
-| favorite, alignment, stall, finish | Comparing it with the favorite, and the forecasts |
+| favorite, alignment, missed, stall, finish | Comparing it with the favorite, guessing a missed yellowing, and the forecasts |
 | archive | Saving |
 | app, view, chart, plot, figures, countdown, main | The screen, its keys and the command line |
 | written | For proofs: reading numbers back from the table's text |
