@@ -206,9 +206,11 @@ fn Model.get(self, tap: Tap) -> Int? { @marks.first_where(mark => mark.0 == tap)
 fn Model.is_in_order(self) -> Bool { Tap.all.filter_map(tap => @get(tap)).is_sorted() }
 
 fn Model.tap(edit self, tap: Tap, now: Int) {
+  // The newest reading isn't trusted until the next one comes.
+  last_trusted = min(@get(:tipped) else now, now - 1)
   if @marks.all(mark => Int(mark.0) < Int(tap)) {
     @marks.push((tap, now))
-  } else if tap == :yellowing and @get(tap) is none and (@get(:tipped) else now - 1) >= 257 {
+  } else if tap == :yellowing and @get(tap) is none and last_trusted >= 257 {
     @marks.push((tap, 256))
     if not @is_in_order() { _ = @marks.pop() }
   }

@@ -720,6 +720,12 @@ test "if it can't be put in, y says why and changes nothing" {
   expect times_in(screen, ["Drying"]) == time_text(crack) and bench.app.batch == batch
 }
 
+test "a reading that isn't trusted yet doesn't count, though the beans are out" {
+  var bench = Bench.new(quick(), usual())
+  expect bench.at(257, "ty").contains("hasn't reached")
+  expect milestones_in(bench.at(258, "y")) == "1:20 4:16 - 4:17"
+}
+
 test "before first crack, y takes the time on the clock, though there's a favorite" {
   var bench = Bench.new(quick(), usual())
   screen = bench.at(270, each("y", "cuy"))
