@@ -68,54 +68,58 @@ If the logger runs all day, add `--all-day`, and press b each time the beans go 
 - **An unfinished roast isn't saved.** Editing a line of the log ends the batch, and its marks go with it. So they do if a signal from outside stops the program.
 
 ## What's proved
+Each rule is in bold, and under it is the part that's proved. Three gaps are common to them all:
+- The proofs begin after the log's text has been read, and they're about what a tap, an undo or a nudge does. Reading the text, which key does what, and how the screen is laid out are only tested.
+- Where a proof needs the log's times to go forward, that means the whole log, with at most one line a second. With `--all-day`, a wild time in the morning leaves the later batches only tested too.
+- That the program never panics isn't proved.
+
 **The phases add up.**
-- The three lengths add up to the whole roast, to the second, for the batch and for the favorite. Once the roast has begun, their percentages add up to 100. Both hold for the figures as they're written in the table's rows. Putting those rows on the screen is only tested.
+- In the table, the three lengths add up to the whole roast, to the second, for the batch and for the favorite. Once the roast has begun, their percentages add up to 100.
 
-**A dropout stays out of the curve.** These are for a log whose times go forward.
-- No reading of a dropout is in the batch's curve, while it lasts or afterward, if it ends within 30° of where it began. That's unless the good reading before it was itself a step of over 15° from the line before. Other dropouts, dropouts with a wild time and the favorite's are only tested.
-- A log with no dropout loses no reading to this. All that's held back is a jump of over 30° at its end, until that has lasted over ten seconds and one more reading has come. That the good readings around a dropout are kept is only tested.
+**A dropout stays out of the curve.** This is proved for a log whose times go forward.
+- No reading of a dropout is in the batch's curve, while it lasts or afterward, if the good readings on each side are within 30° of each other, and the one before wasn't itself a step of over 15°. Other dropouts, and the favorite's, are only tested.
+- If a log has no dropout, none of its readings is thrown out as one. A jump of over 30° is only held back until it has lasted over ten seconds and one more reading has come. That the good readings around a dropout are kept is only tested.
 
-**One wild reading triggers nothing.**
-- A batch's curve is always made from its logged readings, less the dropouts and what's held back, by a filter that lets no wild one through (NOTES.md says what counts as wild). Of those, the filter always keeps a reading that's later than all before it and lies between its neighbors. If the times go forward, no reading is lost before these two steps, and all that they keep is in the curve from when the beans go in until they're out.
-- If there's a low point, the curve still shows its fall and rise without any one of its readings.
-- If there's a stall warning, the forecast still sees the stall, at least as soon, without any one reading of the last minute, or any one of the favorite's. That's from the same second and the same place in the favorite. That one reading can't move that place is only tested.
-- The target temperature is reached exactly when two readings in a row of the climb are hot enough, and its time is that of the first such pair.
-- If the log's times go forward except for one, no new batch starts and the marks stay. That's for lines that are added to the log. That a real new batch is noticed, and that a file which is being rewritten isn't taken for one, is only tested.
-- The roast's clock is always between what any two of the last three readings say. The time that's shown and marked is only later than that if a mark or two readings say so.
+**One wild reading triggers nothing.** What's proved is that the reading itself isn't used. A wild reading or a dropout still leaves a gap in the curve, and that can bring on a brief false stall warning (see REVIEWS.md).
+- No wild reading is in a batch's curve. NOTES.md says what counts as wild: two bad readings that are close together and agree don't.
+- If the log's times go forward, each reading of the roast that lies between its neighbors is in the curve, unless it's taken for a dropout or held back.
+- If there's a low point, the curve shows a fall and a rise without any one of its readings. Where the low point is put is only tested.
+- If there's a stall warning, the forecast still sees the stall, at least as soon, without any one reading of the curve's last minute, or any one of the favorite's. That one reading can't change which part of the favorite it's compared with is only tested.
+- The target temperature is reached exactly when two readings in a row are hot enough, from the low point on, or from the earliest mark if there's none. Its time is that of the first such pair.
+- If all but one of the log's times go forward, adding its lines starts no new batch, and the marks stay. That a real new batch is noticed, and that a file which is being rewritten isn't taken for one, is only tested.
+- One wild time can't move the roast's clock, which is always between what any two of the last three readings say. The time that's shown and marked is only later than that if a mark or two readings say so.
 
 **Both finishing times are shown.**
-- At any moment, the main part of the screen draws each finishing time that's known, in a row that's no wider than it is. That takes seven columns more than the time itself, so 12 for 10:20. That the layout leaves room for those rows is only tested.
-- From first crack, the final phase's time is the first second that meets its target. Before that, it's counted from when first crack is expected, which is never in the past.
-- "TIP THE BEANS OUT" is chosen exactly when every target has been met, and never on a forecast.
+- Each finishing time that's known is written in a row that fits, on a screen that's seven columns wider than the time itself, so 12 for 10:20. That the screen has room for both rows, and the time left beside them, are only tested.
+- From first crack, the final phase's time is the first second that meets its target. Before that, if the favorite has a first crack, it's counted from when the batch's is expected, which is never in the past.
+- The call is "TIP THE BEANS OUT" exactly when there's a target and every target has been met, and never on a forecast.
 
 **The marks stay where they're put.**
-- They're always in order. Apart from a missed yellowing, a tap marks its own milestone at the time on the clock, and is refused only if the clock hasn't started, the screen is waiting for b, or the roast is already past it.
+- They're always in order. Apart from a missed yellowing, a tap marks its own milestone at the time on the clock. It's refused only if the clock hasn't started, the screen is waiting for b, or that milestone or a later one is marked.
 - Undo takes back the newest mark, and the rest keep the order that they were made in. A nudge moves the newest mark, unless it would pass another mark, 0:00 or the clock. Neither touches another.
-- A request to quit is granted exactly when there are no marks (b's included), the beans are out, or the question is already up. That q and Ctrl-C make that request, and that no other key quits, is only tested.
+- A request to quit is granted exactly when there are no marks (b counts as one), the beans are out, or the question is already up.
 
 **A missed yellowing is put in, and disturbs nothing.**
-- Once first crack or tipping out is marked, a tap for a yellowing that has no mark puts it at the first of two readings in a row that are as hot as the favorite's yellowing. That's the first such pair in the curve from the low point on, or from 0:00 if there's none. If there's no such pair by first crack, or no temperature to go by, the batch stays just as it was.
-- The favorite's temperature is its reading at that second, or else exactly on the line between the two around it.
-- Putting yellowing in, moving it or taking it back never changes first crack or tipping out. Putting it in leaves the low point too.
-- No reading and no other tap puts it in. That y is the key for it, what the status line says, and that the batch's file is updated are only tested.
+- After first crack or tipping out, a tap for a missed yellowing puts it where two readings in a row were first as hot as the favorite's yellowing, at the first of the two. It looks from the low point on, or from 0:00 if there's none. If that didn't happen by first crack, or there's no temperature to go by, the batch stays just as it was.
+- The favorite's temperature is its reading at that second, or else on the straight line between the two around it.
+- Putting yellowing in, moving it or taking it back never changes first crack or tipping out. Putting it in doesn't change the low point either.
+- No reading and no other tap puts it in. What the status line says, and that the batch's file is updated, are only tested.
 
 **A batch starts at b.**
 - b is accepted exactly when there's `--all-day`, the clock has started and no roast is under way. Then the second on the log's clock is the batch's 0:00, and no mark carries over. Otherwise the batch stays as it was.
-- While it's the last mark, undo takes it back, and a nudge moves it unless it would pass the clock, or go before the first trusted reading or the previous batch's tipping out. No other tap, undo or nudge moves it.
-- A batch's curve has no reading from before b or after tipping out. While the screen waits, there's no low point and no finishing time. Between batches, the row of alerts has no stall warning and no call to tip out.
-- When b closes a finished batch, that's kept as it stood. Handing it over for saving is only tested.
+- While b is the last mark, undo takes it back, and a nudge moves it unless it would pass the clock, or go before the first trusted reading or the previous batch's tipping out. No other tap, undo or nudge moves it.
+- A batch's curve has no reading from before b or after tipping out. While the screen waits, there's no low point and no finishing time. Between batches, there's no stall warning and no call to tip out.
+- When b closes a finished batch, that's kept as it stood. That it then gets saved is only tested.
 - A time of day is put on the right day if two of the last three times were in the hour before it, so one wild time doesn't change the day. The log's first three lines, and longer gaps, are only tested.
 
 **The favorite lines up.**
-- Its low point, yellowing and first crack line up exactly with the batch's, unless two of the batch's are in the same second. The same holds from the favorite's side, and time never runs backward in either direction.
-- First crack is expected at the favorite's pace from the last milestone that they share, or later if an unmarked milestone is taken to come now. Which of those applies is only tested.
+- The low point, yellowing and first crack line up exactly, wherever both roasts have them, unless two of one roast's are in the same second. As it's lined up at any one moment, the favorite never runs backward.
+- First crack is expected at the favorite's pace from the last milestone that they share, or later if the batch is overdue for a milestone, which is then taken to come now. When one counts as overdue is only tested.
 
 **A saved roast doesn't replace another.**
 - Saving writes only to a free name, or to a file whose contents it has just checked. That it checks them against what it last saved there is only tested, and so is taking turns with another roaster. A different program could still write in the instant after the last check.
 - Saving asks to wait no more than half a second at a time for another roaster. A disk that hangs still holds up the screen.
-- A roast that's been handed over for saving is kept until it's flagged as saved, whatever fails. That the flag means it's on the disk is only tested.
-
-These are about calls that return. That the program never panics isn't proved.
+- Once saving has been given a roast, it keeps it until it counts it as saved, whatever fails. That the roast is then really on the disk is only tested.
 
 ## What's only tested
 - That a batch's milestones, warnings, countdowns and saved roast are the same wherever in the day it falls. A roast is run alone, and again at a drawn time after drawn readings, wild times and keys, and the two are compared at each reading.
@@ -123,7 +127,7 @@ These are about calls that return. That the program never panics isn't proved.
 - That the low point is found, and where. The rate of rise, and how good the stall and temperature forecasts are. All of those have been tried only on made-up roasts.
 - That beans which have stopped rising get a warning, or else a notice that the log is too slow, whatever the gaps between readings.
 - That the parts are joined up rightly. One odd reading is tried at each place in a healthy roast, and at drawn places in the favorite, and has to bring on no milestone or warning. Generated runs of taps have to leave figures on the screen that add up, and the same marks as a plain model.
-- That dropouts leave no trace in the low point, the warnings, the countdowns or the saved roast. Pairs of them are drawn anywhere in a healthy roast, and checked at each reading.
+- That dropouts bring on no low point, warning or call to tip out, and aren't in the saved roast. Pairs of them are drawn anywhere in a healthy roast from a probe with no noise, and checked at each reading.
 - That a temperature forecast which is due is given, or else says "log too slow", at intervals up to a minute.
 - That both finishing times can be read on a screen of 12 by 2 or more, with or without banners, and before or after they've passed.
 - That every finished batch is saved or else printed, through corrections, new batches and a full disk, and that roasters who save at once don't replace each other.
