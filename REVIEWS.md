@@ -34,3 +34,34 @@ These follow the rules as they're written, or are gaps that README.md or NOTES.m
 7. **Should an edit of the log lose the marks?** Adding a comment at the top in mid-roast starts a new batch with the same readings and no marks.
 8. **Should y refuse a guess that isn't on the way up?** A batch that falls only from 210° to 204° has no low point, so yellowing goes in at 0:01, at 210°, and the target temperature counts as reached from then. A batch whose low point is 137°, above the favorite's 134°, gets its yellowing at the low point, and one Left then takes the low point away.
 9. **Should one wild reading be able to hide the low point of a slow log?** With a healthy roast read every 15 seconds, a first line of `0,0` left it with none, where the clean log had 1:22.
+
+## 2027-01-09, of 9a2f318
+A second review of the same code, so the bugs and gaps above still stand. I looked where the first didn't, all in the built program: stall warnings from a sound probe, favorites of a different shape from the batch, slow loggers' roasts as favorites, a logger's clock that changes in mid-roast, odd options and save folders, a log that's renamed, rewritten or relinked while it's followed, Ctrl-Z, SIGTERM with a roast unsaved, pasted text and stray escape codes, and 60 runs of random lines, keys and screen sizes. Nothing panicked, and no finished roast went missing.
+
+Below, "the ticket's batch" is `max(210 - 1.5t, 90 + (t - 80) / 4)`, read every second, which rises a steady 15° a minute. Run `tmp/main log.csv` with the options given, and add the lines as they come due.
+
+### Bugs, worst first
+**1. A healthy batch gets a stall warning where the favorite sped up.** None of these logs has a wild reading or a dropout.
+
+| The batch | `--favorite` | What the program showed |
+|-|-|-|
+| The ticket's batch, with no key | samples/favorite.json | "STALL COMING in about 0:20" at 2:20, under a headline of +15.0°/min, and a warning until 2:35 |
+| The same, but rising 6° a minute from 1:20 | samples/favorite.json | "STALLED: the beans have stopped rising" at 2:21, under +6.0°/min, and a warning until 2:43 |
+| The readings of samples/favorite.json, with y at 4:26 and c at 7:56 | samples/beans.csv, saved with marks at 294, 510 and 700 seconds | "STALL COMING" from 9:26 to 9:44, as near as 0:35, with the beans rising over 6° a minute and passing the target temperature |
+
+The right answer is no warning. The first two batches haven't slowed at all, and the favorite is rising 20° a minute there. In the third, the favorite's dip is over and both are rising well. With no favorite, the first and third get no warning at those times. A roaster who believes it adds heat to a good batch, in the third case just before tipping out.
+
+**2. "STALLED: the beans have stopped rising" is shown while they rise 5° a minute.** Use the ticket's batch until 6:40, and then have it rise a steady 5° a minute, as when the heat is turned down. Give no options, and press no key. The red banner is up from 7:06 to 7:17, directly under a headline that says +5.0 to +5.6°/min. NOTES.md and README.md say that a stall is a degree a minute or less, and this batch never rises less than five. "STALL COMING" is a fair forecast here, but saying that the beans have stopped is false.
+
+**3. A slow logger's roast is saved, and then refused as a favorite.** Log `max(210 - 1.5t, 90 + (t - 80) / 5)` every 20 seconds, and press t at 10:15. Let the log run on, falling 2° a second from then, and quit. `--favorite roasts/batch-1.json` exits with 1 and "can't use that favorite: it has no readings from its last half minute". It should be accepted: README.md says that any saved batch can be the favorite, and this log has a good reading at 10:00, of 194°. The file ends at 9:40. It's the same every 30 seconds with t at 10:05. At 10 and 15 seconds, my runs were accepted. Unlike gap 5 above, the log never stopped and t wasn't late.
+
+**4. Tipping out has no temperature unless it falls on a reading.** Log the ticket's batch every 2 seconds, press t at 9:01, and let the log run on. The table says "Tipped out 9:01" and nothing more, though there are readings at 9:00 and 9:02. After Left, it says "9:00 205°". It should give about 205° for both, since that's the figure to compare with the favorite's. With a 2-second logger, which README.md recommends, that's every other second.
+
+### For the owner to decide
+These go on from the nine above, and I saw each one.
+
+10. **Should the screen say when the logger's clock is put back in mid-roast?** With `--all-day --temperature 200`, I put the times back 90 seconds at 8:00 in the ticket's batch. The screen stayed at 189.5° and +15.0°/min, with no notice, while the beans passed 200°. By the time it called them out, they were over 210°.
+11. **Should a leap in the logger's clock be able to call the beans out?** A logger with a 12-hour clock goes from 12:59:59 to 1:00:00 every day, and that's taken as the next day. With `--all-day --final-phase 1:45`, 24 seconds after c, the roast's clock said 728:24 and the screen said "TIP THE BEANS OUT".
+12. **Should the first tipping-out time be recoverable?** After t at 9:00, a slip of u five minutes later, and t to put it right, the batch's only file says 14:00. The way back is 300 presses of Left, if you remember the time. Correcting first crack on a finished batch also means taking t back.
+13. **Should a small fault in the first plunge fix the low point for good?** With the ticket's batch 15° too cold for seconds 10 to 12, the low point is 0:10 at 180°, and stays so after the real one at 1:20. "STALLED" is up at 1:14.
+14. **Should a batch with no low point and no mark be told that it's past the target?** With a probe that starts cold, `20 + t / 2`, and `--temperature 200`, the countdown still says "too early" at 219°, and there's no call.
