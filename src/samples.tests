@@ -1,6 +1,7 @@
 // Made-up roasts for the tests.
 import random
 import ./curve { Curve }
+import ./log { parse }
 import ./marks { Marks }
 import ./reading { Degrees, Reading, Second, Temperature }
 import ./roast { Roast }
@@ -69,6 +70,21 @@ pub fn quick() -> List<Reading> {
     second => reading_at(second, max(210.0 - 1.5 * F64(second), 70.0 + 0.25 * F64(second))),
   )
 }
+
+// The same again, but it rises by this many degrees a minute.
+pub fn rising_at(rate: F64, interval: Int = 1) -> List<Reading> {
+  List.filled_by(660 / interval + 1, i => {
+    second = F64(i * interval)
+    reading_at(i * interval, max(210.0 - 1.5 * second, 90.0 + rate * (second - 80.0) / 60.0))
+  })
+}
+
+const sample_log_file: [u8] = embed "../samples/beans.csv"
+const sample_favorite_file: [u8] = embed "../samples/favorite.json"
+
+pub fn sample_log() -> List<Reading> { parse(sample_log_file).readings }
+
+pub fn sample_favorite() -> Roast { Roast.from_json(sample_favorite_file) }
 
 pub fn at_time(hours: Int, minutes: Int, seconds: Int) -> Int {
   3600 * hours + 60 * minutes + seconds

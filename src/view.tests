@@ -5,7 +5,7 @@ import ./log
 import ./reading { Reading, parse_time }
 import ./samples {
   at_time, day, finished, healthy, log_by_time_of_day, logged, marked, overwritten, quick,
-  reading_at, saved_unfiltered, stalling, straight,
+  reading_at, rising_at, sample_favorite, sample_log, saved_unfiltered, stalling, straight,
 }
 
 const left = "\x1b[D"
@@ -743,4 +743,18 @@ test "only y puts it in" {
   _ = bench.at(420, "c")
   _ = bench.at(540, "t{left}{right}")
   expect milestones_in(bench.at(600)) == "1:20 - 7:00 9:00"
+}
+
+test "a steady batch gets no stall warning where the sample favorite sped up" {
+  (rate, last) = each((15.0, 540), (6.0, 300))
+  var bench = Bench.new(rising_at(rate), Favorite.of(sample_favorite()))
+  bench.run_calmly(0, last)
+}
+
+test "nor does a batch that's about to be tipped out, where the favorite came out of a dip" {
+  favorite = Favorite.of(marked(sample_log(), 294, 510, 700))
+  var bench = Bench.new(sample_favorite().curve.readings, favorite)
+  _ = bench.at(266, "y")
+  _ = bench.at(476, "c")
+  for second in 540..=600 { expect not bench.at(second).contains("STALL") }
 }
