@@ -1,6 +1,6 @@
 import ./favorite { Favorite }
 import ./reading { Temperature }
-import ./samples { Shape, finished, healthy, logged, marked, stalling }
+import ./samples { Shape, finished, healthy, logged, marked, rising_at, stalling }
 
 // The rate dips after first crack, and then recovers.
 const dipping: Shape = healthy[..7] + [(490, 8.7), (520, 3.5), (560, 6.0), (720, 4.0)]
@@ -86,6 +86,22 @@ test "a batch that's too slow to get through the favorite's dip is warned before
   slow: Shape = healthy[..6] + [(400, 5.0), (720, 5.0)]
   expect warning_at(480, logged(slow), none) is none
   expect warning_at(480, logged(slow), favorite_like(dipping)) is not none
+}
+
+type Rate = Int where 2 <= it <= 30
+
+// The favorite's rate is drawn every 100 seconds, so it speeds up and slows down anywhere.
+test "a steady batch is never warned if it's fast enough to get through the favorite's worst dip" (
+  rates: [Rate; 6],
+) {
+  shape = healthy[..4] + List.filled_by(rates.size, i => (120 + 100 * i, F64(rates[i])))
+  var worst_dip = 0
+  for i, rate in rates {
+    for later in rates[i..] { worst_dip = max(worst_dip, rate - later) }
+  }
+
+  log = rising_at(F64(worst_dip + 2), interval: 5)
+  expect first_warning(log, favorite_like(shape)) is none
 }
 
 test "one reading that's off by any amount gives no warning" (age: u8, error: Temperature) {
