@@ -22,6 +22,7 @@ None.
 - Temperatures and thresholds are in the log's own scale.
 - The target final phase is a length or a share of the roast.
 - A stall is a rise of a degree a minute or less, and it's looked for a minute ahead. Its windows are 30 seconds, however noisy or slow the probe is.
+- A batch is expected to slow down as much as the favorite does in the next minute, even if the favorite has only just sped up. It has lost nothing by not speeding up where the favorite did.
 - A logger slower than 15 seconds gets no rate of rise and no temperature forecast.
 - A dropout is a run of readings whose first and last are at most ten seconds apart. Each is over 30 degrees hotter than both the last good reading before the run and the first one after it, or over 30 degrees colder than both. The curve is made as though those lines weren't in the log, so the gap that they leave counts like any other.
 - Readings that may yet prove to be a dropout aren't used until the log settles it. Meanwhile the screen keeps its last good figures, the clock runs, and taps are timed as usual. A jump is believed at the reading after the one that makes it too long, in case that one's time is wild.

@@ -3,6 +3,7 @@
 // Every roast slows down, and many dip around first crack and recover. So the forecast expects the
 // rate to change as the favorite's did from the matching place, and to go on losing whatever the
 // batch has lately been losing beyond that. With no favorite, it just extends the recent fall.
+// A batch has lost nothing by not speeding up where the favorite did.
 import ./curve { covers, rate_window, rough_trend }
 import ./favorite { Guide }
 import ./reading { Reading, Second }
@@ -18,11 +19,11 @@ const step = 5
 // The favorite's readings around the place that matches the present, and the time of its peak.
 data Stretch { readings: List<Reading> = [], place: Int = 0, end: Second = 0 }
 
-// How the favorite's rate changed over the window before this place, and from here to each step
-// ahead, starting with no change at 0.
-data Usual { behind: F64, ahead: [F64; horizon / step + 1] }
+// How far the favorite's rate fell over the window before this place, if it did, and how it changed
+// from here to each step ahead, starting with no change at 0.
+data Usual { fall: F64, ahead: [F64; horizon / step + 1] }
 
-const steady = Usual { behind: 0.0, ahead: [0.0; horizon / step + 1] }
+const steady = Usual { fall: 0.0, ahead: [0.0; horizon / step + 1] }
 
 // Returns about how many seconds away a stall is, or 0 if the beans have stalled.
 pub fn warning(roast: Roast, guide: Guide?) -> Size? {
@@ -113,7 +114,7 @@ fn Stretch.rate_after(self, seconds: Int) -> F64? {
 
 fn Stretch.usual(self) -> Usual? {
   here = try @rate_after(0)
-  var usual = Usual { ..steady, behind: here - try @rate_after(-rate_window) }
+  var usual = Usual { ..steady, fall: max(try @rate_after(-rate_window) - here, 0.0) }
   for i, edit change in usual.ahead { change = try @rate_after(i * step) - here }
   usual
 }
@@ -170,7 +171,7 @@ fn forecast(readings: [Reading], now: Second, stretch: Stretch) -> Size? {
   before = try rough_trend(readings, now - rate_window)
 
   // A noisy probe gets the benefit of the doubt.
-  loss = usual.behind - (recent.rate - before.rate) - (recent.doubt + before.doubt)
+  loss = before.rate - recent.rate - usual.fall - (recent.doubt + before.doubt)
   loss_each_second = max(loss, 0.0) / F64(rate_window)
   for i, change in usual.ahead {
     // A measured rate belongs to the middle of its window, so the loss runs from there.
