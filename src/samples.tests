@@ -3,7 +3,7 @@ import random
 import ./curve { Curve }
 import ./log { parse }
 import ./marks { Marks }
-import ./reading { Degrees, Reading, Second, Temperature }
+import ./reading { Degrees, Reading, Second, Temperature, as_float }
 import ./roast { Roast }
 
 // Pairs of a second and the rate of rise at that second, in degrees a minute.
@@ -116,6 +116,20 @@ pub fn overwritten(take log: List<Reading>, first: Size, temperatures: [Int]) ->
   }
 
   log
+}
+
+// The probe reads this temperature from the first second to the last.
+pub fn out_between(take log: List<Reading>, first: Int, last: Int, heat: Temperature) -> List<Reading> {
+  for edit each in log {
+    if first <= each.second <= last { each.temperature = heat }
+  }
+
+  log
+}
+
+// As a probe with no decimals reads them. It rounds down, after adding the offset.
+pub fn in_whole_degrees(readings: [Reading], offset: F64 = 0.0) -> List<Reading> {
+  readings.map(each => reading_at(each.second, (as_float(each.temperature) + offset).floor()))
 }
 
 pub fn marked(

@@ -4,8 +4,9 @@ import ./finish { Targets }
 import ./log
 import ./reading { Reading, parse_time }
 import ./samples {
-  at_time, day, finished, healthy, log_by_time_of_day, logged, marked, overwritten, quick,
-  reading_at, rising_at, sample_favorite, sample_log, saved_unfiltered, stalling, straight,
+  at_time, day, finished, healthy, in_whole_degrees, log_by_time_of_day, logged, marked,
+  out_between, overwritten, quick, reading_at, rising_at, sample_favorite, sample_log,
+  saved_unfiltered, stalling, straight,
 }
 
 const left = "\x1b[D"
@@ -757,4 +758,19 @@ test "nor does a batch that's about to be tipped out, where the favorite came ou
   _ = bench.at(266, "y")
   _ = bench.at(476, "c")
   for second in 540..=600 { expect not bench.at(second).contains("STALL") }
+}
+
+test "a dropout or a wild reading brings no stall warning to a slow roast in whole degrees" {
+  var bench = Bench.new(
+    each(
+      out_between(in_whole_degrees(rising_at(3.0, interval: 2)), 168, 178, 0),
+      out_between(in_whole_degrees(rising_at(2.4, interval: 4)), 276, 276, 999),
+    )
+  )
+  bench.run_calmly(0, 660)
+}
+
+test "nor to the sample batch in whole degrees" {
+  var bench = Bench.new(out_between(in_whole_degrees(sample_log(), 0.5), 660, 662, 999))
+  bench.run_calmly(660, 700)
 }
