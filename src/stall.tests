@@ -1,6 +1,9 @@
 import ./favorite { Favorite }
 import ./reading { Temperature }
-import ./samples { Shape, finished, healthy, logged, marked, rising_at, stalling }
+import ./samples {
+  Shape, finished, healthy, in_whole_degrees, logged, marked, out_between, rising_at,
+  sample_favorite, stalling,
+}
 
 // The rate dips after first crack, and then recovers.
 const dipping: Shape = healthy[..7] + [(490, 8.7), (520, 3.5), (560, 6.0), (720, 4.0)]
@@ -155,4 +158,76 @@ test "one low reading doesn't send the favorite back to its dip, and so bring ba
   expect not is_warned_with_crack_missed(618, log, favorite)
   log[308].temperature -= 1
   expect not is_warned_with_crack_missed(618, log, favorite)
+}
+
+type Interval = Int where 1 <= it <= 10
+type Onset = Int where 60 <= it <= 400
+type Span = Int where 0 <= it <= 10
+
+// One wild reading, or a dropout. A line that has a wild time, or can't be read, is just missing.
+data Fault { onset: Onset, span: Span, kind: Kind }
+type Kind = cold | hot | missing
+
+fn Fault.spoil(self, log: [Reading]) -> List<Reading> {
+  first = log.first_where(each => each.second >= @onset)?.second else panic("the log is too short")
+  match @kind {
+    :cold => out_between(log, first, first + @span, 0)
+    :hot => out_between(log, first, first + @span, 999)
+    :missing => log.filter(each => not (first <= each.second <= first + @span))
+  }
+}
+
+// It rises by 1.2° to 6.3° a minute, in whole degrees, so a warning is often a close call.
+fn slow_roast(speed: u8, interval: Int) -> List<Reading> {
+  in_whole_degrees(rising_at(1.2 + F64(speed) / 50.0, interval), F64(speed % 7) / 7.0)
+}
+
+fn is_no_sooner(warned: Size?, usual: Size?) -> Bool {
+  if warned is some(seconds) { usual is some(sooner) and sooner <= seconds } else { true }
+}
+
+// While readings are held back, the screen is still at its last good one.
+fn expect_none_brought_on(sound: [Reading], fault: Fault, favorite: Favorite?) {
+  spoiled = fault.spoil(sound)
+  for line in spoiled.filter(each => fault.onset <= each.second <= max(fault.onset + 90, 280)) {
+    warned = warning_at(line.second, spoiled, favorite)
+    if warned is none { continue }
+
+    trusted = marked(spoiled.filter(each => each.second <= line.second)).curve.readings
+    next = sound.first_where(each => each.second > trusted[trusted.size - 1].second)
+    expect next is some(then) and is_no_sooner(warned, warning_at(then.second, sound, favorite))
+  }
+}
+
+test "readings that are left out never bring on a warning, or make one more urgent" (
+  speed: u8,
+  interval: Interval,
+  fault: Fault,
+) {
+  favorite = each(none, Favorite.of(sample_favorite()))
+  expect_none_brought_on(slow_roast(speed, interval), fault, favorite)
+}
+
+test "nor do any that were left out of the favorite" (speed: u8, interval: Interval, fault: Fault) {
+  usual = in_whole_degrees(logged(healthy, interval: interval))
+  (sound, spoiled) = (Favorite.of(finished(usual)), Favorite.of(finished(fault.spoil(usual))))
+  log = rising_at(2.0 + F64(speed) / 50.0, interval: 5)
+  for now in max(fault.onset - 60, 140)..=max(fault.onset + 70, 270) by 10 {
+    expect is_no_sooner(warning_at(now, log, spoiled), warning_at(now, log, sound))
+  }
+}
+
+type Period = Int where 3 <= it <= 30
+
+test "beans that have stalled or are cooling are warned, though wild readings keep coming" (
+  interval: Interval,
+  period: Period,
+) {
+  shape = each(stalling, stalling[..7] + [(543, -8.0), (720, -8.0)])
+  var log = logged(shape, interval: interval)
+  if each(false, true) { log = in_whole_degrees(log) }
+  for at in period..log.size by period { log[at].temperature = 999 }
+
+  favorite = each(none, Favorite.of(sample_favorite()))
+  expect log.any(each => 600 <= each.second <= 630 and warning_at(each.second, log, favorite) == 0)
 }
