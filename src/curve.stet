@@ -6,7 +6,7 @@ import ./dropout
 import ./reading { Degrees, Reading, Second, Temperature, as_float }
 
 // How far a reading may stray outside its neighbors and still pass for the probe's usual noise.
-const noise: Degrees = 1
+pub const noise: Degrees = 1
 
 // The rate of rise is measured over this many seconds.
 pub const rate_window = 30
@@ -218,7 +218,16 @@ pub data Trend {
   rate: F64,
   // The standard error of the rate, from how the readings scatter about the line.
   doubt: F64,
+  // How far the rate could be off either way, because some of the readings are guesses.
+  leeway: F64,
 }
+
+// Stands for a missing reading, which may have been this many degrees hotter or colder.
+pub data Guess { reading: Reading, leeway: F64 }
+
+pub fn Trend.least_rate(self) -> F64 { @rate - @leeway }
+
+pub fn Trend.most_rate(self) -> F64 { @rate + @leeway }
 
 pub fn Curve.trend_at(self, second: Int) -> Trend? { trend(@readings, second) }
 
@@ -234,7 +243,8 @@ pub fn covers(readings: [Reading], second: Int, seconds: Int) -> Bool {
 }
 
 // Fits a line by least squares to the window that ends at this second. It takes two readings.
-pub fn rough_trend(readings: [Reading], second: Int) -> Trend? {
+// If some of them are guesses, the doubt is the most that the real ones could have given.
+pub fn rough_trend(readings: [Reading], second: Int, guesses: [Guess] = []) -> Trend? {
   window = during(readings, second - rate_window, second)
   if window.size < 2 { return none }
 
@@ -253,8 +263,18 @@ pub fn rough_trend(readings: [Reading], second: Int) -> Trend? {
   scatter = window.sum(
     each => (as_float(each.temperature) - temperature - slope * F64(each.second - second)).powi(2)
   )
-  doubt = if window.size == 2 { 0.0 } else { (scatter / (count - 2.0) / spread).sqrt() * 60.0 }
-  Trend { temperature, rate: slope * 60.0, doubt }
+
+  var tilt = 0.0, unseen_scatter = 0.0
+  for guess in guesses {
+    age = second - guess.reading.second
+    if not (0 <= age <= rate_window) { continue }
+    tilt += (F64(-age) - mean_time).abs() * guess.leeway
+    unseen_scatter += guess.leeway.powi(2)
+  }
+
+  error = scatter.sqrt() + unseen_scatter.sqrt()
+  doubt = if window.size == 2 { 0.0 } else { error / ((count - 2.0) * spread).sqrt() * 60.0 }
+  Trend { temperature, rate: slope * 60.0, doubt, leeway: tilt / spread * 60.0 }
 }
 
 // Returns the time of the first of two readings in a row that are hot enough.

@@ -2,7 +2,7 @@
 import json { Json }
 import ./curve { Curve }
 import ./low_point
-import ./marks { Marks, in_order }
+import ./marks { Marks, Tap, in_order }
 import ./reading { Reading, Second }
 
 pub type Roast {
@@ -23,6 +23,16 @@ pub fn Roast.new(take curve: Curve, marks: Marks) -> Roast {
   if marks.tipped is some(end) { curve.end_at(end) }
   found = low_point.find(curve.readings)
   Roast { curve, low_point: if in_order(found, marks.earliest()) { found } else { none }, marks }
+}
+
+// The roast without the marks that are later than this second.
+pub fn Roast.as_marked_by(self, second: Int) -> Roast {
+  var marks = copy @marks
+  for tap in Tap.all {
+    if marks.get(tap) is some(marked) and marked > second { marks.clear(tap) }
+  }
+
+  Roast.new(@curve, marks)
 }
 
 // This is the low point. A log that starts with a cold probe has none, and then it's the first

@@ -119,7 +119,12 @@ pub fn overwritten(take log: List<Reading>, first: Size, temperatures: [Int]) ->
 }
 
 // The probe reads this temperature from the first second to the last.
-pub fn out_between(take log: List<Reading>, first: Int, last: Int, heat: Temperature) -> List<Reading> {
+pub fn out_between(
+  take log: List<Reading>,
+  first: Int,
+  last: Int,
+  heat: Temperature,
+) -> List<Reading> {
   for edit each in log {
     if first <= each.second <= last { each.temperature = heat }
   }

@@ -4,9 +4,13 @@
 // rate to change as the favorite's did from the matching place, and to go on losing whatever the
 // batch has lately been losing beyond that. With no favorite, it just extends the recent fall.
 // A batch has lost nothing by not speeding up where the favorite did.
-import ./curve { covers, rate_window, rough_trend }
-import ./favorite { Guide }
-import ./reading { Reading, Second }
+//
+// Where readings are missing from either roast, it takes the mildest answer that they could give.
+import ./curve { Guess, Trend, covers, rate_window, rough_trend }
+import ./favorite { Favorite }
+import ./guesswork { Filled, fill, low_point_leeway, usual_interval }
+import ./marks { Tap }
+import ./reading { Reading, Second, as_float }
 import ./roast { Roast }
 
 // In degrees a minute.
@@ -17,7 +21,14 @@ const horizon = 60
 const step = 5
 
 // The favorite's readings around the place that matches the present, and the time of its peak.
-data Stretch { readings: List<Reading> = [], place: Int = 0, end: Second = 0 }
+data Stretch {
+  readings: List<Reading> = [],
+  guesses: List<Guess> = [],
+  place: Int = 0,
+  // How many seconds off the place may be.
+  leeway: Size = 0,
+  end: Second = 0,
+}
 
 // How far the favorite's rate fell over the window before this place, if it did, and how it changed
 // from here to each step ahead, starting with no change at 0.
@@ -26,17 +37,18 @@ data Usual { fall: F64, ahead: [F64; horizon / step + 1] }
 const steady = Usual { fall: 0.0, ahead: [0.0; horizon / step + 1] }
 
 // Returns about how many seconds away a stall is, or 0 if the beans have stalled.
-pub fn warning(roast: Roast, guide: Guide?) -> Size? {
+pub fn warning(roast: Roast, favorite: Favorite?) -> Size? {
   spec latest = roast.climb().last()?.second else 0
-  spec minute = roast.curve.readings.filter(each => latest - 60 <= each.second <= latest)
-  spec expected = stretch_at(guide, latest)
+  spec real = roast.curve.readings.filter(each => latest - 60 <= each.second <= latest)
+  spec minute = fill(roast.curve, latest - 60, latest)
+  spec expected = stretch_at(roast, favorite, latest)
 
   // **No one reading makes a warning,** or makes one more urgent. Whichever reading of the last
-  // minute is left out, the forecast still sees the stall. The present second, and the matching
-  // place in the favorite, stay as they are.
+  // minute is left out, the forecast still sees the stall. The present second, the matching place
+  // in the favorite and the guesses stay as they are.
   claim if result is some(seconds) {
-    roast.is_climbing_at(latest - 60) and every left_out in 0..minute.size {
-      forecast(minute.without(left_out), latest, expected) is some(sooner) and sooner <= seconds
+    roast.is_climbing_at(latest - 60) and every left_out in 0..minute.readings.size {
+      forecast_without(minute, left_out, latest, expected) is some(sooner) and sooner <= seconds
     }
   }
 
@@ -47,22 +59,64 @@ pub fn warning(roast: Roast, guide: Guide?) -> Size? {
     }
   }
 
+  // **No guess makes a warning** that the real readings are enough to rule out.
+  claim if result is some(seconds) and are_enough(real, latest) {
+    agreed_forecast(Filled { readings: real }, latest, expected) is some(sooner)
+      and sooner <= seconds
+  }
+
   // After the climb's first minute, nothing else holds a warning back, if there are enough
-  // readings.
+  // readings and neither low point is in doubt.
   claim if roast.climb().first() is some(first)
       and latest - first.second >= 60
-      and are_enough(minute, latest) {
+      and minute.guesses.is_empty()
+      and are_enough(real, latest)
+      and low_point_leeway(roast) == 0
+      and expected.leeway == 0 {
     result == agreed_forecast(minute, latest, expected)
   }
 
   // The rate is near zero at the low point too, so both windows have to be after it.
   climb = roast.climb()
   now = (try climb.last()).second
-  if now - climb[0].second < 2 * rate_window { return none }
+  if now - climb[0].second < 2 * rate_window + low_point_leeway(roast) { return none }
 
-  recent = roast.curve.between(now - 2 * rate_window, now)
-  if not are_enough(recent, now) { return none }
-  agreed_forecast(recent, now, stretch_at(guide, now))
+  recent = fill(roast.curve, now - 2 * rate_window, now)
+  known = roast.curve.between(now - 2 * rate_window, now)
+  if not are_enough(recent.readings, now) { return none }
+  if not are_enough(known, now) and not have_stood_still(known, now) { return none }
+
+  var stretch = stretch_at(roast, favorite, now)
+  var mildest = try agreed_forecast(recent, now, stretch)
+
+  // A guess can be wrong, so the real readings have to agree, if there are enough of them.
+  if not recent.guesses.is_empty() and are_enough(known, now) {
+    mildest = max(mildest, try agreed_forecast(Filled { readings: known }, now, stretch))
+  }
+
+  middle = stretch.place
+  for shift in 1..stretch.leeway + 1 {
+    for place in [middle - shift, middle + shift] {
+      stretch.place = place
+      mildest = max(mildest, try agreed_forecast(recent, now, stretch))
+    }
+  }
+
+  mildest
+}
+
+// When most readings are guesses, one that's only a little off could set them all. So could a leap
+// of the logger's clock. Then it takes a whole minute in which the real ones haven't risen.
+fn have_stood_still(readings: [Reading], now: Second) -> Bool {
+  if [now, now - rate_window].any(end => rough_trend(readings, end) is none) { return false }
+
+  for at, each in readings {
+    if readings[at..].any(later => as_float(later.temperature - each.temperature) > stalled_rate) {
+      return false
+    }
+  }
+
+  true
 }
 
 // A log whose gaps are no longer than this has enough readings for a forecast.
@@ -91,12 +145,28 @@ pub fn is_too_sparse(roast: Roast) -> Bool {
   counted.count(gap => gap > longest_interval) >= 3
 }
 
-fn stretch_at(guide: Guide?, second: Second) -> Stretch {
-  lined_up = guide else return Stretch {}
-  place = lined_up.alignment.place(second)
-  end = lined_up.favorite.peak.second
-  first = min(place - rate_window, end) - rate_window
-  Stretch { readings: lined_up.favorite.roast.curve.between(first, place + horizon), place, end }
+// The roasts are lined up as they were when the next reading was due. The clock and the keys run on
+// through a dropout, and would match the last good readings with another part of the favorite.
+fn stretch_at(roast: Roast, favorite: Favorite?, latest: Second) -> Stretch {
+  usual = favorite else return Stretch {}
+  then = latest + min(usual_interval(roast.curve), longest_interval)
+  place = usual.guide(roast.as_marked_by(then), then).alignment.place(latest)
+
+  is_past_a_shared_mark = [Tap.yellowing, Tap.first_crack].any(
+    tap => roast.marks.get(tap) is some(ours)
+      and ours <= latest
+      and usual.roast.marks.get(tap) is not none
+  )
+  leeway = if is_past_a_shared_mark {
+    0
+  } else {
+    low_point_leeway(roast) + low_point_leeway(usual.roast)
+  }
+
+  end = usual.peak.second
+  first = min(place - leeway - rate_window, end) - rate_window
+  Filled { readings, guesses } = fill(usual.roast.curve, first, min(place + leeway + horizon, end))
+  Stretch { readings, guesses, place, leeway, end }
 }
 
 fn Stretch.without(self, left_out: Size) -> Stretch {
@@ -108,75 +178,80 @@ fn Stretch.without(self, left_out: Size) -> Stretch {
 }
 
 // The rate is taken to stay as it was at the favorite's end.
-fn Stretch.rate_after(self, seconds: Int) -> F64? {
-  rough_trend(@readings, min(@place + seconds, @end))?.rate
+fn Stretch.trend_after(self, seconds: Int) -> Trend? {
+  rough_trend(@readings, min(@place + seconds, @end), @guesses)
 }
 
 fn Stretch.usual(self) -> Usual? {
-  here = try @rate_after(0)
-  var usual = Usual { ..steady, fall: max(try @rate_after(-rate_window) - here, 0.0) }
-  for i, edit change in usual.ahead { change = try @rate_after(i * step) - here }
+  (before, here) = (try @trend_after(-rate_window), try @trend_after(0))
+  var usual = Usual { ..steady, fall: max(before.most_rate() - here.least_rate(), 0.0) }
+  for i in 1..usual.ahead.size {
+    usual.ahead[i] = (try @trend_after(i * step)).most_rate() - here.least_rate()
+  }
+
   usual
 }
 
 // The curves have no wild readings, but one that's only a little off could still tip a close call.
 // So the forecast is made again without each reading in turn, and the mildest answer stands.
-fn agreed_forecast(readings: [Reading], now: Second, stretch: Stretch) -> Size? {
+fn agreed_forecast(minute: Filled, now: Second, stretch: Stretch) -> Size? {
   // **No one reading makes a warning,** or makes one more urgent.
   claim if result is some(seconds) {
-    every left_out in 0..readings.size {
-      forecast_without(readings, left_out, now, stretch) is some(sooner) and sooner <= seconds
+    every left_out in 0..minute.readings.size {
+      forecast_without(minute, left_out, now, stretch) is some(sooner) and sooner <= seconds
     }
   }
 
   claim if result is some(seconds) {
     every left_out in 0..stretch.readings.size {
-      forecast(readings, now, stretch.without(left_out)) is some(sooner) and sooner <= seconds
+      forecast(minute, now, stretch.without(left_out)) is some(sooner) and sooner <= seconds
     }
   }
 
   // Nothing else holds a warning back.
   claim result is not none
-    or forecast(readings, now, stretch) is none
-    or (any left_out in 0..readings.size {
-      forecast_without(readings, left_out, now, stretch) is none
+    or forecast(minute, now, stretch) is none
+    or (any left_out in 0..minute.readings.size {
+      forecast_without(minute, left_out, now, stretch) is none
     })
     or any left_out in 0..stretch.readings.size {
-      forecast(readings, now, stretch.without(left_out)) is none
+      forecast(minute, now, stretch.without(left_out)) is none
     }
 
-  var mildest = try forecast(readings, now, stretch)
-  for left_out in 0..readings.size {
-    mildest = max(mildest, try forecast_without(readings, left_out, now, stretch))
+  var mildest = try forecast(minute, now, stretch)
+  for left_out in 0..minute.readings.size {
+    mildest = max(mildest, try forecast_without(minute, left_out, now, stretch))
   }
 
   for left_out in 0..stretch.readings.size {
-    mildest = max(mildest, try forecast(readings, now, stretch.without(left_out)))
+    mildest = max(mildest, try forecast(minute, now, stretch.without(left_out)))
   }
 
   mildest
 }
 
-fn forecast_without(readings: [Reading], left_out: Size, now: Second, stretch: Stretch) -> Size? {
-  require left_out < readings.size
+fn forecast_without(minute: Filled, left_out: Size, now: Second, stretch: Stretch) -> Size? {
+  require left_out < minute.readings.size
 
-  claim result == forecast(readings.without(left_out), now, stretch)
+  claim result
+    == forecast(Filled { ..minute, readings: minute.readings.without(left_out) }, now, stretch)
 
-  forecast(readings[..left_out] + readings[left_out + 1..], now, stretch)
+  readings = minute.readings[..left_out] + minute.readings[left_out + 1..]
+  forecast(Filled { ..minute, readings }, now, stretch)
 }
 
-fn forecast(readings: [Reading], now: Second, stretch: Stretch) -> Size? {
+fn forecast(minute: Filled, now: Second, stretch: Stretch) -> Size? {
   usual = stretch.usual() else steady
-  recent = try rough_trend(readings, now)
-  before = try rough_trend(readings, now - rate_window)
+  recent = try rough_trend(minute.readings, now, minute.guesses)
+  before = try rough_trend(minute.readings, now - rate_window, minute.guesses)
 
   // A noisy probe gets the benefit of the doubt.
-  loss = before.rate - recent.rate - usual.fall - (recent.doubt + before.doubt)
+  loss = before.least_rate() - recent.most_rate() - usual.fall - (recent.doubt + before.doubt)
   loss_each_second = max(loss, 0.0) / F64(rate_window)
   for i, change in usual.ahead {
     // A measured rate belongs to the middle of its window, so the loss runs from there.
     lost = loss_each_second * F64(i * step + rate_window / 2)
-    if recent.rate + change - lost <= stalled_rate { return i * step }
+    if recent.most_rate() + change - lost <= stalled_rate { return i * step }
   }
 
   none

@@ -1,4 +1,3 @@
-import ./favorite { Favorite }
 import ./reading { Temperature }
 import ./samples {
   Shape, finished, healthy, in_whole_degrees, logged, marked, out_between, rising_at,
@@ -14,7 +13,7 @@ fn warning_at(now: Second, log: [Reading], favorite: Favorite?) -> Size? {
     if now >= 270 { 270 } else { none },
     if now >= 480 { 480 } else { none },
   )
-  warning(batch, if favorite is some(saved) { saved.guide(batch, now) } else { none })
+  warning(batch, favorite)
 }
 
 fn first_warning(log: [Reading], favorite: Favorite?) -> Second? {
@@ -71,7 +70,11 @@ test "with any gaps, they get a warning or the log is said to be too slow" (gaps
   log = logged_with_gaps(stalling, gaps)
   for now in 600..720 by 7 {
     roast = marked(log.filter(each => each.second <= now), 270, 480)
-    expect warning(roast, none) is not none or is_too_sparse(roast)
+    if warning(roast, none) is not none or is_too_sparse(roast) { continue }
+
+    // It may only be delayed by a gap in the last half minute, across which the beans still rose.
+    latest = roast.curve.readings[roast.curve.readings.size - 1].second
+    expect fill(roast.curve, latest - 30, latest).guesses.any(each => each.leeway > 0.0)
   }
 }
 
@@ -117,8 +120,9 @@ test "one reading that's off by any amount gives no warning" (age: u8, error: Te
 test "a reading that could tip the forecast by itself is outvoted" {
   var recent = logged(healthy, interval: 5).filter(each => 540 <= each.second <= 600)
   recent[recent.size - 1].temperature -= 2
-  expect forecast(recent, 600, Stretch {}) is not none
-  expect agreed_forecast(recent, 600, Stretch {}) is none
+  minute = Filled { readings: recent }
+  expect forecast(minute, 600, Stretch {}) is not none
+  expect agreed_forecast(minute, 600, Stretch {}) is none
 }
 
 test "a wild reading in the favorite doesn't hide the dip that it recovered from" {
@@ -149,7 +153,7 @@ test "no one reading of the favorite alarms a batch that's just like it" (
 // First crack isn't tapped, so the favorite waits just before its dip until the beans are too hot.
 fn is_warned_with_crack_missed(now: Second, log: [Reading], favorite: Favorite) -> Bool {
   batch = marked(log.filter(each => each.second <= now), yellowing: 270)
-  warning(batch, favorite.guide(batch, now)) is not none
+  warning(batch, favorite) is not none
 }
 
 test "one low reading doesn't send the favorite back to its dip, and so bring back a warning" {

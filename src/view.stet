@@ -126,7 +126,7 @@ fn alerts(app: App) {
   // A forecast from old readings would mislead.
   if app.batch.silence() is some(seconds) {
     runs += banner("No readings for {time_text(seconds)}", :red)
-  } else if is_roasting and stall.warning(app.batch.roast, app.guide()) is some(seconds) {
+  } else if is_roasting and stall.warning(app.batch.roast, app.favorite) is some(seconds) {
     runs += stall_banner(seconds)
   }
 

@@ -774,3 +774,35 @@ test "nor to the sample batch in whole degrees" {
   var bench = Bench.new(out_between(in_whole_degrees(sample_log(), 0.5), 660, 662, 999))
   bench.run_calmly(660, 700)
 }
+
+// The beans rise 15° a minute until 6:40, and then by this many.
+fn easing_to(rate: F64) -> List<Reading> {
+  quick().map(each => if each.second <= 400 {
+    each
+  } else {
+    reading_at(each.second, 170.0 + rate * F64(each.second - 400) / 60.0)
+  })
+}
+
+test "beans that really stall are warned of through a dropout, or wild readings that keep coming" {
+  var wild = easing_to(0.0)
+  for second in 300..wild.size by 20 { wild[second].temperature = 999 }
+  log = each(wild, out_between(easing_to(0.0), 410, 420, 0))
+  var bench = Bench.new(log, each(none, Favorite.of(sample_favorite())))
+  for second in 450..=510 { expect bench.at(second).contains("STALLED") }
+}
+
+test "the guesses across a leap of the logger's clock don't make a stall" {
+  var log = quick()
+  for edit later in log[400..] { later.second += 300 }
+  var bench = Bench.new(log)
+  bench.run_calmly(700, 780)
+}
+
+test "a stall is announced though every other reading of a slow logger is wild" {
+  var log = easing_to(0.0).filter(each => each.second % 10 == 0)
+  for at in 30..log.size by 2 { log[at].temperature = 999 }
+  var bench = Bench.new(log)
+  bench.run_calmly(0, 400)
+  for second in 490..=550 { expect bench.at(second).contains("STALLED") }
+}

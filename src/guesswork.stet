@@ -1,0 +1,77 @@
+// Stands in for the readings that a curve lacks. Leaving out a wild reading or a dropout isn't
+// enough for a close call, since a line through the rest may tilt the wrong way. So each missing
+// reading gets a range, and a forecast can go by the mildest that the ranges allow.
+import ./curve { Curve, Guess, noise }
+import ./reading { Degrees, Reading, Second, as_float }
+import ./roast { Roast }
+
+// Part of a curve, with each guess among its readings.
+pub data Filled { readings: List<Reading> = [], guesses: List<Guess> = [] }
+
+pub fn fill(curve: Curve, first: Int, last: Int) -> Filled {
+  // No real reading is lost.
+  spec real = curve.readings.filter(each => first <= each.second <= last)
+  claim every each in real { result.readings.has(each) }
+  claim if result.guesses.is_empty() { result.readings == real }
+
+  known = curve.between(first, last)
+  interval = usual_interval(curve)
+  spare = wobble(known)
+  var guesses = List<Guess>()
+  for second in max(first, 0)..=last {
+    if guess_at(curve, second, interval, spare) is some(guess) { guesses.push(guess) }
+  }
+
+  Filled {
+    readings: (known + guesses.map(each => each.reading)).sorted_by(each => each.second),
+    guesses,
+  }
+}
+
+// How many seconds apart the logger's readings are. Most of the gaps may have a reading missing,
+// and a wild time can make a short one, so a quarter of them are this short.
+pub fn usual_interval(curve: Curve) -> Int {
+  gaps = curve.gaps().sorted()
+  gaps.get(gaps.size / 4) else 1
+}
+
+// If a reading was due at this second and is missing, it lay between those on each side, give or
+// take the spare degrees.
+fn guess_at(curve: Curve, second: Second, interval: Int, spare: F64) -> Guess? {
+  next = curve.readings.partition_point(each => each.second < second)
+  (before, after) = (try curve.readings.get(next - 1), try curve.readings.get(next))
+  if (second - before.second) % interval != 0 or after.second - second < interval { return none }
+
+  rise = after.temperature - before.temperature
+  middle = before.temperature + Degrees.units(rise.units / 2)
+  Guess {
+    reading: Reading { second, temperature: middle },
+    leeway: as_float((after.temperature - middle).abs()) + spare,
+  }
+}
+
+// The probe's noise, which is half of the furthest that a reading strays outside its two neighbors.
+fn wobble(readings: [Reading]) -> F64 {
+  var furthest: Degrees = 0
+  for at in 1..readings.size - 1 {
+    (before, it, after) =
+      (readings[at - 1].temperature, readings[at].temperature, readings[at + 1].temperature)
+    furthest = max(furthest, (it - it.clamp(min(before, after), max(before, after))).abs())
+  }
+
+  as_float(furthest) / 2.0
+}
+
+// How many seconds off the low point may be, if readings are missing from the bottom of the curve.
+pub fn low_point_leeway(roast: Roast) -> Size {
+  low = roast.low_point else return 0
+  bottom = roast.curve.temperature_at(low) else panic("the low point is on the curve")
+  furthest = fill(roast.curve, low - 60, low + 60).guesses
+      .filter(each => as_float(each.reading.temperature - noise) - each.leeway <= bottom)
+      .map(each => (each.reading.second - low).abs())
+      .max()
+    else return 0
+
+  // A slow log has no warnings to wait for, and as a favorite it has no rates.
+  furthest + min(usual_interval(roast.curve), curve.rate_window)
+}

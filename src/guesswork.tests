@@ -1,0 +1,57 @@
+import ./curve { rough_trend }
+import ./samples { in_whole_degrees, marked, out_between, quick, reading_at, rising_at }
+
+fn curve_at(seconds: [Int]) -> Curve { Curve.of_log(seconds.map(second => quick()[second])) }
+
+test "a missing reading lay between those on each side" {
+  curve = Curve.of_log(out_between(rising_at(15.0, interval: 2), 202, 204, 999))
+  guesses = [202, 204].map(second => Guess { reading: reading_at(second, 120.75), leeway: 0.75 })
+  filled = fill(curve, 200, 207)
+  expect filled.guesses == guesses
+  expect filled.readings.map(each => each.second) == [200, 202, 204, 206]
+  expect fill(curve, 203, 207).guesses == guesses[1..]
+}
+
+test "a noisy probe's may have been a little further out" {
+  var log = out_between(rising_at(0.0), 202, 202, 999)
+  log[210].temperature += 0.5
+  expect fill(Curve.of_log(log), 190, 220).guesses.map(each => each.leeway) == [0.25]
+}
+
+test "nothing is missing from a log whose gaps are only a little uneven" {
+  curve = curve_at([100, 104, 109, 115, 119, 125, 130, 134, 140])
+  expect fill(curve, 0, 600) == Filled { readings: curve.readings }
+}
+
+test "the usual interval is found though most gaps lack a reading, or one is short" {
+  expect usual_interval(curve_at([100, 102, 104, 106, 110, 114, 118, 122, 126])) == 2
+  expect usual_interval(curve_at([100, 105, 110, 111, 120, 125, 130, 135])) == 5
+}
+
+type Steps = List<Bool> where it.size == 40
+
+test "the missing readings' own rate and doubt are within the limits that the guesses give" (
+  steps: Steps,
+  place: u8,
+  count: u8,
+) {
+  sound = List.filled_by(40, i => reading_at(2 * i, 100.0 + F64(steps[..i].count(is_up => is_up))))
+  first = 2 * (15 + Int(place) % 16)
+  filled = fill(Curve.of_log(out_between(sound, first, first + Int(count) % 11, 0)), 30, 60)
+  (some(real), some(guessed)) = (
+    rough_trend(sound, 60),
+    rough_trend(filled.readings, 60, filled.guesses),
+  ) else panic("no trend")
+  expect guessed.least_rate() - 1e-9 <= real.rate <= guessed.most_rate() + 1e-9
+  expect real.doubt <= guessed.doubt + 1e-9
+}
+
+test "the low point is in doubt only if readings are missing from the bottom" {
+  sound = in_whole_degrees(rising_at(3.0))
+  expect low_point_leeway(marked(sound)) == 0
+  expect low_point_leeway(marked(out_between(sound, 40, 50, 0))) == 0
+
+  spoiled = marked(out_between(sound, 92, 102, 0))
+  expect marked(sound).low_point == 89 and spoiled.low_point == 85
+  expect low_point_leeway(spoiled) == 18
+}
