@@ -46,6 +46,19 @@ fn Bench.at(edit self, second: Int, keys: Str = "") -> Text {
   @screen()
 }
 
+// The next reading to come is logged at this second, whatever time it has.
+fn Bench.log_next(edit self, second: Int) {
+  @app.batch.tick(1s * second)
+  @app.add_lines(log.Lines { readings: [@to_come.remove(0)] })
+}
+
+// Logs a reading a second from the first second to the last, and then presses the keys.
+fn Bench.log_through(edit self, first: Int, last: Int, keys: Str = "") -> Text {
+  for second in first..=last { @log_next(second) }
+  @session.send_keys(keys)
+  @screen()
+}
+
 // Returns the words that follow a title on its row.
 fn after(screen: Str, title: Str) -> Text {
   line = screen.lines().first_where(each => each.contains(" {title} "))
@@ -805,4 +818,49 @@ test "a stall is announced though every other reading of a slow logger is wild" 
   var bench = Bench.new(log)
   bench.run_calmly(0, 400)
   for second in 490..=550 { expect bench.at(second).contains("STALLED") }
+}
+
+const jumped = "The log's clock has jumped"
+
+// Adds these seconds to the times of the readings from `first` up to `end`.
+fn mistimed(take readings: List<Reading>, first: Size, end: Size, seconds: Int) -> List<Reading> {
+  for edit each in readings[first..end] { each.second += seconds }
+  readings
+}
+
+const short_final = Targets { final_phase: :length(105) }
+
+test "two wild times are reported, and the headline keeps up with the probe" {
+  var bench = Bench.new(mistimed(quick(), 401, 403, 9000), targets: short_final)
+  _ = bench.log_through(0, 360, "c")
+  lines = bench.log_through(361, 501).lines()
+  expect lines[0] == "156:41  195.0°    Final phase" and lines[1].trim() == jumped
+}
+
+test "so they are in an all-day log with times of day" {
+  loading = List.filled_by(60, second => reading_at(second, 210.0))
+  readings = mistimed(loading + mistimed(quick(), 0, 661, 60), 0, 721, at_time(9, 0, 0))
+  text = log_by_time_of_day(mistimed(readings, 461, 463, 9000))
+  var bench = Bench.new(log.parse(text, true).readings, targets: short_final, is_all_day: true)
+  _ = bench.log_through(0, 60, "b")
+  _ = bench.log_through(61, 420, "c")
+  lines = bench.log_through(421, 561).lines()
+  expect lines[0].ends_with("  195.0°    Final phase") and lines[1].trim() == jumped
+}
+
+test "one wild time isn't, and the call comes when it should" {
+  var bench = Bench.new(mistimed(quick(), 401, 402, 9000), targets: short_final)
+  _ = bench.log_through(0, 360, "c")
+  for second in 361..=520 {
+    alert = Text(bench.log_through(second, second).lines()[1].trim())
+    expect alert == if second < 465 { "" } else { "TIP THE BEANS OUT" }
+  }
+}
+
+test "a clock that's put back is reported until it has caught up" {
+  var bench = aiming_for_200(mistimed(quick(), 480, 661, -90))
+  lines = bench.log_through(0, 521).lines()
+  expect lines[0] == "7:58  200.0°    Drying" and lines[1].trim() == jumped
+  later = bench.log_through(522, 580)
+  expect not later.contains(jumped) and later.contains("TIP THE BEANS OUT")
 }
