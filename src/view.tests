@@ -864,3 +864,36 @@ test "a clock that's put back is reported until it has caught up" {
   later = bench.log_through(522, 580)
   expect not later.contains(jumped) and later.contains("TIP THE BEANS OUT")
 }
+
+// Up to 100 lines have wrong times, which are never so early that the log seems to start again.
+data Slip { first: u8, lines: Lines, seconds: Leap }
+type Lines = Int where 1 <= it <= 100
+type Leap = Int where -200 <= it <= 20_000
+
+fn headline_heat(screen: Str) -> F64 {
+  (screen.words().get(1) else "").trim_suffix("°").to_float() else panic("no heat in\n{screen}")
+}
+
+test "whatever the log's clock does, the screen keeps up and calls no beans out too soon" (
+  slip: Slip,
+) {
+  first = 330 + Int(slip.first) % 60
+  seconds = each(slip.seconds, -(slip.seconds.abs() % 200))
+  readings = mistimed(quick(), first, first + slip.lines, seconds)
+  var bench = Bench.new(readings, targets: Targets { final_phase: :length(900) })
+  bench.session.resize((80, 4))
+  _ = bench.log_through(0, first - 1, "c")
+
+  // A clock that has caught up takes two more readings to move the curve.
+  var stale_lines = 0
+  for second in first..first + slip.lines + 20 {
+    screen = bench.log_through(second, second)
+    is_fresh = (headline_heat(screen) - (70.0 + 0.25 * F64(second))).abs() < 1.0
+    stale_lines = if is_fresh { 0 } else { stale_lines + 1 }
+    expect stale_lines <= 2 and not screen.contains("TIP")
+    if screen.contains(jumped) {
+      expect slip.lines > 1 and is_fresh and not screen.contains("/min")
+      expect screen.lines()[1].trim() == jumped
+    }
+  }
+}
