@@ -16,6 +16,7 @@ None.
 10. Between batches, no reading triggers a milestone, a stall warning or the call to tip out.
 11. Putting yellowing in, moving it or taking it back never changes the time of first crack or of tipping out.
 12. Neither one wild reading nor a dropout brings on a stall warning, even in a slow roast with a whole-degree probe.
+13. While the log's clock is said to have jumped, I'm never told to tip the beans out.
 
 ## Other rules
 - Without `--all-day`, the log's times count from when the beans go in. Two wild times in a row are believed.
@@ -41,6 +42,7 @@ None.
 - Putting yellowing in is refused if there's no favorite, if the favorite has no yellowing or its readings don't cover that time, or if the batch hasn't been that hot. It's also refused if the batch got that hot only after first crack, since the milestones stay in order.
 - The last mark is the one that was made most recently. Left and Right move it, as far as the same second as the mark on either side, or the clock. u takes the marks back from the newest to the oldest. A mark that's moved to before the low point takes the low point away, until it's moved back.
 - The roast's clock follows the times in the log, and runs on between readings. It starts at the third reading, and a tap before then is refused. After 30 seconds with no reading, the screen says so. One bad line counts as a reading for that.
+- If the log's clock has jumped and the logger has stopped too, only the alarm for the logger shows, and there's still no call to tip out. While the clock has jumped, the headline leaves out the favorite's rate of rise as well as the batch's. The alert ends with t.
 - When the log is emptied, replaced, has a line edited or goes back to the start of a roast, the next batch begins, or with `--all-day` the screen waits for b. A file that's only shorter than before gets five seconds to come back, since the logger may be rewriting it. Going back takes two readings in a row from the first two minutes, after two from over twice as far in. The marks of a batch that wasn't tipped out go with it.
 - Correcting the marks of a finished batch updates its file. If that file has been moved or changed, or can't be written, the batch is saved under a new name. A batch that was never tipped out isn't saved.
 - A save waits half a second at most for another roaster's. Then it's reported as not saved, and tried again.

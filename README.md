@@ -65,9 +65,17 @@ If the logger runs all day, add `--all-day`, and press b each time the beans go 
 - **A stall** is a rise of a degree a minute or less, and it's looked for a minute ahead.
 - **Nothing is converted.** Temperatures and thresholds are in the log's own scale. The thresholds were chosen for Celsius.
 - **Without `--all-day`, start the logger when the beans go in,** since its times count from then.
-- **Two wild times in a row are believed,** and can freeze the curve for the rest of the batch.
+- **Two wild times are believed,** and can freeze the curve for the rest of the batch. So can a logger's clock that's put back. See the next section.
 - **With `--all-day`, a time of day that goes back over ten minutes is the next day's.** So a roast that's under way when the clocks go back seems about a day long. Going back to 0:00:00 is midnight only from 23:00:00 on. Before that, it's the log starting again.
 - **An unfinished roast isn't saved.** Editing a line of the log ends the batch, and its marks go with it. So they do if a signal from outside stops the program.
+
+## If the log's clock jumps
+During a roast, a red alert says "The log's clock has jumped" while the log's last three readings are all earlier than the end of the batch's curve. It also does once that curve has a gap of over ten minutes. Finish the batch by eye.
+
+- **There's no stall warning, no word that a target is met and no call to tip out** while it's up. The alarm for a stopped logger comes before it.
+- **The headline keeps up with the probe.** It has the middle one of the last three readings' temperatures, and no rate of rise.
+- **Such a batch's times can be wrong,** on the clock, in the countdowns and the table, and in its saved file. The keys and saving work as usual.
+- **Not every jump shows.** A leap ahead of ten minutes or less looks like a pause in the log. The alert ends when a clock that was put back has caught up, and the step that it leaves in the curve can bring a stall warning for a minute.
 
 ## What's proved
 Each rule is in bold, and under it is the part that's proved. Three gaps are common to them all:

@@ -1,7 +1,7 @@
 // Lines a batch up with the favorite. Each milestone that they share is pinned to its twin, and the
 // favorite is stretched or squeezed in between. After the last pin it runs at its own pace.
 import ./marks { Tap }
-import ./reading { Second, as_float }
+import ./reading { Second, as_float, middle_temperature }
 import ./roast { Roast }
 
 // A milestone that hasn't been marked by the time the beans are this much hotter than the
@@ -111,10 +111,7 @@ spec fn lateness(batch: Roast, favorite: Roast) -> Int {
 
 // Returns the favorite's time for the next milestone that the batch can still be expected to reach.
 fn awaited(batch: Roast, favorite: Roast) -> Second? {
-  // This is the middle one of the last three readings, so that no one of them decides.
-  heats = batch.curve.readings.last_items(3).map(each => each.temperature).sorted()
-  [_, middle, _] = heats else return none
-  heat = as_float(middle)
+  heat = as_float(try middle_temperature(batch.curve.readings))
   for tap in [Tap.yellowing, Tap.first_crack] {
     due = favorite.marks.get(tap) else continue
     is_missed =

@@ -23,6 +23,7 @@ fn follow_with_one_odd_reading(interval: Int, odd_second: Int, odd: Reading) {
     expect roast.marks.yellowing == if now >= 270 { some(270) } else { none }
     expect roast.marks.first_crack == if now >= 480 { some(480) } else { none }
     expect roast.low_point is none or now > 90
+    expect not app.batch.has_clock_jumped()
     expect not app.finish().by_temperature.has_come(now) or now >= 594
     expect stall.warning(roast, app.favorite) is none and not stall.is_too_sparse(roast)
   }
@@ -143,6 +144,7 @@ fn App.roast_at(edit self, start: Int, readings: [Reading], y_at: Int = 270) -> 
 
     if line.second - 60 == y_at { @tap(:yellowing) }
     if line.second < 60 { continue }
+    expect not @batch.has_clock_jumped()
     roast = @batch.roast
     stall = stall.warning(roast, @favorite)
     snapshots.push(Snapshot { length: @batch.length(), roast, finish: @finish(), stall })

@@ -11,6 +11,9 @@ import ./missed
 import ./reading { Reading, Second, Temperature }
 import ./roast { Roast }
 
+// A longer gap in the curve, in seconds, is taken for a leap of the log's clock.
+const longest_gap = 600
+
 pub type Batch {
   // Counts the batches since the program started.
   pub readonly number: Int,
@@ -179,6 +182,28 @@ pub fn Batch.phases(self) -> Phases {
 // The latest temperature that can be trusted, whether or not it's part of the roast.
 pub fn Batch.probe(self) -> Temperature? {
   Curve.of_log(@logbook.readings[@logbook.spoiled()..]).readings.last()?.temperature
+}
+
+// Whether the roast that's under way has times that can't be believed. The log can't always show
+// which are right, so nothing is mended.
+pub fn Batch.has_clock_jumped(self) -> Bool {
+  spec is_roasting = @start is not none and @roast.marks.tipped is none
+  spec readings = @roast.curve.readings
+  spec has_long_gap = any i in 1..readings.size {
+    readings[i].second - readings[i - 1].second > 600
+  }
+
+  claim if result { is_roasting and not readings.is_empty() }
+  claim if is_roasting and has_long_gap { result }
+
+  // **One wild time never looks like a clock that went back.**
+  claim if runs_on_but_for_one(@logbook.readings) and not has_long_gap { not result }
+
+  (some(start), some(end)) = (@start, @roast.curve.readings.last()) else return false
+  if @is_finished() { return false }
+
+  @logbook.readings.last_items(3).all(each => each.second < start + end.second)
+    or @roast.curve.gaps().any(gap => gap > longest_gap)
 }
 
 // Returns how many seconds ago the last reading came, if that's long enough to worry about.

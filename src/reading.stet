@@ -54,6 +54,12 @@ pub fn time_text(seconds: Int) -> Text {
   "{seconds / 60}:{(seconds % 60).zero_pad(2)}"
 }
 
+// The middle one of the last three readings' temperatures, which no one of them decides.
+pub fn middle_temperature(readings: [Reading]) -> Temperature? {
+  [_, middle, _] = readings.last_items(3).map(each => each.temperature).sorted() else return none
+  middle
+}
+
 pub fn as_float(degrees: Degrees) -> F64 { F64(degrees.units) / 100.0 }
 
 pub fn degrees_text(degrees: F64) -> Text { "{degrees.to_fixed(1)}°" }

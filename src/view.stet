@@ -6,7 +6,7 @@ import ./batch { Batch }
 import ./chart
 import ./countdown
 import ./figures
-import ./reading { Second, Temperature, as_float, degrees_text, time_text }
+import ./reading { Second, Temperature, as_float, degrees_text, middle_temperature, time_text }
 import ./stall
 
 const notice_time = 4s
@@ -66,13 +66,24 @@ fn headline(app: App) {
     return ui.label("Waiting for b: press it when the beans go in", style: bold)
   }
 
-  // Just after b, the batch has no trusted reading of its own.
+  // Bad times can freeze the curve. And just after b, the batch has no trusted reading of its own.
+  has_jumped = batch.has_clock_jumped()
   latest = batch.roast.curve.readings.last()
-  heat = latest?.temperature else batch.probe()
+  heat = if has_jumped {
+    middle_temperature(batch.logbook.readings)
+  } else {
+    latest?.temperature else batch.probe()
+  }
+
   if heat is none and not batch.is_all_day { return ui.label("Waiting for readings", style: bold) }
 
   temperature = temperature_text(heat)
-  trend = if latest is some(last) { batch.roast.curve.trend_at(last.second) } else { none }
+  trend = if not has_jumped and latest is some(last) {
+    batch.roast.curve.trend_at(last.second)
+  } else {
+    none
+  }
+
   rate = trend.map(line => rate_text(line.rate)) else ""
   ui.styled_text(
     [
@@ -80,7 +91,10 @@ fn headline(app: App) {
       Run { text: "{temperature}  ", style: chart.temperature_style },
       Run { text: "{rate}  ", style: chart.rate_style },
       Run { text: "{stage(batch)}  " },
-      Run { text: favorite_here(app, latest?.second) else "", style: chart.favorite_style },
+      Run {
+        text: favorite_here(app, latest?.second, not has_jumped) else "",
+        style: chart.favorite_style,
+      },
     ],
     wraps: false,
   )
@@ -90,10 +104,10 @@ fn temperature_text(heat: Temperature?) -> Text {
   heat.map(known => degrees_text(as_float(known))) else "-"
 }
 
-fn favorite_here(app: App, latest: Second?) -> Text? {
+fn favorite_here(app: App, latest: Second?, shows_rate: Bool) -> Text? {
   second = try latest
   guide = try app.guide()
-  rate = guide.rate_at(second).map(known => rate_text(known)) else ""
+  rate = if shows_rate and guide.rate_at(second) is some(known) { rate_text(known) } else { "" }
   "Favorite here: {degrees_text(try guide.temperature_at(second))}  {rate}"
 }
 
@@ -117,15 +131,25 @@ fn alerts(app: App) {
     stall_banner never called and countdown.call never called
   }
 
+  // **Nor is there while the log's clock has jumped.**
+  claim if app.batch.has_clock_jumped() {
+    stall_banner never called and countdown.call never called
+  }
+
   var runs = List<Run>()
   is_roasting = not app.batch.is_waiting() and not app.batch.is_finished()
-  if is_roasting and countdown.call(app.finish(), app.targets, app.batch.length()) is some(call) {
+  has_jumped = app.batch.has_clock_jumped()
+  if is_roasting
+      and not has_jumped
+      and countdown.call(app.finish(), app.targets, app.batch.length()) is some(call) {
     runs += banner(call, :green)
   }
 
   // A forecast from old readings would mislead.
   if app.batch.silence() is some(seconds) {
     runs += banner("No readings for {time_text(seconds)}", :red)
+  } else if has_jumped {
+    runs += banner("The log's clock has jumped", :red)
   } else if is_roasting and stall.warning(app.batch.roast, app.favorite) is some(seconds) {
     runs += stall_banner(seconds)
   }

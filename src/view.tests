@@ -897,3 +897,49 @@ test "whatever the log's clock does, the screen keeps up and calls no beans out 
     }
   }
 }
+
+test "a gap of over ten minutes is reported for the rest of the roast" {
+  gap = each(600, 601)
+  var bench = Bench.new(mistimed(quick(), 400, 661, gap - 1))
+  expect bench.log_through(0, 401).contains(jumped) == (gap > 600)
+  expect bench.log_through(402, 600).contains(jumped) == (gap > 600)
+
+  finished = bench.log_through(601, 610, "t")
+  expect not finished.contains(jumped) and finished.contains("+15.0°/min  Finished")
+}
+
+test "the alert takes the place of a stall warning and of a target that's met" {
+  readings = mistimed(easing_to(0.0), 500, 661, -90)
+  var bench = Bench.new(readings, Favorite.of(sample_favorite()), Targets { temperature: 160 })
+  before = bench.log_through(0, 501)
+  expect before.contains("Target temperature reached") and before.contains("STALLED")
+
+  lines = bench.log_through(502, 502).lines()
+  expect lines[1].trim() == jumped and not lines[0].contains("/min")
+}
+
+test "one wild temperature doesn't reach the headline meanwhile" {
+  var bench = Bench.new(overwritten(mistimed(quick(), 480, 661, -90), 500, [each(0, 999)]))
+  _ = bench.log_through(0, 499)
+  for second in 500..=503 {
+    expect 194.0 < headline_heat(bench.log_through(second, second)) < 196.0
+  }
+}
+
+test "the alarm for a stopped logger comes before it, and there's still no call to tip out" {
+  var bench = Bench.new(mistimed(quick(), 401, 403, 9000)[..411], targets: short_final)
+  _ = bench.log_through(0, 360, "c")
+  _ = bench.log_through(361, 410)
+  expect bench.at(450).lines()[1].trim() == "No readings for 0:40"
+}
+
+test "neither midnight nor a log that starts again is a jump" {
+  is_all_day = each(false, true)
+  first = each(at_time(23, 58, 0), at_time(14, 0, 0))
+  text = log_by_time_of_day(mistimed(quick()[..120], 0, 120, first) + quick()[..20])
+  var bench = Bench.new(log.parse(text, is_all_day).readings, is_all_day: is_all_day)
+  _ = bench.log_through(0, 10, "b")
+  for second in 11..140 {
+    expect not bench.log_through(second, second).contains(jumped)
+  }
+}
