@@ -943,3 +943,15 @@ test "neither midnight nor a log that starts again is a jump" {
     expect not bench.log_through(second, second).contains(jumped)
   }
 }
+
+test "beans that stop dead are said to have stalled once the headline agrees" {
+  var bench = Bench.new(easing_to(0.0), each(none, Favorite.of(sample_favorite())))
+  expect bench.at(415).contains("STALL COMING")
+  expect bench.at(420).contains("STALL COMING in about 0:05") and bench.screen().contains("+4.")
+  expect bench.at(430).contains("STALLED")
+}
+
+test "beans that ease to five degrees a minute are never said to have stopped" {
+  var bench = Bench.new(easing_to(5.0))
+  for second in 0..=660 { expect not bench.at(second).contains("STALLED") }
+}
