@@ -955,3 +955,24 @@ test "beans that ease to five degrees a minute are never said to have stopped" {
   var bench = Bench.new(easing_to(5.0))
   for second in 0..=660 { expect not bench.at(second).contains("STALLED") }
 }
+
+type Tenths = Int where -50 <= it <= 150
+
+test "the screen never says that the beans have stopped while its headline has them rising" (
+  rate: Tenths,
+  pace: u8,
+  is_coarse: Bool,
+) {
+  interval = 1 + Int(pace) % 10
+  readings = easing_to(F64(rate) / 10.0).filter(each => each.second % interval == 0)
+  var bench = Bench.new(if is_coarse { in_whole_degrees(readings) } else { readings })
+  bench.session.resize((80, 4))
+  for second in 400..480 by interval {
+    screen = bench.at(second)
+    expect not screen.contains("in about 0:00")
+    if screen.contains("STALLED") {
+      shown = (screen.words().get(2) else "").trim_suffix("°/min").to_float()
+      expect shown is some(degrees) and degrees <= 1.0
+    }
+  }
+}
