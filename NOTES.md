@@ -17,6 +17,7 @@ None.
 11. Putting yellowing in, moving it or taking it back never changes the time of first crack or of tipping out.
 12. Neither one wild reading nor a dropout brings on a stall warning, even in a slow roast with a whole-degree probe.
 13. While the log's clock is said to have jumped, I'm never told to tip the beans out.
+14. The screen never says that the beans have stopped while its headline shows them rising over a degree a minute.
 
 ## Other rules
 - Without `--all-day`, the log's times count from when the beans go in. Two wild times in a row are believed.
@@ -29,6 +30,7 @@ None.
 - A dropout is a run of readings whose first and last are at most ten seconds apart. Each is over 30 degrees hotter than both the last good reading before the run and the first one after it, or over 30 degrees colder than both. The curve is made as though those lines weren't in the log.
 - For stall warnings, a gap of twice the log's usual interval or more has readings missing, in the batch or in the favorite. The usual interval is the one that a quarter of the gaps are within. A missing reading may have been anywhere between those on each side, give or take half of the probe's largest recent wobble, and a warning has to hold for all of that. If the real readings are too few for a forecast by themselves, it also takes two of them in each window, and a minute in which they haven't risen by over a degree.
 - If readings are missing within a minute and a degree of a low point, it may be off by as long as they're away from it. The batch's stall warnings then begin that much later. Until the roasts share a marked milestone, a warning has to hold however the favorite is lined up within that.
+- "STALLED" goes by the headline's rate before it's rounded, and by what missing readings could have made of it. If the headline has no rate, stalled beans get "STALL COMING in about 0:05".
 - A stall warning changes only with the trusted readings, so a tap between two of them counts from the next.
 - Readings that may yet prove to be a dropout aren't used until the log settles it. Meanwhile the screen keeps its last good figures, the clock runs, and taps are timed as usual. A jump is believed at the reading after the one that makes it too long, in case that one's time is wild.
 - A probe that's out when the log begins is believed, since there's no good reading before it. If it then works for ten seconds or less and goes out again, it's the real readings that are left out. The same goes after any fault that was long enough to be believed.

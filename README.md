@@ -62,7 +62,7 @@ If the logger runs all day, add `--all-day`, and press b each time the beans go 
 - **That can't cover everything.** If a probe is noisy, or its logger is unevenly timed, a missing reading may have been outside that range, and could still have settled a very close call. A reading that's within a degree of its neighbors isn't wild, and isn't left out. A favorite that lacks its last readings is taken to end at the last good one.
 - **A longer or smaller fault is believed** if two of its readings agree, and so is one that the log begins with. It can give a false low point, a stall warning or the call to tip out.
 - **Log a reading every second or two.** A noisy probe that's read five or more seconds apart may give false stall warnings. Stall warnings need a reading every ten seconds. A logger slower than 15 seconds gets no rate of rise and no temperature forecast, and that countdown says "log too slow".
-- **A stall** is a rise of a degree a minute or less, and it's looked for a minute ahead.
+- **A stall** is a rise of a degree a minute or less, and it's looked for a minute ahead. The screen says "STALLED" only while the headline's rate is that low. Any other warning is "STALL COMING", in about 0:05 or more.
 - **Nothing is converted.** Temperatures and thresholds are in the log's own scale. The thresholds were chosen for Celsius.
 - **Without `--all-day`, start the logger when the beans go in,** since its times count from then.
 - **Two wild times are believed,** and can freeze the curve for the rest of the batch. So can a logger's clock that's put back. See the next section.

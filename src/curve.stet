@@ -231,6 +231,9 @@ pub fn Trend.most_rate(self) -> F64 { @rate + @leeway }
 
 pub fn Curve.trend_at(self, second: Int) -> Trend? { trend(@readings, second) }
 
+// The rate of rise that the headline shows.
+pub fn Curve.latest_rate(self) -> F64? { @trend_at((try @readings.last()).second)?.rate }
+
 // Returns none unless readings cover half of the window, since a shorter run is mostly noise.
 pub fn trend(readings: [Reading], second: Int) -> Trend? {
   if covers(readings, second, rate_window / 2) { rough_trend(readings, second) } else { none }

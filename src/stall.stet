@@ -43,6 +43,9 @@ pub fn warning(roast: Roast, favorite: Favorite?) -> Size? {
   spec minute = fill(roast.curve, latest - 60, latest)
   spec expected = stretch_at(roast, favorite, latest)
 
+  // **The beans aren't said to have stopped while the headline has them rising.**
+  claim if result == some(0) { roast.curve.latest_rate() is some(rate) and rate <= 1.0 }
+
   // **No one reading makes a warning,** or makes one more urgent. Whichever reading of the last
   // minute is left out, the forecast still sees the stall. The present second, the matching place
   // in the favorite and the guesses stay as they are.
@@ -74,6 +77,9 @@ pub fn warning(roast: Roast, favorite: Favorite?) -> Size? {
       and low_point_leeway(roast) == 0
       and expected.leeway == 0 {
     result == agreed_forecast(minute, latest, expected)
+      or (result == some(5)
+        and agreed_forecast(minute, latest, expected) == some(0)
+        and not has_stopped(roast, minute, latest))
   }
 
   // The rate is near zero at the low point too, so both windows have to be after it.
@@ -102,7 +108,14 @@ pub fn warning(roast: Roast, favorite: Favorite?) -> Size? {
     }
   }
 
-  mildest
+  // Even the forecast's first step counts on some further loss.
+  if mildest == 0 and not has_stopped(roast, recent, now) { step } else { mildest }
+}
+
+fn has_stopped(roast: Roast, minute: Filled, now: Second) -> Bool {
+  shown = roast.curve.latest_rate() else return false
+  recent = rough_trend(minute.readings, now, minute.guesses) else return false
+  shown <= stalled_rate and recent.most_rate() <= stalled_rate
 }
 
 // When most readings are guesses, one that's only a little off could set them all. So could a leap

@@ -78,13 +78,12 @@ fn headline(app: App) {
   if heat is none and not batch.is_all_day { return ui.label("Waiting for readings", style: bold) }
 
   temperature = temperature_text(heat)
-  trend = if not has_jumped and latest is some(last) {
-    batch.roast.curve.trend_at(last.second)
+  rate = if not has_jumped and batch.roast.curve.latest_rate() is some(known) {
+    rate_text(known)
   } else {
-    none
+    ""
   }
 
-  rate = trend.map(line => rate_text(line.rate)) else ""
   ui.styled_text(
     [
       Run { text: "{time_text(batch.length())}  ", style: bold },

@@ -817,7 +817,11 @@ test "a stall is announced though every other reading of a slow logger is wild" 
   for at in 30..log.size by 2 { log[at].temperature = 999 }
   var bench = Bench.new(log)
   bench.run_calmly(0, 400)
-  for second in 490..=550 { expect bench.at(second).contains("STALLED") }
+
+  // There are too few for the headline to have a rate.
+  for second in 490..=550 {
+    expect bench.at(second).contains("STALL COMING in about 0:05")
+  }
 }
 
 const jumped = "The log's clock has jumped"
