@@ -3,6 +3,7 @@ import ./favorite { Favorite }
 import ./finish { Targets }
 import ./log
 import ./reading { Reading, parse_time }
+import ./roast { Roast }
 import ./samples {
   at_time, day, finished, healthy, in_whole_degrees, log_by_time_of_day, logged, marked,
   out_between, overwritten, quick, reading_at, rising_at, sample_favorite, sample_log,
@@ -979,4 +980,13 @@ test "the screen never says that the beans have stopped while its headline has t
       expect shown is some(degrees) and degrees <= 1.0
     }
   }
+}
+
+test "tipping out between two readings has a temperature, and keeps it as the favorite" {
+  var bench = Bench.new(rising_at(15.0, interval: 2))
+  _ = bench.at(541, "t")
+  expect after(bench.at(560), "Tipped out") == "9:01 205°"
+
+  var next = Bench.new(quick(), Favorite.of(Roast.from_json(bench.app.batch.roast.to_json())))
+  expect after(next.at(100), "Tipped out") == "- 9:01 205°"
 }
