@@ -990,3 +990,17 @@ test "tipping out between two readings has a temperature, and keeps it as the fa
   var next = Bench.new(quick(), Favorite.of(Roast.from_json(bench.app.batch.roast.to_json())))
   expect after(next.at(100), "Tipped out") == "- 9:01 205°"
 }
+
+type Interval = Int where 1 <= it <= 40
+
+test "tipping out has the last reading's temperature, if that's at most 30 seconds earlier" (
+  interval: Interval,
+) {
+  readings = rising_at(12.0, interval)
+  last = readings[500 / interval]
+  late = each(0, 1, 30, 31, interval - 1) % interval
+  var bench = Bench.new(readings)
+  _ = bench.at(last.second + late, "t")
+  heat = if late <= 30 { " {last.temperature.to_int(:half_even)}°" } else { "" }
+  expect after(bench.at(600), "Tipped out") == "{time_text(last.second + late)}{heat}"
+}
