@@ -21,6 +21,7 @@ That plays a made-up batch at ten times its speed. Press y at about 4:55 and c a
 
 - **The log** is a file that your logger writes, with lines such as `95,187.2`, `1:35,187.2` or `0:01:35,187.2`: the time since the beans went in, and the bean temperature. Semicolons, tabs or spaces will do, and further columns are ignored. A reading every second or two is best. When the log starts again, so does the screen.
 - **The targets** are a temperature and a final phase, which is the time from first crack, as `1:45` or as a share of the roast. They default to what the favorite did. Each has its own countdown.
+- **The table** has each milestone's time and temperature. Tipping out has the last reading's, if that's at most 30 seconds earlier.
 - **Each batch is saved** when it's tipped out, as roasts/batch-1.json and so on, or in the folder after `--save-in`. Any of them can be the favorite. If one can't be saved, the screen says so, and it's printed when you quit.
 
 ## If you miss yellowing

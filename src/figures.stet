@@ -2,7 +2,7 @@
 import ./batch { Batch }
 import ./favorite { Favorite }
 import ./marks { Phases }
-import ./reading { Second, time_text }
+import ./reading { Second, as_float, time_text }
 import ./roast { Roast }
 import ./written { is_plain, number_in, percent_in, seconds_in }
 
@@ -22,6 +22,9 @@ pub const first_phase_row = 4
 
 // The titles, and each roast's column, are this wide.
 const width = 11
+
+// Tipping out takes the temperature of a reading that's at most this many seconds earlier.
+const longest_wait = 30
 
 pub fn heading(has_favorite: Bool) -> Text {
   "{"Batch".pad_start(2 * width)}{if has_favorite { "Favorite".pad_start(width) } else { "" }}"
@@ -82,7 +85,7 @@ fn column(roast: Roast, phases: Phases, length: Second) -> [Text; 8] {
     milestone(roast, roast.low_point),
     milestone(roast, roast.marks.yellowing),
     milestone(roast, roast.marks.first_crack),
-    milestone(roast, roast.marks.tipped),
+    tipping_out(roast),
     phase(phases.drying, percent.drying),
     phase(phases.browning, percent.browning),
     phase(phases.final, percent.final),
@@ -92,11 +95,17 @@ fn column(roast: Roast, phases: Phases, length: Second) -> [Text; 8] {
 
 fn milestone(roast: Roast, when: Second?) -> Text {
   second = when else return "-     "
-  cell(
-    second,
-    if roast.curve.temperature_at(second) is some(heat) { "{heat.to_fixed(0)}°" } else { "" },
-  )
+  cell(second, heat_text(roast.curve.temperature_at(second)))
 }
+
+// The curve ends at tipping out, so there's no later reading to draw a line to.
+fn tipping_out(roast: Roast) -> Text {
+  end = roast.marks.tipped else return "-     "
+  last = roast.curve.between(end - longest_wait, end).last()
+  cell(end, heat_text(last.map(each => as_float(each.temperature))))
+}
+
+fn heat_text(heat: F64?) -> Text { heat.map(known => "{known.to_fixed(0)}°") else "" }
 
 fn phase(seconds: Size, percent: Size) -> Text {
   claim seconds_in(result) == seconds
