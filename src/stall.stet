@@ -185,7 +185,7 @@ fn stretch_at(roast: Roast, favorite: Favorite?, latest: Second) -> Stretch {
 fn Stretch.without(self, left_out: Size) -> Stretch {
   require left_out < @readings.size
 
-  claim result == Stretch { ..self, readings: @readings.without(left_out) }
+  claim identical(result, Stretch { ..self, readings: @readings.without(left_out) })
 
   Stretch { ..self, readings: @readings[..left_out] + @readings[left_out + 1..] }
 }
