@@ -142,6 +142,23 @@ def copes_with_a_day_of_dropouts_and_a_slip_of_ctrl_c():
     assert [reading["second"] for reading in readings] == list(range(12, 86_400, 12))
 
 
+def reports_a_stall_and_then_a_jump_after_a_day_of_wild_readings():
+    def lines(first, end, slip=0):
+        for second in range(first, end):
+            heat = min(max(210 - 1.5 * second, 70 + second / 4), 170 if second > 80 else 210)
+            yield f"{second + slip},{999 if second % 20 == 5 else math.floor(heat)}\n"
+
+    with open("stalled.csv", "w") as log:
+        log.writelines(lines(0, 86_400))
+        log.flush()
+        with Program("stalled.csv", "--favorite", FAVORITE) as program:
+            program.wait_for("STALLED")
+            log.writelines(lines(86_400, 86_403, -90))
+            log.flush()
+            program.wait_for("jumped")
+            program.quit()
+
+
 def answers_at_once_after_twelve_hours():
     def lines(first, end):
         """Ten readings a second from 11:55:00, with the beans in every 18 minutes."""
@@ -185,4 +202,5 @@ follows_the_sample_batch()
 copes_with_a_logger_left_on_for_a_day()
 puts_in_a_yellowing_after_a_day()
 copes_with_a_day_of_dropouts_and_a_slip_of_ctrl_c()
+reports_a_stall_and_then_a_jump_after_a_day_of_wild_readings()
 answers_at_once_after_twelve_hours()
