@@ -1,7 +1,8 @@
 # Notes
 
 ## Open questions
-None.
+1. Rule 12 is kept for an evenly timed probe whose missing readings lay between those on each side. A noisy probe's may not have. Allowing for any value would mean no warning for a minute after each wild reading, and so none at all if they keep coming. Is the allowance below, half of the probe's recent wobble, the right balance?
+2. "The alarm for a stopped logger comes before it" is taken to mean that the alarm shows in place of "The log's clock has jumped". Should both show?
 
 ## Rules that must always hold
 1. The phase lengths add up to the whole roast, to the second.
@@ -53,7 +54,7 @@ None.
 - The target temperature counts as reached after two readings in a row, and only after the low point (or the first mark, if there's no low point). The forecast begins 30 seconds after that point. From then on, if it lacks readings and the screen says that the log is too slow, the countdown says "log too slow". It goes on saying so while another message takes that line.
 - Stall warnings begin a minute after the low point, and pause while the log is silent. A reading every ten seconds is always enough for them. The screen says that the log is too slow after three longer gaps in a row, or after any three if there's too little for a forecast.
 - A line with no reading on it, or a temperature outside -500 to 5000, is skipped and counted on the screen. A log with several readings a second is thinned to one.
-- The call to tip the beans out comes when every target has been met. Until then, the screen names the one that has.
+- The call to tip the beans out comes when every target has been met, unless the log's clock has jumped. Until then, the screen names the one that has.
 - A small screen keeps the two finishing times longest. It takes 12 columns and 2 rows to show them, or more columns for a time past 99:59. Alerts need a third row, the headline a fourth and messages a fifth.
 - A replay plays a log's batches one after another, with no pause between them.
 - With marks that would be lost, q and Ctrl-C ask first. The question shows for four seconds, and while it does, either key quits. The exit code is 130 if that key is Ctrl-C. A signal from outside doesn't ask.

@@ -76,7 +76,7 @@ During a roast, a red alert says "The log's clock has jumped" while the log's la
 - **There's no stall warning, no word that a target is met and no call to tip out** while it's up. The alarm for a stopped logger comes before it.
 - **The headline keeps up with the probe.** It has the middle one of the last three readings' temperatures, and no rate of rise.
 - **Such a batch's times can be wrong,** on the clock, in the countdowns and the table, and in its saved file. The keys and saving work as usual.
-- **Not every jump shows.** A leap ahead of ten minutes or less looks like a pause in the log. The alert ends when a clock that was put back has caught up, and the step that it leaves in the curve can bring a stall warning for a minute.
+- **Not every jump shows.** A leap ahead of ten minutes or less looks like a pause in the log, and two wild times that get no reading into the curve only move the clock for a moment. Either can call the beans out early. The alert ends when a clock that was put back has caught up, and the step that it leaves in the curve can bring a stall warning for a minute.
 
 ## What's proved
 Each rule is in bold, and under it is the part that's proved. Three gaps are common to them all:
@@ -91,11 +91,11 @@ Each rule is in bold, and under it is the part that's proved. Three gaps are com
 - No reading of a dropout is in the batch's curve, while it lasts or afterward, if the good readings on each side are within 30° of each other, and the one before wasn't itself a step of over 15°. Other dropouts, and the favorite's, are only tested.
 - If a log has no dropout, none of its readings is thrown out as one. A jump of over 30° is only held back until it has lasted over ten seconds and one more reading has come. That the good readings around a dropout are kept is only tested.
 
-**One wild reading triggers nothing.** What's proved is that the reading itself isn't used. A wild reading or a dropout still leaves a gap in the curve, and that can bring on a brief false stall warning (see REVIEWS.md).
+**One wild reading triggers nothing.** What's proved is that the reading itself isn't used. That the gap which it leaves, or a dropout's, brings on no stall warning is only tested.
 - No wild reading is in a batch's curve. NOTES.md says what counts as wild: two bad readings that are close together and agree don't.
 - If the log's times go forward, each reading of the roast that lies between its neighbors is in the curve, unless it's taken for a dropout or held back.
 - If there's a low point, the curve shows a fall and a rise without any one of its readings. Where the low point is put is only tested.
-- If there's a stall warning, the forecast still sees the stall, at least as soon, without any one reading of the curve's last minute, or any one of the favorite's. That one reading can't change which part of the favorite it's compared with is only tested.
+- If there's a stall warning, the forecast still sees the stall, at least as soon, without any one reading of the curve's last minute, or any one of the favorite's. If the last minute has enough real readings, it sees it from those alone too. That one reading can't change which part of the favorite it's compared with, or the guesses at missing readings, is only tested.
 - The target temperature is reached exactly when two readings in a row are hot enough, from the low point on, or from the earliest mark if there's none. Its time is that of the first such pair.
 - If all but one of the log's times go forward, adding its lines starts no new batch, and the marks stay. That a real new batch is noticed, and that a file which is being rewritten isn't taken for one, is only tested.
 - One wild time can't move the roast's clock, which is always between what any two of the last three readings say. The time that's shown and marked is only later than that if a mark or two readings say so.
@@ -103,7 +103,14 @@ Each rule is in bold, and under it is the part that's proved. Three gaps are com
 **Both finishing times are shown.**
 - Each finishing time that's known is written in a row that fits, on a screen that's seven columns wider than the time itself, so 12 for 10:20. That the screen has room for both rows, and the time left beside them, are only tested.
 - From first crack, the final phase's time is the first second that meets its target. Before that, if the favorite has a first crack, it's counted from when the batch's is expected, which is never in the past.
-- The call is "TIP THE BEANS OUT" exactly when there's a target and every target has been met, and never on a forecast.
+- The call is "TIP THE BEANS OUT" exactly when there's a target and every target has been met, and never on a forecast. It's held back while the log's clock has jumped.
+
+**The beans aren't said to have stopped while they rise.**
+- A warning is "STALLED" only if the rate that's worked out for the headline is a degree a minute or less. That any other is at least 0:05 off is only tested.
+
+**There's no advice while the log's clock has jumped.**
+- The alerts then have no stall warning, no word that a target is met and no call to tip out.
+- The clock counts as having jumped only during a roast, and always once the curve has a gap of over ten minutes. Without such a gap, it never does if all but one of the log's times go forward. That a clock which was put back is noticed, and what the headline has meanwhile, are only tested.
 
 **The marks stay where they're put.**
 - They're always in order. Apart from a missed yellowing, a tap marks its own milestone at the time on the clock. It's refused only if the clock hasn't started, the screen is waiting for b, or that milestone or a later one is marked.
@@ -136,7 +143,10 @@ Each rule is in bold, and under it is the part that's proved. Three gaps are com
 - That a batch's milestones, warnings, countdowns and saved roast are the same wherever in the day it falls. A roast is run alone, and again at a drawn time after drawn readings, wild times and keys, and the two are compared at each reading.
 - That the keys answer at once after twelve hours of readings, in the built program.
 - That the low point is found, and where. The rate of rise, and how good the stall and temperature forecasts are. All of those have been tried only on made-up roasts.
-- That beans which have stopped rising get a warning, or else a notice that the log is too slow, whatever the gaps between readings.
+- That beans which have stopped rising get a warning, or else a notice that the log is too slow, whatever the gaps between readings. It may wait for a gap across which they still rose to be half a minute old. They're warned though every third reading is wild.
+- That readings which are left out bring on no stall warning. One wild reading, a dropout or missing lines are drawn in slow roasts from a whole-degree probe with no noise, and in the favorite. Each warning has to be one that the sound log gives too.
+- That a steady batch gets no warning, whatever the favorite's shape, if it's fast enough to get through the favorite's worst dip.
+- That the headline keeps up with the probe through a drawn run of wrong times, and that tipping out has its temperature at any interval.
 - That the parts are joined up rightly. One odd reading is tried at each place in a healthy roast, and at drawn places in the favorite, and has to bring on no milestone or warning. Generated runs of taps have to leave figures on the screen that add up, and the same marks as a plain model.
 - That dropouts bring on no low point, warning or call to tip out, and aren't in the saved roast. Pairs of them are drawn anywhere in a healthy roast from a probe with no noise, and checked at each reading.
 - That a temperature forecast which is due is given, or else says "log too slow", at intervals up to a minute.
