@@ -59,7 +59,7 @@ If the logger runs all day, add `--all-day`, and press b each time the beans go 
 
 ## Limits
 - **A probe may drop out for ten seconds.** Those readings are left out, if each is over 30° hotter, or over 30° colder, than the good readings on both sides. While that's in doubt, the screen keeps its last good figures, and the clock and the keys carry on. So a real jump of over 30° shows about 12 seconds late.
-- **Readings that are left out may delay a stall warning.** The log can't show what the beans did meanwhile, so the forecast takes the mildest answer that they could have given, anywhere between the good readings on each side. That lasts for a minute after the gap. It goes for the favorite's gaps too, and for any gap of twice the logger's usual interval. Beans that have stopped still get their warning, though wild readings keep coming.
+- **Readings that are left out may delay a stall warning.** The log can't show what the beans did meanwhile, so the forecast takes the mildest answer that they could have given, anywhere between the good readings on each side. That lasts for a minute after the gap. A gap at the low point also puts off the first warnings, and softens those that go by the favorite until yellowing or first crack is marked. It goes for the favorite's gaps too, and for any gap of twice the logger's usual interval. Beans that have stopped still get their warning, though wild readings keep coming.
 - **That can't cover everything.** If a probe is noisy, or its logger is unevenly timed, a missing reading may have been outside that range, and could still have settled a very close call. A reading that's within a degree of its neighbors isn't wild, and isn't left out. A favorite that lacks its last readings is taken to end at the last good one.
 - **A longer or smaller fault is believed** if two of its readings agree, and so is one that the log begins with. It can give a false low point, a stall warning or the call to tip out.
 - **Log a reading every second or two.** A noisy probe that's read five or more seconds apart may give false stall warnings. Stall warnings need a reading every ten seconds. A logger slower than 15 seconds gets no rate of rise and no temperature forecast, and that countdown says "log too slow".
