@@ -79,6 +79,36 @@ pub fn rising_at(rate: F64, interval: Int = 1) -> List<Reading> {
   })
 }
 
+// How hot the beans are after this many seconds, if they rise as `rising_at` has them.
+pub fn steady_heat(seconds: F64, rate: F64 = 10.0) -> F64 {
+  max(210.0 - 1.5 * seconds, 90.0 + rate * (seconds - 80.0) / 60.0)
+}
+
+// These slow down from 7:20. Their rate is a degree a minute at 10:02, and they stop at 10:20.
+pub fn fading_heat(seconds: F64) -> F64 {
+  since = min(seconds - 440.0, 180.0)
+  if since <= 0.0 { steady_heat(seconds) } else { 150.0 + (since - since * since / 360.0) / 6.0 }
+}
+
+// Logs twelve minutes with these gaps, in tenths of a second, over and over. The readings are in
+// turn exact, too hot and too cold by `noise`, and are written to a tenth or in whole degrees.
+pub fn at_pace(
+  heat: fn(F64) -> F64,
+  tenths: [Int],
+  is_coarse: Bool = false,
+  noise: F64 = 0.2,
+) -> List<Reading> {
+  var lines = List<Text>(), time = 0
+  while time <= 7200 {
+    degrees = heat(F64(time) / 10.0) + [0.0, noise, -noise][lines.size % 3]
+    shown = if is_coarse { degrees.floor() } else { degrees }
+    lines.push("{time / 10}.{time % 10},{shown.to_fixed(1)}")
+    time += tenths[lines.size % tenths.size]
+  }
+
+  parse(lines.join("\n")).readings
+}
+
 const sample_log_file: [u8] = embed "../samples/beans.csv"
 const sample_favorite_file: [u8] = embed "../samples/favorite.json"
 

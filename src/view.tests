@@ -5,9 +5,9 @@ import ./log
 import ./reading { Reading, parse_time }
 import ./roast { Roast }
 import ./samples {
-  at_time, day, finished, healthy, in_whole_degrees, log_by_time_of_day, logged, marked,
-  out_between, overwritten, quick, reading_at, rising_at, sample_favorite, sample_log,
-  saved_unfiltered, stalling, straight,
+  at_pace, at_time, day, fading_heat, finished, healthy, in_whole_degrees, log_by_time_of_day,
+  logged, marked, out_between, overwritten, quick, reading_at, rising_at, sample_favorite,
+  sample_log, saved_unfiltered, stalling, steady_heat, straight,
 }
 
 const left = "\x1b[D"
@@ -823,6 +823,65 @@ test "a stall is announced though every other reading of a slow logger is wild" 
   for second in 490..=550 {
     expect bench.at(second).contains("STALL COMING in about 0:05")
   }
+}
+
+// Lets the roast run from the first second, until the screen shows this text or the last has
+// passed.
+fn Bench.first_shows(edit self, text: Str, first: Int, last: Int) -> Int? {
+  for second in first..=last {
+    if @at(second).contains(text) { return second }
+  }
+
+  none
+}
+
+test "a logger that doesn't keep to whole seconds gets its stall warnings" {
+  (tenths, is_coarse) = each((12, false), (15, false), (15, true))
+  var bench = Bench.new(at_pace(fading_heat, [tenths], is_coarse))
+  expect bench.first_shows("STALL", 440, 580) is not none
+  expect bench.first_shows("STALLED", 581, 625) is not none
+}
+
+// A steady roast, as it's read back from its file.
+fn steady_favorite(tenths: Int, is_coarse: Bool = false) -> Favorite {
+  roast = marked(at_pace(seconds => steady_heat(seconds), [tenths], is_coarse), 300, 600, 720)
+  Favorite.of(Roast.from_json(roast.to_json()))
+}
+
+test "a favorite from such a logger doesn't hold them up" {
+  (ours, theirs) = each((10, 15), (11, 11))
+  var bench = Bench.new(at_pace(fading_heat, [ours]), steady_favorite(theirs))
+  _ = bench.at(300, "y")
+  expect bench.first_shows("STALL", 440, 580) is not none
+}
+
+test "its steady roast gets none" {
+  is_coarse = each(false, true)
+  readings = at_pace(seconds => steady_heat(seconds), [each(12, 15)], is_coarse)
+  favorite = each(none, steady_favorite(15, is_coarse))
+  var bench = Bench.new(readings, favorite)
+  bench.run_calmly(0, 300)
+  if favorite is not none { _ = bench.at(300, "y") }
+  bench.run_calmly(301, 600)
+}
+
+test "its stall is announced though wild readings keep coming" {
+  var readings = at_pace(fading_heat, [15], true)
+  for second in 300..=720 by 30 { readings = out_between(readings, second, second, 999) }
+  var bench = Bench.new(readings)
+  expect bench.first_shows("STALL", 440, 690) is not none
+}
+
+test "neither a dropout nor a wild reading brings a warning to its slow roast" {
+  sound = at_pace(seconds => steady_heat(seconds, 3.0), [15], true, 0.0)
+  var bench =
+    Bench.new(each(sound, out_between(sound, 168, 178, 0), out_between(sound, 180, 180, 999)))
+  bench.run_calmly(0, 300)
+}
+
+test "a fading roast that's read every second is first warned at 9:25" {
+  var bench = Bench.new(at_pace(fading_heat, [10]))
+  expect bench.first_shows("STALL", 0, 600) == 565
 }
 
 const jumped = "The log's clock has jumped"
