@@ -76,7 +76,7 @@ pub fn Batch.add_lines(edit self, lines: log.Lines) {
   claim if is_sound(whole) { @logbook.readings == whole }
 
   last_heard = @logbook.clock.recent.last()
-  restarts = @logbook.add_all(lines.readings, @now)
+  restarts = @logbook.add_all(lines.readings, @now, lines.after_skips)
   if @logbook.clock.recent.last() != last_heard {
     @unused_line_at = none
   } else if lines != log.Lines {} {
@@ -182,6 +182,12 @@ pub fn Batch.phases(self) -> Phases {
 // The latest temperature that can be trusted, whether or not it's part of the roast.
 pub fn Batch.probe(self) -> Temperature? {
   Curve.of_log(@logbook.readings[@logbook.spoiled()..]).readings.last()?.temperature
+}
+
+// The seconds of the roast at which the log had a line that isn't in the curve.
+pub fn Batch.left_out(self) -> Set<Int> {
+  start = @start else return Set()
+  @logbook.left_out(@roast.curve.readings, start)
 }
 
 // Whether the roast that's under way has times that can't be believed. The log can't always show

@@ -252,3 +252,39 @@ test "but one wild time before b loses nothing of the log" (time: Second) {
   batch.put_beans_in()
   expect batch.logbook.readings == before
 }
+
+// Has a line for each word, which is a whole line or else just its time.
+fn lines_of(words: Str) -> log.Lines {
+  log.parse(
+    words.words().map(word => if word.contains(",") { Text(word) } else { "{word},150" }).join("\n")
+  )
+}
+
+test "the log shows where a line was left out of the curve, and where it had none" {
+  (middle, seconds): (Str, List<Int>) = each(
+    ("203 205 206", []),
+    ("203 205,999 206", [205]),
+    ("203,0 205,0 206,0", [203, 205, 206]),
+    ("203 9000 205 206", [204]),
+    ("203 205,ERR 206", [204, 205]),
+    ("203,ERR 205,ERR 206", []),
+    ("203 203,ERR 203.4 205 206", []),
+  )
+  var batch = Batch.new()
+  batch.add_lines(lines_of("199 200 202 {middle} 208 209 211,999"))
+  expect batch.left_out() == Set.of(seconds)
+}
+
+test "lines that were left out of one batch don't count for the next" {
+  var batch = Batch.new()
+  batch.add_lines(lines_of("200 201 202,ERR 203 204,999 205 206 207 0 1 3 4 6 7"))
+  expect batch.number == 2 and batch.left_out().is_empty()
+}
+
+test "in an all-day log, they count from b, even if it forgets the log's start" {
+  var batch = Batch.new(is_all_day: true)
+  batch.add_lines(lines_of("{each("", "9000 9001")} 494 495,ERR 496 497,999 498 499 500 501"))
+  batch.put_beans_in()
+  batch.add_lines(lines_of("502 503,ERR 504 506 507,999 508 509"))
+  expect batch.start == 500 and batch.left_out() == Set.of([3, 7])
+}

@@ -2,7 +2,12 @@
 import ./calendar { Calendar }
 import ./reading { Reading, Second, Temperature, parse_temperature, parse_logged_time }
 
-pub data Lines { readings: List<Reading> = [], unreadable: Size = 0 }
+pub data Lines {
+  readings: List<Reading> = [],
+  unreadable: Size = 0,
+  // The positions of the readings that come right after an unreadable line.
+  after_skips: Set<Size> = Set(),
+}
 
 // Leaves off a last line that has no line break yet. The logger may be halfway through it, and
 // "95,18" isn't "95,187.2".
@@ -12,7 +17,7 @@ pub fn whole_lines(bytes: [u8]) -> [u8] {
 }
 
 // Reads one log, a piece at a time.
-pub type Reader { is_all_day: Bool, calendar: Calendar }
+pub type Reader { is_all_day: Bool, calendar: Calendar, has_just_skipped: Bool = false }
 
 pub fn Reader.new(is_all_day: Bool) -> Reader { Reader { is_all_day, calendar: Calendar.new() } }
 
@@ -31,8 +36,12 @@ pub fn Reader.parse(edit self, bytes: [u8]) -> Lines {
     if line.is_blank() or line.starts_with("#") { continue }
     found = parse_line(line, limit) else {
       lines.unreadable += 1
+      @has_just_skipped = true
       continue
     }
+
+    if @has_just_skipped { lines.after_skips.add(lines.readings.size) }
+    @has_just_skipped = false
 
     second = if @is_all_day { @calendar.place(found.time, found.has_hours) } else { found.time }
     lines.readings.push(Reading { second, temperature: found.temperature })

@@ -72,3 +72,9 @@ test "only an all-day log's times of day run on through midnight" {
   expect parse("86399,210\n0,210\n0:01,210\n", true).readings.map(each => each.second)
     == [86_399, 0, 1]
 }
+
+test "the reading after an unreadable line is noted, though it comes in the next piece" {
+  var reader = Reader.new(false)
+  expect reader.parse("1,200\n2,ERR\n3,9999\n4,197\n# gas\n5,196\n6,\n").after_skips == Set.of([1])
+  expect reader.parse("7,194\n8,193\n").after_skips == Set.of([0])
+}

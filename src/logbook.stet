@@ -5,7 +5,12 @@ import ./roast_clock { Heard, RoastClock }
 // A log that starts again has two readings from this many seconds.
 pub const restart_window = 120
 
-pub type Logbook { pub readonly readings: List<Reading> = [], pub readonly clock: RoastClock }
+pub type Logbook {
+  pub readonly readings: List<Reading> = [],
+  // The positions of the readings that come right after an unreadable line.
+  pub readonly after_skips: Set<Size> = Set(),
+  pub readonly clock: RoastClock,
+}
   // The clock goes by the last three readings, so each of them has one vote.
   claim @clock.recent.size == min(@readings.size, 3)
   claim every i, heard in @clock.recent {
@@ -16,7 +21,12 @@ pub fn Logbook.new() -> Logbook { Logbook { clock: RoastClock.new() } }
 
 // Adds readings that have just come. Returns how many times they start a new batch, whose readings
 // replace those before.
-pub fn Logbook.add_all(edit self, news: [Reading], now: Duration) -> Size {
+pub fn Logbook.add_all(
+  edit self,
+  news: [Reading],
+  now: Duration,
+  after_skips: Set<Size> = Set(),
+) -> Size {
   // **One wild time never starts a batch.** That goes for the rest of the log too, however it's
   // split between calls.
   claim every to_come: List<Reading> {
@@ -46,7 +56,9 @@ pub fn Logbook.add_all(edit self, news: [Reading], now: Duration) -> Size {
     }
 
     spec before = @readings
+    position = @readings.size
     if @add(each, now) { restarts += 1 }
+    if after_skips.has(at) and @readings.size > position { @after_skips.add(position) }
     prove every to_come: List<Reading> {
       if runs_on_but_for_one(before + news[at..] + to_come) {
         not goes_back(before, each) and runs_on_but_for_one(@readings + news[at + 1..] + to_come)
@@ -138,6 +150,33 @@ fn middle_time(readings: [Reading]) -> Second {
 pub fn Logbook.forget_spoiled(edit self) {
   count = @spoiled()
   @readings.remove_range(0, count)
+  @after_skips = Set.of(@after_skips.filter_map(at => Size.of(at - count)))
+}
+
+// Returns the seconds between the kept readings at which the log had another line. Both count from
+// `start`. A line that's unreadable, or has a wild time, counts for each second between its
+// neighbors. It's passed over if they're far apart, since then the gap shows that it's missing.
+pub fn Logbook.left_out(self, kept: [Reading], start: Second) -> Set<Int> {
+  var seconds = Set<Int>(), passed: Size = 0, latest = 0, has_untimed = false
+  for at, line in @readings {
+    next = kept.get(passed) else break
+    second = line.second - start
+    is_kept = second == next.second and line.temperature == next.temperature
+    if not is_kept and not (passed > 0 and latest < second < next.second) {
+      has_untimed = true
+      continue
+    }
+
+    if passed > 0 and (has_untimed or @after_skips.has(at)) and second - latest <= 3 {
+      for between in latest + 1..second { seconds.add(between) }
+    }
+
+    if is_kept { passed += 1 } else { seconds.add(second) }
+    latest = second
+    has_untimed = false
+  }
+
+  seconds
 }
 
 fn Logbook.hear(edit self, heard: Reading, now: Duration) {

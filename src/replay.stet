@@ -8,6 +8,7 @@ pub type Speed = Int where 1 <= it <= 100
 
 pub type Replay {
   readings: List<Reading>,
+  after_skips: Set<Size>,
   speed: Speed,
   played: Size = 0,
   // A log may hold several batches. This tells when the next begins, and its times count from then.
@@ -16,9 +17,9 @@ pub type Replay {
 }
 
 pub fn Replay.new(contents: [u8], speed: Speed, is_all_day: Bool = false) -> Replay {
-  readings = log.parse(contents, is_all_day).readings
+  log.Lines { readings, after_skips, .. } = log.parse(contents, is_all_day)
   batch_start = if is_all_day { -1s * first_second(readings) } else { 0s }
-  Replay { readings, speed, logbook: Logbook.new(), batch_start }
+  Replay { readings, after_skips, speed, logbook: Logbook.new(), batch_start }
 }
 
 // Returns the time of the first reading, unless the next two show that it's wild. Starting from
@@ -39,6 +40,7 @@ pub fn Replay.play(edit self, elapsed: Duration) -> log.Lines {
   var lines = log.Lines {}
   while @is_next_due((now - @batch_start).seconds()) {
     next = @readings[@played]
+    if @after_skips.has(@played) { lines.after_skips.add(lines.readings.size) }
     @played += 1
     lines.readings.push(next)
     if @logbook.add_all([next], now) > 0 { @batch_start = now - 1s * next.second }

@@ -56,3 +56,9 @@ test "an all-day log may be empty" {
   var replay = Replay.new("", 1, true)
   expect replay.play(1m) == log.Lines {}
 }
+
+test "a replay tells which readings came after an unreadable line" {
+  var replay = Replay.new("0,200\n1,ERR\n2,198\n3,197\n4,ERR\n5,195\n", 1)
+  expect replay.play(2s).after_skips == Set.of([1])
+  expect replay.play(5s).after_skips == Set.of([1])
+}
