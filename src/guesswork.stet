@@ -28,6 +28,11 @@ pub fn fill(curve: Curve, first: Int, last: Int) -> Filled {
   }
 }
 
+// There's a reading at least every two seconds.
+pub spec fn is_brisk(curve: Curve) -> Bool {
+  every i in 1..curve.readings.size { curve.readings[i].second - curve.readings[i - 1].second <= 2 }
+}
+
 // How many seconds apart the logger's readings are. Most of the gaps may have a reading missing,
 // and a wild time can make a short one, so a quarter of them are this short.
 pub fn usual_interval(curve: Curve) -> Int {

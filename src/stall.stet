@@ -8,7 +8,7 @@
 // Where readings are missing from either roast, it takes the mildest answer that they could give.
 import ./curve { Guess, Trend, covers, rate_window, rough_trend }
 import ./favorite { Favorite }
-import ./guesswork { Filled, fill, low_point_leeway, usual_interval }
+import ./guesswork { Filled, fill, is_brisk, low_point_leeway, usual_interval }
 import ./marks { Tap }
 import ./reading { Reading, Second, as_float }
 import ./roast { Roast }
@@ -36,8 +36,9 @@ data Usual { fall: F64, ahead: [F64; horizon / step + 1] }
 
 const steady = Usual { fall: 0.0, ahead: [0.0; horizon / step + 1] }
 
-// Returns about how many seconds away a stall is, or 0 if the beans have stalled.
-pub fn warning(roast: Roast, favorite: Favorite?) -> Size? {
+// Returns about how many seconds away a stall is, or 0 if the beans have stalled. The batch's log
+// had lines at the seconds in `lost`, which aren't in its curve.
+pub fn warning(roast: Roast, lost: Set<Int>, favorite: Favorite?) -> Size? {
   spec latest = roast.climb().last()?.second else 0
   spec real = roast.curve.readings.filter(each => latest - 60 <= each.second <= latest)
   spec minute = fill(roast.curve, latest - 60, latest)
@@ -82,6 +83,21 @@ pub fn warning(roast: Roast, favorite: Favorite?) -> Size? {
         and not has_stopped(roast, minute, latest))
   }
 
+  // **The logger's pace holds no warning back,** if it writes at least every two seconds. The
+  // forecast is then from real readings alone, in the batch and in the favorite.
+  claim if roast.climb().first() is some(first)
+      and latest - first.second >= 60
+      and is_brisk(roast.curve)
+      and lost.is_empty()
+      and is_brisk_favorite(favorite) {
+    expected.guesses.is_empty()
+      and expected.leeway == 0
+      and (result == agreed_forecast(Filled { readings: real }, latest, expected)
+        or (result == some(5)
+          and agreed_forecast(Filled { readings: real }, latest, expected) == some(0)
+          and not has_stopped(roast, Filled { readings: real }, latest)))
+  }
+
   // The rate is near zero at the low point too, so both windows have to be after it.
   climb = roast.climb()
   now = (try climb.last()).second
@@ -110,6 +126,13 @@ pub fn warning(roast: Roast, favorite: Favorite?) -> Size? {
 
   // Even the forecast's first step counts on some further loss.
   if mildest == 0 and not has_stopped(roast, recent, now) { step } else { mildest }
+}
+
+// A saved roast has only its curve, so it takes over five gaps of two seconds to show its pace.
+spec fn is_brisk_favorite(favorite: Favorite?) -> Bool {
+  usual = favorite else return true
+  twos = usual.roast.curve.gaps().count(gap => gap == 2)
+  is_brisk(usual.roast.curve) and (twos == 0 or twos > 5)
 }
 
 fn has_stopped(roast: Roast, minute: Filled, now: Second) -> Bool {

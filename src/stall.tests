@@ -1,19 +1,23 @@
+import ./logbook { Logbook }
 import ./reading { Temperature }
 import ./samples {
-  Shape, finished, healthy, in_whole_degrees, logged, marked, out_between, rising_at,
-  sample_favorite, stalling,
+  Shape, at_pace, fading_heat, finished, healthy, in_whole_degrees, logged, marked, out_between,
+  rising_at, sample_favorite, stalling, steady_heat,
 }
 
 // The rate dips after first crack, and then recovers.
 const dipping: Shape = healthy[..7] + [(490, 8.7), (520, 3.5), (560, 6.0), (720, 4.0)]
 
+fn lost_from(log: [Reading], roast: Roast) -> Set<Int> {
+  var logbook = Logbook.new()
+  _ = logbook.add_all(log, 0s)
+  logbook.left_out(roast.curve.readings, 0)
+}
+
 fn warning_at(now: Second, log: [Reading], favorite: Favorite?) -> Size? {
-  batch = marked(
-    log.filter(each => each.second <= now),
-    if now >= 270 { 270 } else { none },
-    if now >= 480 { 480 } else { none },
-  )
-  warning(batch, favorite)
+  so_far = log.filter(each => each.second <= now)
+  batch = marked(so_far, if now >= 270 { 270 } else { none }, if now >= 480 { 480 } else { none })
+  warning(batch, lost_from(so_far, batch), favorite)
 }
 
 fn first_warning(log: [Reading], favorite: Favorite?) -> Second? {
@@ -70,7 +74,7 @@ test "with any gaps, they get a warning or the log is said to be too slow" (gaps
   log = logged_with_gaps(stalling, gaps)
   for now in 600..720 by 7 {
     roast = marked(log.filter(each => each.second <= now), 270, 480)
-    if warning(roast, none) is not none or is_too_sparse(roast) { continue }
+    if warning(roast, Set(), none) is not none or is_too_sparse(roast) { continue }
 
     // It may only be delayed by a gap in the last half minute, across which the beans still rose.
     latest = roast.curve.readings[roast.curve.readings.size - 1].second
@@ -153,7 +157,7 @@ test "no one reading of the favorite alarms a batch that's just like it" (
 // First crack isn't tapped, so the favorite waits just before its dip until the beans are too hot.
 fn is_warned_with_crack_missed(now: Second, log: [Reading], favorite: Favorite) -> Bool {
   batch = marked(log.filter(each => each.second <= now), yellowing: 270)
-  warning(batch, favorite) is not none
+  warning(batch, lost_from(log, batch), favorite) is not none
 }
 
 test "one low reading doesn't send the favorite back to its dip, and so bring back a warning" {
@@ -219,6 +223,67 @@ test "nor do any that were left out of the favorite" (speed: u8, interval: Inter
   for now in max(fault.onset - 60, 140)..=max(fault.onset + 70, 270) by 10 {
     expect is_no_sooner(warning_at(now, log, spoiled), warning_at(now, log, sound))
   }
+}
+
+// The gaps of a logger that writes at least every two seconds, in tenths of a second.
+type Tenths = Int where 7 <= it <= 20
+type Pace = List<Tenths> where 1 <= it.size <= 8
+
+// A fast logger's readings are thinned to one a second.
+fn thinned(take log: List<Reading>) -> List<Reading> {
+  log.dedup_by(each => each.second)
+  log
+}
+
+// The warning has to be the forecast from the real readings, with no allowance for any others.
+fn expect_no_delay(ours: [Int], theirs: [Int], is_coarse: Bool) {
+  log = thinned(at_pace(fading_heat, ours, is_coarse))
+  usual = finished(thinned(at_pace(seconds => steady_heat(seconds), theirs, is_coarse)), 720)
+  favorite = each(none, Favorite.of(usual))
+  var is_warned = false
+  for now in 550..620 by 6 {
+    // The newest reading isn't trusted until the next one comes.
+    trusted = log[..log.count(each => each.second <= now) - 1]
+    latest = trusted[trusted.size - 1].second
+    minute = Filled { readings: trusted.filter(each => each.second >= latest - 60) }
+
+    // The roasts have their marks at the same times, so they're at the same place.
+    around = usual.curve.between(latest - 60, latest + 60)
+    stretch = if favorite is some(saved) {
+      Stretch { readings: around, place: latest, end: saved.peak.second }
+    } else {
+      Stretch {}
+    }
+
+    (warned, due) = (warning_at(now, log, favorite), agreed_forecast(minute, latest, stretch))
+    expect warned == due or (due == 0 and warned == 5)
+    if warned is not none { is_warned = true }
+  }
+
+  expect is_warned
+}
+
+test "a sound log's warning isn't delayed or softened, whatever either roast's pace" (
+  ours: Pace,
+  theirs: Pace,
+  is_coarse: Bool,
+) {
+  expect_no_delay(ours, theirs, is_coarse)
+}
+
+test "nor is it for a logger that only seldom skips a second" {
+  expect_no_delay(List.filled(each(7, 55), 10) + [each(11, 20)], [10], each(false, true))
+}
+
+test "neither a wild reading nor a dropout brings on a warning, whatever the pace" (
+  speed: u8,
+  pace: Pace,
+  fault: Fault,
+) {
+  if fault.kind is :missing { return }
+  rate = 1.2 + F64(speed) / 50.0
+  sound = thinned(at_pace(seconds => steady_heat(seconds, rate), pace, true, 0.0))
+  expect_none_brought_on(sound, fault, each(none, Favorite.of(sample_favorite())))
 }
 
 type Period = Int where 3 <= it <= 30
