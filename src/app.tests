@@ -25,7 +25,8 @@ fn follow_with_one_odd_reading(interval: Int, odd_second: Int, odd: Reading) {
     expect roast.low_point is none or now > 90
     expect not app.batch.has_clock_jumped()
     expect not app.finish().by_temperature.has_come(now) or now >= 594
-    expect stall.warning(roast, app.batch.left_out(), app.favorite) is none and not stall.is_too_sparse(roast)
+    expect stall.warning(roast, app.batch.left_out(), app.favorite) is none
+      and not stall.is_too_sparse(roast)
   }
 }
 

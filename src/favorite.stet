@@ -1,5 +1,6 @@
 // The saved roast that each batch is compared with.
 import ./alignment { Alignment }
+import ./guesswork { presumed_lost }
 import ./marks { Phases }
 import ./reading { Reading, Second }
 import ./roast { Roast }
@@ -10,6 +11,8 @@ pub type Favorite {
   // The reading that the roast ended on. The probe falls fast once the beans are out, and the tap
   // may have come a little after that, so this is the hottest of the last half minute.
   pub readonly peak: Reading,
+  // The seconds at which its log is taken to have had a line that isn't in the curve.
+  pub readonly lost: Set<Int>,
 }
   claim @roast.marks.tipped == some(@length)
 
@@ -28,7 +31,7 @@ pub fn Favorite.of(saved: Roast) -> Favorite {
   length = roast.marks.tipped else fail Unfit.unfinished
   ending = roast.curve.between(length - 30, length)
   peak = ending.max_by(each => (each.temperature, each.second)) else fail Unfit.no_ending
-  Favorite { length, peak, roast }
+  Favorite { length, peak, lost: presumed_lost(roast.curve), roast }
 }
 
 pub fn Favorite.phases(self) -> Phases {

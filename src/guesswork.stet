@@ -8,18 +8,22 @@ import ./roast { Roast }
 // Part of a curve, with each guess among its readings.
 pub data Filled { readings: List<Reading> = [], guesses: List<Guess> = [] }
 
-pub fn fill(curve: Curve, first: Int, last: Int) -> Filled {
+// The log had lines at the seconds in `lost`, which aren't in its curve.
+pub fn fill(curve: Curve, lost: Set<Int>, first: Int, last: Int) -> Filled {
   // No real reading is lost.
   spec real = curve.readings.filter(each => first <= each.second <= last)
   claim every each in real { result.readings.has(each) }
   claim if result.guesses.is_empty() { result.readings == real }
 
+  // **No reading is missing just because of the logger's pace.**
+  claim if is_brisk(curve) and lost.is_empty() { result.guesses.is_empty() }
+
   known = curve.between(first, last)
-  interval = usual_interval(curve)
+  pace = Pace.of(curve, lost)
   spare = wobble(known)
   var guesses = List<Guess>()
   for second in max(first, 0)..=last {
-    if guess_at(curve, second, interval, spare) is some(guess) { guesses.push(guess) }
+    if guess_at(curve, second, pace, spare) is some(guess) { guesses.push(guess) }
   }
 
   Filled {
@@ -40,12 +44,41 @@ pub fn usual_interval(curve: Curve) -> Int {
   gaps.get(gaps.size / 4) else 1
 }
 
+// Returns the middle of each gap of two seconds.
+fn lone_seconds(curve: Curve) -> List<Int> {
+  var seconds = List<Int>()
+  for at, gap in curve.gaps() {
+    if gap == 2 { seconds.push(curve.readings[at].second + 1) }
+  }
+
+  seconds
+}
+
+// Tells when a logger's readings were due. Times are rounded to the second, so an uneven logger's
+// lines are sometimes one second apart and sometimes two.
+data Pace { interval: Int, is_uneven: Bool, lost: read Set<Int> }
+
+fn Pace.of(curve: Curve, lost: Set<Int>) -> Pace {
+  is_uneven = curve.gaps().has(1) and lone_seconds(curve).any(second => not lost.has(second))
+  Pace { interval: usual_interval(curve), is_uneven, lost }
+}
+
+// The other two are the times of the curve's readings on each side.
+fn Pace.was_due(self, second: Second, before: Second, after: Second) -> Bool {
+  is_on_beat = (second - before) % @interval == 0 and after - second >= @interval
+  if @lost.has(second) { return is_on_beat or @is_uneven }
+
+  // A logger may go two seconds from one line to the next.
+  is_on_beat
+    and not [second - 1, second + 1].all(it => it == before or it == after or @lost.has(it))
+}
+
 // If a reading was due at this second and is missing, it lay between those on each side, give or
 // take the spare degrees.
-fn guess_at(curve: Curve, second: Second, interval: Int, spare: F64) -> Guess? {
+fn guess_at(curve: Curve, second: Second, pace: Pace, spare: F64) -> Guess? {
   next = curve.readings.partition_point(each => each.second < second)
   (before, after) = (try curve.readings.get(next - 1), try curve.readings.get(next))
-  if (second - before.second) % interval != 0 or after.second - second < interval { return none }
+  if not pace.was_due(second, before.second, after.second) { return none }
 
   rise = after.temperature - before.temperature
   middle = before.temperature + Degrees.units(rise.units / 2)
@@ -67,11 +100,21 @@ fn wobble(readings: [Reading]) -> F64 {
   as_float(furthest) / 2.0
 }
 
+// A saved roast with more gaps of two seconds than this is taken to be from an uneven logger.
+const most_lone_losses = 5
+
+// A saved roast has only its curve, which can't show whether a gap of two seconds is the logger's
+// pace or a lost reading. Returns the seconds that are taken to be lost.
+pub fn presumed_lost(curve: Curve) -> Set<Int> {
+  seconds = lone_seconds(curve)
+  if seconds.size <= most_lone_losses { Set.of(seconds) } else { Set() }
+}
+
 // How many seconds off the low point may be, if readings are missing from the bottom of the curve.
-pub fn low_point_leeway(roast: Roast) -> Size {
+pub fn low_point_leeway(roast: Roast, lost: Set<Int>) -> Size {
   low = roast.low_point else return 0
   bottom = roast.curve.temperature_at(low) else panic("the low point is on the curve")
-  furthest = fill(roast.curve, low - 60, low + 60).guesses
+  furthest = fill(roast.curve, lost, low - 60, low + 60).guesses
       .filter(each => as_float(each.reading.temperature - noise) - each.leeway <= bottom)
       .map(each => (each.reading.second - low).abs())
       .max()

@@ -6,21 +6,47 @@ fn curve_at(seconds: [Int]) -> Curve { Curve.of_log(seconds.map(second => quick(
 test "a missing reading lay between those on each side" {
   curve = Curve.of_log(out_between(rising_at(15.0, interval: 2), 202, 204, 999))
   guesses = [202, 204].map(second => Guess { reading: reading_at(second, 120.75), leeway: 0.75 })
-  filled = fill(curve, 200, 207)
+  filled = fill(curve, Set(), 200, 207)
   expect filled.guesses == guesses
   expect filled.readings.map(each => each.second) == [200, 202, 204, 206]
-  expect fill(curve, 203, 207).guesses == guesses[1..]
+  expect fill(curve, Set(), 203, 207).guesses == guesses[1..]
 }
 
 test "a noisy probe's may have been a little further out" {
   var log = out_between(rising_at(0.0), 202, 202, 999)
   log[210].temperature += 0.5
-  expect fill(Curve.of_log(log), 190, 220).guesses.map(each => each.leeway) == [0.25]
+  expect fill(Curve.of_log(log), Set.of([202]), 190, 220).guesses.map(each => each.leeway) == [0.25]
 }
 
 test "nothing is missing from a log whose gaps are only a little uneven" {
   curve = curve_at([100, 104, 109, 115, 119, 125, 130, 134, 140])
-  expect fill(curve, 0, 600) == Filled { readings: curve.readings }
+  expect fill(curve, Set(), 0, 600) == Filled { readings: curve.readings }
+}
+
+fn guessed_seconds(seconds: [Int], lost: [Int]) -> List<Int> {
+  fill(curve_at(seconds), Set.of(lost), 0, 600).guesses.map(each => each.reading.second)
+}
+
+test "a gap of two seconds lacks a reading only if the log had a line there" {
+  seconds = [100, 101, 102, 103, 105, 106, 107, 109, 110, 111]
+  expect guessed_seconds(seconds, []).is_empty() and guessed_seconds(seconds, [108]) == [108]
+}
+
+test "an uneven logger's guess is at the second of its line, if it wrote one" {
+  mostly_ones = [100, 101, 102, 104, 105, 108, 109, 111, 112]
+  expect guessed_seconds(mostly_ones, [107]) == [107]
+    and guessed_seconds(mostly_ones, []) == [106, 107]
+  expect guessed_seconds([100, 102, 104, 105, 107, 109, 112, 114, 116], [110]) == [110]
+}
+
+test "an even logger has no reading missing at a stray line between two others" {
+  expect guessed_seconds([100, 102, 104, 106, 108, 110], [105]).is_empty()
+}
+
+test "a saved roast is taken to lack a reading in each gap of two seconds, if it has up to five" {
+  lost = [110, 120, 130, 140, 150, 160][..each(0, 1, 5, 6)]
+  curve = curve_at(List.filled_by(100, i => 100 + i).filter(second => not lost.has(second)))
+  expect presumed_lost(curve) == if lost.size <= 5 { Set.of(lost) } else { Set() }
 }
 
 test "the usual interval is found though most gaps lack a reading, or one is short" {
@@ -37,7 +63,7 @@ test "the missing readings' own rate and doubt are within the limits that the gu
 ) {
   sound = List.filled_by(40, i => reading_at(2 * i, 100.0 + F64(steps[..i].count(is_up => is_up))))
   first = 2 * (15 + Int(place) % 16)
-  filled = fill(Curve.of_log(out_between(sound, first, first + Int(count) % 11, 0)), 30, 60)
+  filled = fill(Curve.of_log(out_between(sound, first, first + Int(count) % 11, 0)), Set(), 30, 60)
   (some(real), some(guessed)) = (
     rough_trend(sound, 60),
     rough_trend(filled.readings, 60, filled.guesses),
@@ -48,10 +74,10 @@ test "the missing readings' own rate and doubt are within the limits that the gu
 
 test "the low point is in doubt only if readings are missing from the bottom" {
   sound = in_whole_degrees(rising_at(3.0))
-  expect low_point_leeway(marked(sound)) == 0
-  expect low_point_leeway(marked(out_between(sound, 40, 50, 0))) == 0
+  expect low_point_leeway(marked(sound), Set()) == 0
+  expect low_point_leeway(marked(out_between(sound, 40, 50, 0)), Set()) == 0
 
   spoiled = marked(out_between(sound, 92, 102, 0))
   expect marked(sound).low_point == 89 and spoiled.low_point == 85
-  expect low_point_leeway(spoiled) == 18
+  expect low_point_leeway(spoiled, Set()) == 18
 }

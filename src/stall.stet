@@ -41,8 +41,8 @@ const steady = Usual { fall: 0.0, ahead: [0.0; horizon / step + 1] }
 pub fn warning(roast: Roast, lost: Set<Int>, favorite: Favorite?) -> Size? {
   spec latest = roast.climb().last()?.second else 0
   spec real = roast.curve.readings.filter(each => latest - 60 <= each.second <= latest)
-  spec minute = fill(roast.curve, latest - 60, latest)
-  spec expected = stretch_at(roast, favorite, latest)
+  spec minute = fill(roast.curve, lost, latest - 60, latest)
+  spec expected = stretch_at(roast, lost, favorite, latest)
 
   // **The beans aren't said to have stopped while the headline has them rising.**
   claim if result == some(0) { roast.curve.latest_rate() is some(rate) and rate <= 1.0 }
@@ -75,7 +75,7 @@ pub fn warning(roast: Roast, lost: Set<Int>, favorite: Favorite?) -> Size? {
       and latest - first.second >= 60
       and minute.guesses.is_empty()
       and are_enough(real, latest)
-      and low_point_leeway(roast) == 0
+      and low_point_leeway(roast, lost) == 0
       and expected.leeway == 0 {
     result == agreed_forecast(minute, latest, expected)
       or (result == some(5)
@@ -101,14 +101,14 @@ pub fn warning(roast: Roast, lost: Set<Int>, favorite: Favorite?) -> Size? {
   // The rate is near zero at the low point too, so both windows have to be after it.
   climb = roast.climb()
   now = (try climb.last()).second
-  if now - climb[0].second < 2 * rate_window + low_point_leeway(roast) { return none }
+  if now - climb[0].second < 2 * rate_window + low_point_leeway(roast, lost) { return none }
 
-  recent = fill(roast.curve, now - 2 * rate_window, now)
+  recent = fill(roast.curve, lost, now - 2 * rate_window, now)
   known = roast.curve.between(now - 2 * rate_window, now)
   if not are_enough(recent.readings, now) { return none }
   if not are_enough(known, now) and not have_stood_still(known, now) { return none }
 
-  var stretch = stretch_at(roast, favorite, now)
+  var stretch = stretch_at(roast, lost, favorite, now)
   var mildest = try agreed_forecast(recent, now, stretch)
 
   // A guess can be wrong, so the real readings have to agree, if there are enough of them.
@@ -183,7 +183,7 @@ pub fn is_too_sparse(roast: Roast) -> Bool {
 
 // The roasts are lined up as they were when the next reading was due. The clock and the keys run on
 // through a dropout, and would match the last good readings with another part of the favorite.
-fn stretch_at(roast: Roast, favorite: Favorite?, latest: Second) -> Stretch {
+fn stretch_at(roast: Roast, lost: Set<Int>, favorite: Favorite?, latest: Second) -> Stretch {
   usual = favorite else return Stretch {}
   then = latest + min(usual_interval(roast.curve), longest_interval)
   place = usual.guide(roast.as_marked_by(then), then).alignment.place(latest)
@@ -196,12 +196,13 @@ fn stretch_at(roast: Roast, favorite: Favorite?, latest: Second) -> Stretch {
   leeway = if is_past_a_shared_mark {
     0
   } else {
-    low_point_leeway(roast) + low_point_leeway(usual.roast)
+    low_point_leeway(roast, lost) + low_point_leeway(usual.roast, usual.lost)
   }
 
   end = usual.peak.second
   first = min(place - leeway - rate_window, end) - rate_window
-  Filled { readings, guesses } = fill(usual.roast.curve, first, min(place + leeway + horizon, end))
+  Filled { readings, guesses } =
+    fill(usual.roast.curve, usual.lost, first, min(place + leeway + horizon, end))
   Stretch { readings, guesses, place, leeway, end }
 }
 

@@ -14,8 +14,13 @@ fn lost_from(log: [Reading], roast: Roast) -> Set<Int> {
   logbook.left_out(roast.curve.readings, 0)
 }
 
+// The lines that have come by this second, including any with a wild time.
+fn until(now: Second, log: [Reading]) -> [Reading] {
+  log[..(log.find_last_where(each => each.second <= now) else -1) + 1]
+}
+
 fn warning_at(now: Second, log: [Reading], favorite: Favorite?) -> Size? {
-  so_far = log.filter(each => each.second <= now)
+  so_far = until(now, log)
   batch = marked(so_far, if now >= 270 { 270 } else { none }, if now >= 480 { 480 } else { none })
   warning(batch, lost_from(so_far, batch), favorite)
 }
@@ -78,7 +83,7 @@ test "with any gaps, they get a warning or the log is said to be too slow" (gaps
 
     // It may only be delayed by a gap in the last half minute, across which the beans still rose.
     latest = roast.curve.readings[roast.curve.readings.size - 1].second
-    expect fill(roast.curve, latest - 30, latest).guesses.any(each => each.leeway > 0.0)
+    expect fill(roast.curve, Set(), latest - 30, latest).guesses.any(each => each.leeway > 0.0)
   }
 }
 
@@ -172,9 +177,9 @@ type Interval = Int where 1 <= it <= 10
 type Onset = Int where 60 <= it <= 400
 type Span = Int where 0 <= it <= 10
 
-// One wild reading, or a dropout. A line that has a wild time, or can't be read, is just missing.
+// One wild reading or time, a dropout, or lines that the logger never wrote.
 data Fault { onset: Onset, span: Span, kind: Kind }
-type Kind = cold | hot | missing
+type Kind = cold | hot | missing | mistimed
 
 fn Fault.spoil(self, log: [Reading]) -> List<Reading> {
   first = log.first_where(each => each.second >= @onset)?.second else panic("the log is too short")
@@ -182,6 +187,8 @@ fn Fault.spoil(self, log: [Reading]) -> List<Reading> {
     :cold => out_between(log, first, first + @span, 0)
     :hot => out_between(log, first, first + @span, 999)
     :missing => log.filter(each => not (first <= each.second <= first + @span))
+    :mistimed =>
+      log.map(each => if each.second == first { Reading { ..each, second: 9000 } } else { each })
   }
 }
 
@@ -201,7 +208,7 @@ fn expect_none_brought_on(sound: [Reading], fault: Fault, favorite: Favorite?) {
     warned = warning_at(line.second, spoiled, favorite)
     if warned is none { continue }
 
-    trusted = marked(spoiled.filter(each => each.second <= line.second)).curve.readings
+    trusted = marked(until(line.second, spoiled)).curve.readings
     next = sound.first_where(each => each.second > trusted[trusted.size - 1].second)
     expect next is some(then) and is_no_sooner(warned, warning_at(then.second, sound, favorite))
   }
@@ -212,6 +219,9 @@ test "readings that are left out never bring on a warning, or make one more urge
   interval: Interval,
   fault: Fault,
 ) {
+  // This leaves a sound log, with a reading at least every two seconds.
+  if interval == 1 and fault.span == 0 and fault.kind is :missing { return }
+
   favorite = each(none, Favorite.of(sample_favorite()))
   expect_none_brought_on(slow_roast(speed, interval), fault, favorite)
 }
@@ -280,7 +290,7 @@ test "neither a wild reading nor a dropout brings on a warning, whatever the pac
   pace: Pace,
   fault: Fault,
 ) {
-  if fault.kind is :missing { return }
+  if fault.kind is :missing | :mistimed { return }
   rate = 1.2 + F64(speed) / 50.0
   sound = thinned(at_pace(seconds => steady_heat(seconds, rate), pace, true, 0.0))
   expect_none_brought_on(sound, fault, each(none, Favorite.of(sample_favorite())))

@@ -879,6 +879,18 @@ test "neither a dropout nor a wild reading brings a warning to its slow roast" {
   bench.run_calmly(0, 300)
 }
 
+// Without its line for 3:00, this roast is warned of a stall.
+test "nor does a wild or unreadable line whose gap could pass for the logger's pace" {
+  (bad, tenths) = (each("180,999", "180,9999", "180,ERR", "9000,93"), each(10, 12))
+  var bench = Bench.new([]), reader = log.Reader.new(false)
+  for line in at_pace(seconds => steady_heat(seconds, 2.3), [tenths], true, 0.0) {
+    if line.second > 260 { break }
+    text = if line.second == 180 { Text(bad) } else { "{line.second},{line.temperature}" }
+    bench.app.add_lines(reader.parse(text))
+    expect not bench.at(line.second).contains("STALL")
+  }
+}
+
 test "a fading roast that's read every second is first warned at 9:25" {
   var bench = Bench.new(at_pace(fading_heat, [10]))
   expect bench.first_shows("STALL", 0, 600) == 565
