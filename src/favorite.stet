@@ -1,6 +1,6 @@
 // The saved roast that each batch is compared with.
 import ./alignment { Alignment }
-import ./guesswork { presumed_lost }
+import ./guesswork { presumed_lost, shows_its_pace }
 import ./marks { Phases }
 import ./reading { Reading, Second }
 import ./roast { Roast }
@@ -15,6 +15,7 @@ pub type Favorite {
   pub readonly lost: Set<Int>,
 }
   claim @roast.marks.tipped == some(@length)
+  claim if shows_its_pace(@roast.curve) { @lost.is_empty() }
 
 pub table Unfit | message: LogLine {
   unfinished    | "it was never tipped out"

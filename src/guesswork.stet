@@ -46,6 +46,8 @@ pub fn usual_interval(curve: Curve) -> Int {
 
 // Returns the middle of each gap of two seconds.
 fn lone_seconds(curve: Curve) -> List<Int> {
+  claim result.size == curve.gaps().count(gap => gap == 2)
+
   var seconds = List<Int>()
   for at, gap in curve.gaps() {
     if gap == 2 { seconds.push(curve.readings[at].second + 1) }
@@ -106,12 +108,22 @@ const most_lone_losses = 5
 // A saved roast has only its curve, which can't show whether a gap of two seconds is the logger's
 // pace or a lost reading. Returns the seconds that are taken to be lost.
 pub fn presumed_lost(curve: Curve) -> Set<Int> {
+  claim result.is_empty() == shows_its_pace(curve)
+
   seconds = lone_seconds(curve)
   if seconds.size <= most_lone_losses { Set.of(seconds) } else { Set() }
 }
 
+// It has no gaps of two seconds, or too many to be taken for lost readings.
+pub spec fn shows_its_pace(curve: Curve) -> Bool {
+  twos = curve.gaps().count(gap => gap == 2)
+  twos == 0 or twos > 5
+}
+
 // How many seconds off the low point may be, if readings are missing from the bottom of the curve.
 pub fn low_point_leeway(roast: Roast, lost: Set<Int>) -> Size {
+  claim if is_brisk(roast.curve) and lost.is_empty() { result == 0 }
+
   low = roast.low_point else return 0
   bottom = roast.curve.temperature_at(low) else panic("the low point is on the curve")
   furthest = fill(roast.curve, lost, low - 60, low + 60).guesses

@@ -157,8 +157,21 @@ pub fn Logbook.forget_spoiled(edit self) {
 // `start`. A line that's unreadable, or has a wild time, counts for each second between its
 // neighbors. It's passed over if they're far apart, since then the gap shows that it's missing.
 pub fn Logbook.left_out(self, kept: [Reading], start: Second) -> Set<Int> {
+  // **A log whose lines were all kept has lost nothing,** however uneven their times are.
+  claim every first: Int {
+    if @has_unbroken_run(first, kept, start) { result.is_empty() }
+  }
+
   var seconds = Set<Int>(), passed: Size = 0, latest = 0, has_untimed = false
   for at, line in @readings {
+    invariant every first: Int {
+      if @has_unbroken_run(first, kept, start) {
+        seconds.is_empty()
+          and passed == min(max(at - first, 0), kept.size)
+          and (passed == 0 or not has_untimed)
+      }
+    }
+
     next = kept.get(passed) else break
     second = line.second - start
     is_kept = second == next.second and line.temperature == next.temperature
@@ -189,6 +202,18 @@ pub spec fn is_sound(log: [Reading]) -> Bool {
   every later in 0..log.size {
     every earlier in 0..later { log[earlier].second < log[later].second }
   }
+}
+
+// The log is sound and readable, and the kept readings are all that it has from this position on,
+// until the last of them.
+spec fn Logbook.has_unbroken_run(self, first: Int, kept: [Reading], start: Int) -> Bool {
+  is_sound(@readings)
+    and @after_skips.is_empty()
+    and 0 <= first <= @readings.size - kept.size
+    and every i in 0..kept.size {
+      @readings[first + i].second == start + kept[i].second
+        and @readings[first + i].temperature == kept[i].temperature
+    }
 }
 
 // The times never go back, if one of them is ignored.

@@ -6,9 +6,9 @@
 // A batch has lost nothing by not speeding up where the favorite did.
 //
 // Where readings are missing from either roast, it takes the mildest answer that they could give.
-import ./curve { Guess, Trend, covers, rate_window, rough_trend }
+import ./curve { Curve, Guess, Trend, are_in_order, covers, rate_window, rough_trend, three_cover }
 import ./favorite { Favorite }
-import ./guesswork { Filled, fill, is_brisk, low_point_leeway, usual_interval }
+import ./guesswork { Filled, fill, is_brisk, low_point_leeway, shows_its_pace, usual_interval }
 import ./marks { Tap }
 import ./reading { Reading, Second, as_float }
 import ./roast { Roast }
@@ -105,6 +105,8 @@ pub fn warning(roast: Roast, lost: Set<Int>, favorite: Favorite?) -> Size? {
 
   recent = fill(roast.curve, lost, now - 2 * rate_window, now)
   known = roast.curve.between(now - 2 * rate_window, now)
+  prove if is_brisk(roast.curve) { are_enough(known, now) } by { brisk_is_enough(roast.curve, now) }
+
   if not are_enough(recent.readings, now) { return none }
   if not are_enough(known, now) and not have_stood_still(known, now) { return none }
 
@@ -128,11 +130,9 @@ pub fn warning(roast: Roast, lost: Set<Int>, favorite: Favorite?) -> Size? {
   if mildest == 0 and not has_stopped(roast, recent, now) { step } else { mildest }
 }
 
-// A saved roast has only its curve, so it takes over five gaps of two seconds to show its pace.
 spec fn is_brisk_favorite(favorite: Favorite?) -> Bool {
   usual = favorite else return true
-  twos = usual.roast.curve.gaps().count(gap => gap == 2)
-  is_brisk(usual.roast.curve) and (twos == 0 or twos > 5)
+  is_brisk(usual.roast.curve) and shows_its_pace(usual.roast.curve)
 }
 
 fn has_stopped(roast: Roast, minute: Filled, now: Second) -> Bool {
@@ -163,6 +163,53 @@ fn are_enough(readings: [Reading], now: Second) -> Bool {
   covers(readings, now, longest_interval) and covers(readings, now - rate_window, longest_interval)
 }
 
+proof fn brisk_is_enough(curve: Curve, now: Second) {
+  require is_brisk(curve)
+  require curve.readings.any(each => each.second <= now - 60)
+  require curve.readings.any(each => each.second == now)
+
+  claim are_enough(curve.between(now - 60, now), now)
+
+  brisk_covers(curve, now, now)
+  brisk_covers(curve, now, now - 30)
+}
+
+proof fn brisk_covers(curve: Curve, now: Second, end: Int) {
+  require is_brisk(curve) and now - 30 <= end <= now
+  require curve.readings.any(each => each.second <= now - 60)
+  require curve.readings.any(each => each.second == now)
+
+  claim covers(curve.between(now - 60, now), end, longest_interval)
+
+  minute = curve.between(now - 60, now)
+  prove are_in_order(curve.readings)
+  prove are_in_order(minute)
+  prove minute.any(each => end - 30 <= each.second <= end - 29) by { has_one_near(curve, end - 29) }
+  prove minute.any(each => end - 16 <= each.second <= end - 15) by { has_one_near(curve, end - 15) }
+  prove minute.any(each => end - 1 <= each.second <= end) by { has_one_near(curve, end) }
+  first = minute.find_where(each => end - 30 <= each.second <= end - 29) else 0
+  middle = minute.find_where(each => end - 16 <= each.second <= end - 15) else 0
+  last = minute.find_where(each => end - 1 <= each.second <= end) else 0
+  prove end - 30 <= minute[first].second <= end - 29
+  prove end - 16 <= minute[middle].second <= end - 15
+  prove end - 1 <= minute[last].second <= end
+  prove first < middle < last
+  three_cover(minute, end, longest_interval, first, last)
+}
+
+proof fn has_one_near(curve: Curve, second: Int) {
+  require is_brisk(curve)
+  require curve.readings.any(each => each.second <= second)
+  require curve.readings.any(each => each.second >= second)
+
+  claim curve.readings.any(each => second - 1 <= each.second <= second)
+
+  next = curve.readings.partition_point(each => each.second < second)
+  prove next < curve.readings.size
+  prove curve.readings[next].second == second
+    or (next > 0 and curve.readings[next - 1].second == second - 1)
+}
+
 // It takes three long gaps, since one odd reading can leave two, by taking the next one's time.
 // They have to be the last three, unless there are too few readings for a forecast.
 pub fn is_too_sparse(roast: Roast) -> Bool {
@@ -184,6 +231,10 @@ pub fn is_too_sparse(roast: Roast) -> Bool {
 // The roasts are lined up as they were when the next reading was due. The clock and the keys run on
 // through a dropout, and would match the last good readings with another part of the favorite.
 fn stretch_at(roast: Roast, lost: Set<Int>, favorite: Favorite?, latest: Second) -> Stretch {
+  claim if is_brisk(roast.curve) and lost.is_empty() and is_brisk_favorite(favorite) {
+    result.guesses.is_empty() and result.leeway == 0
+  }
+
   usual = favorite else return Stretch {}
   then = latest + min(usual_interval(roast.curve), longest_interval)
   place = usual.guide(roast.as_marked_by(then), then).alignment.place(latest)
