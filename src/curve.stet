@@ -245,20 +245,13 @@ pub fn covers(readings: [Reading], second: Int, seconds: Int) -> Bool {
   window.size >= 3 and window[window.size - 1].second - window[0].second >= seconds
 }
 
+// Two readings that are far enough apart cover a window, if there's another between them.
 pub proof fn three_cover(readings: [Reading], second: Int, seconds: Int, first: Int, last: Int) {
   require are_in_order(readings) and 0 <= first and first + 2 <= last < readings.size
   require second - rate_window <= readings[first].second and readings[last].second <= second
   require readings[last].second - readings[first].second >= seconds
 
   claim covers(readings, second, seconds)
-
-  start = readings.partition_point(each => each.second < second - rate_window)
-  prove start <= first
-  rest = readings[start..]
-  count = rest.partition_point(each => each.second <= second)
-  prove rest[last - start] == readings[last]
-  prove count > last - start
-  prove rest[count - 1].second >= readings[last].second and rest[0].second <= readings[first].second
 }
 
 // Fits a line by least squares to the window that ends at this second. It takes two readings.

@@ -163,6 +163,7 @@ fn are_enough(readings: [Reading], now: Second) -> Bool {
   covers(readings, now, longest_interval) and covers(readings, now - rate_window, longest_interval)
 }
 
+// With a reading every two seconds, each window has one near its start, its middle and its end.
 proof fn brisk_is_enough(curve: Curve, now: Second) {
   require is_brisk(curve)
   require curve.readings.any(each => each.second <= now - 60)
