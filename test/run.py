@@ -159,6 +159,22 @@ def reports_a_stall_and_then_a_jump_after_a_day_of_wild_readings():
             program.quit()
 
 
+def reports_a_stall_after_a_day_from_an_uneven_logger():
+    with open("uneven.csv", "w") as log:
+        for line, tenth in enumerate(range(0, 864_000, 15)):
+            heat = min(max(210 - 0.15 * tenth, 70 + tenth / 40), 170 if tenth > 800 else 210)
+            log.write(f"{tenth / 10},{({5: 999, 15: 'ERR'}).get(line % 20, math.floor(heat))}\n")
+
+    with Program("uneven.csv", "--favorite", FAVORITE, "--save-in", "uneven") as program:
+        program.wait_for("STALLED")
+        program.press("t")
+        program.quit()
+
+    with Program("uneven.csv", "--favorite", "uneven/batch-1.json") as program:
+        program.wait_for("STALLED")
+        program.quit()
+
+
 def answers_at_once_after_twelve_hours():
     def lines(first, end):
         """Ten readings a second from 11:55:00, with the beans in every 18 minutes."""
@@ -203,4 +219,5 @@ copes_with_a_logger_left_on_for_a_day()
 puts_in_a_yellowing_after_a_day()
 copes_with_a_day_of_dropouts_and_a_slip_of_ctrl_c()
 reports_a_stall_and_then_a_jump_after_a_day_of_wild_readings()
+reports_a_stall_after_a_day_from_an_uneven_logger()
 answers_at_once_after_twelve_hours()
