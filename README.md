@@ -19,7 +19,7 @@ That plays a made-up batch at ten times its speed. Press y at about 4:55 and c a
 | u | Take the last mark back |
 | q, Ctrl-C | Quit. If that would lose marks, it asks first, and then either key quits |
 
-- **The log** is a file that your logger writes, with lines such as `95,187.2`, `1:35,187.2` or `0:01:35,187.2`: the time since the beans went in, and the bean temperature. Semicolons, tabs or spaces will do, and further columns are ignored. A reading every second or two is best. When the log starts again, so does the screen.
+- **The log** is a file that your logger writes, with lines such as `95,187.2`, `1:35,187.2` or `0:01:35,187.2`: the time since the beans went in, and the bean temperature. Semicolons, tabs or spaces will do, and further columns are ignored. A reading every second or two is best, and they needn't come evenly. When the log starts again, so does the screen.
 - **The targets** are a temperature and a final phase, which is the time from first crack, as `1:45` or as a share of the roast. They default to what the favorite did. Each has its own countdown.
 - **The table** has each milestone's time and temperature. Tipping out has the last reading's, if that's at most 30 seconds earlier.
 - **Each batch is saved** when it's tipped out, as roasts/batch-1.json and so on, or in the folder after `--save-in`. Any of them can be the favorite. If one can't be saved, the screen says so, and it's printed when you quit.
@@ -59,8 +59,10 @@ If the logger runs all day, add `--all-day`, and press b each time the beans go 
 
 ## Limits
 - **A probe may drop out for ten seconds.** Those readings are left out, if each is over 30° hotter, or over 30° colder, than the good readings on both sides. While that's in doubt, the screen keeps its last good figures, and the clock and the keys carry on. So a real jump of over 30° shows about 12 seconds late.
-- **Readings that are left out may delay a stall warning.** The log can't show what the beans did meanwhile, so the forecast takes the mildest answer that they could have given, anywhere between the good readings on each side. That lasts for a minute after the gap. A gap at the low point also puts off the first warnings, and softens those that go by the favorite until yellowing or first crack is marked. It goes for the favorite's gaps too, and for any gap of twice the logger's usual interval. Beans that have stopped still get their warning, though wild readings keep coming.
-- **That can't cover everything.** If a probe is noisy, or its logger is unevenly timed, a missing reading may have been outside that range, and could still have settled a very close call. A reading that's within a degree of its neighbors isn't wild, and isn't left out. A favorite that lacks its last readings is taken to end at the last good one.
+- **Readings that are left out may delay a stall warning.** The log can't show what the beans did meanwhile, so the forecast takes the mildest answer that they could have given, anywhere between the good readings on each side. That lasts for a minute after the gap. A gap at the low point also puts off the first warnings, and softens those that go by the favorite until yellowing or first crack is marked. It goes for the favorite's gaps too, and for any gap of over two seconds that's twice the logger's usual interval. Beans that have stopped still get their warning, though wild readings keep coming.
+- **A gap of two seconds is the logger's pace,** and delays nothing, unless the log has a wild or unreadable line there. Times are rounded to the second first. So a line that the logger never wrote isn't allowed for, if its neighbors are only two seconds apart.
+- **A saved roast can't show which lines were left out.** If it has up to five gaps of two seconds, they're taken for lost readings. If it has more, they're all taken for the logger's pace. So a favorite whose logger only very seldom skips a second can still delay a warning a little, and one that has more such gaps gets no allowance for a wild reading in one of them.
+- **That can't cover everything.** If a probe is noisy, a missing reading may have been outside that range. If its logger is unevenly timed, one may have been at another second than was guessed, or have left too short a gap to notice. Either could still have settled a very close call. The time is known for a wild temperature or a dropout in the batch, if the logger writes at least every two seconds. A reading that's within a degree of its neighbors isn't wild, and isn't left out. A favorite that lacks its last readings is taken to end at the last good one.
 - **A longer or smaller fault is believed** if two of its readings agree, and so is one that the log begins with. It can give a false low point, a stall warning or the call to tip out.
 - **Log a reading every second or two.** A noisy probe that's read five or more seconds apart may give false stall warnings. Stall warnings need a reading every ten seconds. A logger slower than 15 seconds gets no rate of rise and no temperature forecast, and that countdown says "log too slow".
 - **A stall** is a rise of a degree a minute or less, and it's looked for a minute ahead. The screen says "STALLED" only while the headline's rate is that low. Any other warning is "STALL COMING", in about 0:05 or more.
@@ -99,6 +101,10 @@ Each rule is in bold, and under it is the part that's proved. Three gaps are com
 - The target temperature is reached exactly when two readings in a row are hot enough, from the low point on, or from the earliest mark if there's none. Its time is that of the first such pair.
 - If all but one of the log's times go forward, adding its lines starts no new batch, and the marks stay. That a real new batch is noticed, and that a file which is being rewritten isn't taken for one, is only tested.
 - One wild time can't move the roast's clock, which is always between what any two of the last three readings say. The time that's shown and marked is only later than that if a mark or two readings say so.
+
+**The logger's pace holds no stall warning back.**
+- If the curve has a reading at least every two seconds, and none of the log's lines was left out of it, then from a minute after the low point the warning is the forecast from the real readings, with no allowance for missing ones. Only "STALLED" may become 0:05, while the headline's rate is over a degree a minute. A favorite has to have a reading at least every two seconds too, with either no gaps of two seconds or more than five.
+- No line counts as left out if the log's times go forward, every line is readable, and the curve has them all from its first reading to its last. That the screen passes this on, and that the forecast sees a stall in time, are only tested.
 
 **Both finishing times are shown.**
 - Each finishing time that's known is written in a row that fits, on a screen that's seven columns wider than the time itself, so 12 for 10:20. That the screen has room for both rows, and the time left beside them, are only tested.
@@ -144,7 +150,8 @@ Each rule is in bold, and under it is the part that's proved. Three gaps are com
 - That the keys answer at once after twelve hours of readings, in the built program.
 - That the low point is found, and where. The rate of rise, and how good the stall and temperature forecasts are. All of those have been tried only on made-up roasts.
 - That beans which have stopped rising get a warning, or else a notice that the log is too slow, whatever the gaps between readings. It may wait for a gap across which they still rose to be half a minute old. They're warned though every third reading is wild.
-- That readings which are left out bring on no stall warning. One wild reading, a dropout or missing lines are drawn in slow roasts from a whole-degree probe with no noise, and in the favorite. Each warning has to be one that the sound log gives too.
+- That readings which are left out bring on no stall warning. One wild reading or time, a dropout or missing lines are drawn in slow roasts from a whole-degree probe with no noise, and in the favorite. A wild reading or a dropout is also drawn in the batch of an uneven logger that writes at least every two seconds. Each warning has to be one that the sound log gives too.
+- That a roast which fades to a stall is warned before it stops, with drawn gaps of up to two seconds in the batch and in the favorite.
 - That a steady batch gets no warning, whatever the favorite's shape, if it's fast enough to get through the favorite's worst dip.
 - That the headline keeps up with the probe through a drawn run of wrong times, and that tipping out has its temperature at any interval.
 - That the parts are joined up rightly. One odd reading is tried at each place in a healthy roast, and at drawn places in the favorite, and has to bring on no milestone or warning. Generated runs of taps have to leave figures on the screen that add up, and the same marks as a plain model.
