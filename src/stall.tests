@@ -250,7 +250,6 @@ fn expect_no_delay(ours: [Int], theirs: [Int], is_coarse: Bool) {
   log = thinned(at_pace(fading_heat, ours, is_coarse))
   usual = finished(thinned(at_pace(seconds => steady_heat(seconds), theirs, is_coarse)), 720)
   favorite = each(none, Favorite.of(usual))
-  var is_warned = false
   for now in 550..620 by 6 {
     // The newest reading isn't trusted until the next one comes.
     trusted = log[..log.count(each => each.second <= now) - 1]
@@ -267,10 +266,12 @@ fn expect_no_delay(ours: [Int], theirs: [Int], is_coarse: Bool) {
 
     (warned, due) = (warning_at(now, log, favorite), agreed_forecast(minute, latest, stretch))
     expect warned == due or (due == 0 and warned == 5)
-    if warned is not none { is_warned = true }
   }
 
-  expect is_warned
+  // A close call comes and goes, so each line is tried until the beans stop.
+  expect log.any(
+    each => 550 <= each.second < 620 and warning_at(each.second, log, favorite) is not none
+  )
 }
 
 test "a sound log's warning isn't delayed or softened, whatever either roast's pace" (
@@ -279,6 +280,10 @@ test "a sound log's warning isn't delayed or softened, whatever either roast's p
   is_coarse: Bool,
 ) {
   expect_no_delay(ours, theirs, is_coarse)
+}
+
+test "nor is it when both are in whole degrees, and the first warnings are brief" {
+  expect_no_delay([18, 18, 18, 15], [19], true)
 }
 
 test "nor is it for a logger that only seldom skips a second" {
