@@ -301,6 +301,12 @@ test "neither a wild reading nor a dropout brings on a warning, whatever the pac
   expect_none_brought_on(sound, fault, each(none, Favorite.of(sample_favorite())))
 }
 
+test "nor does one that could tip the usual interval, when a quarter of the gaps are one second" {
+  sound = at_pace(seconds => steady_heat(seconds, 1.3), [19, 16], true, 0.0)
+  fault = Fault { onset: 258, span: 0, kind: :hot }
+  expect_none_brought_on(sound, fault, Favorite.of(sample_favorite()))
+}
+
 type Period = Int where 3 <= it <= 30
 
 test "beans that have stalled or are cooling are warned, though wild readings keep coming" (
