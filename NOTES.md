@@ -29,7 +29,7 @@ None.
 - A batch is expected to slow down as much as the favorite does in the next minute, even if the favorite has only just sped up. It has lost nothing by not speeding up where the favorite did.
 - A logger slower than 15 seconds gets no rate of rise and no temperature forecast.
 - A dropout is a run of readings whose first and last are at most ten seconds apart. Each is over 30 degrees hotter than both the last good reading before the run and the first one after it, or over 30 degrees colder than both. The curve is made as though those lines weren't in the log.
-- For stall warnings, a gap of twice the log's usual interval or more has readings missing, in the batch or in the favorite. The usual interval is the one that a quarter of the gaps are within. But nothing is missing between two lines in a row that are two seconds apart, and README.md says how a favorite's are told. If a logger mixes gaps of one and two seconds, each line that's left out is a missing reading, at its own second. One that's unreadable or has a wild time counts for each second between its neighbors, if they're at most three apart.
+- For stall warnings, a gap of twice the log's usual interval or more has readings missing, in the batch or in the favorite. The usual interval is the one that a quarter of the gaps are within. But nothing is missing between two lines in a row that are two seconds apart, and README.md says how a favorite's are told. If a logger mixes gaps of one and two seconds, each line that's left out is a missing reading, at its own second, and still counts toward the usual interval. One that's unreadable or has a wild time counts for each second between its neighbors, if they're at most three apart.
 - A missing reading may have been anywhere between those on each side, give or take half of the probe's largest recent wobble, and a warning has to hold for all of that. That's as far as rule 12 goes for a noisy probe. If the real readings are too few for a forecast by themselves, it also takes two of them in each window, and a minute in which they haven't risen by over a degree.
 - If readings are missing within a minute and a degree of a low point, it may be off by as long as they're away from it. The batch's stall warnings then begin that much later. Until the roasts share a marked milestone, a warning has to hold however the favorite is lined up within that.
 - "STALLED" goes by the headline's rate before it's rounded, and by what missing readings could have made of it. If the headline has no rate, stalled beans get "STALL COMING in about 0:05".

@@ -19,7 +19,7 @@ pub fn fill(curve: Curve, lost: Set<Int>, first: Int, last: Int) -> Filled {
   claim if is_brisk(curve) and lost.is_empty() { result.guesses.is_empty() }
 
   known = curve.between(first, last)
-  pace = Pace.of(curve, lost)
+  pace = Pace { interval: usual_interval(curve, lost), is_uneven: is_uneven(curve, lost), lost }
   spare = wobble(known)
   var guesses = List<Guess>()
   for second in max(first, 0)..=last {
@@ -38,10 +38,23 @@ pub spec fn is_brisk(curve: Curve) -> Bool {
 }
 
 // How many seconds apart the logger's readings are. Most of the gaps may have a reading missing,
-// and a wild time can make a short one, so a quarter of them are this short.
-pub fn usual_interval(curve: Curve) -> Int {
-  gaps = curve.gaps().sorted()
+// and a wild time can make a short one, so a quarter of them are this short. An uneven logger's may
+// be on the verge of that, so its lost lines are counted too, or one of them could tip it.
+pub fn usual_interval(curve: Curve, lost: Set<Int>) -> Int {
+  var gaps = curve.gaps()
+  if is_uneven(curve, lost) {
+    seconds = (curve.readings.map(each => Int(each.second)) + lost.keys()).sorted()
+    gaps = List.filled_by(seconds.size - 1, i => seconds[i + 1] - seconds[i])
+  }
+
+  gaps.sort()
   gaps.get(gaps.size / 4) else 1
+}
+
+// Times are rounded to the second, so an uneven logger's lines are sometimes one second apart and
+// sometimes two.
+fn is_uneven(curve: Curve, lost: Set<Int>) -> Bool {
+  curve.gaps().has(1) and lone_seconds(curve).any(second => not lost.has(second))
 }
 
 // Returns the middle of each gap of two seconds.
@@ -56,14 +69,8 @@ fn lone_seconds(curve: Curve) -> List<Int> {
   seconds
 }
 
-// Tells when a logger's readings were due. Times are rounded to the second, so an uneven logger's
-// lines are sometimes one second apart and sometimes two.
+// Tells when a logger's readings were due.
 data Pace { interval: Int, is_uneven: Bool, lost: read Set<Int> }
-
-fn Pace.of(curve: Curve, lost: Set<Int>) -> Pace {
-  is_uneven = curve.gaps().has(1) and lone_seconds(curve).any(second => not lost.has(second))
-  Pace { interval: usual_interval(curve), is_uneven, lost }
-}
 
 // The other two are the times of the curve's readings on each side.
 fn Pace.was_due(self, second: Second, before: Second, after: Second) -> Bool {
@@ -133,5 +140,5 @@ pub fn low_point_leeway(roast: Roast, lost: Set<Int>) -> Size {
     else return 0
 
   // A slow log has no warnings to wait for, and as a favorite it has no rates.
-  furthest + min(usual_interval(roast.curve), curve.rate_window)
+  furthest + min(usual_interval(roast.curve, lost), curve.rate_window)
 }

@@ -50,8 +50,8 @@ test "a saved roast is taken to lack a reading in each gap of two seconds, if it
 }
 
 test "the usual interval is found though most gaps lack a reading, or one is short" {
-  expect usual_interval(curve_at([100, 102, 104, 106, 110, 114, 118, 122, 126])) == 2
-  expect usual_interval(curve_at([100, 105, 110, 111, 120, 125, 130, 135])) == 5
+  expect usual_interval(curve_at([100, 102, 104, 106, 110, 114, 118, 122, 126]), Set()) == 2
+  expect usual_interval(curve_at([100, 105, 110, 111, 120, 125, 130, 135]), Set()) == 5
 }
 
 type Steps = List<Bool> where it.size == 40

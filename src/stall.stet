@@ -237,7 +237,7 @@ fn stretch_at(roast: Roast, lost: Set<Int>, favorite: Favorite?, latest: Second)
   }
 
   usual = favorite else return Stretch {}
-  then = latest + min(usual_interval(roast.curve), longest_interval)
+  then = latest + min(usual_interval(roast.curve, lost), longest_interval)
   place = usual.guide(roast.as_marked_by(then), then).alignment.place(latest)
 
   is_past_a_shared_mark = [Tap.yellowing, Tap.first_crack].any(
