@@ -5,32 +5,24 @@ None.
 
 ## Rules that must always hold
 1. The phase lengths add up to the whole roast, to the second.
-2. One wild reading never triggers a milestone or a warning.
+2. Neither one wild reading nor a dropout triggers a milestone, a warning or the call to tip out, even for a moment, and even in a slow roast with a whole-degree probe.
 3. If the target temperature and the target final phase call for different finishing times, I see both.
-4. My milestones are always in order, and tapping one again never moves it.
+4. My milestones are always in order, and tapping one again never moves it. Putting yellowing in, moving it or taking it back never changes the time of first crack or of tipping out.
 5. My favorite's milestones line up with this batch's.
 6. A finished roast is never lost without my being told, and never replaces another.
-7. A dropout never triggers a milestone, a warning or the call to tip out, even for a moment.
-8. No single key press quits and loses my marks.
-9. A batch's milestones, warnings, countdowns and saved roast are the same wherever in the day it falls, and whatever was roasted before it.
-10. Between batches, no reading triggers a milestone, a stall warning or the call to tip out.
-11. Putting yellowing in, moving it or taking it back never changes the time of first crack or of tipping out.
-12. Neither one wild reading nor a dropout brings on a stall warning, even in a slow roast with a whole-degree probe.
-13. While the log's clock is said to have jumped, I'm never told to tip the beans out.
-14. The screen never says that the beans have stopped while its headline shows them rising over a degree a minute.
-15. A sound log with a reading at least every two seconds gets its stall warning without delay, however uneven its times are.
+7. No single key press quits and loses my marks.
+8. A batch's milestones, warnings, countdowns and saved roast are the same wherever in the day it falls, and whatever was roasted before it.
+9. Between batches, no reading triggers a milestone, a stall warning or the call to tip out. While the log's clock is said to have jumped, I'm never told to tip the beans out.
+10. The screen never says that the beans have stopped while its headline shows them rising over a degree a minute.
+11. A sound log with a reading at least every two seconds gets its stall warning without delay, however uneven its times are.
 
 ## Other rules
-- Without `--all-day`, the log's times count from when the beans go in. Two wild times in a row are believed.
 - A time in the log may be hours, minutes and seconds, and then its minutes and seconds are under 60. It may be up to 100,000,000 seconds, or 4,000,000,000 with `--all-day`. A target final phase has no hours.
-- Temperatures and thresholds are in the log's own scale.
-- The target final phase is a length or a share of the roast.
 - A stall is a rise of a degree a minute or less, and it's looked for a minute ahead. Its windows are 30 seconds, however noisy or slow the probe is.
 - A batch is expected to slow down as much as the favorite does in the next minute, even if the favorite has only just sped up. It has lost nothing by not speeding up where the favorite did.
-- A logger slower than 15 seconds gets no rate of rise and no temperature forecast.
 - A dropout is a run of readings whose first and last are at most ten seconds apart. Each is over 30 degrees hotter than both the last good reading before the run and the first one after it, or over 30 degrees colder than both. The curve is made as though those lines weren't in the log.
 - For stall warnings, a gap of twice the log's usual interval or more has readings missing, in the batch or in the favorite. The usual interval is the one that a quarter of the gaps are within. But nothing is missing between two lines in a row that are two seconds apart, and README.md says how a favorite's are told. If a logger mixes gaps of one and two seconds, each line that's left out is a missing reading, at its own second, and still counts toward the usual interval. One that's unreadable or has a wild time counts for each second between its neighbors, if they're at most three apart.
-- A missing reading may have been anywhere between those on each side, give or take half of the probe's largest recent wobble, and a warning has to hold for all of that. That's as far as rule 12 goes for a noisy probe. If the real readings are too few for a forecast by themselves, it also takes two of them in each window, and a minute in which they haven't risen by over a degree.
+- A missing reading may have been anywhere between those on each side, give or take half of the probe's largest recent wobble, and a warning has to hold for all of that. That's as far as rule 2 goes for a noisy probe. If the real readings are too few for a forecast by themselves, it also takes two of them in each window, and a minute in which they haven't risen by over a degree.
 - If readings are missing within a minute and a degree of a low point, it may be off by as long as they're away from it. The batch's stall warnings then begin that much later. Until the roasts share a marked milestone, a warning has to hold however the favorite is lined up within that.
 - "STALLED" goes by the headline's rate before it's rounded, and by what missing readings could have made of it. If the headline has no rate, stalled beans get "STALL COMING in about 0:05".
 - A stall warning changes only with the trusted readings, so a tap between two of them counts from the next.
@@ -70,6 +62,5 @@ With `--all-day`:
 - After t, b closes the batch with the readings that are trusted by then, and no key changes it afterward. If it isn't saved yet, it's kept and tried again. Each b starts a batch with a file of its own, even if every mark of the one before was taken back.
 - Wild times that froze the curve, or a clock that was put back, spoil no batch that starts after them. If two readings are later than the log's clock has been since, b forgets the log up to the first of the last two, and Left can't go back past that.
 - The count of skipped lines is for the whole log.
-- A time of day runs on through midnight, and one wild time never changes the day.
 - Dates aren't read. A time of day that goes back to the first two minutes is midnight if the log had reached 23:00:00, and otherwise it's the log starting again. Any other time of day that goes back over ten minutes is the next day's, so a logger may add to yesterday's file. If that happens during a roast, as when the clocks go back, the roast seems about a day long.
 - A replay begins at the log's first reading. If that's later than the next two, or over a minute before them, its time is taken to be wild and isn't waited on.
