@@ -537,3 +537,95 @@ test "once b has closed a batch, y doesn't put its yellowing in" with scenarios 
     expect today.quit() == 0 and saved("roasts/batch-1.json").marks.yellowing is none
   })
 }
+
+// A line for each reading of `quick`, from the first second to the last.
+fn quick_lines(first: Size, last: Size, interval: Int = 1) -> Text {
+  quick()[first..=last]
+    .filter(each => each.second % interval == 0)
+    .map(each => "{each.second},{each.temperature}\n")
+    .join("")
+}
+
+fn add_to_log(lines: Str) {
+  main_host().edit_disk(disk => disk.files.get_or_insert("beans.csv", []).extend(lines))
+}
+
+fn status_line(program: HostProcess) -> Text { settled_screen(program).lines()[22] }
+
+// The log has a heading, two bad lines, and two more that aren't counted.
+fn start_with_skipped_lines(options: Str = "") -> HostProcess {
+  write_file("beans.csv", "time,temp\n{quick_lines(0, 300)}")
+  program = start_command("beans.csv {options}", has_terminal: true)
+  expect status_line(program) == "Skipped 1 line of the log with no reading."
+  add_to_log("301,ERR\n302,9999\n\n# gas\n{quick_lines(303, 310)}")
+  expect status_line(program) == "Skipped 3 lines of the log with no reading."
+  program
+}
+
+test "skipped lines are counted on the screen, until the log starts again" with scenarios {
+  scenarios.run(main, autostart: false, () => {
+    program = start_with_skipped_lines()
+    add_to_log(quick_lines(0, 10))
+    expect status_line(program) == "The log has started again, so this is a new batch."
+    _ = tasks.sleep(5s)
+    expect status_line(program) == ""
+  })
+}
+
+test "the count of skipped lines outlasts b" with scenarios {
+  scenarios.run(main, autostart: false, () => {
+    program = start_with_skipped_lines("--all-day")
+    program.type_text("b")
+    expect status_line(program) == "Beans in."
+    _ = tasks.sleep(5s)
+    expect status_line(program) == "Skipped 3 lines of the log with no reading."
+  })
+}
+
+test "the status line puts a lost log before a saved roast, and that before a slow log"
+    with scenarios {
+  scenarios.run(main, autostart: false, () => {
+    write_file("beans.csv", "time,temp\n{quick_lines(0, 320, interval: 20)}")
+    program = start_command("beans.csv", has_terminal: true)
+    expect status_line(program) == "Stall warnings need a reading at least every 10 seconds."
+
+    program.type_text("t")
+    _ = tasks.sleep(5s)
+    expect status_line(program) == "Saved as roasts/batch-1.json"
+
+    main_host().edit_disk(disk => disk.files.retain((name, _) => name != "beans.csv"))
+    expect status_line(program).starts_with("Can't read the log:")
+  })
+}
+
+test "the keys work with Caps Lock on" with scenarios {
+  scenarios.run(main, autostart: false, () => {
+    today = Day.start(quick_lines(0, 660), is_all_day: false)
+    for (second, key, answer) in [
+      (300, "Y", "Yellowing at 5:00."),
+      (480, "C", "First crack at 8:00."),
+      (540, "T", "Tipped out at 9:00."),
+      (540, "U", "Tipped out is taken back."),
+      (540, "Q", "This roast isn't finished. Press q again to quit."),
+    ] {
+      expect today.at(second, key).lines()[22] == answer
+    }
+
+    expect today.quit("Q") == 0
+  })
+}
+
+test "a favorite needs a reading from its last half minute" with scenarios {
+  scenarios.run(main, autostart: false, () => {
+    // The curve ends at 9:30, since the newest reading isn't trusted.
+    write_file("best.json", marked(quick()[..572], 300, 480, 600).to_json())
+    expect saved("best.json").curve.readings.last()?.second == 570
+    expect screen(start_roast("--favorite best.json")).contains("Temperature 212.5°")
+
+    write_file("late.json", marked(quick()[..572], 300, 480, 601).to_json())
+    refused = run_command("beans.csv --favorite late.json")
+    expect refused.exit_code == 1
+    expect refused.stderr
+      == "roast: can't use that favorite: it has no readings from its last half minute\n"
+  })
+}

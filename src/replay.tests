@@ -62,3 +62,19 @@ test "a replay tells which readings came after an unreadable line" {
   expect replay.play(2s).after_skips == Set.of([1])
   expect replay.play(5s).after_skips == Set.of([1])
 }
+
+test "an all-day replay of one or two readings begins at the first, unless that's a minute early" {
+  (log_text, count) = each(
+    ("500,210\n", 1),
+    ("500,210\n560,209\n", 1),
+    ("500,210\n561,209\n", 2),
+    ("500,210\n400,209\n", 2),
+  )
+  var replay = Replay.new(log_text, 1, true)
+  expect replay.play(0s).readings.size == count
+}
+
+test "a replay doesn't count the lines that it skips" {
+  var replay = Replay.new("time,temp\n0,200\n1,ERR\n2,198\n", 1)
+  expect replay.play(1m).unreadable == 0
+}

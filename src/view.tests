@@ -1075,3 +1075,10 @@ test "tipping out has the last reading's temperature, if that's at most 30 secon
   heat = if late <= 30 { " {last.temperature.to_int(:half_even)}°" } else { "" }
   expect after(bench.at(600), "Tipped out") == "{time_text(last.second + late)}{heat}"
 }
+
+test "while the clock has jumped, the headline has the favorite's temperature and neither rate" {
+  favorite = Favorite.of(marked(quick()[..602], 300, 480, 600))
+  var bench = Bench.new(mistimed(quick(), 480, 661, -90), favorite)
+  lines = bench.log_through(0, 521).lines()
+  expect lines[0] == "7:58  200.0°    Drying  Favorite here: 189.5°" and lines[1].trim() == jumped
+}
