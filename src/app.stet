@@ -2,7 +2,7 @@
 import ./batch { Batch }
 import ./favorite { Favorite, Guide }
 import ./finish { Finish, Targets }
-import ./log
+import ./lines { Lines }
 import ./logbook { is_sound, runs_on_but_for_one }
 import ./marks { Marks, Tap }
 import ./missed
@@ -53,16 +53,17 @@ pub fn App.finish(self) -> Finish {
 }
 
 // The next batch clears the screen, so that's explained.
-pub fn App.add_lines(edit self, lines: log.Lines, has_restarted: Bool = false) {
+pub fn App.add_lines(edit self, lines: Lines, has_restarted: Bool = false) {
   // Unless the file itself has been started again, one wild time leaves the batch and its marks.
-  claim if not has_restarted and runs_on_but_for_one(old @batch.logbook.readings + lines.readings) {
+  claim if not has_restarted
+      and runs_on_but_for_one(old @batch.logbook.lines.readings + lines.readings) {
     @batch.number == old @batch.number
       and @batch.roast.marks == old @batch.roast.marks
       and @batch.start == old @batch.start
   }
 
-  spec whole = old @batch.logbook.readings + lines.readings
-  claim if not has_restarted and is_sound(whole) { @batch.logbook.readings == whole }
+  spec whole = old @batch.logbook.lines.readings + lines.readings
+  claim if not has_restarted and is_sound(whole) { @batch.logbook.lines.readings == whole }
 
   number = @batch.number
   if has_restarted { @batch.start_next() }

@@ -1,4 +1,5 @@
 import ./curve { Curve }
+import ./log
 import ./reading { Degrees, Reading, Second, Temperature }
 import ./samples { finished, healthy, logged, marked, quick, reading_at, stalling, straight }
 import ./stall
@@ -13,7 +14,7 @@ fn follow_with_one_odd_reading(interval: Int, odd_second: Int, odd: Reading) {
     if now > odd_second + 70 { return }
 
     app.batch.tick(1s * now)
-    app.add_lines(log.Lines { readings: [if now == odd_second { odd } else { sound }] })
+    app.add_lines(Lines.new([if now == odd_second { odd } else { sound }]))
     if now == 270 { app.tap(:yellowing) }
     if now == 480 { app.tap(:first_crack) }
     if now < odd_second { continue }
@@ -108,14 +109,14 @@ test "dropouts leave no trace at any moment, wherever they come and whatever the
   good = sound.filter(each => not bad.any(out => out.second == each.second))
 
   var app = App.new(none, Targets { temperature: 208 })
-  app.add_lines(log.Lines { readings: sound[..start] })
+  app.add_lines(Lines.new(sound[..start]))
   end = bad[bad.size - 1].second + 25
   for line in (good[start..] + bad).sorted_by(each => each.second) {
     now = line.second
     if now > end { break }
 
     app.batch.tick(1s * (now - sound[start - 1].second))
-    app.add_lines(log.Lines { readings: [line] })
+    app.add_lines(Lines.new([line]))
     roast = app.batch.roast
     expect roast.curve.readings.all(kept => kept == sound[kept.second / interval])
     expect not app.batch.has_started() or app.batch.length() == now
@@ -156,7 +157,7 @@ fn App.roast_at(edit self, start: Int, readings: [Reading], y_at: Int = 270) -> 
 
 fn App.log_one(edit self, line: Reading) {
   @batch.tick(1s * line.second)
-  @add_lines(log.Lines { readings: [line] })
+  @add_lines(Lines.new([line]))
 }
 
 type Event = read(Temperature) | wild(Reading) | beans_in | tap(Tap) | undo | nudge(i8)
@@ -176,7 +177,7 @@ test "a batch is the same wherever in the day it falls, and whatever came before
     match event {
       :read(temperature) => busy.log_one(Reading { second: start - 900 + 10 * i, temperature })
       :wild(line) => if line.second <= reading.max_all_day_second {
-        busy.add_lines(log.Lines { readings: [line] })
+        busy.add_lines(Lines.new([line]))
       }
       :beans_in => busy.put_beans_in()
       :tap(tap) => busy.tap(tap)

@@ -3,7 +3,7 @@
 import ./curve { Curve }
 import ./dropout
 import ./favorite { Favorite }
-import ./log
+import ./lines { Lines }
 import ./logbook { Logbook, is_sound, runs_on_but_for_one }
 import ./low_point
 import ./marks { Marks, Phases, Tap, in_order }
@@ -26,7 +26,6 @@ pub type Batch {
   pub readonly roast: Roast,
   // The roast's marks in the order that they were made, which isn't saved with it.
   pub readonly made: List<Tap> = [],
-  pub readonly unreadable_lines: Size = 0,
   pub readonly logbook: Logbook,
   now: Duration = 0s,
   // When the first line came that added nothing, since the last one that did.
@@ -35,7 +34,7 @@ pub type Batch {
   // The roast is always what the filter makes of the whole logbook.
   claim @roast == roast_of(@logbook, @start, @roast.marks)
   claim every kept in @roast.curve.readings {
-    @start is some(start) and curve.two_reach(@logbook.readings, start + kept.second)
+    @start is some(start) and curve.two_reach(@logbook.lines.readings, start + kept.second)
   }
 
   // Each mark is listed once, so taking them back leaves none behind.
@@ -64,33 +63,34 @@ pub fn Batch.start_next(edit self) {
 
 pub fn Batch.tick(edit self, now: Duration) { @now = now }
 
-pub fn Batch.add_lines(edit self, lines: log.Lines) {
+pub fn Batch.add_lines(edit self, lines: Lines) {
   // **One wild time never starts a batch,** and nothing else in the log touches the marks.
-  claim if runs_on_but_for_one(old @logbook.readings + lines.readings) { @number == old @number }
+  claim if runs_on_but_for_one(old @logbook.lines.readings + lines.readings) {
+    @number == old @number
+  }
+
   claim @roast.marks == if @number == old @number { old @roast.marks } else { Marks.new() }
   claim @number != old @number or @made == old @made
 
   claim @start == if @number == old @number { old @start } else { first_start(@is_all_day) }
 
-  spec whole = old @logbook.readings + lines.readings
-  claim if is_sound(whole) { @logbook.readings == whole }
+  spec whole = old @logbook.lines.readings + lines.readings
+  claim if is_sound(whole) { @logbook.lines.readings == whole }
 
   last_heard = @logbook.clock.recent.last()
-  restarts = @logbook.add_all(lines.readings, @now, lines.after_skips)
+  restarts = @logbook.add_all(lines, @now)
   if @logbook.clock.recent.last() != last_heard {
     @unused_line_at = none
-  } else if lines != log.Lines {} {
+  } else if not lines.is_empty() {
     @unused_line_at = @unused_line_at else @now
   }
 
   if restarts > 0 {
-    @unreadable_lines = 0
     @start = first_start(@is_all_day)
     @previous_end = 0
     @made.clear()
   }
 
-  @unreadable_lines += lines.unreadable
   @number += restarts
   @roast = roast_of(@logbook, @start, if restarts > 0 { Marks.new() } else { @roast.marks })
 }
@@ -102,7 +102,11 @@ fn roast_of(logbook: Logbook, start: Second?, marks: Marks) -> Roast {
   // **No dropout or wild reading gets into the roast,** and no one reading makes its low point.
   claim every kept in result.curve.readings {
     start is some(zero)
-      and curve.has_tame(dropout.sift(logbook.readings).good, zero + kept.second, kept.temperature)
+      and curve.has_tame(
+        dropout.sift(logbook.lines.readings).good,
+        zero + kept.second,
+        kept.temperature,
+      )
   }
 
   claim if result.low_point is not none { low_point.dips_without_any_one(result.curve.readings) }
@@ -114,14 +118,14 @@ fn roast_of(logbook: Logbook, start: Second?, marks: Marks) -> Roast {
   }
 
   // All that the filter keeps is in the roast, from when the beans go in until they're out.
-  claim every kept in Curve.of_log(logbook.readings).readings {
+  claim every kept in Curve.of_log(logbook.lines.readings).readings {
     if start is some(zero) and zero <= kept.second and in_order(kept.second - zero, marks.tipped) {
       result.curve.readings.has(Reading { ..kept, second: kept.second - zero })
     }
   }
 
   zero = start else return Roast.new(Curve.of_log([]), marks)
-  var trusted = Curve.of_log(logbook.readings)
+  var trusted = Curve.of_log(logbook.lines.readings)
   trusted.start_at(zero)
   Roast.new(trusted, marks)
 }
@@ -157,15 +161,17 @@ pub fn Batch.length(self) -> Second {
   // **One wild time can't hold the roast back.** Two of the last three readings say that it's no
   // later than this.
   spec zero = @start else 0
-  claim if @start is not none and @roast.marks.tipped is none and @logbook.readings.size >= 3 {
+  claim if @start is not none
+      and @roast.marks.tipped is none
+      and @logbook.lines.readings.size >= 3 {
     @logbook.clock.recent.count(heard => heard.second_at(@now) <= zero + result) >= 2
   }
 
   // **Nor can it put the roast ahead.** Unless a mark says that it's this late, two readings do.
   claim result == @roast.marks.latest()
     or @logbook.clock.recent.count(heard => heard.second_at(@now) >= zero + result) >= 2
-    or any one, first in @logbook.readings {
-      any other, last in @logbook.readings {
+    or any one, first in @logbook.lines.readings {
+      any other, last in @logbook.lines.readings {
         one != other and min(first.second, last.second) >= zero + result
       }
     }
@@ -181,7 +187,7 @@ pub fn Batch.phases(self) -> Phases {
 
 // The latest temperature that can be trusted, whether or not it's part of the roast.
 pub fn Batch.probe(self) -> Temperature? {
-  Curve.of_log(@logbook.readings[@logbook.spoiled()..]).readings.last()?.temperature
+  Curve.of_log(@logbook.lines.readings[@logbook.spoiled()..]).readings.last()?.temperature
 }
 
 // The seconds of the roast at which the log had a line that isn't in the curve.
@@ -203,12 +209,12 @@ pub fn Batch.has_clock_jumped(self) -> Bool {
   claim if is_roasting and has_long_gap { result }
 
   // **One wild time never looks like a clock that went back.**
-  claim if runs_on_but_for_one(@logbook.readings) and not has_long_gap { not result }
+  claim if runs_on_but_for_one(@logbook.lines.readings) and not has_long_gap { not result }
 
   (some(start), some(end)) = (@start, @roast.curve.readings.last()) else return false
   if @is_finished() { return false }
 
-  @logbook.readings.last_items(3).all(each => each.second < start + end.second)
+  @logbook.lines.readings.last_items(3).all(each => each.second < start + end.second)
     or @roast.curve.gaps().any(gap => gap > longest_gap)
 }
 
@@ -238,7 +244,7 @@ pub table Refusal | message: Str {
 pub fn Batch.put_beans_in(edit self) {
   // **b works only between batches,** once the clock has started. Otherwise it moves nothing.
   spec was_roasting = old @start is not none and old @roast.marks.tipped is none
-  claim succeeds == (old @is_all_day and not was_roasting and old @logbook.readings.size >= 3)
+  claim succeeds == (old @is_all_day and not was_roasting and old @logbook.lines.readings.size >= 3)
   claim if fails { identical(self, old self) }
 
   // **The log's clock is the new batch's 0:00,** and no mark carries over.
@@ -249,7 +255,9 @@ pub fn Batch.put_beans_in(edit self) {
   }
 
   // No reading of a sound log is forgotten.
-  claim if is_sound(old @logbook.readings) { @logbook.readings == old @logbook.readings }
+  claim if is_sound(old @logbook.lines.readings) {
+    @logbook.lines.readings == old @logbook.lines.readings
+  }
 
   claim if succeeds and old @start is some(start) and old @roast.marks.tipped is some(end) {
     @previous_end == start + end
@@ -367,7 +375,7 @@ pub fn Batch.nudge(edit self, seconds: Int) {
       and seconds <= (old self).length()
       and (seconds >= 0
         or (start + seconds >= old @previous_end
-          and any kept in Curve.of_log(old @logbook.readings).readings {
+          and any kept in Curve.of_log(old @logbook.lines.readings).readings {
             kept.second <= start + seconds
           })) {
     @start is some(moved) and moved == start + seconds
@@ -388,6 +396,6 @@ pub fn Batch.nudge(edit self, seconds: Int) {
 fn Batch.can_move_start(self, start: Second, seconds: Int) -> Bool {
   if seconds >= 0 { return seconds <= @clock_second() }
 
-  first = Curve.of_log(@logbook.readings).readings.first() else return false
+  first = Curve.of_log(@logbook.lines.readings).readings.first() else return false
   start + seconds >= max(first.second, @previous_end)
 }

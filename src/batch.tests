@@ -1,3 +1,4 @@
+import ./log
 import ./reading { Reading }
 import ./samples { day, healthy, logged, reading_at, straight }
 
@@ -5,14 +6,14 @@ import ./samples { day, healthy, logged, reading_at, straight }
 fn Batch.play(edit self, readings: [Reading]) {
   for each in readings {
     @tick(1s * each.second)
-    @add_lines(log.Lines { readings: [each] })
+    @add_lines(Lines.new([each]))
   }
 }
 
 fn batch_at(second: Size) -> Batch {
   var batch = Batch.new()
   batch.tick(1s * second)
-  batch.add_lines(log.Lines { readings: logged(healthy)[..second + 1] })
+  batch.add_lines(Lines.new(logged(healthy)[..second + 1]))
   batch.play(logged(healthy)[second + 1..second + 3])
   batch
 }
@@ -41,14 +42,14 @@ test "a roast is followed from its first reading to tipping out" {
 
 test "a tap just after a wild time is timed by the honest readings" {
   var batch = batch_at(268)
-  batch.add_lines(log.Lines { readings: [reading_at(each(0, 99_999), 150.0)] })
+  batch.add_lines(Lines.new([reading_at(each(0, 99_999), 150.0)]))
   batch.tap(:yellowing)
   expect batch.roast.marks.yellowing == 270 and batch.number == 1
 }
 
 test "a wild time can't start the clock, and so time a tap, before there's a reading to outvote it" {
   var batch = Batch.new()
-  batch.add_lines(log.Lines { readings: [reading_at(268, 150.0), reading_at(0, 150.0)] })
+  batch.add_lines(Lines.new([reading_at(268, 150.0), reading_at(0, 150.0)]))
   expect batch.tap(:yellowing) fails Refusal.not_started
 }
 
@@ -126,7 +127,7 @@ test "a dip after a tap isn't the low point, unless the tap is taken back" {
 test "a log that goes back to the start is the next batch" {
   var batch = batch_at(268)
   batch.tap(:yellowing)
-  batch.add_lines(log.Lines { readings: logged(healthy)[..10] })
+  batch.add_lines(Lines.new(logged(healthy)[..10]))
   expect batch.number == 2 and batch.roast.marks.yellowing is none
   expect batch.last_mark() is none
   expect batch.roast.curve.readings == logged(healthy)[1..9]
@@ -135,7 +136,7 @@ test "a log that goes back to the start is the next batch" {
 test "a wild time at the start of the next batch doesn't hide it" {
   var batch = batch_at(268), next = copy logged(healthy)[..10]
   next[each(0..3)].second = 9999
-  batch.add_lines(log.Lines { readings: next })
+  batch.add_lines(Lines.new(next))
   expect batch.number == 2 and batch.length() < 10
 }
 
@@ -144,8 +145,8 @@ test "a slow logger's next batch is noticed, and so is one after a false start" 
   next = logged(healthy, interval: interval).first_items(5)
   var batch = Batch.new()
   batch.play(logged(healthy, interval: interval).filter(taken => taken.second <= length))
-  batch.add_lines(log.Lines { readings: next })
-  expect batch.number == 2 and batch.logbook.readings == next
+  batch.add_lines(Lines.new(next))
+  expect batch.number == 2 and batch.logbook.lines.readings == next
 }
 
 type Interval = Int where 1 <= it <= 30
@@ -156,12 +157,12 @@ test "the next batch is followed at any interval, whichever of its times is wild
 ) {
   sound = logged(healthy, interval: interval)
   var batch = Batch.new()
-  batch.add_lines(log.Lines { readings: sound.first_items(each(12, sound.size)) })
+  batch.add_lines(Lines.new(sound.first_items(each(12, sound.size))))
   batch.tap(:tipped)
 
   var next = copy sound.first_items(12)
   next[each(0..5)].second = each(time, 0, 9999)
-  batch.add_lines(log.Lines { readings: next })
+  batch.add_lines(Lines.new(next))
   expect batch.number == 2 and not batch.is_finished()
   expect batch.roast.curve.readings.last() == next[10]
 }
@@ -178,7 +179,7 @@ test "one wild time, anywhere in a log, keeps the batch, its marks and its clock
   var batch = Batch.new(), marked: Second? = none
   for at, taken in sound {
     batch.tick(1s * taken.second)
-    batch.add_lines(log.Lines { readings: [if at == wild_at { wild } else { taken }] })
+    batch.add_lines(Lines.new([if at == wild_at { wild } else { taken }]))
     if at == 3 {
       batch.tap(:yellowing)
       marked = taken.second
@@ -196,7 +197,7 @@ test "whatever is logged or tapped, the phases add up" (steps: List<Step>) {
   for step in steps {
     match step {
       :read(each) => if each.second <= reading.max_all_day_second {
-        batch.add_lines(log.Lines { readings: [each] })
+        batch.add_lines(Lines.new([each]))
       }
       :wait(seconds) => {
         now += 1s * Int(seconds)
@@ -218,28 +219,28 @@ test "wild times that froze the curve spoil no batch that starts after them" {
   readings[first].second += each(10_000, 2_000_000_000)
   readings[first + each(1, 2)].second = readings[first].second + 1
   var batch = Batch.new(is_all_day: true)
-  batch.add_lines(log.Lines { readings: readings[..122] })
+  batch.add_lines(Lines.new(readings[..122]))
   batch.put_beans_in()
-  batch.add_lines(log.Lines { readings: readings[122..762] })
+  batch.add_lines(Lines.new(readings[122..762]))
   batch.tap(:tipped)
-  batch.add_lines(log.Lines { readings: readings[762..1202] })
+  batch.add_lines(Lines.new(readings[762..1202]))
   expect batch.probe() == 210
 
   batch.put_beans_in()
-  batch.add_lines(log.Lines { readings: readings[1202..1842] })
+  batch.add_lines(Lines.new(readings[1202..1842]))
   expect batch.length() == 640 and batch.roast.curve.readings == straight()[..641]
 }
 
 test "nor does a logger whose clock has been put back" {
   var batch = Batch.new(is_all_day: true)
-  batch.add_lines(log.Lines { readings: day(9000)[..902] })
+  batch.add_lines(Lines.new(day(9000)[..902]))
   batch.put_beans_in()
   batch.tap(:tipped)
 
   later = day(each(1000, 9300))
-  batch.add_lines(log.Lines { readings: later[..122] })
+  batch.add_lines(Lines.new(later[..122]))
   batch.put_beans_in()
-  batch.add_lines(log.Lines { readings: later[122..762] })
+  batch.add_lines(Lines.new(later[122..762]))
   expect batch.length() == 640 and batch.roast.curve.readings == straight()[..641]
 }
 
@@ -247,14 +248,14 @@ test "but one wild time before b loses nothing of the log" (time: Second) {
   var readings = copy day()[..122]
   readings[each(110..122)].second = each(time, 0, 99_999)
   var batch = Batch.new(is_all_day: true)
-  batch.add_lines(log.Lines { readings })
-  before = copy batch.logbook.readings
+  batch.add_lines(Lines.new(readings))
+  before = copy batch.logbook.lines.readings
   batch.put_beans_in()
-  expect batch.logbook.readings == before
+  expect batch.logbook.lines.readings == before
 }
 
 // Has a line for each word, which is a whole line or else just its time.
-fn lines_of(words: Str) -> log.Lines {
+fn lines_of(words: Str) -> Lines {
   log.parse(
     words.words().map(word => if word.contains(",") { Text(word) } else { "{word},150" }).join("\n")
   )

@@ -1,5 +1,6 @@
 // Follows a log file while another program writes it.
 import io
+import ./lines { Lines }
 import ./log
 
 // How long a logger may take to rewrite its file.
@@ -16,9 +17,9 @@ pub type Follower {
 
 pub type News =
   | nothing
-  | more(log.Lines)
+  | more(Lines)
   // The log has been started again, and these are its first lines.
-  | restarted(log.Lines)
+  | restarted(Lines)
 
 pub fn Follower.new(is_all_day: Bool = false) -> Follower {
   Follower { reader: log.Reader.new(is_all_day), seen: Frozen.of(List<u8>()) }

@@ -1,13 +1,7 @@
 // The text of a bean temperature log, which has a time and a temperature on each line.
 import ./calendar { Calendar }
+import ./lines { Lines }
 import ./reading { Reading, Second, Temperature, parse_temperature, parse_logged_time }
-
-pub data Lines {
-  readings: List<Reading> = [],
-  unreadable: Size = 0,
-  // The positions of the readings that come right after an unreadable line.
-  after_skips: Set<Size> = Set(),
-}
 
 // Leaves off a last line that has no line break yet. The logger may be halfway through it, and
 // "95,18" isn't "95,187.2".
@@ -31,20 +25,18 @@ pub fn parse(bytes: [u8], is_all_day: Bool = false) -> Lines {
 
 pub fn Reader.parse(edit self, bytes: [u8]) -> Lines {
   limit = if @is_all_day { reading.max_all_day_second } else { reading.max_written_second }
-  var lines = Lines {}
+  var lines = Lines.new()
   for line in bytes.utf8_lossy().trim_prefix("\u{feff}").lines() {
     if line.is_blank() or line.starts_with("#") { continue }
     found = parse_line(line, limit) else {
-      lines.unreadable += 1
+      lines.count_skipped(1)
       @has_just_skipped = true
       continue
     }
 
-    if @has_just_skipped { lines.after_skips.add(lines.readings.size) }
-    @has_just_skipped = false
-
     second = if @is_all_day { @calendar.place(found.time, found.has_hours) } else { found.time }
-    lines.readings.push(Reading { second, temperature: found.temperature })
+    lines.push(Reading { second, temperature: found.temperature }, @has_just_skipped)
+    @has_just_skipped = false
   }
 
   lines

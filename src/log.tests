@@ -1,3 +1,10 @@
+// The skipped lines come after the readings.
+fn with_skipped(count: Size, take readings: List<Reading> = []) -> Lines {
+  var lines = Lines.new(readings)
+  lines.count_skipped(count)
+  lines
+}
+
 test "columns may be separated in the usual ways" {
   line = each(
     "95,187.2",
@@ -10,12 +17,12 @@ test "columns may be separated in the usual ways" {
     "95;187,2",
     "\u{feff}95,187.2",
   )
-  expect parse("{line}\n") == Lines { readings: [Reading { second: 95, temperature: 187.2 }] }
+  expect parse("{line}\n") == Lines.new([Reading { second: 95, temperature: 187.2 }])
 }
 
 test "a note in a later column may have a comma or a semicolon" {
   line = each("95\t187.2\tgas 3, air 2", "95,187.2,gas 3; air 2", "95 187.2 crack, loud")
-  expect parse("{line}\n") == Lines { readings: [Reading { second: 95, temperature: 187.2 }] }
+  expect parse("{line}\n") == Lines.new([Reading { second: 95, temperature: 187.2 }])
 }
 
 table Piece | text: Str {
@@ -34,12 +41,12 @@ test "whatever is in the later columns, the first two are the reading" (later: L
 
   // Spaces can't leave a column empty.
   if gap != " " {
-    expect parse(each("95{gap}{gap}{rest}\n", "{gap}187{gap}{rest}\n")) == Lines { unreadable: 1 }
+    expect parse(each("95{gap}{gap}{rest}\n", "{gap}187{gap}{rest}\n")) == with_skipped(1)
   }
 }
 
 test "blank lines and comments are passed over, and other lines are counted" {
-  expect parse("# Kenya\n\ntime,beans\n5,,240\n6\n") == Lines { unreadable: 3 }
+  expect parse("# Kenya\n\ntime,beans\n5,,240\n6\n") == with_skipped(3)
 }
 
 test "half a line waits for the rest" {
@@ -49,20 +56,20 @@ test "half a line waits for the rest" {
 
 test "any bytes can be read" (bytes: List<u8>) {
   lines = parse(bytes)
-  expect lines.readings.size + lines.unreadable <= bytes.count(byte => byte == '\n') + 1
+  expect lines.readings.size + lines.skipped <= bytes.count(byte => byte == '\n') + 1
 }
 
 test "a date isn't read" {
   line = each("2027-01-09 14:05:09,187.2", "2027-01-09T14:05:09,187.2", "9/1/27,14:05:09,187.2")
-  expect parse("{line}\n") == Lines { unreadable: 1 }
+  expect parse("{line}\n") == with_skipped(1)
 }
 
 test "only an all-day log may be in Unix seconds" {
   line = each("1799485200,210", "1799485199.6;210", "1799485200\t210")
-  expect parse(line) == Lines { unreadable: 1 }
+  expect parse(line) == with_skipped(1)
   expect parse(line, true).readings == [Reading { second: 1_799_485_200, temperature: 210 }]
   expect parse("4000000000,210\n4000000001,210\n", true)
-    == Lines { readings: [Reading { second: 4_000_000_000, temperature: 210 }], unreadable: 1 }
+    == with_skipped(1, [Reading { second: 4_000_000_000, temperature: 210 }])
 }
 
 test "only an all-day log's times of day run on through midnight" {
@@ -75,6 +82,7 @@ test "only an all-day log's times of day run on through midnight" {
 
 test "the reading after an unreadable line is noted, though it comes in the next piece" {
   var reader = Reader.new(false)
-  expect reader.parse("1,200\n2,ERR\n3,9999\n4,197\n# gas\n5,196\n6,\n").after_skips == Set.of([1])
-  expect reader.parse("7,194\n8,193\n").after_skips == Set.of([0])
+  expect reader.parse("1,200\n2,ERR\n3,9999\n4,197\n# gas\n5,196\n6,\n").follows_skip
+    == [false, true, false]
+  expect reader.parse("7,194\n8,193\n").follows_skip == [true, false]
 }

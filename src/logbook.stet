@@ -1,98 +1,91 @@
-// The readings since the log began, as they were logged, wild or not, and the clock that they set.
+// The lines since the log began, and the clock that their readings set.
+import ./lines { Lines }
 import ./reading { Reading, Second }
 import ./roast_clock { Heard, RoastClock }
 
 // A log that starts again has two readings from this many seconds.
 pub const restart_window = 120
 
-pub type Logbook {
-  pub readonly readings: List<Reading> = [],
-  // The positions of the readings that come right after an unreadable line.
-  pub readonly after_skips: Set<Size> = Set(),
-  pub readonly clock: RoastClock,
-}
+pub type Logbook { pub readonly lines: Lines, pub readonly clock: RoastClock }
   // The clock goes by the last three readings, so each of them has one vote.
-  claim @clock.recent.size == min(@readings.size, 3)
+  claim @clock.recent.size == min(@lines.readings.size, 3)
   claim every i, heard in @clock.recent {
-    heard.second == @readings[@readings.size - @clock.recent.size + i].second
+    heard.second == @lines.readings[@lines.readings.size - @clock.recent.size + i].second
   }
 
-pub fn Logbook.new() -> Logbook { Logbook { clock: RoastClock.new() } }
+pub fn Logbook.new() -> Logbook { Logbook { lines: Lines.new(), clock: RoastClock.new() } }
 
-// Adds readings that have just come. Returns how many times they start a new batch, whose readings
+// Adds lines that have just come. Returns how many times they start a new batch, whose lines
 // replace those before.
-pub fn Logbook.add_all(
-  edit self,
-  news: [Reading],
-  now: Duration,
-  after_skips: Set<Size> = Set(),
-) -> Size {
+pub fn Logbook.add_all(edit self, lines: Lines, now: Duration) -> Size {
+  spec news = lines.readings
+
   // **One wild time never starts a batch.** That goes for the rest of the log too, however it's
   // split between calls.
   claim every to_come: List<Reading> {
-    if runs_on_but_for_one(old @readings + news + to_come) {
-      result == 0 and runs_on_but_for_one(@readings + to_come)
+    if runs_on_but_for_one(old @lines.readings + news + to_come) {
+      result == 0 and runs_on_but_for_one(@lines.readings + to_come)
     }
   }
 
   // No reading of a sound log is lost.
-  claim if is_sound(old @readings + news) { @readings == old @readings + news }
+  claim if is_sound(old @lines.readings + news) { @lines.readings == old @lines.readings + news }
 
   // No reading is made up, or counted twice.
   claim every each: Reading {
-    @readings.count_of(each) <= (old @readings + news).count_of(each)
+    @lines.readings.count_of(each) <= (old @lines.readings + news).count_of(each)
   }
 
   var restarts = 0
-  for at, each in news {
+  for at, each in lines.readings {
     invariant every to_come: List<Reading> {
-      if runs_on_but_for_one(old @readings + news + to_come) {
-        restarts == 0 and runs_on_but_for_one(@readings + news[at..] + to_come)
+      if runs_on_but_for_one(old @lines.readings + news + to_come) {
+        restarts == 0 and runs_on_but_for_one(@lines.readings + news[at..] + to_come)
       }
     }
 
     invariant every one: Reading {
-      @readings.count_of(one) <= (old @readings + news[..at]).count_of(one)
+      @lines.readings.count_of(one) <= (old @lines.readings + news[..at]).count_of(one)
     }
 
-    spec before = @readings
-    position = @readings.size
-    if @add(each, now) { restarts += 1 }
-    if after_skips.has(at) and @readings.size > position { @after_skips.add(position) }
+    spec before = @lines.readings
+    if @add(each, now, lines.follows_skip[at]) { restarts += 1 }
     prove every to_come: List<Reading> {
       if runs_on_but_for_one(before + news[at..] + to_come) {
-        not goes_back(before, each) and runs_on_but_for_one(@readings + news[at + 1..] + to_come)
+        not goes_back(before, each)
+          and runs_on_but_for_one(@lines.readings + news[at + 1..] + to_come)
       }
     } by {
       one_wild_time_is_harmless(before, each, news[at + 1..] + to_come)
     }
   }
 
+  @lines.count_skipped(lines.skipped)
   restarts
 }
 
 // Returns whether this reading shows that a new batch has started.
-fn Logbook.add(edit self, next: Reading, now: Duration) -> Bool {
-  claim result == goes_back(old @readings, next)
-  claim @readings
+pub fn Logbook.add(edit self, next: Reading, now: Duration, follows_skip: Bool = false) -> Bool {
+  claim result == goes_back(old @lines.readings, next)
+  claim @lines.readings
     == if result {
-      (old @readings).last_items(1) + [next]
-    } else if (old @readings).last()?.second == some(next.second) {
-      old @readings
+      (old @lines.readings).last_items(1) + [next]
+    } else if (old @lines.readings).last()?.second == some(next.second) {
+      old @lines.readings
     } else {
-      old @readings + [next]
+      old @lines.readings + [next]
     }
 
   // A fast logger is thinned to one reading a second.
-  if @readings.last()?.second == some(next.second) { return false }
-  if @readings.last() is some(first) and @starts_over(first, next) {
+  if @lines.readings.last()?.second == some(next.second) { return false }
+  if @lines.readings.last() is some(first) and @starts_over(first, next) {
     self = Logbook.new()
     @hear(first, now)
     @hear(next, now)
     return true
   }
 
-  @hear(next, now)
+  @hear(next, now, follows_skip)
   false
 }
 
@@ -101,7 +94,7 @@ fn Logbook.add(edit self, next: Reading, now: Duration) -> Bool {
 fn Logbook.starts_over(self, first: Reading, second: Reading) -> Bool {
   reached = max(first.second, second.second)
   reached <= restart_window
-    and @readings.last_items(5).count(earlier => earlier.second > 2 * reached) >= 2
+    and @lines.readings.last_items(5).count(earlier => earlier.second > 2 * reached) >= 2
 }
 
 // A reading is too late if the log's clock has shown an earlier time since. Two of those can back
@@ -109,31 +102,32 @@ fn Logbook.starts_over(self, first: Reading, second: Reading) -> Bool {
 // leave only one.
 pub fn Logbook.spoiled(self) -> Size {
   // The clock keeps its three.
-  claim result <= max(@readings.size - 3, 0)
-  claim if is_sound(@readings) { result == 0 }
+  claim result <= max(@lines.readings.size - 3, 0)
+  claim if is_sound(@lines.readings) { result == 0 }
 
-  if @readings.size < 3 { return 0 }
+  if @lines.readings.size < 3 { return 0 }
 
   // The newest reading is left out, since the clock may not have caught up with it.
-  last_three = @readings.size - 3
-  var earliest = middle_time(@readings[last_three..]), has_one = false
-  for at in reverse 0..@readings.size - 1 {
-    invariant if is_sound(@readings) {
-      not has_one and earliest >= @readings[min(at, last_three) + 1].second
+  last_three = @lines.readings.size - 3
+  var earliest = middle_time(@lines.readings[last_three..]), has_one = false
+  for at in reverse 0..@lines.readings.size - 1 {
+    invariant if is_sound(@lines.readings) {
+      not has_one and earliest >= @lines.readings[min(at, last_three) + 1].second
     }
 
     // No two of the last three are later than their middle one.
     invariant if at >= last_three {
-      earliest == middle_time(@readings[last_three..])
-        and (not has_one or any i in at..@readings.size { @readings[i].second > earliest })
+      earliest == middle_time(@lines.readings[last_three..])
+        and (not has_one
+          or any i in at..@lines.readings.size { @lines.readings[i].second > earliest })
     }
 
-    if @readings[at].second > earliest {
+    if @lines.readings[at].second > earliest {
       if has_one { return at + 1 }
       has_one = true
     }
 
-    if at < last_three { earliest = min(earliest, middle_time(@readings[at..])) }
+    if at < last_three { earliest = min(earliest, middle_time(@lines.readings[at..])) }
   }
 
   0
@@ -147,11 +141,7 @@ fn middle_time(readings: [Reading]) -> Second {
   c.clamp(min(a, b), max(a, b))
 }
 
-pub fn Logbook.forget_spoiled(edit self) {
-  count = @spoiled()
-  @readings.remove_range(0, count)
-  @after_skips = Set.of(@after_skips.filter_map(at => Size.of(at - count)))
-}
+pub fn Logbook.forget_spoiled(edit self) { @lines.forget_first(@spoiled()) }
 
 // Returns the seconds between the kept readings at which the log had another line. Both count from
 // `start`. A line that's unreadable, or has a wild time, counts for each second between its
@@ -163,7 +153,7 @@ pub fn Logbook.left_out(self, kept: [Reading], start: Second) -> Set<Int> {
   }
 
   var seconds = Set<Int>(), passed: Size = 0, latest = 0, has_untimed = false
-  for at, line in @readings {
+  for at, line in @lines.readings {
     invariant every first: Int {
       if @has_unbroken_run(first, kept, start) {
         seconds.is_empty()
@@ -180,7 +170,7 @@ pub fn Logbook.left_out(self, kept: [Reading], start: Second) -> Set<Int> {
       continue
     }
 
-    if passed > 0 and (has_untimed or @after_skips.has(at)) and second - latest <= 3 {
+    if passed > 0 and (has_untimed or @lines.follows_skip[at]) and second - latest <= 3 {
       for between in latest + 1..second { seconds.add(between) }
     }
 
@@ -192,8 +182,8 @@ pub fn Logbook.left_out(self, kept: [Reading], start: Second) -> Set<Int> {
   seconds
 }
 
-fn Logbook.hear(edit self, heard: Reading, now: Duration) {
-  @readings.push(heard)
+fn Logbook.hear(edit self, heard: Reading, now: Duration, follows_skip: Bool = false) {
+  @lines.push(heard, follows_skip)
   @clock.hear(heard.second, now)
 }
 
@@ -207,12 +197,12 @@ pub spec fn is_sound(log: [Reading]) -> Bool {
 // The log is sound and readable, and the kept readings are all that it has from this position on,
 // until the last of them.
 spec fn Logbook.has_unbroken_run(self, first: Int, kept: [Reading], start: Int) -> Bool {
-  is_sound(@readings)
-    and @after_skips.is_empty()
-    and 0 <= first <= @readings.size - kept.size
+  is_sound(@lines.readings)
+    and not @lines.follows_skip.has(true)
+    and 0 <= first <= @lines.readings.size - kept.size
     and every i in 0..kept.size {
-      @readings[first + i].second == start + kept[i].second
-        and @readings[first + i].temperature == kept[i].temperature
+      @lines.readings[first + i].second == start + kept[i].second
+        and @lines.readings[first + i].temperature == kept[i].temperature
     }
 }
 

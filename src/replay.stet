@@ -1,5 +1,6 @@
 // Plays a finished log as though it were being written now. That's for practice, and for making a
 // favorite out of an old log.
+import ./lines { Lines }
 import ./log
 import ./logbook { Logbook }
 import ./reading { Reading, Second }
@@ -7,8 +8,7 @@ import ./reading { Reading, Second }
 pub type Speed = Int where 1 <= it <= 100
 
 pub type Replay {
-  readings: List<Reading>,
-  after_skips: Set<Size>,
+  lines: Lines,
   speed: Speed,
   played: Size = 0,
   // A log may hold several batches. This tells when the next begins, and its times count from then.
@@ -17,9 +17,9 @@ pub type Replay {
 }
 
 pub fn Replay.new(contents: [u8], speed: Speed, is_all_day: Bool = false) -> Replay {
-  log.Lines { readings, after_skips, .. } = log.parse(contents, is_all_day)
-  batch_start = if is_all_day { -1s * first_second(readings) } else { 0s }
-  Replay { readings, after_skips, speed, logbook: Logbook.new(), batch_start }
+  lines = log.parse(contents, is_all_day)
+  batch_start = if is_all_day { -1s * first_second(lines.readings) } else { 0s }
+  Replay { lines, speed, logbook: Logbook.new(), batch_start }
 }
 
 // Returns the time of the first reading, unless the next two show that it's wild. Starting from
@@ -34,30 +34,29 @@ fn first_second(readings: [Reading]) -> Second {
 // Returns the time in the roast, after the replay has run for this long.
 pub fn Replay.roast_time(self, elapsed: Duration) -> Duration { elapsed * @speed }
 
-// Returns the readings that have come due since the last call.
-pub fn Replay.play(edit self, elapsed: Duration) -> log.Lines {
+// Returns the readings that have come due since the last call. Skipped lines aren't counted.
+pub fn Replay.play(edit self, elapsed: Duration) -> Lines {
   now = @roast_time(elapsed)
-  var lines = log.Lines {}
+  var due = Lines.new()
   while @is_next_due((now - @batch_start).seconds()) {
-    next = @readings[@played]
-    if @after_skips.has(@played) { lines.after_skips.add(lines.readings.size) }
+    next = @lines.readings[@played]
+    due.push(next, @lines.follows_skip[@played])
     @played += 1
-    lines.readings.push(next)
-    if @logbook.add_all([next], now) > 0 { @batch_start = now - 1s * next.second }
+    if @logbook.add(next, now) { @batch_start = now - 1s * next.second }
   }
 
-  lines
+  due
 }
 
 // A wild time mustn't hold up the readings behind it.
 fn Replay.is_next_due(self, second: Int) -> Bool {
-  @readings[@played..].first_items(2).any(each => each.second <= second)
+  @lines.readings[@played..].first_items(2).any(each => each.second <= second)
 }
 
 test "readings come at their times, sped up, and a wild time holds nothing up" {
   var replay = Replay.new("0,200\n5,190\n9999,185\n10,180\n15,170", 5)
   expect replay.play(1s) == log.parse("0,200\n5,190")
-  expect replay.play(1s) == log.Lines {}
+  expect replay.play(1s) == Lines.new()
   expect replay.play(2s) == log.parse("9999,185\n10,180")
   expect replay.play(1m) == log.parse("15,170")
 }

@@ -54,13 +54,13 @@ test "without --all-day, a replay still counts from 0:00" {
 
 test "an all-day log may be empty" {
   var replay = Replay.new("", 1, true)
-  expect replay.play(1m) == log.Lines {}
+  expect replay.play(1m) == Lines.new()
 }
 
 test "a replay tells which readings came after an unreadable line" {
   var replay = Replay.new("0,200\n1,ERR\n2,198\n3,197\n4,ERR\n5,195\n", 1)
-  expect replay.play(2s).after_skips == Set.of([1])
-  expect replay.play(5s).after_skips == Set.of([1])
+  expect replay.play(2s).follows_skip == [false, true]
+  expect replay.play(5s).follows_skip == [false, true]
 }
 
 test "an all-day replay of one or two readings begins at the first, unless that's a minute early" {
@@ -76,5 +76,5 @@ test "an all-day replay of one or two readings begins at the first, unless that'
 
 test "a replay doesn't count the lines that it skips" {
   var replay = Replay.new("time,temp\n0,200\n1,ERR\n2,198\n", 1)
-  expect replay.play(1m).unreadable == 0
+  expect replay.play(1m).skipped == 0
 }

@@ -1,3 +1,4 @@
+import ./lines { Lines }
 import ./logbook { Logbook }
 import ./reading { Temperature }
 import ./samples {
@@ -10,7 +11,7 @@ const dipping: Shape = healthy[..7] + [(490, 8.7), (520, 3.5), (560, 6.0), (720,
 
 fn lost_from(log: [Reading], roast: Roast) -> Set<Int> {
   var logbook = Logbook.new()
-  _ = logbook.add_all(log, 0s)
+  _ = logbook.add_all(Lines.new(log), 0s)
   logbook.left_out(roast.curve.readings, 0)
 }
 

@@ -70,7 +70,7 @@ fn headline(app: App) {
   has_jumped = batch.has_clock_jumped()
   latest = batch.roast.curve.readings.last()
   heat = if has_jumped {
-    middle_temperature(batch.logbook.readings)
+    middle_temperature(batch.logbook.lines.readings)
   } else {
     latest?.temperature else batch.probe()
   }
@@ -235,7 +235,7 @@ fn status_line(app: App) {
     text = "Stall warnings need a reading at least every {stall.longest_interval} seconds."
     ui.label(text, style: problem_style)
   } else {
-    count = app.batch.unreadable_lines
+    count = app.batch.logbook.lines.skipped
     text = if count > 0 {
       "Skipped {count.with_noun("line", "lines")} of the log with no reading."
     } else {

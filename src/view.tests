@@ -1,6 +1,7 @@
 // A Session runs the view with no terminal.
 import ./favorite { Favorite }
 import ./finish { Targets }
+import ./lines { Lines }
 import ./log
 import ./reading { Reading, parse_time }
 import ./roast { Roast }
@@ -38,7 +39,7 @@ fn Bench.at(edit self, second: Int, keys: Str = "") -> Text {
   due = @to_come.count(each => each.second <= second)
   for each in @to_come[..due] {
     @app.batch.tick(1s * each.second)
-    @app.add_lines(log.Lines { readings: [each] })
+    @app.add_lines(Lines.new([each]))
   }
 
   @to_come.remove_range(0, due)
@@ -50,7 +51,7 @@ fn Bench.at(edit self, second: Int, keys: Str = "") -> Text {
 // The next reading to come is logged at this second, whatever time it has.
 fn Bench.log_next(edit self, second: Int) {
   @app.batch.tick(1s * second)
-  @app.add_lines(log.Lines { readings: [@to_come.remove(0)] })
+  @app.add_lines(Lines.new([@to_come.remove(0)]))
 }
 
 // Logs a reading a second from the first second to the last, and then presses the keys.
@@ -512,7 +513,7 @@ test "a log that starts again ends the batch, and the screen waits for b" {
   _ = bench.at(at_time(9, 2, 0), "b")
   _ = bench.at(at_time(9, 7, 0), each("y", "yt"))
   is_new_file = each(false, true)
-  lines = log.Lines { readings: if is_new_file { day(at_time(10, 0, 0)) } else { straight() } }
+  lines = Lines.new(if is_new_file { day(at_time(10, 0, 0)) } else { straight() })
   bench.app.add_lines(lines, is_new_file)
   expect is_waiting(bench.screen()) and bench.screen().contains("The log has started again")
 }
@@ -581,7 +582,7 @@ test "a log that starts again has no batch before" {
   var bench = all_day()
   _ = bench.roast_from(at_time(9, 2, 0))
   _ = bench.at(at_time(9, 13, 0), "b")
-  bench.app.add_lines(log.Lines { readings: straight()[..12] }, each(false, true))
+  bench.app.add_lines(Lines.new(straight()[..12]), each(false, true))
   _ = bench.at(at_time(9, 13, 0), "b{left}")
   expect bench.app.batch.start == 9
 }
@@ -942,8 +943,8 @@ test "a clock that's put back is reported until it has caught up" {
 }
 
 // Up to 100 lines have wrong times, which are never so early that the log seems to start again.
-data Slip { first: u8, lines: Lines, seconds: Leap }
-type Lines = Int where 1 <= it <= 100
+data Slip { first: u8, lines: LineCount, seconds: Leap }
+type LineCount = Int where 1 <= it <= 100
 type Leap = Int where -200 <= it <= 20_000
 
 fn headline_heat(screen: Str) -> F64 {
