@@ -26,7 +26,7 @@ fn follow_with_one_odd_reading(interval: Int, odd_second: Int, odd: Reading) {
     expect roast.low_point is none or now > 90
     expect not app.batch.has_clock_jumped()
     expect not app.finish().by_temperature.has_come(now) or now >= 594
-    expect stall.warning(roast, app.batch.left_out(), app.favorite) is none
+    expect stall.warning(app.batch.logged(), app.favorite) is none
       and not stall.is_too_sparse(roast)
   }
 }
@@ -122,7 +122,7 @@ test "dropouts leave no trace at any moment, wherever they come and whatever the
     expect not app.batch.has_started() or app.batch.length() == now
     expect roast.low_point is none or now > 90
     expect not app.finish().by_temperature.has_come(now) or now >= 594
-    expect stall.warning(roast, app.batch.left_out(), none) is none
+    expect stall.warning(app.batch.logged(), none) is none
   }
 
   expect app.batch.roast.curve == Curve.of_log(good.filter(each => each.second <= end))
@@ -148,7 +148,7 @@ fn App.roast_at(edit self, start: Int, readings: [Reading], y_at: Int = 270) -> 
     if line.second < 60 { continue }
     expect not @batch.has_clock_jumped()
     roast = @batch.roast
-    stall = stall.warning(roast, @batch.left_out(), @favorite)
+    stall = stall.warning(@batch.logged(), @favorite)
     snapshots.push(Snapshot { length: @batch.length(), roast, finish: @finish(), stall })
   }
 

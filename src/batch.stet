@@ -5,6 +5,7 @@ import ./dropout
 import ./favorite { Favorite }
 import ./lines { Lines }
 import ./logbook { Logbook, is_sound, runs_on_but_for_one }
+import ./lost { LoggedRoast, lost_from }
 import ./low_point
 import ./marks { Marks, Phases, Tap, in_order }
 import ./missed
@@ -190,10 +191,9 @@ pub fn Batch.probe(self) -> Temperature? {
   Curve.of_log(@logbook.lines.readings[@logbook.spoiled()..]).readings.last()?.temperature
 }
 
-// The seconds of the roast at which the log had a line that isn't in the curve.
-pub fn Batch.left_out(self) -> Set<Int> {
-  start = @start else return Set()
-  @logbook.left_out(@roast.curve.readings, start)
+pub fn Batch.logged(self) -> LoggedRoast {
+  start = @start else return LoggedRoast { roast: @roast }
+  LoggedRoast { roast: @roast, lost: lost_from(@logbook.lines, @roast.curve.readings, start) }
 }
 
 // Whether the roast that's under way has times that can't be believed. The log can't always show

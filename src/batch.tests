@@ -273,13 +273,13 @@ test "the log shows where a line was left out of the curve, and where it had non
   )
   var batch = Batch.new()
   batch.add_lines(lines_of("199 200 202 {middle} 208 209 211,999"))
-  expect batch.left_out() == Set.of(seconds)
+  expect batch.logged().lost == Set.of(seconds)
 }
 
 test "lines that were left out of one batch don't count for the next" {
   var batch = Batch.new()
   batch.add_lines(lines_of("200 201 202,ERR 203 204,999 205 206 207 0 1 3 4 6 7"))
-  expect batch.number == 2 and batch.left_out().is_empty()
+  expect batch.number == 2 and batch.logged().lost.is_empty()
 }
 
 test "in an all-day log, they count from b, even if it forgets the log's start" {
@@ -287,5 +287,5 @@ test "in an all-day log, they count from b, even if it forgets the log's start" 
   batch.add_lines(lines_of("{each("", "9000 9001")} 494 495,ERR 496 497,999 498 499 500 501"))
   batch.put_beans_in()
   batch.add_lines(lines_of("502 503,ERR 504 506 507,999 508 509"))
-  expect batch.start == 500 and batch.left_out() == Set.of([3, 7])
+  expect batch.start == 500 and batch.logged().lost == Set.of([3, 7])
 }

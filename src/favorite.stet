@@ -1,6 +1,6 @@
 // The saved roast that each batch is compared with.
 import ./alignment { Alignment }
-import ./guesswork { presumed_lost, shows_its_pace }
+import ./lost { LoggedRoast, presumed_lost, shows_its_pace }
 import ./marks { Phases }
 import ./reading { Reading, Second }
 import ./roast { Roast }
@@ -11,8 +11,7 @@ pub type Favorite {
   // The reading that the roast ended on. The probe falls fast once the beans are out, and the tap
   // may have come a little after that, so this is the hottest of the last half minute.
   pub readonly peak: Reading,
-  // The seconds at which its log is taken to have had a line that isn't in the curve.
-  pub readonly lost: Set<Int>,
+  lost: Set<Int>,
 }
   claim @roast.marks.tipped == some(@length)
   claim if shows_its_pace(@roast.curve) { @lost.is_empty() }
@@ -34,6 +33,8 @@ pub fn Favorite.of(saved: Roast) -> Favorite {
   peak = ending.max_by(each => (each.temperature, each.second)) else fail Unfit.no_ending
   Favorite { length, peak, lost: presumed_lost(roast.curve), roast }
 }
+
+pub fn Favorite.logged(self) -> LoggedRoast { LoggedRoast { roast: @roast, lost: @lost } }
 
 pub fn Favorite.phases(self) -> Phases {
   claim result.drying + result.browning + result.final == @length

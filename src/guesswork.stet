@@ -2,24 +2,24 @@
 // enough for a close call, since a line through the rest may tilt the wrong way. So each missing
 // reading gets a range, and a forecast can go by the mildest that the ranges allow.
 import ./curve { Curve, Guess, noise }
+import ./lost { LoggedRoast, lone_seconds }
 import ./reading { Degrees, Reading, Second, as_float }
-import ./roast { Roast }
 
 // Part of a curve, with each guess among its readings.
 pub data Filled { readings: List<Reading> = [], guesses: List<Guess> = [] }
 
-// The log had lines at the seconds in `lost`, which aren't in its curve.
-pub fn fill(curve: Curve, lost: Set<Int>, first: Int, last: Int) -> Filled {
+pub fn fill(logged: LoggedRoast, first: Int, last: Int) -> Filled {
   // No real reading is lost.
-  spec real = curve.readings.filter(each => first <= each.second <= last)
+  spec real = logged.roast.curve.readings.filter(each => first <= each.second <= last)
   claim every each in real { result.readings.has(each) }
   claim if result.guesses.is_empty() { result.readings == real }
 
   // **No reading is missing just because of the logger's pace.**
-  claim if is_brisk(curve) and lost.is_empty() { result.guesses.is_empty() }
+  claim if is_brisk(logged.roast.curve) and logged.lost.is_empty() { result.guesses.is_empty() }
 
+  curve = logged.roast.curve
   known = curve.between(first, last)
-  pace = Pace { interval: usual_interval(curve, lost), is_uneven: is_uneven(curve, lost), lost }
+  pace = Pace { interval: usual_interval(logged), is_uneven: is_uneven(logged), lost: logged.lost }
   spare = wobble(known)
   var guesses = List<Guess>()
   for second in max(first, 0)..=last {
@@ -40,10 +40,11 @@ pub spec fn is_brisk(curve: Curve) -> Bool {
 // How many seconds apart the logger's readings are. Most of the gaps may have a reading missing,
 // and a wild time can make a short one, so a quarter of them are this short. An uneven logger's may
 // be on the verge of that, so its lost lines are counted too, or one of them could tip it.
-pub fn usual_interval(curve: Curve, lost: Set<Int>) -> Int {
+pub fn usual_interval(logged: LoggedRoast) -> Int {
+  curve = logged.roast.curve
   var gaps = curve.gaps()
-  if is_uneven(curve, lost) {
-    seconds = (curve.readings.map(each => Int(each.second)) + lost.keys()).sorted()
+  if is_uneven(logged) {
+    seconds = (curve.readings.map(each => Int(each.second)) + logged.lost.keys()).sorted()
     gaps = List.filled_by(seconds.size - 1, i => seconds[i + 1] - seconds[i])
   }
 
@@ -53,20 +54,9 @@ pub fn usual_interval(curve: Curve, lost: Set<Int>) -> Int {
 
 // Times are rounded to the second, so an uneven logger's lines are sometimes one second apart and
 // sometimes two.
-fn is_uneven(curve: Curve, lost: Set<Int>) -> Bool {
-  curve.gaps().has(1) and lone_seconds(curve).any(second => not lost.has(second))
-}
-
-// Returns the middle of each gap of two seconds.
-fn lone_seconds(curve: Curve) -> List<Int> {
-  claim result.size == curve.gaps().count(gap => gap == 2)
-
-  var seconds = List<Int>()
-  for at, gap in curve.gaps() {
-    if gap == 2 { seconds.push(curve.readings[at].second + 1) }
-  }
-
-  seconds
+fn is_uneven(logged: LoggedRoast) -> Bool {
+  curve = logged.roast.curve
+  curve.gaps().has(1) and lone_seconds(curve).any(second => not logged.lost.has(second))
 }
 
 // Tells when a logger's readings were due.
@@ -109,36 +99,19 @@ fn wobble(readings: [Reading]) -> F64 {
   as_float(furthest) / 2.0
 }
 
-// A saved roast with more gaps of two seconds than this is taken to be from an uneven logger.
-const most_lone_losses = 5
-
-// A saved roast has only its curve, which can't show whether a gap of two seconds is the logger's
-// pace or a lost reading. Returns the seconds that are taken to be lost.
-pub fn presumed_lost(curve: Curve) -> Set<Int> {
-  claim result.is_empty() == shows_its_pace(curve)
-
-  seconds = lone_seconds(curve)
-  if seconds.size <= most_lone_losses { Set.of(seconds) } else { Set() }
-}
-
-// It has no gaps of two seconds, or too many to be taken for lost readings.
-pub spec fn shows_its_pace(curve: Curve) -> Bool {
-  twos = curve.gaps().count(gap => gap == 2)
-  twos == 0 or twos > 5
-}
-
 // How many seconds off the low point may be, if readings are missing from the bottom of the curve.
-pub fn low_point_leeway(roast: Roast, lost: Set<Int>) -> Size {
-  claim if is_brisk(roast.curve) and lost.is_empty() { result == 0 }
+pub fn low_point_leeway(logged: LoggedRoast) -> Size {
+  claim if is_brisk(logged.roast.curve) and logged.lost.is_empty() { result == 0 }
 
+  roast = logged.roast
   low = roast.low_point else return 0
   bottom = roast.curve.temperature_at(low) else panic("the low point is on the curve")
-  furthest = fill(roast.curve, lost, low - 60, low + 60).guesses
+  furthest = fill(logged, low - 60, low + 60).guesses
       .filter(each => as_float(each.reading.temperature - noise) - each.leeway <= bottom)
       .map(each => (each.reading.second - low).abs())
       .max()
     else return 0
 
   // A slow log has no warnings to wait for, and as a favorite it has no rates.
-  furthest + min(usual_interval(roast.curve, lost), curve.rate_window)
+  furthest + min(usual_interval(logged), curve.rate_window)
 }

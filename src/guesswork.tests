@@ -1,30 +1,35 @@
 import ./curve { rough_trend }
 import ./samples { in_whole_degrees, marked, out_between, quick, reading_at, rising_at }
 
-fn curve_at(seconds: [Int]) -> Curve { Curve.of_log(seconds.map(second => quick()[second])) }
+fn log_at(seconds: [Int]) -> List<Reading> { seconds.map(second => quick()[second]) }
+
+fn filled_in(log: [Reading], first: Int, last: Int, lost: [Int] = []) -> Filled {
+  roast = marked(log)
+  fill(LoggedRoast { roast, lost: Set.of(lost) }, first, last)
+}
 
 test "a missing reading lay between those on each side" {
-  curve = Curve.of_log(out_between(rising_at(15.0, interval: 2), 202, 204, 999))
+  log = out_between(rising_at(15.0, interval: 2), 202, 204, 999)
   guesses = [202, 204].map(second => Guess { reading: reading_at(second, 120.75), leeway: 0.75 })
-  filled = fill(curve, Set(), 200, 207)
+  filled = filled_in(log, 200, 207)
   expect filled.guesses == guesses
   expect filled.readings.map(each => each.second) == [200, 202, 204, 206]
-  expect fill(curve, Set(), 203, 207).guesses == guesses[1..]
+  expect filled_in(log, 203, 207).guesses == guesses[1..]
 }
 
 test "a noisy probe's may have been a little further out" {
   var log = out_between(rising_at(0.0), 202, 202, 999)
   log[210].temperature += 0.5
-  expect fill(Curve.of_log(log), Set.of([202]), 190, 220).guesses.map(each => each.leeway) == [0.25]
+  expect filled_in(log, 190, 220, lost: [202]).guesses.map(each => each.leeway) == [0.25]
 }
 
 test "nothing is missing from a log whose gaps are only a little uneven" {
-  curve = curve_at([100, 104, 109, 115, 119, 125, 130, 134, 140])
-  expect fill(curve, Set(), 0, 600) == Filled { readings: curve.readings }
+  log = log_at([100, 104, 109, 115, 119, 125, 130, 134, 140])
+  expect filled_in(log, 0, 600) == Filled { readings: Curve.of_log(log).readings }
 }
 
 fn guessed_seconds(seconds: [Int], lost: [Int]) -> List<Int> {
-  fill(curve_at(seconds), Set.of(lost), 0, 600).guesses.map(each => each.reading.second)
+  filled_in(log_at(seconds), 0, 600, lost).guesses.map(each => each.reading.second)
 }
 
 test "a gap of two seconds lacks a reading only if the log had a line there" {
@@ -43,15 +48,11 @@ test "an even logger has no reading missing at a stray line between two others" 
   expect guessed_seconds([100, 102, 104, 106, 108, 110], [105]).is_empty()
 }
 
-test "a saved roast is taken to lack a reading in each gap of two seconds, if it has up to five" {
-  lost = [110, 120, 130, 140, 150, 160][..each(0, 1, 5, 6)]
-  curve = curve_at(List.filled_by(100, i => 100 + i).filter(second => not lost.has(second)))
-  expect presumed_lost(curve) == if lost.size <= 5 { Set.of(lost) } else { Set() }
-}
-
 test "the usual interval is found though most gaps lack a reading, or one is short" {
-  expect usual_interval(curve_at([100, 102, 104, 106, 110, 114, 118, 122, 126]), Set()) == 2
-  expect usual_interval(curve_at([100, 105, 110, 111, 120, 125, 130, 135]), Set()) == 5
+  mostly_lacking = marked(log_at([100, 102, 104, 106, 110, 114, 118, 122, 126]))
+  expect usual_interval(LoggedRoast { roast: mostly_lacking }) == 2
+  one_short = marked(log_at([100, 105, 110, 111, 120, 125, 130, 135]))
+  expect usual_interval(LoggedRoast { roast: one_short }) == 5
 }
 
 type Steps = List<Bool> where it.size == 40
@@ -63,7 +64,7 @@ test "the missing readings' own rate and doubt are within the limits that the gu
 ) {
   sound = List.filled_by(40, i => reading_at(2 * i, 100.0 + F64(steps[..i].count(is_up => is_up))))
   first = 2 * (15 + Int(place) % 16)
-  filled = fill(Curve.of_log(out_between(sound, first, first + Int(count) % 11, 0)), Set(), 30, 60)
+  filled = filled_in(out_between(sound, first, first + Int(count) % 11, 0), 30, 60)
   (some(real), some(guessed)) = (
     rough_trend(sound, 60),
     rough_trend(filled.readings, 60, filled.guesses),
@@ -74,10 +75,11 @@ test "the missing readings' own rate and doubt are within the limits that the gu
 
 test "the low point is in doubt only if readings are missing from the bottom" {
   sound = in_whole_degrees(rising_at(3.0))
-  expect low_point_leeway(marked(sound), Set()) == 0
-  expect low_point_leeway(marked(out_between(sound, 40, 50, 0)), Set()) == 0
+  (whole, early, spoiled) =
+    (marked(sound), marked(out_between(sound, 40, 50, 0)), marked(out_between(sound, 92, 102, 0)))
+  expect low_point_leeway(LoggedRoast { roast: whole }) == 0
+  expect low_point_leeway(LoggedRoast { roast: early }) == 0
 
-  spoiled = marked(out_between(sound, 92, 102, 0))
-  expect marked(sound).low_point == 89 and spoiled.low_point == 85
-  expect low_point_leeway(spoiled, Set()) == 18
+  expect whole.low_point == 89 and spoiled.low_point == 85
+  expect low_point_leeway(LoggedRoast { roast: spoiled }) == 18
 }

@@ -143,45 +143,6 @@ fn middle_time(readings: [Reading]) -> Second {
 
 pub fn Logbook.forget_spoiled(edit self) { @lines.forget_first(@spoiled()) }
 
-// Returns the seconds between the kept readings at which the log had another line. Both count from
-// `start`. A line that's unreadable, or has a wild time, counts for each second between its
-// neighbors. It's passed over if they're far apart, since then the gap shows that it's missing.
-pub fn Logbook.left_out(self, kept: [Reading], start: Second) -> Set<Int> {
-  // **A log whose lines were all kept has lost nothing,** however uneven their times are.
-  claim every first: Int {
-    if @has_unbroken_run(first, kept, start) { result.is_empty() }
-  }
-
-  var seconds = Set<Int>(), passed: Size = 0, latest = 0, has_untimed = false
-  for at, line in @lines.readings {
-    invariant every first: Int {
-      if @has_unbroken_run(first, kept, start) {
-        seconds.is_empty()
-          and passed == min(max(at - first, 0), kept.size)
-          and (passed == 0 or not has_untimed)
-      }
-    }
-
-    next = kept.get(passed) else break
-    second = line.second - start
-    is_kept = second == next.second and line.temperature == next.temperature
-    if not is_kept and not (passed > 0 and latest < second < next.second) {
-      has_untimed = true
-      continue
-    }
-
-    if passed > 0 and (has_untimed or @lines.follows_skip[at]) and second - latest <= 3 {
-      for between in latest + 1..second { seconds.add(between) }
-    }
-
-    if is_kept { passed += 1 } else { seconds.add(second) }
-    latest = second
-    has_untimed = false
-  }
-
-  seconds
-}
-
 fn Logbook.hear(edit self, heard: Reading, now: Duration, follows_skip: Bool = false) {
   @lines.push(heard, follows_skip)
   @clock.hear(heard.second, now)
@@ -192,18 +153,6 @@ pub spec fn is_sound(log: [Reading]) -> Bool {
   every later in 0..log.size {
     every earlier in 0..later { log[earlier].second < log[later].second }
   }
-}
-
-// The log is sound and readable, and the kept readings are all that it has from this position on,
-// until the last of them.
-spec fn Logbook.has_unbroken_run(self, first: Int, kept: [Reading], start: Int) -> Bool {
-  is_sound(@lines.readings)
-    and not @lines.follows_skip.has(true)
-    and 0 <= first <= @lines.readings.size - kept.size
-    and every i in 0..kept.size {
-      @lines.readings[first + i].second == start + kept[i].second
-        and @lines.readings[first + i].temperature == kept[i].temperature
-    }
 }
 
 // The times never go back, if one of them is ignored.

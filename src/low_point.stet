@@ -23,12 +23,12 @@ pub fn find(readings: [Reading]) -> Second? {
       level = hotter(readings, low.first)
       if cooler(readings, pair) >= level + least_rise {
         // Each level has two readings, so one of them is left whichever is taken out.
-        prove every left_out in 0..readings.size { dips_without(readings, left_out) } by {
+        prove every omitted in 0..readings.size { dips_without(readings, omitted) } by {
           prove dips(
             readings,
-            other_than(left_out, low.peak),
-            other_than(left_out, low.first),
-            other_than(left_out, pair),
+            other_than(omitted, low.peak),
+            other_than(omitted, low.first),
+            other_than(omitted, pair),
           )
         }
 
@@ -67,23 +67,20 @@ spec fn dips(readings: [Reading], high: Int, low: Int, risen: Int) -> Bool {
 }
 
 pub spec fn dips_without_any_one(readings: [Reading]) -> Bool {
-  readings.size > 0 and every left_out in 0..readings.size { dips_without(readings, left_out) }
+  readings.size > 0 and every omitted in 0..readings.size { dips_without(readings, omitted) }
 }
 
-spec fn dips_without(readings: [Reading], left_out: Int) -> Bool {
+spec fn dips_without(readings: [Reading], omitted: Int) -> Bool {
   any high in 0..readings.size {
     any low in 0..readings.size {
       any risen in 0..readings.size {
-        high != left_out
-          and low != left_out
-          and risen != left_out
-          and dips(readings, high, low, risen)
+        high != omitted and low != omitted and risen != omitted and dips(readings, high, low, risen)
       }
     }
   }
 }
 
 // Picks a reading of a pair that isn't the one left out.
-spec fn other_than(left_out: Int, pair: Int) -> Int {
-  if left_out == pair { pair + 1 } else { pair }
+spec fn other_than(omitted: Int, pair: Int) -> Int {
+  if omitted == pair { pair + 1 } else { pair }
 }

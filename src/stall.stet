@@ -8,7 +8,8 @@
 // Where readings are missing from either roast, it takes the mildest answer that they could give.
 import ./curve { Curve, Guess, Trend, are_in_order, covers, rate_window, rough_trend, three_cover }
 import ./favorite { Favorite }
-import ./guesswork { Filled, fill, is_brisk, low_point_leeway, shows_its_pace, usual_interval }
+import ./guesswork { Filled, fill, is_brisk, low_point_leeway, usual_interval }
+import ./lost { LoggedRoast, shows_its_pace }
 import ./marks { Tap }
 import ./reading { Reading, Second, as_float }
 import ./roast { Roast }
@@ -36,30 +37,31 @@ data Usual { fall: F64, ahead: [F64; horizon / step + 1] }
 
 const steady = Usual { fall: 0.0, ahead: [0.0; horizon / step + 1] }
 
-// Returns about how many seconds away a stall is, or 0 if the beans have stalled. The batch's log
-// had lines at the seconds in `lost`, which aren't in its curve.
-pub fn warning(roast: Roast, lost: Set<Int>, favorite: Favorite?) -> Size? {
-  spec latest = roast.climb().last()?.second else 0
-  spec real = roast.curve.readings.filter(each => latest - 60 <= each.second <= latest)
-  spec minute = fill(roast.curve, lost, latest - 60, latest)
-  spec expected = stretch_at(roast, lost, favorite, latest)
+// Returns about how many seconds away a stall is, or 0 if the beans have stalled.
+pub fn warning(batch: LoggedRoast, favorite: Favorite?) -> Size? {
+  spec latest = batch.roast.climb().last()?.second else 0
+  spec real = batch.roast.curve.readings.filter(each => latest - 60 <= each.second <= latest)
+  spec minute = fill(batch, latest - 60, latest)
+  spec expected = stretch_at(batch, favorite, latest)
 
   // **The beans aren't said to have stopped while the headline has them rising.**
-  claim if result == some(0) { roast.curve.latest_rate() is some(rate) and rate <= 1.0 }
+  claim if result == some(0) {
+    batch.roast.curve.latest_rate() is some(rate) and rate <= 1.0
+  }
 
   // **No one reading makes a warning,** or makes one more urgent. Whichever reading of the last
   // minute is left out, the forecast still sees the stall. The present second, the matching place
   // in the favorite and the guesses stay as they are.
   claim if result is some(seconds) {
-    roast.is_climbing_at(latest - 60) and every left_out in 0..minute.readings.size {
-      forecast_without(minute, left_out, latest, expected) is some(sooner) and sooner <= seconds
+    batch.roast.is_climbing_at(latest - 60) and every omitted in 0..minute.readings.size {
+      forecast_without(minute, omitted, latest, expected) is some(sooner) and sooner <= seconds
     }
   }
 
   // Nor does one reading of the favorite's.
   claim if result is some(seconds) {
-    every left_out in 0..expected.readings.size {
-      forecast(minute, latest, expected.without(left_out)) is some(sooner) and sooner <= seconds
+    every omitted in 0..expected.readings.size {
+      forecast(minute, latest, expected.without(omitted)) is some(sooner) and sooner <= seconds
     }
   }
 
@@ -71,46 +73,48 @@ pub fn warning(roast: Roast, lost: Set<Int>, favorite: Favorite?) -> Size? {
 
   // After the climb's first minute, nothing else holds a warning back, if there are enough
   // readings and neither low point is in doubt.
-  claim if roast.climb().first() is some(first)
+  claim if batch.roast.climb().first() is some(first)
       and latest - first.second >= 60
       and minute.guesses.is_empty()
       and are_enough(real, latest)
-      and low_point_leeway(roast, lost) == 0
+      and low_point_leeway(batch) == 0
       and expected.leeway == 0 {
     result == agreed_forecast(minute, latest, expected)
       or (result == some(5)
         and agreed_forecast(minute, latest, expected) == some(0)
-        and not has_stopped(roast, minute, latest))
+        and not has_stopped(batch.roast, minute, latest))
   }
 
   // **The logger's pace holds no warning back,** if it writes at least every two seconds. The
   // forecast is then from real readings alone, in the batch and in the favorite.
-  claim if roast.climb().first() is some(first)
+  claim if batch.roast.climb().first() is some(first)
       and latest - first.second >= 60
-      and is_brisk(roast.curve)
-      and lost.is_empty()
+      and is_brisk(batch.roast.curve)
+      and batch.lost.is_empty()
       and is_brisk_favorite(favorite) {
     expected.guesses.is_empty()
       and expected.leeway == 0
       and (result == agreed_forecast(Filled { readings: real }, latest, expected)
         or (result == some(5)
           and agreed_forecast(Filled { readings: real }, latest, expected) == some(0)
-          and not has_stopped(roast, Filled { readings: real }, latest)))
+          and not has_stopped(batch.roast, Filled { readings: real }, latest)))
   }
 
   // The rate is near zero at the low point too, so both windows have to be after it.
-  climb = roast.climb()
+  climb = batch.roast.climb()
   now = (try climb.last()).second
-  if now - climb[0].second < 2 * rate_window + low_point_leeway(roast, lost) { return none }
+  if now - climb[0].second < 2 * rate_window + low_point_leeway(batch) { return none }
 
-  recent = fill(roast.curve, lost, now - 2 * rate_window, now)
-  known = roast.curve.between(now - 2 * rate_window, now)
-  prove if is_brisk(roast.curve) { are_enough(known, now) } by { brisk_is_enough(roast.curve, now) }
+  recent = fill(batch, now - 2 * rate_window, now)
+  known = batch.roast.curve.between(now - 2 * rate_window, now)
+  prove if is_brisk(batch.roast.curve) { are_enough(known, now) } by {
+    brisk_is_enough(batch.roast.curve, now)
+  }
 
   if not are_enough(recent.readings, now) { return none }
   if not are_enough(known, now) and not have_stood_still(known, now) { return none }
 
-  var stretch = stretch_at(roast, lost, favorite, now)
+  var stretch = stretch_at(batch, favorite, now)
   var mildest = try agreed_forecast(recent, now, stretch)
 
   // A guess can be wrong, so the real readings have to agree, if there are enough of them.
@@ -127,7 +131,7 @@ pub fn warning(roast: Roast, lost: Set<Int>, favorite: Favorite?) -> Size? {
   }
 
   // Even the forecast's first step counts on some further loss.
-  if mildest == 0 and not has_stopped(roast, recent, now) { step } else { mildest }
+  if mildest == 0 and not has_stopped(batch.roast, recent, now) { step } else { mildest }
 }
 
 spec fn is_brisk_favorite(favorite: Favorite?) -> Bool {
@@ -231,39 +235,38 @@ pub fn is_too_sparse(roast: Roast) -> Bool {
 
 // The roasts are lined up as they were when the next reading was due. The clock and the keys run on
 // through a dropout, and would match the last good readings with another part of the favorite.
-fn stretch_at(roast: Roast, lost: Set<Int>, favorite: Favorite?, latest: Second) -> Stretch {
-  claim if is_brisk(roast.curve) and lost.is_empty() and is_brisk_favorite(favorite) {
+fn stretch_at(batch: LoggedRoast, favorite: Favorite?, latest: Second) -> Stretch {
+  claim if is_brisk(batch.roast.curve) and batch.lost.is_empty() and is_brisk_favorite(favorite) {
     result.guesses.is_empty() and result.leeway == 0
   }
 
   usual = favorite else return Stretch {}
-  then = latest + min(usual_interval(roast.curve, lost), longest_interval)
-  place = usual.guide(roast.as_marked_by(then), then).alignment.place(latest)
+  then = latest + min(usual_interval(batch), longest_interval)
+  place = usual.guide(batch.roast.as_marked_by(then), then).alignment.place(latest)
 
   is_past_a_shared_mark = [Tap.yellowing, Tap.first_crack].any(
-    tap => roast.marks.get(tap) is some(ours)
+    tap => batch.roast.marks.get(tap) is some(ours)
       and ours <= latest
       and usual.roast.marks.get(tap) is not none
   )
   leeway = if is_past_a_shared_mark {
     0
   } else {
-    low_point_leeway(roast, lost) + low_point_leeway(usual.roast, usual.lost)
+    low_point_leeway(batch) + low_point_leeway(usual.logged())
   }
 
   end = usual.peak.second
   first = min(place - leeway - rate_window, end) - rate_window
-  Filled { readings, guesses } =
-    fill(usual.roast.curve, usual.lost, first, min(place + leeway + horizon, end))
+  Filled { readings, guesses } = fill(usual.logged(), first, min(place + leeway + horizon, end))
   Stretch { readings, guesses, place, leeway, end }
 }
 
-fn Stretch.without(self, left_out: Size) -> Stretch {
-  require left_out < @readings.size
+fn Stretch.without(self, omitted: Size) -> Stretch {
+  require omitted < @readings.size
 
-  claim identical(result, Stretch { ..self, readings: @readings.without(left_out) })
+  claim identical(result, Stretch { ..self, readings: @readings.without(omitted) })
 
-  Stretch { ..self, readings: @readings[..left_out] + @readings[left_out + 1..] }
+  Stretch { ..self, readings: @readings[..omitted] + @readings[omitted + 1..] }
 }
 
 // The rate is taken to stay as it was at the favorite's end.
@@ -286,46 +289,46 @@ fn Stretch.usual(self) -> Usual? {
 fn agreed_forecast(minute: Filled, now: Second, stretch: Stretch) -> Size? {
   // **No one reading makes a warning,** or makes one more urgent.
   claim if result is some(seconds) {
-    every left_out in 0..minute.readings.size {
-      forecast_without(minute, left_out, now, stretch) is some(sooner) and sooner <= seconds
+    every omitted in 0..minute.readings.size {
+      forecast_without(minute, omitted, now, stretch) is some(sooner) and sooner <= seconds
     }
   }
 
   claim if result is some(seconds) {
-    every left_out in 0..stretch.readings.size {
-      forecast(minute, now, stretch.without(left_out)) is some(sooner) and sooner <= seconds
+    every omitted in 0..stretch.readings.size {
+      forecast(minute, now, stretch.without(omitted)) is some(sooner) and sooner <= seconds
     }
   }
 
   // Nothing else holds a warning back.
   claim result is not none
     or forecast(minute, now, stretch) is none
-    or (any left_out in 0..minute.readings.size {
-      forecast_without(minute, left_out, now, stretch) is none
+    or (any omitted in 0..minute.readings.size {
+      forecast_without(minute, omitted, now, stretch) is none
     })
-    or any left_out in 0..stretch.readings.size {
-      forecast(minute, now, stretch.without(left_out)) is none
+    or any omitted in 0..stretch.readings.size {
+      forecast(minute, now, stretch.without(omitted)) is none
     }
 
   var mildest = try forecast(minute, now, stretch)
-  for left_out in 0..minute.readings.size {
-    mildest = max(mildest, try forecast_without(minute, left_out, now, stretch))
+  for omitted in 0..minute.readings.size {
+    mildest = max(mildest, try forecast_without(minute, omitted, now, stretch))
   }
 
-  for left_out in 0..stretch.readings.size {
-    mildest = max(mildest, try forecast(minute, now, stretch.without(left_out)))
+  for omitted in 0..stretch.readings.size {
+    mildest = max(mildest, try forecast(minute, now, stretch.without(omitted)))
   }
 
   mildest
 }
 
-fn forecast_without(minute: Filled, left_out: Size, now: Second, stretch: Stretch) -> Size? {
-  require left_out < minute.readings.size
+fn forecast_without(minute: Filled, omitted: Size, now: Second, stretch: Stretch) -> Size? {
+  require omitted < minute.readings.size
 
   claim result
-    == forecast(Filled { ..minute, readings: minute.readings.without(left_out) }, now, stretch)
+    == forecast(Filled { ..minute, readings: minute.readings.without(omitted) }, now, stretch)
 
-  readings = minute.readings[..left_out] + minute.readings[left_out + 1..]
+  readings = minute.readings[..omitted] + minute.readings[omitted + 1..]
   forecast(Filled { ..minute, readings }, now, stretch)
 }
 
@@ -339,8 +342,8 @@ fn forecast(minute: Filled, now: Second, stretch: Stretch) -> Size? {
   loss_each_second = max(loss, 0.0) / F64(rate_window)
   for i, change in usual.ahead {
     // A measured rate belongs to the middle of its window, so the loss runs from there.
-    lost = loss_each_second * F64(i * step + rate_window / 2)
-    if recent.most_rate() + change - lost <= stalled_rate { return i * step }
+    further_loss = loss_each_second * F64(i * step + rate_window / 2)
+    if recent.most_rate() + change - further_loss <= stalled_rate { return i * step }
   }
 
   none

@@ -1,5 +1,6 @@
 import ./lines { Lines }
 import ./logbook { Logbook }
+import ./lost { lost_from }
 import ./reading { Temperature }
 import ./samples {
   Shape, at_pace, fading_heat, finished, healthy, in_whole_degrees, logged, marked, out_between,
@@ -9,10 +10,10 @@ import ./samples {
 // The rate dips after first crack, and then recovers.
 const dipping: Shape = healthy[..7] + [(490, 8.7), (520, 3.5), (560, 6.0), (720, 4.0)]
 
-fn lost_from(log: [Reading], roast: Roast) -> Set<Int> {
+fn as_logged(roast: Roast, log: [Reading]) -> LoggedRoast {
   var logbook = Logbook.new()
   _ = logbook.add_all(Lines.new(log), 0s)
-  logbook.left_out(roast.curve.readings, 0)
+  LoggedRoast { roast, lost: lost_from(logbook.lines, roast.curve.readings, 0) }
 }
 
 // The lines that have come by this second, including any with a wild time.
@@ -23,7 +24,7 @@ fn until(now: Second, log: [Reading]) -> [Reading] {
 fn warning_at(now: Second, log: [Reading], favorite: Favorite?) -> Size? {
   so_far = until(now, log)
   batch = marked(so_far, if now >= 270 { 270 } else { none }, if now >= 480 { 480 } else { none })
-  warning(batch, lost_from(so_far, batch), favorite)
+  warning(as_logged(batch, so_far), favorite)
 }
 
 fn first_warning(log: [Reading], favorite: Favorite?) -> Second? {
@@ -80,11 +81,11 @@ test "with any gaps, they get a warning or the log is said to be too slow" (gaps
   log = logged_with_gaps(stalling, gaps)
   for now in 600..720 by 7 {
     roast = marked(log.filter(each => each.second <= now), 270, 480)
-    if warning(roast, Set(), none) is not none or is_too_sparse(roast) { continue }
+    if warning(LoggedRoast { roast }, none) is not none or is_too_sparse(roast) { continue }
 
     // It may only be delayed by a gap in the last half minute, across which the beans still rose.
     latest = roast.curve.readings[roast.curve.readings.size - 1].second
-    expect fill(roast.curve, Set(), latest - 30, latest).guesses.any(each => each.leeway > 0.0)
+    expect fill(LoggedRoast { roast }, latest - 30, latest).guesses.any(each => each.leeway > 0.0)
   }
 }
 
@@ -163,7 +164,7 @@ test "no one reading of the favorite alarms a batch that's just like it" (
 // First crack isn't tapped, so the favorite waits just before its dip until the beans are too hot.
 fn is_warned_with_crack_missed(now: Second, log: [Reading], favorite: Favorite) -> Bool {
   batch = marked(log.filter(each => each.second <= now), yellowing: 270)
-  warning(batch, lost_from(log, batch), favorite) is not none
+  warning(as_logged(batch, log), favorite) is not none
 }
 
 test "one low reading doesn't send the favorite back to its dip, and so bring back a warning" {

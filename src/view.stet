@@ -149,8 +149,7 @@ fn alerts(app: App) {
     runs += banner("No readings for {time_text(seconds)}", :red)
   } else if has_jumped {
     runs += banner("The log's clock has jumped", :red)
-  } else if is_roasting
-      and stall.warning(app.batch.roast, app.batch.left_out(), app.favorite) is some(seconds) {
+  } else if is_roasting and stall.warning(app.batch.logged(), app.favorite) is some(seconds) {
     runs += stall_banner(seconds)
   }
 
