@@ -11,6 +11,7 @@ import ./marks { Marks, Phases, Tap, in_order }
 import ./missed
 import ./reading { Reading, Second, Temperature }
 import ./roast { Roast }
+import ./wild
 
 // A longer gap in the curve, in seconds, is taken for a leap of the log's clock.
 const longest_gap = 600
@@ -103,7 +104,7 @@ fn roast_of(logbook: Logbook, start: Second?, marks: Marks) -> Roast {
   // **No dropout or wild reading gets into the roast,** and no one reading makes its low point.
   claim every kept in result.curve.readings {
     start is some(zero)
-      and curve.has_tame(
+      and wild.has_tame(
         dropout.sift(logbook.lines.readings).good,
         zero + kept.second,
         kept.temperature,

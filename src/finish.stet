@@ -1,6 +1,7 @@
 // When to tip the beans out. There are two targets, and each calls for a time of its own.
-import ./curve { Trend, first_reached, is_first_reached, rate_window }
 import ./favorite { Favorite, Guide }
+import ./line_fit { Trend, rate_window }
+import ./reached { first_reached, is_first_reached }
 import ./reading { Reading, Second, Temperature, as_float, parse_time, time_text }
 import ./roast { Roast }
 import ./stall

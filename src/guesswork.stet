@@ -1,9 +1,14 @@
 // Stands in for the readings that a curve lacks. Leaving out a wild reading or a dropout isn't
 // enough for a close call, since a line through the rest may tilt the wrong way. So each missing
 // reading gets a range, and a forecast can go by the mildest that the ranges allow.
-import ./curve { Curve, Guess, noise }
+import ./curve { Curve }
+import ./line_fit { rate_window, rough_trend }
 import ./lost { LoggedRoast, lone_seconds }
 import ./reading { Degrees, Reading, Second, as_float }
+import ./wild { noise }
+
+// Stands for a missing reading, which may have been this many degrees hotter or colder.
+pub data Guess { reading: Reading, degrees_off: F64 }
 
 // Part of a curve, with each guess among its readings.
 pub data Filled { readings: List<Reading> = [], guesses: List<Guess> = [] }
@@ -30,6 +35,40 @@ pub fn fill(logged: LoggedRoast, first: Int, last: Int) -> Filled {
     readings: (known + guesses.map(each => each.reading)).sorted_by(each => each.second),
     guesses,
   }
+}
+
+// The guesses stay as they are.
+pub fn Filled.without(self, omitted: Size) -> Filled {
+  require omitted < @readings.size
+
+  claim identical(result, Filled { ..self, readings: @readings.without(omitted) })
+
+  Filled { ..self, readings: @readings[..omitted] + @readings[omitted + 1..] }
+}
+
+// The rates that the real readings could have given, in degrees a minute. The doubt is the largest
+// standard error that they could have had.
+pub data Rates { least: F64, most: F64, doubt: F64 }
+
+pub fn Filled.rates_at(self, second: Int) -> Rates? {
+  line = try rough_trend(@readings, second)
+  var tilt = 0.0, unseen_scatter = 0.0
+  for guess in @guesses {
+    age = second - guess.reading.second
+    if not (0 <= age <= rate_window) { continue }
+    tilt += (F64(-age) - line.mean_time).abs() * guess.degrees_off
+    unseen_scatter += guess.degrees_off.powi(2)
+  }
+
+  rate_off = tilt / line.spread * 60.0
+  error = line.scatter.sqrt() + unseen_scatter.sqrt()
+  doubt = if line.count == 2 {
+    0.0
+  } else {
+    error / ((F64(line.count) - 2.0) * line.spread).sqrt() * 60.0
+  }
+
+  Rates { least: line.rate - rate_off, most: line.rate + rate_off, doubt }
 }
 
 // There's a reading at least every two seconds.
@@ -83,7 +122,7 @@ fn guess_at(curve: Curve, second: Second, pace: Pace, spare: F64) -> Guess? {
   middle = before.temperature + Degrees.units(rise.units / 2)
   Guess {
     reading: Reading { second, temperature: middle },
-    leeway: as_float((after.temperature - middle).abs()) + spare,
+    degrees_off: as_float((after.temperature - middle).abs()) + spare,
   }
 }
 
@@ -107,11 +146,11 @@ pub fn low_point_leeway(logged: LoggedRoast) -> Size {
   low = roast.low_point else return 0
   bottom = roast.curve.temperature_at(low) else panic("the low point is on the curve")
   furthest = fill(logged, low - 60, low + 60).guesses
-      .filter(each => as_float(each.reading.temperature - noise) - each.leeway <= bottom)
+      .filter(each => as_float(each.reading.temperature - noise) - each.degrees_off <= bottom)
       .map(each => (each.reading.second - low).abs())
       .max()
     else return 0
 
   // A slow log has no warnings to wait for, and as a favorite it has no rates.
-  furthest + min(usual_interval(logged), curve.rate_window)
+  furthest + min(usual_interval(logged), rate_window)
 }

@@ -1,4 +1,3 @@
-import ./curve { rough_trend }
 import ./samples { in_whole_degrees, marked, out_between, quick, reading_at, rising_at }
 
 fn log_at(seconds: [Int]) -> List<Reading> { seconds.map(second => quick()[second]) }
@@ -10,7 +9,8 @@ fn filled_in(log: [Reading], first: Int, last: Int, lost: [Int] = []) -> Filled 
 
 test "a missing reading lay between those on each side" {
   log = out_between(rising_at(15.0, interval: 2), 202, 204, 999)
-  guesses = [202, 204].map(second => Guess { reading: reading_at(second, 120.75), leeway: 0.75 })
+  guesses =
+    [202, 204].map(second => Guess { reading: reading_at(second, 120.75), degrees_off: 0.75 })
   filled = filled_in(log, 200, 207)
   expect filled.guesses == guesses
   expect filled.readings.map(each => each.second) == [200, 202, 204, 206]
@@ -20,7 +20,7 @@ test "a missing reading lay between those on each side" {
 test "a noisy probe's may have been a little further out" {
   var log = out_between(rising_at(0.0), 202, 202, 999)
   log[210].temperature += 0.5
-  expect filled_in(log, 190, 220, lost: [202]).guesses.map(each => each.leeway) == [0.25]
+  expect filled_in(log, 190, 220, lost: [202]).guesses.map(each => each.degrees_off) == [0.25]
 }
 
 test "nothing is missing from a log whose gaps are only a little uneven" {
@@ -65,11 +65,9 @@ test "the missing readings' own rate and doubt are within the limits that the gu
   sound = List.filled_by(40, i => reading_at(2 * i, 100.0 + F64(steps[..i].count(is_up => is_up))))
   first = 2 * (15 + Int(place) % 16)
   filled = filled_in(out_between(sound, first, first + Int(count) % 11, 0), 30, 60)
-  (some(real), some(guessed)) = (
-    rough_trend(sound, 60),
-    rough_trend(filled.readings, 60, filled.guesses),
-  ) else panic("no trend")
-  expect guessed.least_rate() - 1e-9 <= real.rate <= guessed.most_rate() + 1e-9
+  real = Filled { readings: sound }.rates_at(60) else panic("no trend")
+  guessed = filled.rates_at(60) else panic("no trend")
+  expect guessed.least - 1e-9 <= real.least and real.most <= guessed.most + 1e-9
   expect real.doubt <= guessed.doubt + 1e-9
 }
 

@@ -1,7 +1,7 @@
 // Guesses when the beans turned yellow, if that wasn't marked, from how hot the favorite's were.
-import ./curve { first_reached, is_first_reached }
 import ./favorite { Favorite }
 import ./marks { in_order }
+import ./reached { first_reached, is_first_reached }
 import ./reading { Reading, Second, Temperature }
 import ./roast { Roast }
 

@@ -60,6 +60,22 @@ pub fn middle_temperature(readings: [Reading]) -> Temperature? {
   middle
 }
 
+// Returns the readings from `first` to `last`, including both. They have to be in order.
+pub fn during(readings: [Reading], first: Int, last: Int) -> [Reading] {
+  claim if are_in_order(readings) {
+    result == readings.filter(each => first <= each.second <= last)
+  }
+
+  rest = readings[readings.partition_point(each => each.second < first)..]
+  rest[..rest.partition_point(each => each.second <= last)]
+}
+
+pub spec fn are_in_order(readings: [Reading]) -> Bool {
+  every later in 0..readings.size {
+    every earlier in 0..later { readings[earlier].second < readings[later].second }
+  }
+}
+
 pub fn as_float(degrees: Degrees) -> F64 { F64(degrees.units) / 100.0 }
 
 pub fn degrees_text(degrees: F64) -> Text { "{degrees.to_fixed(1)}°" }

@@ -6,12 +6,13 @@
 // A batch has lost nothing by not speeding up where the favorite did.
 //
 // Where readings are missing from either roast, it takes the mildest answer that they could give.
-import ./curve { Curve, Guess, Trend, are_in_order, covers, rate_window, rough_trend, three_cover }
+import ./curve { Curve }
 import ./favorite { Favorite }
-import ./guesswork { Filled, fill, is_brisk, low_point_leeway, usual_interval }
+import ./guesswork { Filled, Rates, fill, is_brisk, low_point_leeway, usual_interval }
+import ./line_fit { covers, rate_window, rough_trend, three_cover }
 import ./lost { LoggedRoast, shows_its_pace }
 import ./marks { Tap }
-import ./reading { Reading, Second, as_float }
+import ./reading { Reading, Second, are_in_order, as_float }
 import ./roast { Roast }
 
 // In degrees a minute.
@@ -23,8 +24,7 @@ const step = 5
 
 // The favorite's readings around the place that matches the present, and the time of its peak.
 data Stretch {
-  readings: List<Reading> = [],
-  guesses: List<Guess> = [],
+  filled: Filled = Filled {},
   place: Int = 0,
   // How many seconds off the place may be.
   leeway: Size = 0,
@@ -54,13 +54,13 @@ pub fn warning(batch: LoggedRoast, favorite: Favorite?) -> Size? {
   // in the favorite and the guesses stay as they are.
   claim if result is some(seconds) {
     batch.roast.is_climbing_at(latest - 60) and every omitted in 0..minute.readings.size {
-      forecast_without(minute, omitted, latest, expected) is some(sooner) and sooner <= seconds
+      forecast(minute.without(omitted), latest, expected) is some(sooner) and sooner <= seconds
     }
   }
 
   // Nor does one reading of the favorite's.
   claim if result is some(seconds) {
-    every omitted in 0..expected.readings.size {
+    every omitted in 0..expected.filled.readings.size {
       forecast(minute, latest, expected.without(omitted)) is some(sooner) and sooner <= seconds
     }
   }
@@ -92,7 +92,7 @@ pub fn warning(batch: LoggedRoast, favorite: Favorite?) -> Size? {
       and is_brisk(batch.roast.curve)
       and batch.lost.is_empty()
       and is_brisk_favorite(favorite) {
-    expected.guesses.is_empty()
+    expected.filled.guesses.is_empty()
       and expected.leeway == 0
       and (result == agreed_forecast(Filled { readings: real }, latest, expected)
         or (result == some(5)
@@ -141,8 +141,8 @@ spec fn is_brisk_favorite(favorite: Favorite?) -> Bool {
 
 fn has_stopped(roast: Roast, minute: Filled, now: Second) -> Bool {
   shown = roast.curve.latest_rate() else return false
-  recent = rough_trend(minute.readings, now, minute.guesses) else return false
-  shown <= stalled_rate and recent.most_rate() <= stalled_rate
+  recent = minute.rates_at(now) else return false
+  shown <= stalled_rate and recent.most <= stalled_rate
 }
 
 // When most readings are guesses, one that's only a little off could set them all. So could a leap
@@ -237,7 +237,7 @@ pub fn is_too_sparse(roast: Roast) -> Bool {
 // through a dropout, and would match the last good readings with another part of the favorite.
 fn stretch_at(batch: LoggedRoast, favorite: Favorite?, latest: Second) -> Stretch {
   claim if is_brisk(batch.roast.curve) and batch.lost.is_empty() and is_brisk_favorite(favorite) {
-    result.guesses.is_empty() and result.leeway == 0
+    result.filled.guesses.is_empty() and result.leeway == 0
   }
 
   usual = favorite else return Stretch {}
@@ -257,28 +257,26 @@ fn stretch_at(batch: LoggedRoast, favorite: Favorite?, latest: Second) -> Stretc
 
   end = usual.peak.second
   first = min(place - leeway - rate_window, end) - rate_window
-  Filled { readings, guesses } = fill(usual.logged(), first, min(place + leeway + horizon, end))
-  Stretch { readings, guesses, place, leeway, end }
+  filled = fill(usual.logged(), first, min(place + leeway + horizon, end))
+  Stretch { filled, place, leeway, end }
 }
 
 fn Stretch.without(self, omitted: Size) -> Stretch {
-  require omitted < @readings.size
+  require omitted < @filled.readings.size
 
-  claim identical(result, Stretch { ..self, readings: @readings.without(omitted) })
-
-  Stretch { ..self, readings: @readings[..omitted] + @readings[omitted + 1..] }
+  Stretch { ..self, filled: @filled.without(omitted) }
 }
 
 // The rate is taken to stay as it was at the favorite's end.
-fn Stretch.trend_after(self, seconds: Int) -> Trend? {
-  rough_trend(@readings, min(@place + seconds, @end), @guesses)
+fn Stretch.rates_after(self, seconds: Int) -> Rates? {
+  @filled.rates_at(min(@place + seconds, @end))
 }
 
 fn Stretch.usual(self) -> Usual? {
-  (before, here) = (try @trend_after(-rate_window), try @trend_after(0))
-  var usual = Usual { ..steady, fall: max(before.most_rate() - here.least_rate(), 0.0) }
+  (before, here) = (try @rates_after(-rate_window), try @rates_after(0))
+  var usual = Usual { ..steady, fall: max(before.most - here.least, 0.0) }
   for i in 1..usual.ahead.size {
-    usual.ahead[i] = (try @trend_after(i * step)).most_rate() - here.least_rate()
+    usual.ahead[i] = (try @rates_after(i * step)).most - here.least
   }
 
   usual
@@ -290,12 +288,12 @@ fn agreed_forecast(minute: Filled, now: Second, stretch: Stretch) -> Size? {
   // **No one reading makes a warning,** or makes one more urgent.
   claim if result is some(seconds) {
     every omitted in 0..minute.readings.size {
-      forecast_without(minute, omitted, now, stretch) is some(sooner) and sooner <= seconds
+      forecast(minute.without(omitted), now, stretch) is some(sooner) and sooner <= seconds
     }
   }
 
   claim if result is some(seconds) {
-    every omitted in 0..stretch.readings.size {
+    every omitted in 0..stretch.filled.readings.size {
       forecast(minute, now, stretch.without(omitted)) is some(sooner) and sooner <= seconds
     }
   }
@@ -304,46 +302,36 @@ fn agreed_forecast(minute: Filled, now: Second, stretch: Stretch) -> Size? {
   claim result is not none
     or forecast(minute, now, stretch) is none
     or (any omitted in 0..minute.readings.size {
-      forecast_without(minute, omitted, now, stretch) is none
+      forecast(minute.without(omitted), now, stretch) is none
     })
-    or any omitted in 0..stretch.readings.size {
+    or any omitted in 0..stretch.filled.readings.size {
       forecast(minute, now, stretch.without(omitted)) is none
     }
 
   var mildest = try forecast(minute, now, stretch)
   for omitted in 0..minute.readings.size {
-    mildest = max(mildest, try forecast_without(minute, omitted, now, stretch))
+    mildest = max(mildest, try forecast(minute.without(omitted), now, stretch))
   }
 
-  for omitted in 0..stretch.readings.size {
+  for omitted in 0..stretch.filled.readings.size {
     mildest = max(mildest, try forecast(minute, now, stretch.without(omitted)))
   }
 
   mildest
 }
 
-fn forecast_without(minute: Filled, omitted: Size, now: Second, stretch: Stretch) -> Size? {
-  require omitted < minute.readings.size
-
-  claim result
-    == forecast(Filled { ..minute, readings: minute.readings.without(omitted) }, now, stretch)
-
-  readings = minute.readings[..omitted] + minute.readings[omitted + 1..]
-  forecast(Filled { ..minute, readings }, now, stretch)
-}
-
 fn forecast(minute: Filled, now: Second, stretch: Stretch) -> Size? {
   usual = stretch.usual() else steady
-  recent = try rough_trend(minute.readings, now, minute.guesses)
-  before = try rough_trend(minute.readings, now - rate_window, minute.guesses)
+  recent = try minute.rates_at(now)
+  before = try minute.rates_at(now - rate_window)
 
   // A noisy probe gets the benefit of the doubt.
-  loss = before.least_rate() - recent.most_rate() - usual.fall - (recent.doubt + before.doubt)
+  loss = before.least - recent.most - usual.fall - (recent.doubt + before.doubt)
   loss_each_second = max(loss, 0.0) / F64(rate_window)
   for i, change in usual.ahead {
     // A measured rate belongs to the middle of its window, so the loss runs from there.
     further_loss = loss_each_second * F64(i * step + rate_window / 2)
-    if recent.most_rate() + change - further_loss <= stalled_rate { return i * step }
+    if recent.most + change - further_loss <= stalled_rate { return i * step }
   }
 
   none

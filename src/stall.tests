@@ -85,7 +85,8 @@ test "with any gaps, they get a warning or the log is said to be too slow" (gaps
 
     // It may only be delayed by a gap in the last half minute, across which the beans still rose.
     latest = roast.curve.readings[roast.curve.readings.size - 1].second
-    expect fill(LoggedRoast { roast }, latest - 30, latest).guesses.any(each => each.leeway > 0.0)
+    expect fill(LoggedRoast { roast }, latest - 30, latest).guesses
+      .any(each => each.degrees_off > 0.0)
   }
 }
 
@@ -261,7 +262,7 @@ fn expect_no_delay(ours: [Int], theirs: [Int], is_coarse: Bool) {
     // The roasts have their marks at the same times, so they're at the same place.
     around = usual.curve.between(latest - 60, latest + 60)
     stretch = if favorite is some(saved) {
-      Stretch { readings: around, place: latest, end: saved.peak.second }
+      Stretch { filled: Filled { readings: around }, place: latest, end: saved.peak.second }
     } else {
       Stretch {}
     }
