@@ -1,3 +1,4 @@
+import ./coverage
 import ./curve { Curve }
 import ./log
 import ./reading { Degrees, Reading, Second, Temperature }
@@ -27,7 +28,7 @@ fn follow_with_one_odd_reading(interval: Int, odd_second: Int, odd: Reading) {
     expect not app.batch.has_clock_jumped()
     expect not app.finish().by_temperature.has_come(now) or now >= 594
     expect stall.warning(app.batch.logged(), app.favorite) is none
-      and not stall.is_too_sparse(roast)
+      and not coverage.is_too_sparse(roast)
   }
 }
 

@@ -1,10 +1,10 @@
 // When to tip the beans out. There are two targets, and each calls for a time of its own.
+import ./coverage
 import ./favorite { Favorite, Guide }
 import ./line_fit { Trend, rate_window }
 import ./reached { first_reached, is_first_reached }
 import ./reading { Reading, Second, Temperature, as_float, parse_time, time_text }
 import ./roast { Roast }
-import ./stall
 
 pub type Percent = Decimal(1)
 pub type Share = Percent where 0 < it < 100
@@ -174,7 +174,7 @@ fn is_log_too_slow(roast: Roast, now: Second) -> Bool {
   latest = roast.curve.readings.last() else return false
   now - start >= rate_window
     and roast.curve.trend_at(latest.second) is none
-    and stall.is_too_sparse(roast)
+    and coverage.is_too_sparse(roast)
 }
 
 // How long the batch will take to rise this far, if it goes on as the favorite did from the

@@ -1,5 +1,4 @@
 import ./samples { Shape, finished, healthy, logged, marked, reading_at }
-import ./stall
 
 // The healthy roast passes 208° just before 9:54.
 const hot = Targets { temperature: 208 }
@@ -116,7 +115,7 @@ test "at any interval, a forecast that's due is given or the log is called too s
     since = (roast.low_point else roast.marks.yellowing).map(start => now - start) else 0
     if since < 30 {
       expect said == "too early"
-    } else if interval > 15 and stall.is_too_sparse(roast) {
+    } else if interval > 15 and coverage.is_too_sparse(roast) {
       expect said == "log too slow"
     } else if interval <= 15 {
       // The newest reading has to wait for the next, and the climb may begin between two.

@@ -1,6 +1,7 @@
 // Stands in for the readings that a curve lacks. Leaving out a wild reading or a dropout isn't
 // enough for a close call, since a line through the rest may tilt the wrong way. So each missing
 // reading gets a range, and a forecast can go by the mildest that the ranges allow.
+import ./brisk { is_brisk }
 import ./curve { Curve }
 import ./line_fit { rate_window, rough_trend }
 import ./lost { LoggedRoast, lone_seconds }
@@ -71,11 +72,6 @@ pub fn Filled.rates_at(self, second: Int) -> Rates? {
   Rates { least: line.rate - rate_off, most: line.rate + rate_off, doubt }
 }
 
-// There's a reading at least every two seconds.
-pub spec fn is_brisk(curve: Curve) -> Bool {
-  every i in 1..curve.readings.size { curve.readings[i].second - curve.readings[i - 1].second <= 2 }
-}
-
 // How many seconds apart the logger's readings are. Most of the gaps may have a reading missing,
 // and a wild time can make a short one, so a quarter of them are this short. An uneven logger's may
 // be on the verge of that, so its lost lines are counted too, or one of them could tip it.
@@ -139,7 +135,7 @@ fn wobble(readings: [Reading]) -> F64 {
 }
 
 // How many seconds off the low point may be, if readings are missing from the bottom of the curve.
-pub fn low_point_leeway(logged: LoggedRoast) -> Size {
+pub fn low_point_seconds_off(logged: LoggedRoast) -> Size {
   claim if is_brisk(logged.roast.curve) and logged.lost.is_empty() { result == 0 }
 
   roast = logged.roast

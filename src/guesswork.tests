@@ -75,9 +75,9 @@ test "the low point is in doubt only if readings are missing from the bottom" {
   sound = in_whole_degrees(rising_at(3.0))
   (whole, early, spoiled) =
     (marked(sound), marked(out_between(sound, 40, 50, 0)), marked(out_between(sound, 92, 102, 0)))
-  expect low_point_leeway(LoggedRoast { roast: whole }) == 0
-  expect low_point_leeway(LoggedRoast { roast: early }) == 0
+  expect low_point_seconds_off(LoggedRoast { roast: whole }) == 0
+  expect low_point_seconds_off(LoggedRoast { roast: early }) == 0
 
   expect whole.low_point == 89 and spoiled.low_point == 85
-  expect low_point_leeway(LoggedRoast { roast: spoiled }) == 18
+  expect low_point_seconds_off(LoggedRoast { roast: spoiled }) == 18
 }

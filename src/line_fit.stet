@@ -1,5 +1,5 @@
 // How fast the beans are rising, from a straight line through the recent readings.
-import ./reading { Reading, are_in_order, as_float, during }
+import ./reading { Reading, as_float, during }
 
 // The rate of rise is measured over this many seconds.
 pub const rate_window = 30
@@ -25,15 +25,6 @@ pub fn trend(readings: [Reading], second: Int) -> Trend? {
 pub fn covers(readings: [Reading], second: Int, seconds: Int) -> Bool {
   window = during(readings, second - rate_window, second)
   window.size >= 3 and window[window.size - 1].second - window[0].second >= seconds
-}
-
-// Two readings that are far enough apart cover a window, if there's another between them.
-pub proof fn three_cover(readings: [Reading], second: Int, seconds: Int, first: Int, last: Int) {
-  require are_in_order(readings) and 0 <= first and first + 2 <= last < readings.size
-  require second - rate_window <= readings[first].second and readings[last].second <= second
-  require readings[last].second - readings[first].second >= seconds
-
-  claim covers(readings, second, seconds)
 }
 
 // Fits a line by least squares to the window that ends at this second. It takes two readings.

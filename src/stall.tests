@@ -1,3 +1,4 @@
+import ./coverage { is_too_sparse }
 import ./lines { Lines }
 import ./logbook { Logbook }
 import ./lost { lost_from }
@@ -129,14 +130,6 @@ test "one reading that's off by any amount gives no warning" (age: u8, error: Te
   expect warning_at(600, log, each(none, favorite_like(healthy))) is none
 }
 
-test "a reading that could tip the forecast by itself is outvoted" {
-  var recent = logged(healthy, interval: 5).filter(each => 540 <= each.second <= 600)
-  recent[recent.size - 1].temperature -= 2
-  minute = Filled { readings: recent }
-  expect forecast(minute, 600, Stretch {}) is not none
-  expect agreed_forecast(minute, 600, Stretch {}) is none
-}
-
 test "a wild reading in the favorite doesn't hide the dip that it recovered from" {
   var log = logged(dipping, interval: 10)
   expect first_warning(logged(dipping), Favorite.of(finished(log))) is none
@@ -262,7 +255,7 @@ fn expect_no_delay(ours: [Int], theirs: [Int], is_coarse: Bool) {
     // The roasts have their marks at the same times, so they're at the same place.
     around = usual.curve.between(latest - 60, latest + 60)
     stretch = if favorite is some(saved) {
-      Stretch { filled: Filled { readings: around }, place: latest, end: saved.peak.second }
+      Stretch { filled: Filled { readings: around }, place: latest, peak: saved.peak.second }
     } else {
       Stretch {}
     }

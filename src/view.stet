@@ -5,6 +5,7 @@ import ./app { App }
 import ./batch { Batch }
 import ./chart
 import ./countdown
+import ./coverage
 import ./figures
 import ./reading { Second, Temperature, as_float, degrees_text, middle_temperature, time_text }
 import ./stall
@@ -230,8 +231,8 @@ fn status_line(app: App) {
     ui.label(problem, style: problem_style)
   } else if app.saved_as is some(file) {
     ui.label("Saved as {file}", style: Style { color: :green })
-  } else if stall.is_too_sparse(app.batch.roast) {
-    text = "Stall warnings need a reading at least every {stall.longest_interval} seconds."
+  } else if coverage.is_too_sparse(app.batch.roast) {
+    text = "Stall warnings need a reading at least every {coverage.longest_interval} seconds."
     ui.label(text, style: problem_style)
   } else {
     count = app.batch.logbook.lines.skipped
