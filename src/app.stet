@@ -186,10 +186,8 @@ pub fn App.ask_to_quit(edit self, key: QuitKey) -> Bool {
       or (old @notice is some(shown) and any asked: QuitKey { shown == asked.question }))
   claim @batch.roast.marks == marks and @batch.start == old @batch.start
 
-  has_marks = @batch.is_start_last() or @batch.last_mark() is not none
-  has_marks_to_lose = has_marks and not @batch.is_finished()
   is_asking = @notice is some(notice) and QuitKey.all.any(each => notice == each.question)
-  if has_marks_to_lose and not is_asking {
+  if @batch.has_marks_to_lose() and not is_asking {
     @notice = key.question
     return false
   }

@@ -49,18 +49,21 @@ pub type Batch {
   claim @start is not none or @roast.marks == Marks.new()
 
 pub fn Batch.new(number: Int = 1, is_all_day: Bool = false) -> Batch {
-  logbook = Logbook.new()
-  start = first_start(is_all_day)
-  Batch { number, is_all_day, start, roast: roast_of(logbook, start, Marks.new()), logbook }
+  Batch.first_in(Logbook.new(), number, is_all_day, 0s)
 }
 
-// Where a batch starts in a log that has just begun.
+// The first batch of a log that has just begun.
+fn Batch.first_in(take logbook: Logbook, number: Int, is_all_day: Bool, now: Duration) -> Batch {
+  start = first_start(is_all_day)
+  Batch { number, is_all_day, start, roast: roast_of(logbook, start, Marks.new()), logbook, now }
+}
+
 fn first_start(is_all_day: Bool) -> Second? {
   if is_all_day { none } else { 0 }
 }
 
 pub fn Batch.start_next(edit self) {
-  self = Batch { ..Batch.new(@number + 1, @is_all_day), now: @now }
+  self = Batch.first_in(Logbook.new(), @number + 1, @is_all_day, @now)
 }
 
 pub fn Batch.tick(edit self, now: Duration) { @now = now }
@@ -81,20 +84,17 @@ pub fn Batch.add_lines(edit self, lines: Lines) {
 
   last_heard = @logbook.clock.recent.last()
   restarts = @logbook.add_all(lines, @now)
+  if restarts > 0 {
+    self = Batch.first_in(@logbook, @number + restarts, @is_all_day, @now)
+  } else {
+    @roast = roast_of(@logbook, @start, @roast.marks)
+  }
+
   if @logbook.clock.recent.last() != last_heard {
     @unused_line_at = none
   } else if not lines.is_empty() {
     @unused_line_at = @unused_line_at else @now
   }
-
-  if restarts > 0 {
-    @start = first_start(@is_all_day)
-    @previous_end = 0
-    @made.clear()
-  }
-
-  @number += restarts
-  @roast = roast_of(@logbook, @start, if restarts > 0 { Marks.new() } else { @roast.marks })
 }
 
 // The filter sees the readings from before the start too, so that it can judge the first ones.
@@ -146,7 +146,15 @@ pub fn Batch.is_start_last(self) -> Bool {
 
 pub fn Batch.is_finished(self) -> Bool { @roast.marks.tipped is not none }
 
-pub fn Batch.is_between_batches(self) -> Bool { @is_all_day and (@is_waiting() or @is_finished()) }
+// Whether the beans are in the drum.
+pub fn Batch.is_roasting(self) -> Bool { not @is_waiting() and not @is_finished() }
+
+pub fn Batch.is_between_batches(self) -> Bool { @is_all_day and not @is_roasting() }
+
+// Only a finished roast is saved. The start counts as a mark.
+pub fn Batch.has_marks_to_lose(self) -> Bool {
+  @is_roasting() and (@is_start_last() or @last_mark() is not none)
+}
 
 // The time on the roast's clock, which keeps running after the beans are out, in case that tap is
 // taken back. It's never before something that's known to have happened.
@@ -212,9 +220,9 @@ pub fn Batch.has_clock_jumped(self) -> Bool {
   // **One wild time never looks like a clock that went back.**
   claim if runs_on_but_for_one(@logbook.lines.readings) and not has_long_gap { not result }
 
-  (some(start), some(end)) = (@start, @roast.curve.readings.last()) else return false
-  if @is_finished() { return false }
+  if not @is_roasting() { return false }
 
+  (some(start), some(end)) = (@start, @roast.curve.readings.last()) else return false
   @logbook.lines.readings.last_items(3).all(each => each.second < start + end.second)
     or @roast.curve.gaps().any(gap => gap > longest_gap)
 }
@@ -225,7 +233,7 @@ pub fn Batch.silence(self) -> Int? {
 
   // One bad line still shows that the logger is running.
   is_silent = @now - (@unused_line_at else heard_at) >= 30s
-  if @has_started() and (@is_all_day or not @is_finished()) and is_silent {
+  if @has_started() and (@is_roasting() or @is_between_batches()) and is_silent {
     (@now - heard_at).seconds()
   } else {
     none

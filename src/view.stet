@@ -1,14 +1,14 @@
 // What the screen shows, and what each key does.
 import extra/term_ui as ui
 import extra/tui { Run, Style }
+import ./alerts { Alarm, Alerts }
 import ./app { App }
-import ./batch { Batch }
 import ./chart
 import ./countdown
 import ./coverage
 import ./figures
-import ./reading { Second, Temperature, as_float, degrees_text, middle_temperature, time_text }
-import ./stall
+import ./headline { Figures, Headline }
+import ./reading { Second, Temperature, as_float, degrees_text, time_text }
 
 const notice_time = 4s
 const panel_width = 33
@@ -30,8 +30,8 @@ pub fn show(edit app: App) {
 // The two finishing times get the first two rows that there are. The rest go to the alerts, the
 // headline, the status line and the help, in that order, and then to the body.
 fn whole_screen(app: App, height: Size) {
-  if height >= 4 { headline(app) }
-  if height >= 3 { alerts(app) }
+  if height >= 4 { headline_row(Headline.of(app)) }
+  if height >= 3 { alert_row(app) }
   ui.with_size((columns, rows) => body(app, columns, rows))
   if height >= 5 { status_line(app) }
   if height >= 6 { ui.column(height: :at_most(height - 5), () => ui.key_help()) }
@@ -61,71 +61,39 @@ fn is_letter_pressed(lower: Char, upper: Char, help: Str) -> Bool {
   ui.is_pressed(:char(lower), help: help) or ui.is_pressed(:char(upper))
 }
 
-fn headline(app: App) {
-  batch = app.batch
-  if batch.is_waiting() {
-    return ui.label("Waiting for b: press it when the beans go in", style: bold)
+fn headline_row(headline: Headline) {
+  match headline {
+    :waiting_for_beans => ui.label("Waiting for b: press it when the beans go in", style: bold)
+    :waiting_for_readings => ui.label("Waiting for readings", style: bold)
+    :figures(shown) => ui.styled_text(
+      [
+        Run { text: "{time_text(shown.length)}  ", style: bold },
+        Run { text: "{temperature_text(shown.temperature)}  ", style: chart.temperature_style },
+        Run { text: "{rate_text(shown.rate)}  ", style: chart.rate_style },
+        Run { text: "{shown.stage}  " },
+        Run { text: favorite_text(shown), style: chart.favorite_style },
+      ],
+      wraps: false,
+    )
   }
-
-  // Bad times can freeze the curve. And just after b, the batch has no trusted reading of its own.
-  has_jumped = batch.has_clock_jumped()
-  latest = batch.roast.curve.readings.last()
-  heat = if has_jumped {
-    middle_temperature(batch.logbook.lines.readings)
-  } else {
-    latest?.temperature else batch.probe()
-  }
-
-  if heat is none and not batch.is_all_day { return ui.label("Waiting for readings", style: bold) }
-
-  temperature = temperature_text(heat)
-  rate = if not has_jumped and batch.roast.curve.latest_rate() is some(known) {
-    rate_text(known)
-  } else {
-    ""
-  }
-
-  ui.styled_text(
-    [
-      Run { text: "{time_text(batch.length())}  ", style: bold },
-      Run { text: "{temperature}  ", style: chart.temperature_style },
-      Run { text: "{rate}  ", style: chart.rate_style },
-      Run { text: "{stage(batch)}  " },
-      Run {
-        text: favorite_here(app, latest?.second, not has_jumped) else "",
-        style: chart.favorite_style,
-      },
-    ],
-    wraps: false,
-  )
 }
 
 fn temperature_text(heat: Temperature?) -> Text {
   heat.map(known => degrees_text(as_float(known))) else "-"
 }
 
-fn favorite_here(app: App, latest: Second?, shows_rate: Bool) -> Text? {
-  second = try latest
-  guide = try app.guide()
-  rate = if shows_rate and guide.rate_at(second) is some(known) { rate_text(known) } else { "" }
-  "Favorite here: {degrees_text(try guide.temperature_at(second))}  {rate}"
+fn rate_text(rate: F64?) -> Text {
+  known = rate else return ""
+  "{if known > 0.0 { "+" } else { "" }}{degrees_text(known)}/min"
 }
 
-fn rate_text(rate: F64) -> Text {
-  "{if rate > 0.0 { "+" } else { "" }}{degrees_text(rate)}/min"
-}
-
-fn stage(batch: Batch) -> Str {
-  match batch.roast.marks.furthest() {
-    none => "Drying"
-    some(:yellowing) => "Browning"
-    some(:first_crack) => "Final phase"
-    some(:tipped) => "Finished"
-  }
+fn favorite_text(shown: Figures) -> Text {
+  heat = shown.favorite_temperature else return ""
+  "Favorite here: {degrees_text(heat)}  {rate_text(shown.favorite_rate)}"
 }
 
 // This row is kept even when it's empty, so that the screen doesn't jump.
-fn alerts(app: App) {
+fn alert_row(app: App) {
   // **Between batches, there's no stall warning and no call to tip out.**
   claim if app.batch.start is none or app.batch.roast.marks.tipped is not none {
     stall_banner never called and countdown.call never called
@@ -136,24 +104,10 @@ fn alerts(app: App) {
     stall_banner never called and countdown.call never called
   }
 
+  alerts = Alerts.of(app)
   var runs = List<Run>()
-  is_roasting = not app.batch.is_waiting() and not app.batch.is_finished()
-  has_jumped = app.batch.has_clock_jumped()
-  if is_roasting
-      and not has_jumped
-      and countdown.call(app.finish(), app.targets, app.batch.length()) is some(call) {
-    runs += banner(call, :green)
-  }
-
-  // A forecast from old readings would mislead.
-  if app.batch.silence() is some(seconds) {
-    runs += banner("No readings for {time_text(seconds)}", :red)
-  } else if has_jumped {
-    runs += banner("The log's clock has jumped", :red)
-  } else if is_roasting and stall.warning(app.batch.logged(), app.favorite) is some(seconds) {
-    runs += stall_banner(seconds)
-  }
-
+  if alerts.call is some(call) { runs += banner(call, :green) }
+  if alerts.alarm is some(alarm) { runs += alarm_banner(alarm) }
   if app.batch.is_between_batches() { runs += loading_heat(app) }
   ui.row(height: :fixed(1), () => ui.styled_text(runs, wraps: false))
 }
@@ -168,6 +122,14 @@ fn loading_heat(app: App) -> List<Run> {
   favorite = app.favorite else return [probe]
   first = temperature_text(favorite.roast.curve.readings.first()?.temperature)
   [probe, Run { text: "Favorite's start: {first}", style: chart.favorite_style }]
+}
+
+fn alarm_banner(alarm: Alarm) -> List<Run> {
+  match alarm {
+    :silence(seconds) => banner("No readings for {time_text(seconds)}", :red)
+    :clock_jumped => banner("The log's clock has jumped", :red)
+    :stall(seconds) => stall_banner(seconds)
+  }
 }
 
 fn stall_banner(seconds: Size) -> List<Run> {
