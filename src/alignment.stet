@@ -1,7 +1,8 @@
 // Lines a batch up with the favorite. Each milestone that they share is pinned to its twin, and the
 // favorite is stretched or squeezed in between. After the last pin it runs at its own pace.
 import ./marks { Tap }
-import ./reading { Second, as_float, middle_temperature }
+import ./middle { middle_temperature }
+import ./reading { Second, as_float }
 import ./roast { Roast }
 
 // A milestone that hasn't been marked by the time the beans are this much hotter than the

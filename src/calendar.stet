@@ -1,5 +1,6 @@
 // Works out which day each time of day belongs to, so that an all-day log runs on through midnight.
 import ./logbook { restart_window }
+import ./middle { middle_of }
 import ./reading { Second, max_all_day_second }
 
 const one_day = 86_400
@@ -58,7 +59,7 @@ fn Calendar.present(self, next: Second) -> Second? {
     (gap <= 0, gap.abs())
   })
 
-  c.clamp(min(a, b), max(a, b))
+  middle_of(a, b, c)
 }
 
 // Puts a time of day on the earliest day on which it could follow `now`.

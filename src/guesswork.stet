@@ -5,6 +5,7 @@ import ./brisk { is_brisk }
 import ./curve { Curve }
 import ./line_fit { rate_window, rough_trend }
 import ./lost { LoggedRoast, lone_seconds }
+import ./middle { middle_of }
 import ./reading { Degrees, Reading, Second, as_float }
 import ./wild { noise }
 
@@ -128,7 +129,7 @@ fn wobble(readings: [Reading]) -> F64 {
   for at in 1..readings.size - 1 {
     (before, it, after) =
       (readings[at - 1].temperature, readings[at].temperature, readings[at + 1].temperature)
-    furthest = max(furthest, (it - it.clamp(min(before, after), max(before, after))).abs())
+    furthest = max(furthest, (it - middle_of(before, it, after)).abs())
   }
 
   as_float(furthest) / 2.0

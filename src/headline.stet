@@ -1,7 +1,8 @@
 // What the screen's first row says.
 import ./app { App }
 import ./batch { Batch }
-import ./reading { Second, Temperature, middle_temperature }
+import ./middle { middle_temperature }
+import ./reading { Second, Temperature }
 
 pub type Headline = waiting_for_beans | waiting_for_readings | figures(Figures)
 

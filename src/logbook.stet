@@ -1,5 +1,6 @@
 // The lines since the log began, and the clock that their readings set.
 import ./lines { Lines }
+import ./middle { middle_time }
 import ./reading { Reading, Second }
 import ./roast_clock { Heard, RoastClock }
 
@@ -131,14 +132,6 @@ pub fn Logbook.spoiled(self) -> Size {
   }
 
   0
-}
-
-// Of the first three readings.
-fn middle_time(readings: [Reading]) -> Second {
-  require readings.size >= 3
-
-  (a, b, c) = (readings[0].second, readings[1].second, readings[2].second)
-  c.clamp(min(a, b), max(a, b))
 }
 
 pub fn Logbook.forget_spoiled(edit self) { @lines.forget_first(@spoiled()) }

@@ -54,12 +54,6 @@ pub fn time_text(seconds: Int) -> Text {
   "{seconds / 60}:{(seconds % 60).zero_pad(2)}"
 }
 
-// The middle one of the last three readings' temperatures, which no one of them decides.
-pub fn middle_temperature(readings: [Reading]) -> Temperature? {
-  [_, middle, _] = readings.last_items(3).map(each => each.temperature).sorted() else return none
-  middle
-}
-
 // Returns the readings from `first` to `last`, including both. They have to be in order.
 pub fn during(readings: [Reading], first: Int, last: Int) -> [Reading] {
   claim if are_in_order(readings) {

@@ -3,6 +3,7 @@
 import ./lines { Lines }
 import ./log
 import ./logbook { Logbook }
+import ./middle { middle_time }
 import ./reading { Reading, Second }
 
 pub type Speed = Int where 1 <= it <= 100
@@ -22,13 +23,15 @@ pub fn Replay.new(contents: [u8], speed: Speed, is_all_day: Bool = false) -> Rep
   Replay { lines, speed, logbook: Logbook.new(), batch_start }
 }
 
+// A first reading that's more seconds than this before the next ones has a wild time.
+const longest_lead = 60
+
 // Returns the time of the first reading, unless the next two show that it's wild. Starting from
 // that would play the whole log at once, or never reach it.
 fn first_second(readings: [Reading]) -> Second {
-  first = (readings.first() else return 0).second
-  times = readings.first_items(3).map(each => each.second).sorted()
-  middle = times[times.size / 2]
-  if 0 <= middle - first <= 60 { first } else { middle }
+  [first, next, ..] = readings else return readings.first()?.second else 0
+  middle = if readings.size == 2 { max(first.second, next.second) } else { middle_time(readings) }
+  if 0 <= middle - first.second <= longest_lead { first.second } else { middle }
 }
 
 // Returns the time in the roast, after the replay has run for this long.

@@ -1,5 +1,6 @@
 // The roast's own time. It's set by the log, and runs on between readings, so that a tap is timed
 // to the second even if the logger is slow or has stopped.
+import ./middle { middle_of }
 import ./reading { Second }
 
 // A reading's time in the roast, and when it came on the caller's clock.
@@ -39,8 +40,8 @@ pub fn RoastClock.second(self, now: Duration) -> Second? {
   }
 
   [first, middle, last] = @recent else return none
-  (a, b, c) = (first.second_at(now), middle.second_at(now), last.second_at(now))
-  Second.of(c.clamp(min(a, b), max(a, b))) else panic("the clock has gone back, or run for decades")
+  second = middle_of(first.second_at(now), middle.second_at(now), last.second_at(now))
+  Second.of(second) else panic("the clock has gone back, or run for decades")
 }
 
 test "the clock runs on between readings" {
