@@ -3,10 +3,10 @@ import ./batch { Batch }
 import ./favorite { Favorite, Guide }
 import ./finish { Finish, Targets }
 import ./lines { Lines }
-import ./logbook { is_sound, runs_on_but_for_one }
+import ./logbook { runs_on_but_for_one }
 import ./marks { Marks, Tap }
 import ./missed
-import ./reading { time_text }
+import ./reading { time_text, are_in_order }
 import ./roast { Roast }
 
 pub data App {
@@ -63,7 +63,7 @@ pub fn App.add_lines(edit self, lines: Lines, has_restarted: Bool = false) {
   }
 
   spec whole = old @batch.logbook.lines.readings + lines.readings
-  claim if not has_restarted and is_sound(whole) { @batch.logbook.lines.readings == whole }
+  claim if not has_restarted and are_in_order(whole) { @batch.logbook.lines.readings == whole }
 
   number = @batch.number
   if has_restarted { @batch.start_next() }

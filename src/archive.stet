@@ -3,7 +3,7 @@ import io
 import ./roast { Roast }
 
 // How long to wait while another roaster saves under the same name.
-const longest_wait = 500ms
+const turn_timeout = 500ms
 
 // The file that a batch was given, and what was last saved in it.
 data Saved { name: Text, contents: Text }
@@ -85,7 +85,7 @@ fn correct(file: Path, ours: Str, contents: Str) -> Bool {
   claim never uses files except [io.update]
   claim if succeeds and result { replacement(ours: ours) returned _ }
 
-  io.update(file, wait: longest_wait, found => replacement(found, ours, contents)) catch e {
+  io.update(file, wait: turn_timeout, found => replacement(found, ours, contents)) catch e {
     if e is io.Error(problem) and problem.reason is :full { fail problem }
     return false
   }
@@ -108,7 +108,7 @@ fn save_under_new_name(folder: Path, contents: Str) -> Text {
   loop {
     number += 1
     name = "batch-{number}.json"
-    io.save_new("{folder}/{name}", contents, longest_wait) catch io.Error { reason: :exists, .. } {
+    io.save_new("{folder}/{name}", contents, turn_timeout) catch io.Error { reason: :exists, .. } {
       continue
     }
 

@@ -4,17 +4,17 @@ import ./curve { Curve }
 import ./dropout
 import ./favorite { Favorite }
 import ./lines { Lines }
-import ./logbook { Logbook, is_sound, runs_on_but_for_one }
+import ./logbook { Logbook, runs_on_but_for_one }
 import ./lost { LoggedRoast, lost_from }
 import ./low_point
 import ./marks { Marks, Phases, Tap, in_order }
 import ./missed
-import ./reading { Reading, Second, Temperature }
+import ./reading { Reading, Second, Temperature, are_in_order }
 import ./roast { Roast }
 import ./wild
 
 // A longer gap in the curve, in seconds, is taken for a leap of the log's clock.
-const longest_gap = 600
+const longest_pause = 600
 
 pub type Batch {
   // Counts the batches since the program started.
@@ -80,7 +80,7 @@ pub fn Batch.add_lines(edit self, lines: Lines) {
   claim @start == if @number == old @number { old @start } else { first_start(@is_all_day) }
 
   spec whole = old @logbook.lines.readings + lines.readings
-  claim if is_sound(whole) { @logbook.lines.readings == whole }
+  claim if are_in_order(whole) { @logbook.lines.readings == whole }
 
   last_heard = @logbook.clock.recent.last()
   restarts = @logbook.add_all(lines, @now)
@@ -224,7 +224,7 @@ pub fn Batch.has_clock_jumped(self) -> Bool {
 
   (some(start), some(end)) = (@start, @roast.curve.readings.last()) else return false
   @logbook.lines.readings.last_items(3).all(each => each.second < start + end.second)
-    or @roast.curve.gaps().any(gap => gap > longest_gap)
+    or @roast.curve.gaps().any(gap => gap > longest_pause)
 }
 
 // Returns how many seconds ago the last reading came, if that's long enough to worry about.
@@ -264,7 +264,7 @@ pub fn Batch.put_beans_in(edit self) {
   }
 
   // No reading of a sound log is forgotten.
-  claim if is_sound(old @logbook.lines.readings) {
+  claim if are_in_order(old @logbook.lines.readings) {
     @logbook.lines.readings == old @logbook.lines.readings
   }
 

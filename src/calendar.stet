@@ -9,7 +9,7 @@ const one_day = 86_400
 const longest_slip = 600
 
 // A time just after 0:00:00 that's further ahead than this is a logger that has started again.
-const longest_gap = 3600
+const longest_break_to_midnight = 3600
 
 // The log's last three times, counted from the start of its first day.
 pub type Calendar { recent: List<Second> = [] }
@@ -66,6 +66,6 @@ fn Calendar.present(self, next: Second) -> Second? {
 fn on_day(written: Second, now: Second) -> Second {
   days = max((now - longest_slip - written).ceil_div(one_day), 0)
   second = written + days * one_day
-  may_be_restart = written <= restart_window and second - now > longest_gap
+  may_be_restart = written <= restart_window and second - now > longest_break_to_midnight
   if may_be_restart or second > max_all_day_second { written } else { second }
 }

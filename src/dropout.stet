@@ -2,8 +2,7 @@
 //
 // A dropout is a run of readings within ten seconds. Each is over 30 degrees hotter than both the
 // last good reading before the run and the first one after it, or over 30 degrees colder than both.
-import ./logbook { is_sound }
-import ./reading { Degrees, Reading }
+import ./reading { Degrees, Reading, are_in_order }
 
 const longest_dropout = 10
 const margin: Degrees = 30
@@ -17,7 +16,7 @@ pub data Sifted { good: List<Reading>, settled: Size }
 
 pub fn sift(log: [Reading]) -> Sifted {
   // **A dropout is never used,** whether it's over or the log ends in the middle of it.
-  claim if is_sound(log) {
+  claim if are_in_order(log) {
     every first in 1..log.size {
       every end in first + 1..=log.size {
         if follows_good(log, first, result.good) and drops_out(log, first, end) {
@@ -28,7 +27,7 @@ pub fn sift(log: [Reading]) -> Sifted {
   }
 
   // **A log with no dropout loses nothing,** and only the start of a jump is held back.
-  claim if is_sound(log) and has_no_dropout(log) {
+  claim if are_in_order(log) and has_no_dropout(log) {
     result.good == log[..result.settled]
       and (result.settled == log.size
         or is_young_jump(log, log[result.settled - 1], result.settled))
@@ -36,13 +35,13 @@ pub fn sift(log: [Reading]) -> Sifted {
 
   // No reading is made up or moved.
   claim result.good.size <= result.settled <= log.size and is_taken_from(result.good, log)
-  claim if is_sound(log) { is_sound(result.good + log[result.settled..]) }
+  claim if are_in_order(log) { are_in_order(result.good + log[result.settled..]) }
 
   var good = List<Reading>(), settled: Size = 0
   while next_good(log, settled, good) is some(at) {
     invariant good.size <= settled <= log.size and is_taken_from(good, log[..settled])
     invariant if settled == 0 { good.is_empty() } else { good.last() == some(log[settled - 1]) }
-    invariant if is_sound(log) and has_no_dropout(log) { good == log[..settled] }
+    invariant if are_in_order(log) and has_no_dropout(log) { good == log[..settled] }
 
     good.push(log[at])
     settled = at + 1
@@ -150,7 +149,7 @@ fn judge(log: [Reading], before: Reading, first: Size, depth: Size) -> Verdict {
 
   // A dropout that comes back to where it began is always found, and whole.
   claim every end in first + 1..log.size {
-    if is_sound(log)
+    if are_in_order(log)
         and depth > 0
         and is_dropout(log, before, first, end)
         and are_within(before, log[end], 30) {
@@ -195,16 +194,18 @@ fn run_ends(log: [Reading], before: Reading, first: Size) -> List<Size>? {
     result is some(ends) and ends.is_empty()
   }
 
-  claim if is_sound(log) and 0 < first < log.size {
+  claim if are_in_order(log) and 0 < first < log.size {
     (result is none) == is_young_jump(log, before, first)
   }
 
-  claim if is_sound(log) and first > 0 and result is some(ends) {
+  claim if are_in_order(log) and first > 0 and result is some(ends) {
     every end in ends { is_dropout(log, before, first, end) }
   }
 
   claim every end in first + 1..log.size {
-    if is_sound(log) and is_dropout(log, before, first, end) and are_within(before, log[end], 30) {
+    if are_in_order(log)
+        and is_dropout(log, before, first, end)
+        and are_within(before, log[end], 30) {
       result is some(ends) and ends.last() == some(end)
     }
   }
@@ -222,7 +223,7 @@ fn run_ends(log: [Reading], before: Reading, first: Size) -> List<Size>? {
 
 // One wild time mustn't make a dropout look long, so this only goes by times that are in step.
 fn is_too_long(log: [Reading], first: Size, last: Size) -> Bool {
-  claim if is_sound(log) and 0 < first <= last < log.size {
+  claim if are_in_order(log) and 0 < first <= last < log.size {
     result == (last < log.size - 1 and log[last].second - log[first].second > 10)
   }
 

@@ -5,11 +5,14 @@ import ./marks { Phases }
 import ./reading { Reading, Second }
 import ./roast { Roast }
 
+// A roast's peak is looked for in this many seconds before it was tipped out.
+const ending_length = 30
+
 pub type Favorite {
   pub readonly roast: Roast,
   pub readonly length: Second,
   // The reading that the roast ended on. The probe falls fast once the beans are out, and the tap
-  // may have come a little after that, so this is the hottest of the last half minute.
+  // may have come a little after that, so this is the hottest of its ending.
   pub readonly peak: Reading,
   lost: Set<Int>,
 }
@@ -29,7 +32,7 @@ pub fn Favorite.of(saved: Roast) -> Favorite {
   // An older file may have dropouts in it.
   roast = Roast.new(saved.curve.without_dropouts(), saved.marks)
   length = roast.marks.tipped else fail Unfit.unfinished
-  ending = roast.curve.between(length - 30, length)
+  ending = roast.curve.between(length - ending_length, length)
   peak = ending.max_by(each => (each.temperature, each.second)) else fail Unfit.no_ending
   Favorite { length, peak, lost: presumed_lost(roast.curve), roast }
 }

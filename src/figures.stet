@@ -24,7 +24,7 @@ pub const first_phase_row = 4
 const width = 11
 
 // Tipping out takes the temperature of a reading that's at most this many seconds earlier.
-const longest_wait = 30
+const oldest_final_reading = 30
 
 pub fn heading(has_favorite: Bool) -> Text {
   "{"Batch".pad_start(2 * width)}{if has_favorite { "Favorite".pad_start(width) } else { "" }}"
@@ -101,7 +101,7 @@ fn milestone(roast: Roast, when: Second?) -> Text {
 // The curve ends at tipping out, so there's no later reading to draw a line to.
 fn tipping_out(roast: Roast) -> Text {
   end = roast.marks.tipped else return "-     "
-  last = roast.curve.between(end - longest_wait, end).last()
+  last = roast.curve.between(end - oldest_final_reading, end).last()
   cell(end, heat_text(last.map(each => as_float(each.temperature))))
 }
 

@@ -1,7 +1,7 @@
 // The lines since the log began, and the clock that their readings set.
 import ./lines { Lines }
 import ./middle { middle_time }
-import ./reading { Reading, Second }
+import ./reading { Reading, Second, are_in_order }
 import ./roast_clock { Heard, RoastClock }
 
 // A log that starts again has two readings from this many seconds.
@@ -30,7 +30,9 @@ pub fn Logbook.add_all(edit self, lines: Lines, now: Duration) -> Size {
   }
 
   // No reading of a sound log is lost.
-  claim if is_sound(old @lines.readings + news) { @lines.readings == old @lines.readings + news }
+  claim if are_in_order(old @lines.readings + news) {
+    @lines.readings == old @lines.readings + news
+  }
 
   // No reading is made up, or counted twice.
   claim every each: Reading {
@@ -104,7 +106,7 @@ fn Logbook.starts_over(self, first: Reading, second: Reading) -> Bool {
 pub fn Logbook.spoiled(self) -> Size {
   // The clock keeps its three.
   claim result <= max(@lines.readings.size - 3, 0)
-  claim if is_sound(@lines.readings) { result == 0 }
+  claim if are_in_order(@lines.readings) { result == 0 }
 
   if @lines.readings.size < 3 { return 0 }
 
@@ -112,7 +114,7 @@ pub fn Logbook.spoiled(self) -> Size {
   last_three = @lines.readings.size - 3
   var earliest = middle_time(@lines.readings[last_three..]), has_one = false
   for at in reverse 0..@lines.readings.size - 1 {
-    invariant if is_sound(@lines.readings) {
+    invariant if are_in_order(@lines.readings) {
       not has_one and earliest >= @lines.readings[min(at, last_three) + 1].second
     }
 
@@ -139,13 +141,6 @@ pub fn Logbook.forget_spoiled(edit self) { @lines.forget_first(@spoiled()) }
 fn Logbook.hear(edit self, heard: Reading, now: Duration, follows_skip: Bool = false) {
   @lines.push(heard, follows_skip)
   @clock.hear(heard.second, now)
-}
-
-// Each reading is later than those before it.
-pub spec fn is_sound(log: [Reading]) -> Bool {
-  every later in 0..log.size {
-    every earlier in 0..later { log[earlier].second < log[later].second }
-  }
 }
 
 // The times never go back, if one of them is ignored.

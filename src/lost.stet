@@ -2,8 +2,7 @@
 // of a dropout. That's what tells a missing reading from a logger that only keeps an uneven pace.
 import ./curve { Curve }
 import ./lines { Lines }
-import ./logbook { is_sound }
-import ./reading { Reading, Second }
+import ./reading { Reading, Second, are_in_order }
 import ./roast { Roast }
 
 // A roast, and the seconds of it at which a line was lost.
@@ -62,7 +61,7 @@ fn add_untimed(edit lost: Set<Int>, before: Int, after: Int) {
 // The log is sound and readable, and the kept readings are all that it has from this position on,
 // until the last of them.
 spec fn is_unbroken_run(lines: Lines, first: Int, kept: [Reading], start: Int) -> Bool {
-  is_sound(lines.readings)
+  are_in_order(lines.readings)
     and not lines.follows_skip.has(true)
     and 0 <= first <= lines.readings.size - kept.size
     and every i in 0..kept.size {

@@ -64,6 +64,7 @@ pub fn during(readings: [Reading], first: Int, last: Int) -> [Reading] {
   rest[..rest.partition_point(each => each.second <= last)]
 }
 
+// Each reading is later than those before it.
 pub spec fn are_in_order(readings: [Reading]) -> Bool {
   every later in 0..readings.size {
     every earlier in 0..later { readings[earlier].second < readings[later].second }
