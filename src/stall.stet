@@ -117,6 +117,14 @@ fn have_stood_still(readings: [Reading], now: Second) -> Bool {
 }
 
 fn mildest_forecast(minute: Filled, known: [Reading], now: Second, take stretch: Stretch) -> Size? {
+  spec plain = agreed_forecast(minute, now, old stretch)
+  claim if result is some(seconds) { plain is some(sooner) and sooner <= seconds }
+  claim if minute.guesses.is_empty() and (old stretch).seconds_off == 0 { result == plain }
+  claim if result is some(seconds) and not minute.guesses.is_empty() and are_enough(known, now) {
+    agreed_forecast(Filled { readings: known }, now, old stretch) is some(sooner)
+      and sooner <= seconds
+  }
+
   var mildest = try agreed_forecast(minute, now, stretch)
 
   // A guess can be wrong, so the real readings have to agree, if there are enough of them.
