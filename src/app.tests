@@ -1,8 +1,9 @@
 import ./coverage
 import ./curve { Curve }
 import ./log
+import ./logger { log_at, play }
 import ./reading { Degrees, Reading, Second, Temperature }
-import ./samples { finished, healthy, logged, marked, quick, reading_at, stalling, straight }
+import ./samples { finished, healthy, logged, quick, reading_at, stalling, straight_favorite }
 import ./stall
 
 // The healthy roast has its low point at 1:20, passes 208° just before 9:54, and never stalls. It's
@@ -14,8 +15,7 @@ fn follow_with_one_odd_reading(interval: Int, odd_second: Int, odd: Reading) {
     now = sound.second
     if now > odd_second + 70 { return }
 
-    app.batch.tick(1s * now)
-    app.add_lines(Lines.new([if now == odd_second { odd } else { sound }]))
+    log_at(edit app, now, if now == odd_second { odd } else { sound })
     if now == 270 { app.tap(:yellowing) }
     if now == 480 { app.tap(:first_crack) }
     if now < odd_second { continue }
@@ -116,8 +116,7 @@ test "dropouts leave no trace at any moment, wherever they come and whatever the
     now = line.second
     if now > end { break }
 
-    app.batch.tick(1s * (now - sound[start - 1].second))
-    app.add_lines(Lines.new([line]))
+    log_at(edit app, now - sound[start - 1].second, line)
     roast = app.batch.roast
     expect roast.curve.readings.all(kept => kept == sound[kept.second / interval])
     expect not app.batch.has_started() or app.batch.length() == now
@@ -137,7 +136,7 @@ fn App.roast_at(edit self, start: Int, readings: [Reading], y_at: Int = 270) -> 
   loading = List.filled_by(12, i => reading_at(5 * i, 220.0))
   var snapshots = List<Snapshot>()
   for line in loading + readings.map(each => Reading { ..each, second: each.second + 60 }) {
-    @log_one(Reading { ..line, second: start - 60 + line.second })
+    play(edit self, [Reading { ..line, second: start - 60 + line.second }])
     match line.second - 60 {
       0 => @put_beans_in()
       480 => @tap(:first_crack)
@@ -156,11 +155,6 @@ fn App.roast_at(edit self, start: Int, readings: [Reading], y_at: Int = 270) -> 
   snapshots
 }
 
-fn App.log_one(edit self, line: Reading) {
-  @batch.tick(1s * line.second)
-  @add_lines(Lines.new([line]))
-}
-
 type Event = read(Temperature) | wild(Reading) | beans_in | tap(Tap) | undo | nudge(i8)
 type Morning = List<Event> where it.size <= 40
 type Start = Int where 1000 <= it <= 3_999_999_000
@@ -176,7 +170,7 @@ test "a batch is the same wherever in the day it falls, and whatever came before
   busy.batch.tick(1s * (start - 900))
   for i, event in morning {
     match event {
-      :read(temperature) => busy.log_one(Reading { second: start - 900 + 10 * i, temperature })
+      :read(temperature) => play(edit busy, [Reading { second: start - 900 + 10 * i, temperature }])
       :wild(line) => if line.second <= reading.max_all_day_second {
         busy.add_lines(Lines.new([line]))
       }
@@ -235,10 +229,10 @@ type Keys = List<Key> where it.size <= 30
 test "whatever is pressed, the marks are those of a plain model" (keys: Keys) {
   is_all_day = each(false, true)
   readings = quick()
-  var app = App.new(Favorite.of(marked(straight(), 300, 480, 640)), Targets {}, is_all_day)
+  var app = App.new(straight_favorite(), Targets {}, is_all_day)
   var model = Model {}, now = each(255, 258)
   for line in readings[..=now] {
-    app.log_one(line)
+    play(edit app, [line])
     if line.second == 2 and is_all_day { app.put_beans_in() }
   }
 
@@ -263,7 +257,7 @@ test "whatever is pressed, the marks are those of a plain model" (keys: Keys) {
       }
       :wait => {
         now += 1
-        app.log_one(readings[now])
+        play(edit app, [readings[now]])
       }
     }
 

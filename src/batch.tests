@@ -1,13 +1,14 @@
+import ./app { App }
+import ./finish { Targets }
 import ./log
+import ./logger
 import ./reading { Reading }
 import ./samples { day, healthy, logged, reading_at, straight }
 
-// Gives the batch each reading at the time that it was taken.
 fn Batch.play(edit self, readings: [Reading]) {
-  for each in readings {
-    @tick(1s * each.second)
-    @add_lines(Lines.new([each]))
-  }
+  var app = App { batch: self, favorite: none, targets: Targets {} }
+  logger.play(edit app, readings)
+  self = app.batch
 }
 
 fn batch_at(second: Size) -> Batch {

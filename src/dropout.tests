@@ -1,5 +1,5 @@
 import ./reading { Second }
-import ./samples { healthy, logged, overwritten, readings_of, straight }
+import ./samples { healthy, logged, misread, readings_of, straight }
 
 // The temperatures that are used, of a log with a reading every second.
 fn used(temperatures: [Int]) -> List<Int> {
@@ -12,10 +12,10 @@ test "a dropout lasts ten seconds at most" {
   interval = each(1, 2, 5, 10)
   most = 10 / interval + 1
   sound = logged(healthy, interval: interval)
-  heat = each(0, 999)
-  expect sift(overwritten(sound, 30, held(heat, most))).good == sound[..30] + sound[30 + most..]
+  (first, heat) = (sound[30].second, each(0, 999))
+  expect sift(misread(sound, first, first + 10, [heat])).good == sound[..30] + sound[30 + most..]
 
-  longer = overwritten(sound, 30, held(heat, most + 1))
+  longer = misread(sound, first, first + 10 + interval, [heat])
   expect sift(longer).good == longer
 }
 
@@ -65,7 +65,8 @@ test "a real jump isn't lost to a dropout just after it" {
 test "nor is a slow log's first fall" {
   sound = logged(healthy, interval: each(10, 20, 30))
   at = each(1..5)
-  expect sift(overwritten(sound, at, [999])).good == sound[..at] + sound[at + 1..]
+  expect sift(misread(sound, sound[at].second, sound[at].second, [999])).good
+    == sound[..at] + sound[at + 1..]
 }
 
 test "the reading after a small wild one isn't held back for being far from it" {
@@ -73,7 +74,7 @@ test "the reading after a small wild one isn't held back for being far from it" 
 }
 
 test "one wild time doesn't get a dropout believed, even for a moment" (time: Second) {
-  var log = overwritten(straight()[390..420], 5, held(999, 11))
+  var log = misread(straight()[390..420], 395, 405, [999])
   log[each(3..19)].second = each(time, 0, 9999)
   for size in 0..=log.size {
     expect sift(log[..size]).good.all(each => each.temperature < 999)

@@ -1,5 +1,5 @@
 import ./samples {
-  finished, healthy, is_near, logged, marked, overwritten, reading_at, saved_unfiltered,
+  finished, healthy, is_near, logged, marked, misread, reading_at, saved_unfiltered,
 }
 
 test "a favorite ends on its hottest reading, though the tap was late" {
@@ -32,12 +32,13 @@ type Dropout = List<Bool> where 1 <= it.size <= 11
 test "a favorite is the same as if its dropout had never been saved" (place: u16, is_hot: Dropout) {
   sound = logged(healthy)
   first = 1 + Int(place) % 570
-  spoiled = overwritten(sound, first, is_hot.map(hot => if hot { 999 } else { 0 }))
+  spoiled =
+    misread(sound, first, first + is_hot.size - 1, is_hot.map(hot => if hot { 999 } else { 0 }))
   expect Favorite.of(saved_unfiltered(spoiled)).roast
     == saved_unfiltered(sound[..first] + sound[first + is_hot.size..])
 }
 
 test "it keeps a jump at its end, which nothing shows to be a dropout" {
-  saved = saved_unfiltered(overwritten(logged(healthy), 597, [100; 4]))
+  saved = saved_unfiltered(misread(logged(healthy), 597, 600, [100]))
   expect Favorite.of(saved).roast == saved
 }

@@ -1,4 +1,4 @@
-import ./samples { in_whole_degrees, marked, out_between, quick, reading_at, rising_at }
+import ./samples { in_whole_degrees, marked, misread, quick, reading_at, rising_at }
 
 fn log_at(seconds: [Int]) -> List<Reading> { seconds.map(second => quick()[second]) }
 
@@ -8,7 +8,7 @@ fn filled_in(log: [Reading], first: Int, last: Int, lost: [Int] = []) -> Filled 
 }
 
 test "a missing reading lay between those on each side" {
-  log = out_between(rising_at(15.0, interval: 2), 202, 204, 999)
+  log = misread(rising_at(15.0, interval: 2), 202, 204, [999])
   guesses =
     [202, 204].map(second => Guess { reading: reading_at(second, 120.75), degrees_off: 0.75 })
   filled = filled_in(log, 200, 207)
@@ -18,7 +18,7 @@ test "a missing reading lay between those on each side" {
 }
 
 test "a noisy probe's may have been a little further out" {
-  var log = out_between(rising_at(0.0), 202, 202, 999)
+  var log = misread(rising_at(0.0), 202, 202, [999])
   log[210].temperature += 0.5
   expect filled_in(log, 190, 220, lost: [202]).guesses.map(each => each.degrees_off) == [0.25]
 }
@@ -64,7 +64,7 @@ test "the missing readings' own rate and doubt are within the limits that the gu
 ) {
   sound = List.filled_by(40, i => reading_at(2 * i, 100.0 + F64(steps[..i].count(is_up => is_up))))
   first = 2 * (15 + Int(place) % 16)
-  filled = filled_in(out_between(sound, first, first + Int(count) % 11, 0), 30, 60)
+  filled = filled_in(misread(sound, first, first + Int(count) % 11, [0]), 30, 60)
   real = Filled { readings: sound }.rates_at(60) else panic("no trend")
   guessed = filled.rates_at(60) else panic("no trend")
   expect guessed.least - 1e-9 <= real.least and real.most <= guessed.most + 1e-9
@@ -74,7 +74,7 @@ test "the missing readings' own rate and doubt are within the limits that the gu
 test "the low point is in doubt only if readings are missing from the bottom" {
   sound = in_whole_degrees(rising_at(3.0))
   (whole, early, spoiled) =
-    (marked(sound), marked(out_between(sound, 40, 50, 0)), marked(out_between(sound, 92, 102, 0)))
+    (marked(sound), marked(misread(sound, 40, 50, [0])), marked(misread(sound, 92, 102, [0])))
   expect low_point_seconds_off(LoggedRoast { roast: whole }) == 0
   expect low_point_seconds_off(LoggedRoast { roast: early }) == 0
 

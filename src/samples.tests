@@ -1,6 +1,7 @@
 // Made-up roasts for the tests.
 import random
 import ./curve { Curve }
+import ./favorite { Favorite }
 import ./log { parse }
 import ./marks { Marks }
 import ./reading { Degrees, Reading, Second, Temperature, as_float }
@@ -54,35 +55,25 @@ pub fn logged(shape: Shape, interval: Int = 1, noise: F64 = 0.0, seed: u64 = 0) 
   readings
 }
 
-// A reading a second for 11 minutes. It falls by 1.5° a second from 210° to 90° at 1:20, and then
-// rises by 0.2° a second, so it reaches 200° at 10:30.
-pub fn straight() -> List<Reading> {
-  List.filled_by(
-    661,
-    second => reading_at(second, max(210.0 - 1.5 * F64(second), 74.0 + 0.2 * F64(second))),
-  )
-}
-
-// The same, but it rises by 0.25° a second, so it reaches 134° at 4:16.
-pub fn quick() -> List<Reading> {
-  List.filled_by(
-    661,
-    second => reading_at(second, max(210.0 - 1.5 * F64(second), 70.0 + 0.25 * F64(second))),
-  )
-}
-
-// The same again, but it rises by this many degrees a minute.
-pub fn rising_at(rate: F64, interval: Int = 1) -> List<Reading> {
-  List.filled_by(660 / interval + 1, i => {
-    second = F64(i * interval)
-    reading_at(i * interval, max(210.0 - 1.5 * second, 90.0 + rate * (second - 80.0) / 60.0))
-  })
-}
-
-// How hot the beans are after this many seconds, if they rise as `rising_at` has them.
+// How hot the beans are after this many seconds. They fall by 1.5° a second from 210° to 90° at
+// 1:20, and then rise by this many degrees a minute.
 pub fn steady_heat(seconds: F64, rate: F64 = 10.0) -> F64 {
   max(210.0 - 1.5 * seconds, 90.0 + rate * (seconds - 80.0) / 60.0)
 }
+
+// Logs 11 minutes of `steady_heat`.
+pub fn rising_at(rate: F64, interval: Int = 1) -> List<Reading> {
+  List.filled_by(
+    660 / interval + 1,
+    i => reading_at(i * interval, steady_heat(F64(i * interval), rate)),
+  )
+}
+
+// This reaches 134° at 5:00, and 200° at 10:30.
+pub fn straight() -> List<Reading> { rising_at(12.0) }
+
+// This reaches 134° at 4:16.
+pub fn quick() -> List<Reading> { rising_at(15.0) }
 
 // These slow down from 7:20. Their rate is a degree a minute at 10:02, and they stop at 10:20.
 pub fn fading_heat(seconds: F64) -> F64 {
@@ -126,7 +117,7 @@ pub fn at_time(hours: Int, minutes: Int, seconds: Int) -> Int {
 pub fn day(first: Int = 9 * 3600) -> List<Reading> {
   List.filled_by(2160, i => {
     second = F64((i - 120).floor_mod(1080))
-    reading_at(first + i, min(max(210.0 - 1.5 * second, 74.0 + 0.2 * second), 210.0))
+    reading_at(first + i, min(steady_heat(second, 12.0), 210.0))
   })
 }
 
@@ -139,24 +130,18 @@ pub fn log_by_time_of_day(readings: [Reading]) -> Text {
   readings.map(each => "{time_of_day(each.second)},{each.temperature}\n").join("")
 }
 
-// Replaces the temperatures from this position on.
-pub fn overwritten(take log: List<Reading>, first: Size, temperatures: [Int]) -> List<Reading> {
-  for i, heat in temperatures {
-    log[first + i] = reading_at(log[first + i].second, F64(heat))
-  }
-
-  log
-}
-
-// The probe reads this temperature from the first second to the last.
-pub fn out_between(
+// From the first second to the last, the probe reads these temperatures, over and over.
+pub fn misread(
   take log: List<Reading>,
   first: Int,
   last: Int,
-  heat: Temperature,
+  temperatures: [Int],
 ) -> List<Reading> {
+  var count = 0
   for edit each in log {
-    if first <= each.second <= last { each.temperature = heat }
+    if not (first <= each.second <= last) { continue }
+    each = reading_at(each.second, F64(temperatures[count % temperatures.size]))
+    count += 1
   }
 
   log
@@ -182,6 +167,11 @@ pub fn marked(
 
 pub fn finished(readings: [Reading], tipped: Second = 600) -> Roast {
   marked(readings, 270, 480, tipped)
+}
+
+// This yellows at 5:00 and 134°, unless another time or other readings are given.
+pub fn straight_favorite(yellowing: Second? = 300, readings: [Reading] = straight()) -> Favorite {
+  Favorite.of(marked(readings, yellowing, 480, 640))
 }
 
 // A finished roast from a file that has all of these readings. Older files have their dropouts.

@@ -4,7 +4,7 @@ import ./logbook { Logbook }
 import ./lost { lost_from }
 import ./reading { Temperature }
 import ./samples {
-  Shape, at_pace, fading_heat, finished, healthy, in_whole_degrees, logged, marked, out_between,
+  Shape, at_pace, fading_heat, finished, healthy, in_whole_degrees, logged, marked, misread,
   rising_at, sample_favorite, stalling, steady_heat,
 }
 
@@ -180,8 +180,8 @@ type Kind = cold | hot | missing | mistimed
 fn Fault.spoil(self, log: [Reading]) -> List<Reading> {
   first = log.first_where(each => each.second >= @onset)?.second else panic("the log is too short")
   match @kind {
-    :cold => out_between(log, first, first + @span, 0)
-    :hot => out_between(log, first, first + @span, 999)
+    :cold => misread(log, first, first + @span, [0])
+    :hot => misread(log, first, first + @span, [999])
     :missing => log.filter(each => not (first <= each.second <= first + @span))
     :mistimed =>
       log.map(each => if each.second == first { Reading { ..each, second: 9000 } } else { each })

@@ -3,12 +3,13 @@ import ./favorite { Favorite }
 import ./finish { Targets }
 import ./lines { Lines }
 import ./log
+import ./logger { log_at, play }
 import ./reading { Reading, parse_time }
 import ./roast { Roast }
 import ./samples {
   at_pace, at_time, day, fading_heat, finished, healthy, in_whole_degrees, log_by_time_of_day,
-  logged, marked, out_between, overwritten, quick, reading_at, rising_at, sample_favorite,
-  sample_log, saved_unfiltered, stalling, steady_heat, straight,
+  logged, marked, misread, quick, reading_at, rising_at, sample_favorite, sample_log,
+  saved_unfiltered, stalling, steady_heat, straight, straight_favorite,
 }
 
 const left = "\x1b[D"
@@ -37,26 +38,17 @@ fn Bench.screen(edit self) -> Text {
 // Lets the roast run to this second, and then presses the keys.
 fn Bench.at(edit self, second: Int, keys: Str = "") -> Text {
   due = @to_come.count(each => each.second <= second)
-  for each in @to_come[..due] {
-    @app.batch.tick(1s * each.second)
-    @app.add_lines(Lines.new([each]))
-  }
-
+  play(edit @app, @to_come[..due])
   @to_come.remove_range(0, due)
   @app.batch.tick(1s * second)
   @session.send_keys(keys)
   @screen()
 }
 
-// The next reading to come is logged at this second, whatever time it has.
-fn Bench.log_next(edit self, second: Int) {
-  @app.batch.tick(1s * second)
-  @app.add_lines(Lines.new([@to_come.remove(0)]))
-}
-
-// Logs a reading a second from the first second to the last, and then presses the keys.
+// Logs a reading a second from the first second to the last, whatever times they have, and then
+// presses the keys.
 fn Bench.log_through(edit self, first: Int, last: Int, keys: Str = "") -> Text {
-  for second in first..=last { @log_next(second) }
+  for second in first..=last { log_at(edit @app, second, @to_come.remove(0)) }
   @session.send_keys(keys)
   @screen()
 }
@@ -256,7 +248,7 @@ fn Bench.run_calmly(edit self, first: Int, last: Int) {
 }
 
 test "a probe that reads 999 for four seconds doesn't call the beans out" {
-  var bench = aiming_for_200(overwritten(straight(), 401, [999; 4]))
+  var bench = aiming_for_200(misread(straight(), 401, 404, [999]))
   bench.run_calmly(0, 481)
   expect bench.screen().contains("170.0°  +12.0°/min") and bench.screen().contains("about 10:30")
   bench.run_calmly(482, 631)
@@ -269,7 +261,7 @@ test "a probe that reads 999 for four seconds doesn't call the beans out" {
 
 test "a dropout brings no stall warning, and the clock and the keys carry on through it" {
   dropout = each(List.filled(11, 0), List.filled(2, 0), List.filled_by(11, i => i % 2 * 999))
-  var bench = aiming_for_200(overwritten(straight(), 401, dropout))
+  var bench = aiming_for_200(misread(straight(), 401, 400 + dropout.size, dropout))
   bench.run_calmly(400, 405)
   expect bench.at(406, "y").contains("Yellowing at 6:46.")
   expect bench.screen().contains(if dropout.size == 11 { "6:46  153.8°" } else { "6:46  155.0°" })
@@ -277,7 +269,7 @@ test "a dropout brings no stall warning, and the clock and the keys carry on thr
 }
 
 test "a dropout in the first fall doesn't make the low point" {
-  var bench = aiming_for_200(overwritten(straight(), 30, [each(0, 999); 4]))
+  var bench = aiming_for_200(misread(straight(), 30, 33, [each(0, 999)]))
   for second in 0..=80 { expect after(bench.at(second), "Low point") == "-" }
   expect after(bench.at(100), "Low point") == "1:20 90°"
   bench.run_calmly(101, 631)
@@ -293,7 +285,7 @@ test "a jump that lasts is believed, once it's too long for a dropout" {
 }
 
 test "a favorite that was saved with a dropout in it doesn't set a target of 999°" {
-  saved = saved_unfiltered(overwritten(straight(), 590, [999; 4]))
+  saved = saved_unfiltered(misread(straight(), 590, 593, [999]))
   var bench = Bench.new(straight(), Favorite.of(saved))
   expect bench.at(300).contains("Temperature 194.0°")
 }
@@ -477,7 +469,7 @@ test "every figure counts from b" {
 }
 
 test "readings from before b help to spot a dropout at the batch's start" {
-  var bench = all_day(overwritten(day(), 118, [999; 6]))
+  var bench = all_day(misread(day(), at_time(9, 1, 58), at_time(9, 2, 3), [999]))
   for second in -10..=631 {
     screen = bench.at(at_time(9, 2, second), match second {
       0 => "b"
@@ -494,7 +486,7 @@ test "readings from before b help to spot a dropout at the batch's start" {
 }
 
 test "and a wild reading, even at 0:00" {
-  var bench = all_day(overwritten(day(), 120, [each(190, 230)]))
+  var bench = all_day(misread(day(), at_time(9, 2, 0), at_time(9, 2, 0), [each(190, 230)]))
   _ = bench.at(at_time(9, 2, 0), "b")
   _ = bench.at(at_time(9, 2, 10))
   expect bench.app.batch.roast.curve.readings == straight()[1..10]
@@ -602,14 +594,15 @@ test "between batches the screen has the probe's temperature, and the favorite's
 }
 
 test "that temperature is never a wild reading or a dropout" {
-  var bench = all_day(overwritten(day(), 50, each(List.filled(1, 230), List.filled(11, 999))))
+  (last, heat) = each((50, 230), (60, 999))
+  var bench = all_day(misread(day(), at_time(9, 0, 50), at_time(9, 0, last), [heat]))
   for second in 40..80 {
     expect bench.at(at_time(9, 0, second)).lines()[1] == "Probe 210.0°"
   }
 }
 
 test "the clock shows from the moment of b, with the last good temperature" {
-  var bench = all_day(overwritten(day(), 118, [999; 6]))
+  var bench = all_day(misread(day(), at_time(9, 1, 58), at_time(9, 2, 3), [999]))
   expect bench.at(at_time(9, 2, 0), "b").starts_with("0:00  210.0°")
   expect bench.at(at_time(9, 2, 3)).starts_with("0:03  210.0°")
 }
@@ -640,14 +633,9 @@ test "roasts that seem over a century long can still be lined up" {
   expect bench.at(far + 420, "y").contains("Favorite here")
 }
 
-// The favorite yellows at 5:00 and 134°, unless another time is given.
-fn usual(yellowing: Second? = 300) -> Favorite {
-  Favorite.of(marked(straight(), yellowing, 480, 640))
-}
-
 // First crack is marked at 7:00, and yellowing is put in at 7:10.
 fn with_yellowing_put_in() -> Bench {
-  var bench = Bench.new(quick(), usual())
+  var bench = Bench.new(quick(), straight_favorite())
   _ = bench.at(420, "c")
   _ = bench.at(430, "y")
   bench
@@ -676,7 +664,7 @@ test "after first crack, y puts yellowing in at the favorite's temperature" {
 }
 
 test "the chart and the lining up are at once as if it had been tapped on time" {
-  var late = with_yellowing_put_in(), on_time = Bench.new(quick(), usual())
+  var late = with_yellowing_put_in(), on_time = Bench.new(quick(), straight_favorite())
   _ = on_time.at(256, "y")
   _ = on_time.at(420, "c")
   expect late.screen().lines()[..22] == on_time.at(430).lines()[..22]
@@ -705,7 +693,7 @@ test "marks are taken back from the newest to the oldest" {
 }
 
 test "yellowing stops at the mark after it, and y doesn't move it back" {
-  var bench = Bench.new(quick(), usual())
+  var bench = Bench.new(quick(), straight_favorite())
   (key, expected) = each(("c", "1:20 4:20 4:20 -"), ("t", "1:20 4:20 - 4:20"))
   _ = bench.at(260, key)
   expect milestones_in(bench.at(270, "y{right.repeat(9)}")) == expected
@@ -714,7 +702,7 @@ test "yellowing stops at the mark after it, and y doesn't move it back" {
 }
 
 test "yellowing can be put in when only tipping out is marked" {
-  var bench = Bench.new(quick(), usual())
+  var bench = Bench.new(quick(), straight_favorite())
   screen = bench.at(540, "ty")
   expect phases_in(screen) == "4:16 4:44 - 9:00" and screen.lines()[0].contains("Finished")
 }
@@ -722,9 +710,9 @@ test "yellowing can be put in when only tipping out is marked" {
 test "if it can't be put in, y says why and changes nothing" {
   (favorite, crack, reason) = each(
     (none, 420, "without a favorite"),
-    (some(usual(yellowing: none)), 420, "the favorite has no yellowing"),
-    (some(Favorite.of(marked(straight()[310..], 300, 480, 640))), 420, "has no temperature"),
-    (some(usual(yellowing: 480)), 380, "only after first crack."),
+    (some(straight_favorite(yellowing: none)), 420, "the favorite has no yellowing"),
+    (some(straight_favorite(readings: straight()[310..])), 420, "has no temperature"),
+    (some(straight_favorite(yellowing: 480)), 380, "only after first crack."),
     (some(Favorite.of(marked(straight(), 600, 620, 640))), 420, "hasn't reached"),
   )
   var bench = Bench.new(quick(), favorite)
@@ -737,25 +725,25 @@ test "if it can't be put in, y says why and changes nothing" {
 }
 
 test "a reading that isn't trusted yet doesn't count, though the beans are out" {
-  var bench = Bench.new(quick(), usual())
+  var bench = Bench.new(quick(), straight_favorite())
   expect bench.at(257, "ty").contains("hasn't reached")
   expect milestones_in(bench.at(258, "y")) == "1:20 4:16 - 4:17"
 }
 
 test "before first crack, y takes the time on the clock, though there's a favorite" {
-  var bench = Bench.new(quick(), usual())
+  var bench = Bench.new(quick(), straight_favorite())
   screen = bench.at(270, each("y", "cuy"))
   expect screen.lines()[22] == "Yellowing at 4:30." and milestones_in(screen) == "1:20 4:30 - -"
 }
 
 test "yellowing is put in for a probe that starts cold" {
   cold = List.filled_by(330, second => reading_at(second, 20.0 + 0.5 * F64(second)))
-  var bench = Bench.new(cold, usual())
+  var bench = Bench.new(cold, straight_favorite())
   expect milestones_in(bench.at(320, "cy")) == "- 3:48 5:20 -"
 }
 
 test "only y puts it in" {
-  var bench = Bench.new(quick(), usual())
+  var bench = Bench.new(quick(), straight_favorite())
   _ = bench.at(420, "c")
   _ = bench.at(540, "t{left}{right}")
   expect milestones_in(bench.at(600)) == "1:20 - 7:00 9:00"
@@ -778,15 +766,15 @@ test "nor does a batch that's about to be tipped out, where the favorite came ou
 test "a dropout or a wild reading brings no stall warning to a slow roast in whole degrees" {
   var bench = Bench.new(
     each(
-      out_between(in_whole_degrees(rising_at(3.0, interval: 2)), 168, 178, 0),
-      out_between(in_whole_degrees(rising_at(2.4, interval: 4)), 276, 276, 999),
+      misread(in_whole_degrees(rising_at(3.0, interval: 2)), 168, 178, [0]),
+      misread(in_whole_degrees(rising_at(2.4, interval: 4)), 276, 276, [999]),
     )
   )
   bench.run_calmly(0, 660)
 }
 
 test "nor to the sample batch in whole degrees" {
-  var bench = Bench.new(out_between(in_whole_degrees(sample_log(), 0.5), 660, 662, 999))
+  var bench = Bench.new(misread(in_whole_degrees(sample_log(), 0.5), 660, 662, [999]))
   bench.run_calmly(660, 700)
 }
 
@@ -802,7 +790,7 @@ fn easing_to(rate: F64) -> List<Reading> {
 test "beans that really stall are warned of through a dropout, or wild readings that keep coming" {
   var wild = easing_to(0.0)
   for second in 300..wild.size by 20 { wild[second].temperature = 999 }
-  log = each(wild, out_between(easing_to(0.0), 410, 420, 0))
+  log = each(wild, misread(easing_to(0.0), 410, 420, [0]))
   var bench = Bench.new(log, each(none, Favorite.of(sample_favorite())))
   for second in 450..=510 { expect bench.at(second).contains("STALLED") }
 }
@@ -868,15 +856,14 @@ test "its steady roast gets none" {
 
 test "its stall is announced though wild readings keep coming" {
   var readings = at_pace(fading_heat, [15], true)
-  for second in 300..=720 by 30 { readings = out_between(readings, second, second, 999) }
+  for second in 300..=720 by 30 { readings = misread(readings, second, second, [999]) }
   var bench = Bench.new(readings)
   expect bench.first_shows("STALL", 440, 690) is not none
 }
 
 test "neither a dropout nor a wild reading brings a warning to its slow roast" {
   sound = at_pace(seconds => steady_heat(seconds, 3.0), [15], true, 0.0)
-  var bench =
-    Bench.new(each(sound, out_between(sound, 168, 178, 0), out_between(sound, 180, 180, 999)))
+  var bench = Bench.new(each(sound, misread(sound, 168, 178, [0]), misread(sound, 180, 180, [999])))
   bench.run_calmly(0, 300)
 }
 
@@ -996,7 +983,7 @@ test "the alert takes the place of a stall warning and of a target that's met" {
 }
 
 test "one wild temperature doesn't reach the headline meanwhile" {
-  var bench = Bench.new(overwritten(mistimed(quick(), 480, 661, -90), 500, [each(0, 999)]))
+  var bench = Bench.new(mistimed(misread(quick(), 500, 500, [each(0, 999)]), 480, 661, -90))
   _ = bench.log_through(0, 499)
   for second in 500..=503 {
     expect 194.0 < headline_heat(bench.log_through(second, second)) < 196.0
