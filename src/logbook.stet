@@ -1,7 +1,7 @@
 // The lines since the log began, and the clock that their readings set.
 import ./lines { Lines }
 import ./middle { middle_time }
-import ./reading { Reading, Second, are_in_order }
+import ./reading { Reading, are_in_order }
 import ./roast_clock { Heard, RoastClock }
 
 // A log that starts again has two readings from this many seconds.

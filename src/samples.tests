@@ -75,6 +75,15 @@ pub fn straight() -> List<Reading> { rising_at(12.0) }
 // This reaches 134° at 4:16.
 pub fn quick() -> List<Reading> { rising_at(15.0) }
 
+// The beans rise 15° a minute until 6:40, and then by this many.
+pub fn easing_to(rate: F64) -> List<Reading> {
+  quick().map(each => if each.second <= 400 {
+    each
+  } else {
+    reading_at(each.second, 170.0 + rate * F64(each.second - 400) / 60.0)
+  })
+}
+
 // These slow down from 7:20. Their rate is a degree a minute at 10:02, and they stop at 10:20.
 pub fn fading_heat(seconds: F64) -> F64 {
   since = min(seconds - 440.0, 180.0)
@@ -145,6 +154,17 @@ pub fn misread(
   }
 
   log
+}
+
+// Adds these seconds to the times of the readings from `first` up to `end`.
+pub fn mistimed(
+  take readings: List<Reading>,
+  first: Size,
+  end: Size,
+  seconds: Int,
+) -> List<Reading> {
+  for edit each in readings[first..end] { each.second += seconds }
+  readings
 }
 
 // As a probe with no decimals reads them. It rounds down, after adding the offset.

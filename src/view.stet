@@ -8,10 +8,10 @@ import ./countdown
 import ./coverage
 import ./figures
 import ./headline { Figures, Headline }
-import ./reading { Second, Temperature, as_float, degrees_text, time_text }
+import ./reading { Temperature, as_float, degrees_text, time_text }
 
 const notice_time = 4s
-const panel_width = 33
+pub const panel_width = 33
 const full_panel_rows = 19
 
 const bold = Style { bold: true }
