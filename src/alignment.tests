@@ -14,7 +14,7 @@ test "the favorite is stretched between milestones, and runs at its own pace aft
   expect alignment.batch_time(600) == 660
 }
 
-test "a time in the favorite is stretched the same way, and put off while the favorite waits" {
+test "a time in the favorite is stretched to match the batch, and put off while the favorite waits" {
   alignment = aligned(560, yellowing: 300, first_crack: 540)
   expect [0, 80, 175, 270, 375, 480].map(second => alignment.batch_time(second))
     == [0, 80, 190, 300, 420, 540]

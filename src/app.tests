@@ -6,6 +6,8 @@ import ./reading { Degrees, Reading, Second, Temperature }
 import ./samples { finished, healthy, logged, quick, reading_at, stalling, straight_favorite }
 import ./stall
 
+// ---- One wild reading triggers nothing ----
+
 // The healthy roast has its low point at 1:20, passes 208° just before 9:54, and never stalls. It's
 // tapped at 4:30 and 8:00.
 fn follow_with_one_odd_reading(interval: Int, odd_second: Int, odd: Reading) {
@@ -47,7 +49,7 @@ test "one reading, whatever its time and temperature, triggers no milestone or w
   follow_with_one_odd_reading(interval, sound.second, odd)
 }
 
-test "nor does one that's close enough to get through the filter" {
+test "an odd reading that gets through the filter triggers no milestone or warning" {
   interval = each(5, 10)
   sound = logged(healthy, interval: interval)[each(0..620 / interval)]
   for slip in [-20, -10, -9, -5, -1, 0, 1, 5, 9, 10, 11, 15, 19, 20, 21, 30] {
@@ -66,6 +68,8 @@ test "a reading that takes the next one's time doesn't make the log look too slo
   sound = logged(healthy, interval: 10)[7]
   follow_with_one_odd_reading(10, 70, Reading { second: 80, temperature: sound.temperature + 2 })
 }
+
+// ---- A dropout triggers nothing ----
 
 // Each reading of a dropout is just over 30° too hot or too cold, and then this much more.
 type Excess = Degrees where -460 <= it <= 460
@@ -128,8 +132,14 @@ test "dropouts leave no trace at any moment, wherever they come and whatever the
   expect app.batch.roast.curve == Curve.of_log(good.filter(each => each.second <= end))
 }
 
+// ---- A batch is the same wherever in the day it falls ----
+
 // All that the screen says of a batch at one moment.
 data Snapshot { length: Second, roast: Roast, finish: Finish, stall: Size? }
+
+type Event = read(Temperature) | wild(Reading) | beans_in | tap(Tap) | undo | nudge(i8)
+type Morning = List<Event> where it.size <= 40
+type Start = Int where 1000 <= it <= 3_999_999_000
 
 // Logs a minute at the loading heat and then a roast, with the beans in at `start`.
 fn App.roast_at(edit self, start: Int, readings: [Reading], y_at: Int = 270) -> List<Snapshot> {
@@ -154,10 +164,6 @@ fn App.roast_at(edit self, start: Int, readings: [Reading], y_at: Int = 270) -> 
 
   snapshots
 }
-
-type Event = read(Temperature) | wild(Reading) | beans_in | tap(Tap) | undo | nudge(i8)
-type Morning = List<Event> where it.size <= 40
-type Start = Int where 1000 <= it <= 3_999_999_000
 
 test "a batch is the same wherever in the day it falls, and whatever came before it" (
   morning: Morning,
@@ -196,6 +202,11 @@ test "two wild times from before a batch aren't taken for its readings, once the
   expect busy.roast_at(1000, readings) == alone.roast_at(60, readings)
 }
 
+// ---- The marks stay where they're put ----
+
+type Key = tap(Tap) | undo | left | right | wait
+type Keys = List<Key> where it.size <= 30
+
 // A plain model of the marks, oldest first, for a batch that goes as `quick` does. That's as hot as
 // the favorite's yellowing from 4:16.
 type Model { marks: List<(Tap, Int)> = [] }
@@ -221,9 +232,6 @@ fn Model.nudge(edit self, seconds: Int, now: Int) {
   moved.marks.push((tap, second + seconds))
   if moved.is_in_order() and second + seconds <= now { self = moved }
 }
-
-type Key = tap(Tap) | undo | left | right | wait
-type Keys = List<Key> where it.size <= 30
 
 // The keys start near 4:16, so that the marks run into each other.
 test "whatever is pressed, the marks are those of a plain model" (keys: Keys) {

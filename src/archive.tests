@@ -38,7 +38,7 @@ test "a correction doesn't replace a roast that has taken over its file's name" 
   expect ours.saved_name(1) == "batch-2.json"
 }
 
-test "nor does it if the name is taken over while the correction is being saved" {
+test "a correction doesn't replace a roast that takes its file's name while it's being saved" {
   var ours = Archive.new()
   ours.keep(1, tipped_at(600))
   ours.save("roasts")

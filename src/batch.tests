@@ -19,6 +19,10 @@ fn batch_at(second: Size) -> Batch {
   batch
 }
 
+// ---- The marks and the phases ----
+
+type Step = read(Reading) | wait(u8) | tap(Tap) | undo | nudge(i8)
+
 test "a roast is followed from its first reading to tipping out" {
   readings = logged(healthy)
   var batch = Batch.new()
@@ -41,6 +45,56 @@ test "a roast is followed from its first reading to tipping out" {
   expect batch.length() == 719 and batch.roast.curve.readings.last()?.second == 718
 }
 
+test "a mark can be nudged, but not into the future" {
+  var batch = batch_at(268)
+  batch.tap(:yellowing)
+  batch.nudge(1)
+  expect batch.roast.marks.yellowing == 270
+  batch.nudge(-1)
+  expect batch.roast.marks.yellowing == 269
+}
+
+test "marks are taken back last first" {
+  var batch = batch_at(268)
+  batch.tap(:yellowing)
+  batch.tap(:tipped)
+  expect batch.undo() == :tipped
+  expect batch.undo() == :yellowing
+  expect batch.undo() is none and batch.roast.marks == Marks.new()
+}
+
+test "a dip after a tap isn't the low point, unless the tap is taken back" {
+  var batch = batch_at(40)
+  batch.tap(:yellowing)
+  batch.play(logged(healthy)[43..200])
+  expect batch.roast.low_point is none
+  _ = batch.undo()
+  expect batch.roast.low_point is not none
+}
+
+test "whatever is logged or tapped, the phases add up" (steps: List<Step>) {
+  var batch = Batch.new(), now = 0s
+  for step in steps {
+    match step {
+      :read(each) => if each.second <= reading.max_all_day_second {
+        batch.add_lines(Lines.new([each]))
+      }
+      :wait(seconds) => {
+        now += 1s * Int(seconds)
+        batch.tick(now)
+      }
+      :tap(tap) => batch.tap(tap) catch _ {}
+      :undo => _ = batch.undo()
+      :nudge(seconds) => batch.nudge(Int(seconds))
+    }
+
+    phases = batch.phases()
+    expect phases.drying + phases.browning + phases.final == batch.length()
+  }
+}
+
+// ---- One wild time doesn't move the clock ----
+
 test "a tap just after a wild time is timed by the honest readings" {
   var batch = batch_at(268)
   batch.add_lines(Lines.new([reading_at(each(0, 99_999), 150.0)]))
@@ -53,6 +107,31 @@ test "a wild time can't start the clock, and so time a tap, before there's a rea
   batch.add_lines(Lines.new([reading_at(268, 150.0), reading_at(0, 150.0)]))
   expect batch.tap(:yellowing) fails Refusal.not_started
 }
+
+test "one wild time, anywhere in a log, keeps the batch, its marks and its clock" (
+  place: u8,
+  time: Second,
+) {
+  set_time_limit(120s)
+  interval = each(1, 10)
+  sound = logged(healthy, interval: interval).first_items(72)
+  wild_at = Int(place) % sound.size
+  wild = Reading { ..sound[wild_at], second: each(time, 0, 29, 60) }
+  var batch = Batch.new(), marked: Second? = none
+  for at, taken in sound {
+    batch.tick(1s * taken.second)
+    batch.add_lines(Lines.new([if at == wild_at { wild } else { taken }]))
+    if at == 3 {
+      batch.tap(:yellowing)
+      marked = taken.second
+    }
+
+    expect batch.number == 1 and batch.roast.marks.yellowing == marked
+    expect at < 3 or batch.length() == taken.second
+  }
+}
+
+// ---- A silent logger is reported ----
 
 test "taps are still timed when the logger has stopped, and the silence is reported" {
   var batch = batch_at(268)
@@ -98,32 +177,9 @@ test "a logger that goes on writing bad lines is reported" {
   expect batch.silence() is not none
 }
 
-test "a mark can be nudged, but not into the future" {
-  var batch = batch_at(268)
-  batch.tap(:yellowing)
-  batch.nudge(1)
-  expect batch.roast.marks.yellowing == 270
-  batch.nudge(-1)
-  expect batch.roast.marks.yellowing == 269
-}
+// ---- A log that starts again is the next batch ----
 
-test "marks are taken back last first" {
-  var batch = batch_at(268)
-  batch.tap(:yellowing)
-  batch.tap(:tipped)
-  expect batch.undo() == :tipped
-  expect batch.undo() == :yellowing
-  expect batch.undo() is none and batch.roast.marks == Marks.new()
-}
-
-test "a dip after a tap isn't the low point, unless the tap is taken back" {
-  var batch = batch_at(40)
-  batch.tap(:yellowing)
-  batch.play(logged(healthy)[43..200])
-  expect batch.roast.low_point is none
-  _ = batch.undo()
-  expect batch.roast.low_point is not none
-}
+type Interval = Int where 1 <= it <= 30
 
 test "a log that goes back to the start is the next batch" {
   var batch = batch_at(268)
@@ -150,8 +206,6 @@ test "a slow logger's next batch is noticed, and so is one after a false start" 
   expect batch.number == 2 and batch.logbook.lines.readings == next
 }
 
-type Interval = Int where 1 <= it <= 30
-
 test "the next batch is followed at any interval, whichever of its times is wild" (
   interval: Interval,
   time: Second,
@@ -168,51 +222,7 @@ test "the next batch is followed at any interval, whichever of its times is wild
   expect batch.roast.curve.readings.last() == next[10]
 }
 
-test "one wild time, anywhere in a log, keeps the batch, its marks and its clock" (
-  place: u8,
-  time: Second,
-) {
-  set_time_limit(120s)
-  interval = each(1, 10)
-  sound = logged(healthy, interval: interval).first_items(72)
-  wild_at = Int(place) % sound.size
-  wild = Reading { ..sound[wild_at], second: each(time, 0, 29, 60) }
-  var batch = Batch.new(), marked: Second? = none
-  for at, taken in sound {
-    batch.tick(1s * taken.second)
-    batch.add_lines(Lines.new([if at == wild_at { wild } else { taken }]))
-    if at == 3 {
-      batch.tap(:yellowing)
-      marked = taken.second
-    }
-
-    expect batch.number == 1 and batch.roast.marks.yellowing == marked
-    expect at < 3 or batch.length() == taken.second
-  }
-}
-
-type Step = read(Reading) | wait(u8) | tap(Tap) | undo | nudge(i8)
-
-test "whatever is logged or tapped, the phases add up" (steps: List<Step>) {
-  var batch = Batch.new(), now = 0s
-  for step in steps {
-    match step {
-      :read(each) => if each.second <= reading.max_all_day_second {
-        batch.add_lines(Lines.new([each]))
-      }
-      :wait(seconds) => {
-        now += 1s * Int(seconds)
-        batch.tick(now)
-      }
-      :tap(tap) => batch.tap(tap) catch _ {}
-      :undo => _ = batch.undo()
-      :nudge(seconds) => batch.nudge(Int(seconds))
-    }
-
-    phases = batch.phases()
-    expect phases.drying + phases.browning + phases.final == batch.length()
-  }
-}
+// ---- Bad times spoil no later batch ----
 
 test "wild times that froze the curve spoil no batch that starts after them" {
   var readings = day(1_799_485_200)
@@ -232,7 +242,7 @@ test "wild times that froze the curve spoil no batch that starts after them" {
   expect batch.length() == 640 and batch.roast.curve.readings == straight()[..641]
 }
 
-test "nor does a logger whose clock has been put back" {
+test "a logger's clock that's put back spoils no batch that starts after that" {
   var batch = Batch.new(is_all_day: true)
   batch.add_lines(Lines.new(day(9000)[..902]))
   batch.put_beans_in()
@@ -245,7 +255,7 @@ test "nor does a logger whose clock has been put back" {
   expect batch.length() == 640 and batch.roast.curve.readings == straight()[..641]
 }
 
-test "but one wild time before b loses nothing of the log" (time: Second) {
+test "one wild time before b loses nothing of the log" (time: Second) {
   var readings = copy day()[..122]
   readings[each(110..122)].second = each(time, 0, 99_999)
   var batch = Batch.new(is_all_day: true)
@@ -255,6 +265,8 @@ test "but one wild time before b loses nothing of the log" (time: Second) {
   expect batch.logbook.lines.readings == before
 }
 
+// ---- Lost lines ----
+
 // Has a line for each word, which is a whole line or else just its time.
 fn lines_of(words: Str) -> Lines {
   log.parse(
@@ -262,7 +274,7 @@ fn lines_of(words: Str) -> Lines {
   )
 }
 
-test "the log shows where a line was left out of the curve, and where it had none" {
+test "the log shows where a line was lost, and where it had none" {
   (middle, seconds): (Str, List<Int>) = each(
     ("203 205 206", []),
     ("203 205,999 206", [205]),
@@ -277,13 +289,13 @@ test "the log shows where a line was left out of the curve, and where it had non
   expect batch.logged().lost == Set.of(seconds)
 }
 
-test "lines that were left out of one batch don't count for the next" {
+test "lines that were lost from one batch don't count for the next" {
   var batch = Batch.new()
   batch.add_lines(lines_of("200 201 202,ERR 203 204,999 205 206 207 0 1 3 4 6 7"))
   expect batch.number == 2 and batch.logged().lost.is_empty()
 }
 
-test "in an all-day log, they count from b, even if it forgets the log's start" {
+test "in an all-day log, lost lines count from b, even if it forgets the log's start" {
   var batch = Batch.new(is_all_day: true)
   batch.add_lines(lines_of("{each("", "9000 9001")} 494 495,ERR 496 497,999 498 499 500 501"))
   batch.put_beans_in()

@@ -19,7 +19,7 @@ test "a dropout lasts ten seconds at most" {
   expect sift(longer).good == longer
 }
 
-test "it's over 30 degrees from the good readings on both sides" {
+test "a dropout is over 30 degrees from the good readings on both sides" {
   expect used([150, 150, each(186, 119), 186, 155]) == [150, 150, 155]
   near = [150, 150, each(185, 120), 186, 155, 155]
   expect used(near).has(near[2])
@@ -62,7 +62,7 @@ test "a real jump isn't lost to a dropout just after it" {
   expect used([150] + held(200, 3) + dropout + held(200, 13)) == [150] + held(200, 16)
 }
 
-test "nor is a slow log's first fall" {
+test "a slow log's first fall isn't lost to a dropout in it" {
   sound = logged(healthy, interval: each(10, 20, 30))
   at = each(1..5)
   expect sift(misread(sound, sound[at].second, sound[at].second, [999])).good

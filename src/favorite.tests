@@ -38,7 +38,7 @@ test "a favorite is the same as if its dropout had never been saved" (place: u16
     == saved_unfiltered(sound[..first] + sound[first + is_hot.size..])
 }
 
-test "it keeps a jump at its end, which nothing shows to be a dropout" {
+test "a favorite keeps a jump at its end, which nothing shows to be a dropout" {
   saved = saved_unfiltered(misread(logged(healthy), 597, 600, [100]))
   expect Favorite.of(saved).roast == saved
 }

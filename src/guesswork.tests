@@ -17,7 +17,7 @@ test "a missing reading lay between those on each side" {
   expect filled_in(log, 203, 207).guesses == guesses[1..]
 }
 
-test "a noisy probe's may have been a little further out" {
+test "a noisy probe's missing reading may have been a little further out" {
   var log = misread(rising_at(0.0), 202, 202, [999])
   log[210].temperature += 0.5
   expect filled_in(log, 190, 220, lost: [202]).guesses.map(each => each.degrees_off) == [0.25]

@@ -15,7 +15,7 @@ test "a flat bottom is timed at its middle" {
   expect find(readings_of([200, 200, 90, 90, 90, 90, 90, 92, 92])) == 4
 }
 
-test "it takes a fall of ten degrees and a rise of two" {
+test "a low point takes a fall of ten degrees and a rise of two" {
   expect find(readings_of([100, 100, 90, 90, 92, 92])) == 2
   expect find(readings_of([99, 99, 90, 90, 92, 92])) is none
   expect find(readings_of([100, 100, 90, 90, 91, 91])) is none

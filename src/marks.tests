@@ -30,7 +30,7 @@ test "a mark moves as far back as the one before it" {
   expect marks == Marks { yellowing: 270, first_crack: 270 }
 }
 
-test "and as far on as the one after it" {
+test "a mark moves as far on as the one after it" {
   var marks = each(Marks { first_crack: 480, tipped: 600 }, Marks { tipped: 480 })
   expect marks.place(:yellowing, 480) and not marks.place(:yellowing, 481)
   expect marks.yellowing == 480

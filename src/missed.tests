@@ -40,7 +40,7 @@ test "one hot reading isn't enough, even if it gets through the filter" {
   expect yellowing(cracked(readings), straight_favorite()) == 256
 }
 
-test "no wild reading or dropout makes it any earlier" (place: u8, heat: Temperature) {
+test "no wild reading or dropout makes yellowing any earlier" (place: u8, heat: Temperature) {
   at = Int(place) % 250
   var wild = quick()
   wild[at].temperature = heat
@@ -51,7 +51,7 @@ test "no wild reading or dropout makes it any earlier" (place: u8, heat: Tempera
   expect yellowing(cracked(dropout), straight_favorite()) == 256
 }
 
-test "it may be in the same second as first crack, but no later" {
+test "yellowing may be in the same second as first crack, but no later" {
   expect yellowing(cracked(second: 256), straight_favorite()) == 256
   expect yellowing(cracked(second: 255), straight_favorite()) fails NoGuess.after_crack
 }
@@ -65,7 +65,7 @@ test "there's no guess without a temperature to go by" {
   ) fails NoGuess.no_temperature
 }
 
-test "nor if the batch wasn't that hot for two readings before the beans were out" {
+test "there's no guess unless two readings were hot enough before the beans were out" {
   expect yellowing(cracked([]), straight_favorite()) fails NoGuess.not_reached
   expect yellowing(cracked(quick()[..250], 240), straight_favorite()) fails NoGuess.not_reached
   expect yellowing(marked(quick(), tipped: 256), straight_favorite()) fails NoGuess.not_reached

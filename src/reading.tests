@@ -5,7 +5,7 @@ test "a time is seconds, or minutes and seconds" {
   expect parse_time("1:35.2") == 95
 }
 
-test "anything else isn't a time" {
+test "a time is refused if it's negative, malformed or too large" {
   expect parse_time(each("", "-1", "-0.2", "1:60", "1:-5", "-1:05", "1:2:3", "nan", "1e30")) is none
 }
 
@@ -15,7 +15,7 @@ test "a logged time may have hours" {
   expect parse_logged_time(each("24:00:00", "23:59:59.7")) == 86_400
 }
 
-test "its minutes and seconds are then under 60" {
+test "a time with hours has minutes and seconds under 60" {
   bad = each("0:60:00", "0:00:60", "0:-1:00", "-1:00:00", "1::00", ":01:00", "1:00:", "1:0:0:0")
   expect parse_logged_time(bad) is none
   expect parse_logged_time(each("27778:00:00", "18446744073709551615:00:00")) is none

@@ -40,7 +40,7 @@ test "an all-day replay begins at the first reading, however late that is" {
   }
 }
 
-test "a wild time at its start neither holds it up nor plays it all at once" {
+test "a wild time at a replay's start neither holds it up nor plays it all at once" {
   var times = List.filled_by(100, i => 1_799_485_200 + i)
   times[each(0..3)] = each(0, 1_799_485_000, 1_799_486_000, 4_000_000_000)
   var replay = Replay.new(times.map(time => "{time},210\n").join(""), 1, true)

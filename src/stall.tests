@@ -40,26 +40,24 @@ fn favorite_like(shape: Shape, noise: F64 = 0.0, seed: u64 = 0) -> Favorite? {
   Favorite.of(finished(logged(shape, noise: noise, seed: seed)))
 }
 
-// Noise can always conspire, so these two are about typical probes, and use fixed seeds.
-test "a healthy roast gets no warning, with a probe's usual noise" {
-  seed = u64(each(0..20))
-  log = logged(healthy, interval: each(1, 2, 5), noise: 0.2, seed: seed)
-  expect first_warning(log, each(none, favorite_like(healthy, 0.2, seed + 1000))) is none
+type Interval = Int where 1 <= it <= 10
+
+// The gaps of a logger that writes at least every two seconds, in tenths of a second.
+type Tenths = Int where 7 <= it <= 20
+type Pace = List<Tenths> where 1 <= it.size <= 8
+
+// A fast logger's readings are thinned to one a second.
+fn thinned(take log: List<Reading>) -> List<Reading> {
+  log.dedup_by(each => each.second)
+  log
 }
 
-test "a stall is seen coming, and sooner with more readings" {
-  seed = u64(each(0..20))
-  (interval, least_notice) = each((1, 25), (2, 15), (5, 1))
-  log = logged(stalling, interval: interval, noise: 0.2, seed: seed)
-  favorite = each(none, favorite_like(healthy, 0.2, seed + 1000))
-
-  // The heat fails at 7:30, and the true rate is down to a degree a minute at 8:54.
-  expect first_warning(log, favorite) is some(second) and 450 <= second <= 534 - least_notice
-  expect warning_at(580, log, favorite) is not none
-}
+// ---- A stall is warned of ----
 
 type Gap = Int where 1 <= it <= 40
 type Gaps = List<Gap> where 1 <= it.size <= 8
+
+type Period = Int where 3 <= it <= 30
 
 // Logs a roast with these gaps between its readings, over and over.
 fn logged_with_gaps(shape: Shape, gaps: [Int]) -> List<Reading> {
@@ -73,12 +71,30 @@ fn logged_with_gaps(shape: Shape, gaps: [Int]) -> List<Reading> {
   log
 }
 
+test "a stall is seen coming, and sooner with more readings" {
+  seed = u64(each(0..20))
+  (interval, least_notice) = each((1, 25), (2, 15), (5, 1))
+  log = logged(stalling, interval: interval, noise: 0.2, seed: seed)
+  favorite = each(none, favorite_like(healthy, 0.2, seed + 1000))
+
+  // The heat fails at 7:30, and the true rate is down to a degree a minute at 8:54.
+  expect first_warning(log, favorite) is some(second) and 450 <= second <= 534 - least_notice
+  expect warning_at(580, log, favorite) is not none
+}
+
+test "a warning says how far off the stall is, and then that it's here" {
+  expect warning_at(510, logged(stalling), none) is some(seconds) and 20 <= seconds <= 30
+  expect warning_at(570, logged(stalling), none) == 0
+}
+
 test "beans that have stopped rising get a warning, if no gap is over ten seconds" (gaps: Gaps) {
   log = logged_with_gaps(stalling, gaps.map(gap => 1 + (gap - 1) % 10))
   for now in 600..720 by 7 { expect warning_at(now, log, none) == 0 }
 }
 
-test "with any gaps, they get a warning or the log is said to be too slow" (gaps: Gaps) {
+test "with any gaps, beans that have stopped get a warning or the log is said to be too slow" (
+  gaps: Gaps,
+) {
   log = logged_with_gaps(stalling, gaps)
   for now in 600..720 by 7 {
     roast = marked(log.filter(each => each.second <= now), 270, 480)
@@ -91,9 +107,28 @@ test "with any gaps, they get a warning or the log is said to be too slow" (gaps
   }
 }
 
-test "a warning says how far off the stall is, and then that it's here" {
-  expect warning_at(510, logged(stalling), none) is some(seconds) and 20 <= seconds <= 30
-  expect warning_at(570, logged(stalling), none) == 0
+test "beans that have stalled or are cooling are warned, though wild readings keep coming" (
+  interval: Interval,
+  period: Period,
+) {
+  shape = each(stalling, stalling[..7] + [(543, -8.0), (720, -8.0)])
+  var log = logged(shape, interval: interval)
+  if each(false, true) { log = in_whole_degrees(log) }
+  for at in period..log.size by period { log[at].temperature = 999 }
+
+  favorite = each(none, Favorite.of(sample_favorite()))
+  expect log.any(each => 600 <= each.second <= 630 and warning_at(each.second, log, favorite) == 0)
+}
+
+// ---- A healthy roast gets no warning, and a dip is judged by the favorite ----
+
+type Rate = Int where 2 <= it <= 30
+
+// Noise can always conspire, so these two are about typical probes, and use fixed seeds.
+test "a healthy roast gets no warning, with a probe's usual noise" {
+  seed = u64(each(0..20))
+  log = logged(healthy, interval: each(1, 2, 5), noise: 0.2, seed: seed)
+  expect first_warning(log, each(none, favorite_like(healthy, 0.2, seed + 1000))) is none
 }
 
 test "a dip is no cause for alarm if the favorite recovered from the same one" {
@@ -107,8 +142,6 @@ test "a batch that's too slow to get through the favorite's dip is warned before
   expect warning_at(480, logged(slow), favorite_like(dipping)) is not none
 }
 
-type Rate = Int where 2 <= it <= 30
-
 // The favorite's rate is drawn every 100 seconds, so it speeds up and slows down anywhere.
 test "a steady batch is never warned if it's fast enough to get through the favorite's worst dip" (
   rates: [Rate; 6],
@@ -121,6 +154,14 @@ test "a steady batch is never warned if it's fast enough to get through the favo
 
   log = rising_at(F64(worst_dip + 2), interval: 5)
   expect first_warning(log, favorite_like(shape)) is none
+}
+
+// ---- No one reading makes a warning ----
+
+// First crack isn't tapped, so the favorite waits just before its dip until the beans are too hot.
+fn is_warned_with_crack_missed(now: Second, log: [Reading], favorite: Favorite) -> Bool {
+  batch = marked(log.filter(each => each.second <= now), yellowing: 270)
+  warning(as_logged(batch, log), favorite) is not none
 }
 
 test "one reading that's off by any amount gives no warning" (age: u8, error: Temperature) {
@@ -155,12 +196,6 @@ test "no one reading of the favorite alarms a batch that's just like it" (
   expect first_warning(logged(shape, interval: 5), Favorite.of(finished(log))) is none
 }
 
-// First crack isn't tapped, so the favorite waits just before its dip until the beans are too hot.
-fn is_warned_with_crack_missed(now: Second, log: [Reading], favorite: Favorite) -> Bool {
-  batch = marked(log.filter(each => each.second <= now), yellowing: 270)
-  warning(as_logged(batch, log), favorite) is not none
-}
-
 test "one low reading doesn't send the favorite back to its dip, and so bring back a warning" {
   favorite = Favorite.of(finished(logged(dipping), tipped: 700))
   var log = logged(healthy, interval: 2)
@@ -169,7 +204,8 @@ test "one low reading doesn't send the favorite back to its dip, and so bring ba
   expect not is_warned_with_crack_missed(618, log, favorite)
 }
 
-type Interval = Int where 1 <= it <= 10
+// ---- The gap that a fault leaves brings on no warning ----
+
 type Onset = Int where 60 <= it <= 400
 type Span = Int where 0 <= it <= 10
 
@@ -222,7 +258,11 @@ test "readings that are left out never bring on a warning, or make one more urge
   expect_none_brought_on(slow_roast(speed, interval), fault, favorite)
 }
 
-test "nor do any that were left out of the favorite" (speed: u8, interval: Interval, fault: Fault) {
+test "readings that were left out of the favorite bring on no warning" (
+  speed: u8,
+  interval: Interval,
+  fault: Fault,
+) {
   usual = in_whole_degrees(logged(healthy, interval: interval))
   (sound, spoiled) = (Favorite.of(finished(usual)), Favorite.of(finished(fault.spoil(usual))))
   log = rising_at(2.0 + F64(speed) / 50.0, interval: 5)
@@ -231,15 +271,25 @@ test "nor do any that were left out of the favorite" (speed: u8, interval: Inter
   }
 }
 
-// The gaps of a logger that writes at least every two seconds, in tenths of a second.
-type Tenths = Int where 7 <= it <= 20
-type Pace = List<Tenths> where 1 <= it.size <= 8
-
-// A fast logger's readings are thinned to one a second.
-fn thinned(take log: List<Reading>) -> List<Reading> {
-  log.dedup_by(each => each.second)
-  log
+test "neither a wild reading nor a dropout brings on a warning, whatever the pace" (
+  speed: u8,
+  pace: Pace,
+  fault: Fault,
+) {
+  if fault.kind is :missing | :mistimed { return }
+  rate = 1.2 + F64(speed) / 50.0
+  sound = thinned(at_pace(seconds => steady_heat(seconds, rate), pace, true, 0.0))
+  expect_none_brought_on(sound, fault, each(none, Favorite.of(sample_favorite())))
 }
+
+// A quarter of these gaps are one second.
+test "a wild reading brings on no warning by tipping the usual interval" {
+  sound = at_pace(seconds => steady_heat(seconds, 1.3), [19, 16], true, 0.0)
+  fault = Fault { onset: 258, span: 0, kind: :hot }
+  expect_none_brought_on(sound, fault, Favorite.of(sample_favorite()))
+}
+
+// ---- The logger's pace holds no warning back ----
 
 // The warning has to be the forecast from the real readings, with no allowance for any others.
 fn expect_no_delay(ours: [Int], theirs: [Int], is_coarse: Bool) {
@@ -278,42 +328,10 @@ test "a sound log's warning isn't delayed or softened, whatever either roast's p
   expect_no_delay(ours, theirs, is_coarse)
 }
 
-test "nor is it when both are in whole degrees, and the first warnings are brief" {
+test "a warning isn't delayed when both roasts are in whole degrees, and the first ones are brief" {
   expect_no_delay([18, 18, 18, 15], [19], true)
 }
 
-test "nor is it for a logger that only seldom skips a second" {
+test "a warning isn't delayed for a logger that only seldom skips a second" {
   expect_no_delay(List.filled(each(7, 55), 10) + [each(11, 20)], [10], each(false, true))
-}
-
-test "neither a wild reading nor a dropout brings on a warning, whatever the pace" (
-  speed: u8,
-  pace: Pace,
-  fault: Fault,
-) {
-  if fault.kind is :missing | :mistimed { return }
-  rate = 1.2 + F64(speed) / 50.0
-  sound = thinned(at_pace(seconds => steady_heat(seconds, rate), pace, true, 0.0))
-  expect_none_brought_on(sound, fault, each(none, Favorite.of(sample_favorite())))
-}
-
-test "nor does one that could tip the usual interval, when a quarter of the gaps are one second" {
-  sound = at_pace(seconds => steady_heat(seconds, 1.3), [19, 16], true, 0.0)
-  fault = Fault { onset: 258, span: 0, kind: :hot }
-  expect_none_brought_on(sound, fault, Favorite.of(sample_favorite()))
-}
-
-type Period = Int where 3 <= it <= 30
-
-test "beans that have stalled or are cooling are warned, though wild readings keep coming" (
-  interval: Interval,
-  period: Period,
-) {
-  shape = each(stalling, stalling[..7] + [(543, -8.0), (720, -8.0)])
-  var log = logged(shape, interval: interval)
-  if each(false, true) { log = in_whole_degrees(log) }
-  for at in period..log.size by period { log[at].temperature = 999 }
-
-  favorite = each(none, Favorite.of(sample_favorite()))
-  expect log.any(each => 600 <= each.second <= 630 and warning_at(each.second, log, favorite) == 0)
 }
