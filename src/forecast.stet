@@ -7,7 +7,7 @@
 import ./guesswork { Filled }
 import ./line_fit { rate_window }
 import ./reading { Second }
-import ./stretch { Stretch, steady, step }
+import ./stretch { Stretch, Usual, step }
 
 // In degrees a minute.
 pub const stalled_rate = 1.0
@@ -18,40 +18,40 @@ pub fn agreed_forecast(minute: Filled, now: Second, stretch: Stretch) -> Size? {
   // **No one reading makes a warning,** or makes one more urgent.
   claim if result is some(seconds) {
     every omitted in 0..minute.readings.size {
-      forecast(minute.without(omitted), now, stretch) is some(sooner) and sooner <= seconds
+      forecast(minute.without(omitted), now, stretch.usual()) is some(sooner) and sooner <= seconds
     }
   }
 
   claim if result is some(seconds) {
     every omitted in 0..stretch.filled.readings.size {
-      forecast(minute, now, stretch.without(omitted)) is some(sooner) and sooner <= seconds
+      forecast(minute, now, stretch.without(omitted).usual()) is some(sooner) and sooner <= seconds
     }
   }
 
   // Nothing else holds a warning back.
   claim result is not none
-    or forecast(minute, now, stretch) is none
+    or forecast(minute, now, stretch.usual()) is none
     or (any omitted in 0..minute.readings.size {
-      forecast(minute.without(omitted), now, stretch) is none
+      forecast(minute.without(omitted), now, stretch.usual()) is none
     })
     or any omitted in 0..stretch.filled.readings.size {
-      forecast(minute, now, stretch.without(omitted)) is none
+      forecast(minute, now, stretch.without(omitted).usual()) is none
     }
 
-  var mildest = try forecast(minute, now, stretch)
+  usual = stretch.usual()
+  var mildest = try forecast(minute, now, usual)
   for omitted in 0..minute.readings.size {
-    mildest = max(mildest, try forecast(minute.without(omitted), now, stretch))
+    mildest = max(mildest, try forecast(minute.without(omitted), now, usual))
   }
 
   for omitted in 0..stretch.filled.readings.size {
-    mildest = max(mildest, try forecast(minute, now, stretch.without(omitted)))
+    mildest = max(mildest, try forecast(minute, now, stretch.without(omitted).usual()))
   }
 
   mildest
 }
 
-pub fn forecast(minute: Filled, now: Second, stretch: Stretch) -> Size? {
-  usual = stretch.usual() else steady
+pub fn forecast(minute: Filled, now: Second, usual: Usual) -> Size? {
   recent = try minute.rates_at(now)
   before = try minute.rates_at(now - rate_window)
 

@@ -28,14 +28,16 @@ pub fn warning(batch: LoggedRoast, favorite: Favorite?) -> Size? {
   // in the favorite and the guesses stay as they are.
   claim if result is some(seconds) {
     batch.roast.is_climbing_at(latest - 60) and every omitted in 0..minute.readings.size {
-      forecast(minute.without(omitted), latest, expected) is some(sooner) and sooner <= seconds
+      forecast(minute.without(omitted), latest, expected.usual()) is some(sooner)
+        and sooner <= seconds
     }
   }
 
   // Nor does one reading of the favorite's.
   claim if result is some(seconds) {
     every omitted in 0..expected.filled.readings.size {
-      forecast(minute, latest, expected.without(omitted)) is some(sooner) and sooner <= seconds
+      forecast(minute, latest, expected.without(omitted).usual()) is some(sooner)
+        and sooner <= seconds
     }
   }
 

@@ -67,9 +67,12 @@ pub fn Stretch.without(self, omitted: Size) -> Stretch {
 // from here to each step ahead, starting with no change at 0.
 pub data Usual { fall: F64, ahead: [F64; horizon / step + 1] }
 
-pub const steady = Usual { fall: 0.0, ahead: [0.0; horizon / step + 1] }
+const steady = Usual { fall: 0.0, ahead: [0.0; horizon / step + 1] }
 
-pub fn Stretch.usual(self) -> Usual? {
+// If the favorite has no rates here, it's taken to have been steady.
+pub fn Stretch.usual(self) -> Usual { @measured() else steady }
+
+fn Stretch.measured(self) -> Usual? {
   (before, here) = (try @rates_after(-rate_window), try @rates_after(0))
   var usual = Usual { ..steady, fall: max(before.most - here.least, 0.0) }
   for i in 1..usual.ahead.size {
