@@ -49,9 +49,5 @@ pub proof fn time_is_read(seconds: Size, after: [u8]) {
   claim seconds_in(time_text(seconds).bytes + after) == seconds
   claim percent_in(time_text(seconds).bytes + after) == number_in(after)
 
-  spec minutes = signed_decimal(seconds / 60)
-  spec rest = zero_padded(seconds % 60, 2)
-  spec whole = time_text(seconds).bytes + after
   number_is_read(seconds / 60, 0)
-  prove whole == minutes + [':'] + rest + after
 }
